@@ -1,0 +1,59 @@
+// One line of a listing, in any of the layouts that common tools write.
+import ./stamps { Precision, Stamp }
+
+pub type Order = path_size_date | size_date_path | date_size_path | path_date_size
+pub data Layout { separator: Ascii, order: Order }
+pub data Line { path: Text, stamp: Stamp, precision: Precision }
+
+const separators: [Ascii] = ['\t', ',', ';', '|', ' ']
+
+// The likeliest layouts come first.
+pub fn layouts() -> List<Layout> {
+  separators.flat_map(separator => Order.all.map(order => Layout { separator, order }))
+}
+
+// The size and the date are taken off one end, and the rest is the path. So a path may have the
+// separator in it.
+pub fn read(text: Str, layout: Layout) -> Line? {
+  end: End = if layout.order is :path_size_date | :path_date_size { :back } else { :front }
+  is_date_outermost = layout.order is :path_size_date | :date_size_path
+
+  // Between spaces, a day, a time and an offset look like three cells.
+  most_date_cells = if layout.separator == ' ' { 3 } else { 1 }
+  for date_cells in reverse 1..=most_date_cells {
+    counts = if is_date_outermost { (date_cells, 1) } else { (1, date_cells) }
+    (outer, rest) = take_cells(text, layout.separator, end, counts.0) else continue
+    (inner, path) = take_cells(rest, layout.separator, end, counts.1) else continue
+    (date, size_text) = if is_date_outermost { (outer, inner) } else { (inner, outer) }
+    size = stamps.read_size(unquoted(size_text.trim())) else continue
+    (modified, precision) = stamps.read_date(unquoted(date.trim())) else continue
+    return Line { path: unquoted(path), stamp: Stamp { size, modified }, precision }
+  }
+
+  none
+}
+
+type End = front | back
+
+// Returns the cells at one end of the text, and what's left of it.
+fn take_cells(text: Str, separator: Ascii, end: End, count: Int) -> (Str, Str)? {
+  // Programs write tabs and don't pad, so there a space at the edge of a name is part of it.
+  is_padded = separator != '\t'
+  whole = if is_padded { text.trim() } else { text }
+  var rest = whole
+  for _ in 0..count {
+    if not rest.has(separator) { return none }
+    rest = if end is :front { try rest.cut(separator).1 } else { rest.cut_last(separator).0 }
+    if is_padded { rest = rest.trim() }
+  }
+
+  cells = if end is :front { whole.trim_suffix(rest) } else { whole.trim_prefix(rest) }
+  (cells.trim_chars(padding), rest)
+}
+
+const padding = ascii_set("\t,;| ")
+
+fn unquoted(cell: Str) -> Text {
+  inside = cell.strip_prefix(`"`)?.strip_suffix(`"`) else return cell
+  inside.replace(`""`, `"`)
+}
