@@ -1,4 +1,7 @@
+import ./choices { Choice, Choices }
 import ./listing { Files }
+import ./pairs { Pair }
+import ./paths
 import ./sides { Sided }
 import ./stamps { Stamp }
 
@@ -20,4 +23,24 @@ fn files(text: Str) -> Files {
 
 pub fn stamp(size: Size, day: Int = 0) -> Stamp {
   Stamp { size, modified: Moment.epoch() + 24h * day }
+}
+
+pub const left_wins = Choice.wins(:left)
+pub const right_wins = Choice.wins(:right)
+
+// Makes the choices in order. A file is named by its path on the left, or else on the right.
+pub fn choose(pairs: [Pair], made: [(Str, Choice)]) -> Choices {
+  var choices = Choices {}
+  for (path, choice) in made {
+    if paths.is_folder(path) {
+      choices.set_folder(path, choice)
+    } else {
+      pair = pairs.first_where(it => it.left?.path == path)
+        else pairs.first_where(it => it.right?.path == path)
+        else panic("no file has that path")
+      choices.set_file(pair, choice)
+    }
+  }
+
+  choices
 }

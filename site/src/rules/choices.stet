@@ -1,0 +1,121 @@
+// What she has chosen, and which of those choices decides each file.
+import json { Json }
+import ./pairs { Pair }
+import ./paths
+import ./sides { Place, Side }
+
+// A winning side gives a file its name and its contents, or its absence. `both` keeps everything.
+pub type Choice = wins(Side) | both
+pub Choice is Json
+
+// A file's choice is kept under each of its two paths, so it lasts if the file is paired anew.
+pub data Choices { on_files: Map<Place, Choice> = Map(), on_folders: Map<Text, Choice> = Map() }
+pub Choices is Json
+
+pub type Ruling =
+  | own(choice: Choice)
+  | inherited(choice: Choice, folder: Text)
+  | disputed
+  | undecided
+
+pub fn Ruling.choice(self) -> Choice? {
+  match self {
+    :own(choice) | :inherited(choice, _) => choice
+    :disputed | :undecided => none
+  }
+}
+
+// With none, the file goes back to following its folder.
+pub fn Choices.set_file(edit self, pair: Pair, choice: Choice?) {
+  claim identical(@on_folders, old @on_folders)
+
+  if pair.left is some(file) {
+    set(edit @on_files, Place { side: :left, path: file.path }, choice)
+  }
+
+  if pair.right is some(file) {
+    set(edit @on_files, Place { side: :right, path: file.path }, choice)
+  }
+}
+
+pub fn Choices.set_folder(edit self, folder: Text, choice: Choice?) {
+  claim identical(@on_files, old @on_files)
+
+  set(edit @on_folders, folder, choice)
+}
+
+fn set<K: Key + Copy>(edit choices: Map<K, Choice>, key: K, choice: Choice?) {
+  from key
+
+  if choice is some(chosen) { choices[key] = chosen } else { choices.swap_remove(key) }
+}
+
+pub fn Choices.ruling(self, pair: Pair) -> Ruling {
+  match (@own_choice(pair, :left), @own_choice(pair, :right)) {
+    (some(left), some(right)) if left != right => :disputed
+    (some(choice), _) | (_, some(choice)) => :own(choice)
+    (none, none) => reconcile(@inherited_by(pair, :left), @inherited_by(pair, :right))
+  }
+}
+
+// A choice on a file beats whatever is chosen for any folder, before it or after it.
+pub proof fn file_beats_folder(
+  before: Choices,
+  pair: Pair,
+  choice: Choice,
+  on_folders: Map<Text, Choice>,
+) {
+  require pair.left is not none or pair.right is not none
+  claim Choices { ..with_file(before, pair, choice), on_folders }.ruling(pair) == :own(choice)
+}
+
+spec fn with_file(before: Choices, pair: Pair, choice: Choice) -> Choices {
+  var after = before
+  after.set_file(pair, choice)
+  after
+}
+
+fn Choices.own_choice(self, pair: Pair, side: Side) -> Choice? {
+  @on_files.get(Place { side, path: try pair.file(side)?.path })
+}
+
+fn Choices.inherited_by(self, pair: Pair, side: Side) -> Ruling {
+  @inherited(pair.file(side)?.path else return :undecided)
+}
+
+pub fn Choices.folder_ruling(self, folder: Str) -> Ruling {
+  if @on_folders.get(folder) is some(choice) { :own(choice) } else { @inherited(folder) }
+}
+
+fn Choices.inherited(self, path: Str) -> Ruling {
+  @innermost([paths.top] + paths.folders_above(path))
+}
+
+// `folders` goes from the top down.
+fn Choices.innermost(self, folders: [Text]) -> Ruling {
+  // A folder's choice holds unless one further down has a choice too.
+  claim every depth, folder in folders {
+    if @on_folders.get(folder) is some(choice) {
+      result == :inherited(choice, folder)
+        or any deeper in depth + 1..folders.size { @on_folders.has(folders[deeper]) }
+    }
+  }
+
+  claim (result is :undecided) == not folders.any(folder => @on_folders.has(folder))
+
+  nearest = folders.last_where(folder => @on_folders.has(folder)) else return :undecided
+  :inherited(@on_folders[nearest], nearest)
+}
+
+// A moved file is in a different folder on each side. If one of those is inside the other, it's the
+// exception, and wins. If they're unrelated and disagree, only she can say.
+fn reconcile(left: Ruling, right: Ruling) -> Ruling {
+  :inherited(left_choice, left_folder) = left else return right
+  :inherited(right_choice, right_folder) = right else return left
+  if right_folder.starts_with(left_folder) { return right }
+  if left_folder.starts_with(right_folder) or left_choice == right_choice {
+    left
+  } else {
+    :disputed
+  }
+}

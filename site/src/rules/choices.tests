@@ -1,0 +1,35 @@
+import ./helpers { choose, folders, left_wins, right_wins }
+import ./matching
+
+// The ruling on a file that's at these paths.
+fn ruling(left: Str, right: Str, made: [(Str, Choice)]) -> Ruling {
+  found = matching.compare(folders("{left}=1", "{right}=1@1")).pairs
+  choose(found, made).ruling(found[0])
+}
+
+test "the nearest folder that has a choice decides" {
+  made = [("a/b/", right_wins), ("a/", Choice.both), ("", left_wins)]
+  expect ruling("a/b/c/f", "a/b/c/f", made) == :inherited(right_wins, "a/b/")
+  expect ruling("a/bc/f", "a/bc/f", made) == :inherited(:both, "a/")
+  expect ruling("f", "f", made) == :inherited(left_wins, "")
+  expect ruling("f", "f", made[..2]) == :undecided
+}
+
+test "a file's choice outlasts a later one on its folder" {
+  expect ruling("a/f", "a/f", [("a/f", right_wins), ("a/", left_wins)]) == :own(right_wins)
+}
+
+test "a moved file follows either of its folders, unless they disagree" {
+  expect ruling("a/f", "b/f", [("b/", right_wins)]).choice() == right_wins
+  expect ruling("a/f", "b/f", [("", left_wins), (each("a/", "b/"), right_wins)]).choice()
+    == right_wins
+  expect ruling("a/f", "b/f", [("a/", left_wins), ("b/", left_wins)]).choice() == left_wins
+  expect ruling("a/f", "b/f", [("a/", left_wins), ("b/", right_wins)]) == :disputed
+}
+
+test "two files that she chose to keep aren't settled by being paired later" {
+  files = folders("a/f=1", "b/f=1@1")
+  apart = matching.compare(files, [("a/f", "b/f")]).pairs
+  made = choose(apart, [("", left_wins), ("a/f", left_wins), ("b/f", right_wins)])
+  expect made.ruling(matching.compare(files).pairs[0]) == :disputed
+}
