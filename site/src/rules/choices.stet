@@ -27,7 +27,7 @@ pub fn Ruling.choice(self) -> Choice? {
 
 // With none, the file goes back to following its folder.
 pub fn Choices.set_file(edit self, pair: Pair, choice: Choice?) {
-  claim identical(@on_folders, old @on_folders)
+  claim every side: Side { pair.file(side) is none or @own_choice(pair, side) == choice }
 
   if pair.left is some(file) {
     set(edit @on_files, Place { side: :left, path: file.path }, choice)
@@ -39,6 +39,8 @@ pub fn Choices.set_file(edit self, pair: Pair, choice: Choice?) {
 }
 
 pub fn Choices.set_folder(edit self, folder: Text, choice: Choice?) {
+  // Choosing for a folder never wipes out an exception in it.
+  claim every other, kept in old @on_folders { other == folder or @on_folders.get(other) == kept }
   claim identical(@on_files, old @on_files)
 
   set(edit @on_folders, folder, choice)
@@ -51,28 +53,19 @@ fn set<K: Key + Copy>(edit choices: Map<K, Choice>, key: K, choice: Choice?) {
 }
 
 pub fn Choices.ruling(self, pair: Pair) -> Ruling {
+  // A choice on a file beats every folder's. It only gives way to a different one on the same file.
+  claim every side: Side {
+    if @own_choice(pair, side) is some(choice) {
+      is_opposed = (@own_choice(pair, side.other()) else choice) != choice
+      result == if is_opposed { :disputed } else { :own(choice) }
+    }
+  }
+
   match (@own_choice(pair, :left), @own_choice(pair, :right)) {
     (some(left), some(right)) if left != right => :disputed
     (some(choice), _) | (_, some(choice)) => :own(choice)
     (none, none) => reconcile(@inherited_by(pair, :left), @inherited_by(pair, :right))
   }
-}
-
-// A choice on a file beats whatever is chosen for any folder, before it or after it.
-pub proof fn file_beats_folder(
-  before: Choices,
-  pair: Pair,
-  choice: Choice,
-  on_folders: Map<Text, Choice>,
-) {
-  require pair.left is not none or pair.right is not none
-  claim Choices { ..with_file(before, pair, choice), on_folders }.ruling(pair) == :own(choice)
-}
-
-spec fn with_file(before: Choices, pair: Pair, choice: Choice) -> Choices {
-  var after = before
-  after.set_file(pair, choice)
-  after
 }
 
 fn Choices.own_choice(self, pair: Pair, side: Side) -> Choice? {
