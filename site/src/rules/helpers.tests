@@ -1,7 +1,10 @@
 import ./choices { Choice, Choices }
 import ./listing { Files }
+import ./matching
+import ./names { Casing }
 import ./pairs { Pair }
 import ./paths
+import ./settlement { Settlement }
 import ./sides { Sided }
 import ./stamps { Stamp }
 
@@ -43,4 +46,15 @@ pub fn choose(pairs: [Pair], made: [(Str, Choice)]) -> Choices {
   }
 
   choices
+}
+
+pub const tags = Sided<Text> { left: "L", right: "R" }
+
+pub fn settled(
+  files: Sided<Files>,
+  made: [(Str, Choice)],
+  casing: Casing = :ignored,
+) -> Settlement {
+  found = matching.compare(files).pairs
+  settlement.settle(found, choose(found, made), casing, tags)
 }
