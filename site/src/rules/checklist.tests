@@ -1,0 +1,62 @@
+import ./choices { Choice }
+import ./helpers { folders, left_wins, right_wins, settled }
+
+fn written(left: Str, right: Str, made: [(Str, Choice)] = [("", left_wins)]) -> List<Text> {
+  files = folders(left, right)
+  (write(files, settled(files, made)) else panic("the rehearsal failed")).map(step => {
+    load = step.load
+    route = if load.from == load.to { load.to } else { "{load.from} {load.to}" }
+    "{step.side.name}: {word(step.verb)} {route}{step.emptied.map(it => " -{it}").join("")}"
+  })
+}
+
+table word(verb: steps.Verb) -> Str {
+  :move       => "move"
+  :park       => "park"
+  :unpark     => "unpark"
+  :add        => "add"
+  :replace(_) => "replace"
+  :delete     => "delete"
+}
+
+test "moves come first, then copies, and deletions last" {
+  expect written("edit=2 new=4 l=5", "r=6 edit=3 old=4")
+    == ["right: move old new", "right: replace edit", "right: add l", "right: delete r"]
+}
+
+test "an exception goes the other way" {
+  expect written("a=1 b=2", "a=3 b=4", made: [("b", right_wins), ("", left_wins)])
+    == ["left: replace b", "right: replace a"]
+}
+
+test "nothing is done about undecided or identical files" {
+  expect written("a=1 b=2", "a=3", made: []).is_empty() and written("a=1", "a=1").is_empty()
+}
+
+test "swapped names go through a temporary name that no file has" {
+  expect written("a=1 b=2 TEMP-1-a=3", "a=2 b=1 TEMP-1-a=3")
+    == ["right: park a temp-2-a", "right: move b a", "right: unpark temp-2-a b"]
+}
+
+test "a circle of three needs one temporary name, and a chain needs none" {
+  expect written("b=1 c=2 a=3", "a=1 b=2 c=3")
+    == ["right: park a temp-1-a", "right: move c a", "right: move b c", "right: unpark temp-1-a b"]
+  expect written("b=1 c=2 d=3", "a=1 b=2 c=3")
+    == ["right: move c d", "right: move b c", "right: move a b"]
+}
+
+test "a change of capitals goes through a temporary name" {
+  expect written("A=1", "a=1") == ["right: park a temp-1-a", "right: unpark temp-1-a A"]
+}
+
+test "a file is moved away before another is copied to its name" {
+  expect written("a=2 backup=1", "a=1") == ["right: move a backup", "right: add a"]
+}
+
+test "a loser is deleted first if deleting it last would take the winner with it" {
+  expect written("README=1", "Readme=2") == ["right: delete Readme", "right: add README"]
+}
+
+test "a file that moved and changed is moved and then replaced" {
+  expect written("a=1@1", "x/y/a=1") == ["right: move x/y/a a -x/y/ -x/", "right: replace a"]
+}

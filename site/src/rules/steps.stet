@@ -1,0 +1,63 @@
+// The steps of a checklist.
+import ./names { Names }
+import ./pairs { File }
+import ./paths
+import ./rehearsal { Action }
+import ./sides { Place, Side, Sided }
+import ./stamps { Stamp }
+
+pub type Phase = clearing | moving | copying | deleting
+
+// To park something is to move it to a temporary name.
+pub type Verb = move | park | unpark | add | replace(loser: Stamp) | delete
+
+pub fn Verb.is_move(self) -> Bool { self is :move | :park | :unpark }
+pub fn Verb.is_copy(self) -> Bool { self is :add | :replace(_) }
+
+// A file or a whole folder, and where it's going. The paths of `files` go on from `from` and `to`,
+// so a lone file's is empty.
+pub data Load { from: Text, to: Text, files: List<File> }
+
+pub fn Load.of_file(file: File, to: Str) -> Load {
+  Load { from: file.path, to, files: [File { path: "", stamp: file.stamp }] }
+}
+
+// `side` is the one that changes. `emptied` has the folders that this step leaves with no files,
+// innermost first. They have to be removed, since a later step may need one of their names.
+pub data Step { phase: Phase, verb: Verb, side: Side, load: Load, emptied: List<Text> = [] }
+
+pub fn Step.source_side(self) -> Side {
+  if @verb.is_copy() { @side.other() } else { @side }
+}
+
+pub fn Step.actions(self) -> List<Action> { @load.files.map(file => @action_on(file.path)) }
+
+fn Step.action_on(self, rest: Str) -> Action {
+  from = Place { side: @source_side(), path: @load.from + rest }
+  to = Place { side: @side, path: @load.to + rest }
+  match @verb {
+    :move | :park | :unpark => :move_file(from, to)
+    :add | :replace(_) => :copy_file(from, to)
+    :delete => :delete_file(from)
+  }
+}
+
+// The steps so far, and the names that will be on each disk once they're done.
+pub data Draft { names: Sided<Names>, steps: List<Step> = [] }
+
+pub fn Draft.add(edit self, take step: Step) {
+  edit names = @names.at(step.side)
+  for file in step.load.files {
+    if not step.verb.is_copy() { names.remove(step.load.from + file.path) }
+    if step.verb is not :delete { names.add(step.load.to + file.path) }
+  }
+
+  step.emptied = folders_left(step).filter(folder => names.count(folder) == 0)
+  @steps.push(step)
+}
+
+// The folders that a step takes files out of, innermost first.
+fn folders_left(step: Step) -> List<Text> {
+  if step.verb.is_copy() { return [] }
+  paths.folders_above(step.load.from).reversed()
+}
