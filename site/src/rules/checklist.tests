@@ -60,3 +60,29 @@ test "a loser is deleted first if deleting it last would take the winner with it
 test "a file that moved and changed is moved and then replaced" {
   expect written("a=1@1", "x/y/a=1") == ["right: move x/y/a a -x/y/ -x/", "right: replace a"]
 }
+
+test "a whole folder is moved, copied or deleted in one step" {
+  expect written("new/a=1 new/s/b=2 n/a=3 n/b=4", "old/a=1 old/s/b=2 d/e=5 d/s/f=6")
+    == ["right: move old/ new/", "right: add n/", "right: delete d/ -d/s/ -d/"]
+}
+
+test "a folder with an exception in it goes file by file" {
+  expect written("y/a=1 y/b=2 y/c=3", "x/a=1 x/b=2 x/c=3", made: [
+    ("", left_wins),
+    ("y/c", right_wins),
+  ]) == ["left: move y/c x/c", "right: move x/a y/a", "right: move x/b y/b"]
+}
+
+test "a dropped file doesn't ride along with its folder" {
+  expect written("y/a=1 y/b=2", "x/a=1 x/b=2 x/junk=3")
+    == ["right: delete x/junk", "right: move x/ y/"]
+}
+
+test "swapped folders go through a temporary name" {
+  expect written("x/a=1 y/a=2", "x/a=2 y/a=1")
+    == ["right: park x/ temp-1-x/", "right: move y/ x/", "right: unpark temp-1-x/ y/"]
+}
+
+test "so does a folder that moves into itself" {
+  expect written("x/y/a=1", "x/a=1") == ["right: park x/ temp-1-x/", "right: unpark temp-1-x/ x/y/"]
+}

@@ -1,4 +1,5 @@
-// Puts one side's moves in an order in which each finds its new name free.
+// Puts one side's moves in an order in which each finds its new name free. A folder that moves is
+// treated as one file, so nothing can be put into it that it would then carry off.
 import ./names { Casing, Names }
 import ./paths
 import ./steps { Load, Verb }
@@ -7,15 +8,15 @@ import ./steps { Load, Verb }
 pub fn order(loads: [Load], staying: [Text], casing: Casing) -> List<(Verb, Load)> {
   var mover = Mover {
     casing,
-    now: Names(casing, staying + loads.map(load => load.from)),
-    finally: Names(casing, loads.map(load => load.to)),
-    waiting: Map.of(loads, load => (casing.key(load.to), load)),
+    now: Names(casing, staying + loads.map(load => load.source())),
+    finally: Names(casing, loads.map(load => load.target())),
+    waiting: Map.of(loads, load => (casing.key(load.target()), load)),
   }
 
   // What's left after this is waiting in circles, as two files that swap names do.
-  for load in loads { mover.fill(load.to) }
-  for load in loads { mover.break_circle(load.to) }
-  for load in loads { mover.fill(load.to) }
+  for load in loads { mover.fill(load.target()) }
+  for load in loads { mover.break_circle(load.target()) }
+  for load in loads { mover.fill(load.target()) }
   mover.done
 }
 
@@ -35,7 +36,7 @@ fn Mover.fill(edit self, name: Str) {
   var wanted: Text = name
   while @now.is_free(wanted) {
     load = @waiting.swap_remove(@casing.key(wanted)) else return
-    wanted = load.from
+    wanted = load.source()
     @carry_out(if @temporary_names.has(wanted) { :unpark } else { :move }, load)
   }
 }
@@ -44,15 +45,15 @@ fn Mover.break_circle(edit self, wanted: Str) {
   @fill(wanted)
   key = @casing.key(wanted)
   load = @waiting.swap_remove(key) else return
-  temporary = @new_temporary_name(load.from)
+  temporary = @new_temporary_name(load.from) + if load.is_folder() { "/" } else { "" }
   @carry_out(:park, Load { ..load, to: temporary })
   @waiting[key] = Load { ..load, from: temporary }
-  @fill(load.from)
+  @fill(load.source())
 }
 
 fn Mover.carry_out(edit self, verb: Verb, load: Load) {
-  @now.remove(load.from)
-  @now.add(load.to)
+  @now.remove(load.source())
+  @now.add(load.target())
   @done.push((verb, load))
 }
 

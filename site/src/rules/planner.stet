@@ -1,8 +1,9 @@
 // Proposes the steps that take both folders to a settlement. Deletions come last, so that she can
 // stop and look before anything goes, except where a file is in another's way.
+import ./bundles { bundle }
 import ./listing { Files }
 import ./moves
-import ./names { Names }
+import ./names { Casing, Names }
 import ./pairs { File }
 import ./settlement { Kept, Settlement }
 import ./sides { Side, Sided }
@@ -33,18 +34,36 @@ data Work { moving: List<Load>, staying: List<Text>, in_the_way: List<File>, lef
 fn work_on(side: Side, files: Files, settled: Settlement) -> Work {
   file_moves = settled.kept.filter_map(kept => move_of(kept, side))
   dropped = settled.dropped.filter(it => it.side == side).map(it => it.file)
-  moving = file_moves.sorted_by(load => load.from)
+  moving = bundle_moves(file_moves, files, dropped.map(file => file.path), settled.casing)
 
-  wanted = Names(settled.casing, settled.kept.map(kept => kept.path))
+  // A dropped file mustn't hold a name that's wanted, or ride along in a folder that moves.
+  ends = moving.flat_map(load => [load.source(), load.target()])
+  wanted = Names(settled.casing, settled.kept.map(kept => kept.path) + ends)
   in_the_way = dropped.filter(file => not wanted.is_free(file.path))
   left_over = dropped.filter(file => wanted.is_free(file.path))
-  leaving = Set.of(file_moves.map(load => load.from) + in_the_way.map(file => file.path))
-  Work {
-    moving,
-    staying: files.keys().filter(path => not leaving.has(path)),
-    in_the_way,
-    left_over,
-  }
+  leaving = file_moves.map(load => load.from) + in_the_way.map(file => file.path)
+  Work { moving, staying: without(files.keys(), leaving), in_the_way, left_over }
+}
+
+// A folder moves in one piece if all that's kept of it goes together, to a folder that gets no
+// other files, and if that doesn't bring more deletions forward than it saves moves.
+fn bundle_moves(loads: [Load], files: Files, dropped: [Text], casing: Casing) -> List<Load> {
+  if loads.is_empty() { return [] }
+  survivors = without(files.keys(), dropped)
+  unmoved = without(survivors, loads.map(load => load.from))
+  before = Names(casing, survivors)
+  after = Names(casing, unmoved + loads.map(load => load.to))
+  gone = Names(casing, dropped)
+  bundle(loads, it => {
+    before.count(it.from) == it.count
+      and after.count(it.to) == it.count
+      and gone.count(it.from) + gone.count(it.to) < it.count
+  })
+}
+
+fn without(all: [Text], unwanted: [Text]) -> List<Text> {
+  excluded = Set.of(unwanted)
+  all.filter(path => not excluded.has(path))
 }
 
 // A losing twin moves too, and is then replaced if its contents differ.
@@ -64,10 +83,16 @@ fn copy_to(edit draft: Draft, side: Side, all_kept: [Kept]) {
     }
   }
 
-  for load in new_files { draft.add(Step { phase: :copying, verb: :add, side, load }) }
+  loads = bundle(new_files, it => {
+    is_new = draft.names.at(side).count(it.to) == 0
+    is_new and 1 < it.count and it.count == draft.names.at(side.other()).count(it.from)
+  })
+
+  for load in loads { draft.add(Step { phase: :copying, verb: :add, side, load }) }
 }
 
 fn delete(edit draft: Draft, side: Side, files: [File], phase: Phase) {
-  loads = files.map(file => Load.of_file(file, file.path))
+  each_file = files.map(file => Load.of_file(file, file.path))
+  loads = bundle(each_file, it => 1 < it.count and it.count == draft.names.at(side).count(it.from))
   for load in loads { draft.add(Step { phase, verb: :delete, side, load }) }
 }

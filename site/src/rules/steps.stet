@@ -22,6 +22,12 @@ pub fn Load.of_file(file: File, to: Str) -> Load {
   Load { from: file.path, to, files: [File { path: "", stamp: file.stamp }] }
 }
 
+pub fn Load.is_folder(self) -> Bool { paths.is_folder(@from) }
+
+// These have no final slash, as a file's path has none.
+pub fn Load.source(self) -> Text { @from.trim_suffix("/") }
+pub fn Load.target(self) -> Text { @to.trim_suffix("/") }
+
 // `side` is the one that changes. `emptied` has the folders that this step leaves with no files,
 // innermost first. They have to be removed, since a later step may need one of their names.
 pub data Step { phase: Phase, verb: Verb, side: Side, load: Load, emptied: List<Text> = [] }
@@ -59,5 +65,7 @@ pub fn Draft.add(edit self, take step: Step) {
 // The folders that a step takes files out of, innermost first.
 fn folders_left(step: Step) -> List<Text> {
   if step.verb.is_copy() { return [] }
-  paths.folders_above(step.load.from).reversed()
+  if step.verb.is_move() { return paths.folders_above(step.load.from).reversed() }
+  deleted = step.load.files.map(file => step.load.from + file.path)
+  paths.count_by_folder(deleted).keys().reversed()
 }
