@@ -86,3 +86,7 @@ test "swapped folders go through a temporary name" {
 test "so does a folder that moves into itself" {
   expect written("x/y/a=1", "x/a=1") == ["right: park x/ temp-1-x/", "right: unpark temp-1-x/ x/y/"]
 }
+
+test "folders that differ in capitals are removed once both are empty" {
+  expect written("f=1 g=2", "X/f=1 x/g=2") == ["right: move X/f f", "right: move x/g g -X/ -x/"]
+}

@@ -1,16 +1,17 @@
 // Proposes the steps that take both folders to a settlement. Deletions come last, so that she can
 // stop and look before anything goes, except where a file is in another's way.
 import ./bundles { bundle }
+import ./draft { Draft }
 import ./listing { Files }
 import ./moves
 import ./names { Casing, Names }
 import ./pairs { File }
 import ./settlement { Kept, Settlement }
 import ./sides { Side, Sided }
-import ./steps { Draft, Load, Phase, Step }
+import ./steps { Load, Phase, Step }
 
 pub fn propose(files: Sided<Files>, settled: Settlement) -> List<Step> {
-  var draft = Draft { names: Sided.by(side => Names(settled.casing, files.at(side).keys())) }
+  var draft = Draft(files, settled.casing)
   work = Sided.by(side => work_on(side, files.at(side), settled))
 
   for side in Side.all {
@@ -84,8 +85,8 @@ fn copy_to(edit draft: Draft, side: Side, all_kept: [Kept]) {
   }
 
   loads = bundle(new_files, it => {
-    is_new = draft.names.at(side).count(it.to) == 0
-    is_new and 1 < it.count and it.count == draft.names.at(side.other()).count(it.from)
+    is_new = draft.files_in(side, it.to) == 0
+    is_new and 1 < it.count and it.count == draft.files_in(side.other(), it.from)
   })
 
   for load in loads { draft.add(Step { phase: :copying, verb: :add, side, load }) }
@@ -93,6 +94,6 @@ fn copy_to(edit draft: Draft, side: Side, all_kept: [Kept]) {
 
 fn delete(edit draft: Draft, side: Side, files: [File], phase: Phase) {
   each_file = files.map(file => Load.of_file(file, file.path))
-  loads = bundle(each_file, it => 1 < it.count and it.count == draft.names.at(side).count(it.from))
+  loads = bundle(each_file, it => 1 < it.count and it.count == draft.files_in(side, it.from))
   for load in loads { draft.add(Step { phase, verb: :delete, side, load }) }
 }

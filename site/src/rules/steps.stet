@@ -1,9 +1,8 @@
 // The steps of a checklist.
-import ./names { Names }
 import ./pairs { File }
 import ./paths
 import ./rehearsal { Action }
-import ./sides { Place, Side, Sided }
+import ./sides { Place, Side }
 import ./stamps { Stamp }
 
 pub type Phase = clearing | moving | copying | deleting
@@ -46,26 +45,4 @@ fn Step.action_on(self, rest: Str) -> Action {
     :add | :replace(_) => :copy_file(from, to)
     :delete => :delete_file(from)
   }
-}
-
-// The steps so far, and the names that will be on each disk once they're done.
-pub data Draft { names: Sided<Names>, steps: List<Step> = [] }
-
-pub fn Draft.add(edit self, take step: Step) {
-  edit names = @names.at(step.side)
-  for file in step.load.files {
-    if not step.verb.is_copy() { names.remove(step.load.from + file.path) }
-    if step.verb is not :delete { names.add(step.load.to + file.path) }
-  }
-
-  step.emptied = folders_left(step).filter(folder => names.count(folder) == 0)
-  @steps.push(step)
-}
-
-// The folders that a step takes files out of, innermost first.
-fn folders_left(step: Step) -> List<Text> {
-  if step.verb.is_copy() { return [] }
-  if step.verb.is_move() { return paths.folders_above(step.load.from).reversed() }
-  deleted = step.load.files.map(file => step.load.from + file.path)
-  paths.count_by_folder(deleted).keys().reversed()
 }
