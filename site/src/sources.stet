@@ -1,0 +1,42 @@
+// The two listings, and what she calls the folders that they came from.
+import json { Json }
+import storage
+import ./example
+import ./rules/listing
+import ./rules/sides { Side, Sided }
+
+data Texts { left: Text, right: Text }
+Texts is Json
+
+fn Texts.at(self, side: Side) -> edit Text {
+  if side is :left { @left } else { @right }
+}
+
+const examples = Texts { left: example.laptop, right: example.shared_drive }
+const usual_names = Texts { left: "Laptop", right: "Shared drive" }
+
+live saved_texts = storage.slot("listings", examples)
+live saved_names = storage.slot("names", usual_names)
+
+pub live texts = Sided.by(side => copy @saved_texts.value.at(side))
+pub live typed_names = Sided.by(side => copy @saved_names.value.at(side))
+pub live names = distinct_names(@typed_names)
+pub live is_example = @saved_texts.value == examples
+
+pub live listings = Sided.by(side => listing.read(@texts.at(side)))
+pub live are_ready = @listings.left.is_ready() and @listings.right.is_ready()
+pub live files = Sided.by(side => @listings.at(side).comparable_with(@listings.at(side.other())))
+
+pub fn set_text(side: Side, text: Text) { @saved_texts.change(it => it.at(side) = copy text) }
+pub fn set_name(side: Side, name: Text) { @saved_names.change(it => it.at(side) = copy name) }
+pub fn clear() { @saved_texts.set(Texts { left: "", right: "" }) }
+pub fn show_example() { @saved_texts.set(examples) }
+
+// A step such as "Delete it from Backup" must never leave a doubt about which folder is meant.
+fn distinct_names(typed: Sided<Text>) -> Sided<Text> {
+  given = Sided.by(side => {
+    if typed.at(side).is_blank() { "{usual_names.at(side)}" } else { "{typed.at(side).trim()}" }
+  })
+
+  if given.left != given.right { given } else { Sided.by(side => "{given.left} ({side.name})") }
+}

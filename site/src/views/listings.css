@@ -1,0 +1,25 @@
+.listings {
+  display: grid;
+  grid-template-columns: repeat(auto-fit, minmax(min(100%, 26rem), 1fr));
+  gap: 1.25rem;
+  align-items: start;
+}
+
+.source {
+  --gap: 0.75rem;
+  --code-min-height: 21rem;
+  --code-max-height: 21rem;
+  min-width: 0;
+  padding: 1rem;
+  background: var(--card);
+  border: 1px solid var(--border);
+  border-top: 4px solid var(--side);
+  border-radius: var(--radius);
+}
+
+.source .row { --gap: 0.25rem }
+.side-name { width: 12rem; font-weight: 650; color: var(--side) }
+label.button:focus-within { outline: 2px solid var(--ring) }
+.problems { display: block }
+.problems ul { margin: 0.25rem 0 0 }
+.help p { max-width: 48rem }

@@ -1,0 +1,177 @@
+// The screen where the two listings are pasted.
+import browser
+import icons { Icon }
+import uploads
+import extra/code_view
+import ../rules/listing { Listing }
+import ../rules/sides { Side }
+import ../sources
+import ../words
+
+const most_problems_shown = 5
+
+pub view Listings() {
+  <div class="listings">
+    for side in Side.all { <Source side={side}/> }
+  </div>
+  <Help/>
+}
+
+view Source(side: Side) {
+  var notice = ""
+  live found = sources.listings.at(side)
+  live marks = marked_lines(sources.texts.at(side), @found)
+
+  fn set_text(text: Text) {
+    @notice = ""
+    sources.set_text(side, text)
+  }
+
+  action open(chosen: List<File>) {
+    restart if running
+
+    file = chosen.first() else return
+    if await Files.read_text(file) is some(text) {
+      set_text(text)
+    } else {
+      @notice = "That file isn't UTF-8 text."
+    }
+  }
+
+  <section class="source stack {side.name}">
+    <div class="row">
+      <input
+        class="side-name"
+        aria-label="Name of the {side.name} folder"
+        maxlength="30"
+        value={sources.typed_names.at(side)}
+        on.input={sources.set_name(side, value)}
+      />
+      <uploads.FileButton class="ghost small end" multiple={false} on.files={open(value)}>
+        <Icon name={icons.file_text}/>"Open a listing"
+      </uploads.FileButton>
+      <FolderButton side={side} on.listed={set_text(value)}/>
+    </div>
+    <uploads.DropZone on.files={open(value)}>
+      <ListingField
+        side={side}
+        text={sources.texts.at(side)}
+        marks={@marks}
+        on.typed={set_text(value)}
+      />
+    </uploads.DropZone>
+    if @notice != "" { <p class="danger" role="alert">{@notice}</p> }
+    <Report found={@found}/>
+  </section>
+}
+
+// A CodeField edits a var, so this keeps one in step with the saved text.
+view ListingField(side: Side, text: Text, marks: List<code_view.Mark>, on.typed: Text) {
+  var typed = text
+
+  task follow_saved_text {
+    restart on text
+
+    @typed = text
+  }
+
+  <code_view.CodeField
+    aria-label="Listing of the {side.name} folder"
+    placeholder="notes/plan.txt  1204  2026-12-31 09:30"
+    value={edit @typed}
+    marks={marks}
+    on.input={on.typed(value)}
+  />
+}
+
+fn marked_lines(text: Str, found: Listing) -> List<code_view.Mark> {
+  lines = text.lines()
+  found.problems.first_items(100)
+    .map(it => code_view.Mark { line: it.line, start: 0, end: lines[it.line - 1].size })
+}
+
+// The browser gives the files' paths, sizes and dates. Their contents are never read.
+view FolderButton(side: Side, on.listed: Text) {
+  // A new key replaces the field, so that the same folder can be chosen again.
+  var times_used = 0
+
+  <label class="button ghost small">
+    <Icon name={icons.folder_search}/>"List a folder"
+    <input
+      class="sr-only"
+      type="file"
+      aria-label="List a folder for the {side.name} side"
+      webkitdirectory
+      key={@times_used}
+      on.change={
+        if event.files.is_empty() { return }
+        on.listed(event.files.map(file => line_for(file)).sorted().join("\n"))
+        @times_used += 1
+      }
+    />
+  </label>
+}
+
+fn line_for(file: File) -> Text {
+  whole_path = file.webkit_relative_path
+  path = "{whole_path.cut('/').1 else file.name}"
+  modified = Moment.epoch() + Duration.from_ms(file.last_modified.floor().to_int() else 0)
+  "{path}\t{Files.size(file)}\t{modified}"
+}
+
+view Report(found: Listing) {
+  <div class="report" role="status">
+    if found.is_ready() {
+      <p>
+        <span class="status success">
+          "{words.files(found.files.size)}, {words.size(found.files.values().sum(it => it.size))}"
+        </span>
+        if found.root != "" { <span class="muted">" in {found.root}"</span> }
+      </p>
+    } else if found.problems.is_empty() {
+      <p class="muted">
+        "Paste a line for each file, with its path, its size in bytes and its date."
+      </p>
+    } else {
+      <div class="alert danger problems">
+        <strong>"Mend or remove {found.problems.size.with_noun("line", "lines")} to go on"</strong>
+        <ul>
+          for problem in found.problems.first_items(most_problems_shown) {
+            <li>"Line {problem.line} {problem.fault.message}."</li>
+          }
+        </ul>
+      </div>
+    }
+  </div>
+}
+
+table System | title: Str           | command: Str {
+  linux      | "Linux"              | `TZ=UTC find . -type f -printf '%p\t%s\t%T+Z\n'`
+  mac        | "macOS"              | `TZ=UTC find . -type f -exec stat -f '%N%t%z%t%Sm' -t '%FT%TZ' {} +`
+  windows    | "Windows PowerShell" | powershell_command
+}
+
+const powershell_command = `gci -Recurse -File -Force | % { '{0}|{1}|{2:s}Z' -f `
+  + `(Resolve-Path -Relative -LiteralPath $_.FullName), $_.Length, $_.LastWriteTimeUtc }`
+
+view Help() {
+  <details class="help">
+    <summary>"How do I make a listing?"</summary>
+    <div class="stack">
+      <p>
+        "“List a folder” makes one here. Your browser may call that an upload, but no file is "
+        "opened or sent anywhere. For a folder on another computer, run one of these inside it, "
+        "and paste what it prints. A table with commas or tabs works too."
+      </p>
+      for system in System.all {
+        <code_view.Code
+          text={system.command}
+          title={system.title}
+          language="sh"
+          line_numbers={false}
+          wrap
+        />
+      }
+    </div>
+  </details>
+}
