@@ -21,3 +21,11 @@ body { background: var(--paper) }
 
 .masthead { display: flex; flex-wrap: wrap; align-items: center; gap: 0.5rem 2rem; padding-block: 0.875rem }
 .masthead h1 { display: flex; align-items: center; gap: 0.5rem; margin: 0; font-size: 1.3rem }
+
+.stages { counter-reset: stage; border: 0; box-shadow: none }
+.stages [role="tab"]::before { content: counter(stage) / ""; counter-increment: stage; font-size: 0.75rem; opacity: 0.7 }
+.screen { --gap: 0.75rem; margin: 0; padding: 0 }
+
+.tag, .flag { flex: none; padding: 0 0.4rem; font-size: 0.72rem; font-weight: 500; line-height: 1.125rem; border-radius: 0.3rem }
+.tag { color: var(--muted-foreground); background: color-mix(in srgb, currentColor 12%, transparent) }
+.flag { font-weight: 700; color: #4a3200; background: #fbd560 }

@@ -17,6 +17,8 @@ pub fn Pair.file(self, side: Side) -> read File? {
   if side is :left { @left } else { @right }
 }
 
+pub fn Pair.paths(self) -> List<Text> { Side.all.filter_map(side => @file(side)?.path) }
+
 pub fn Pair.is_identical(self) -> Bool { @left == @right }
 
 pub fn Pair.kind(self) -> Kind {

@@ -6,19 +6,23 @@ const left_field = "Listing of the left folder"
 
 test "a listing is counted as it's pasted, and is still there after a reload" {
   tab = open_tab("/")
+  tab.click("Listings")
   tab.type(left_field, "/work/a 1200 2026-01-01\n/work/x/b 300 2026-01-01")
   tab.reload()
+  tab.click("Listings")
   expect tab.texts(css(".report")) == ["2 files, 1.5 kB in /work/", "15 files, 19.0 MB"]
 }
 
 test "a bad line is named" {
   tab = open_tab("/")
+  tab.click("Listings")
   tab.type(left_field, "a 1 2026-01-01\n\na 2 2026-01-01")
   expect tab.texts(css(".problems li")) == ["Line 3 lists a file for the second time."]
 }
 
 test "a listing can be dropped as a file, if it's text" {
   tab = open_tab("/")
+  tab.click("Listings")
   tab.add_file("list.txt", "text/plain", "a 1 2026-01-01".bytes)
   tab.add_file("photo.jpg", "image/jpeg", [0xff, 0xd8])
   tab.drop_files(css(".left .drop-zone"), ["list.txt"])

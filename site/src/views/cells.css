@@ -1,0 +1,40 @@
+.cell { display: flex; align-items: center; min-width: 0 }
+.cell.right { flex-direction: row-reverse }
+
+.entry {
+  --indent: calc(var(--depth) * 1.1rem + 0.375rem);
+  display: flex;
+  flex: 1;
+  align-items: center;
+  gap: 0.375rem;
+  min-width: 0;
+  height: 100%;
+  padding-inline: calc(var(--indent) + 1.375rem) 0.375rem;
+  overflow: hidden;
+  white-space: nowrap;
+}
+
+.entry > :global(svg) { flex: none; color: var(--side) }
+.entry.folder { padding-inline-start: var(--indent) }
+.folder .name { font-weight: 650 }
+.identical { color: var(--muted-foreground) }
+
+.absent {
+  background: repeating-linear-gradient(135deg, transparent 0 4px, color-mix(in srgb, var(--border) 45%, transparent) 4px 4.95px);
+}
+
+.twisty { display: grid; flex: none; place-items: center; width: 1rem; height: 100%; cursor: pointer }
+.twisty.open :global(svg) { rotate: 90deg }
+.name { overflow: hidden; text-overflow: ellipsis }
+
+.facts { margin-inline-start: auto; font-size: 0.75rem; font-variant-numeric: tabular-nums; color: var(--muted-foreground) }
+.date { margin-inline-start: 0.625rem }
+
+@container (width < 62rem) {
+  .date { display: none }
+}
+
+@container (width < 42rem) {
+  .entry { --indent: calc(var(--depth) * 0.5rem); gap: 0.2rem; padding-inline: calc(var(--indent) + 0.75rem) 0; font-size: 0.8125rem }
+  .facts, .entry .tag, .entry > :global(svg) { display: none }
+}

@@ -1,0 +1,1 @@
+.toolbar input[type="search"] { width: 13rem }

@@ -1,0 +1,42 @@
+// The screen where she compares the folders, and chooses between them.
+import text_search
+import ../rules/pairs { Pair }
+import ../rules/paths
+import ../session
+import ./trees { FacingTrees }
+
+pub view Compare() {
+  var selected: Text = paths.top
+  var search = ""
+  var shows_identical = false
+  live shown = files_to_show(session.pairs, @search, @shows_identical)
+
+  <div class="row toolbar">
+    <input type="search" aria-label="Find a file" placeholder="Find a file" value={edit @search}/>
+    <label>
+      <input type="checkbox" role="switch" checked={edit @shows_identical}/>"Show identical files"
+    </label>
+  </div>
+  if not @shown.is_empty() {
+    <div class="workspace">
+      <FacingTrees files={@shown} selected={@selected} on.select={@selected = value}/>
+    </div>
+  } else if @search.is_blank() {
+    <p class="empty">"The two folders are the same, going by their paths, sizes and dates."</p>
+  } else {
+    <p class="empty">"No file that's shown has “{@search}” in its path."</p>
+  }
+}
+
+// A moved file is shown at both of its paths if either one matches.
+fn files_to_show(all: [Pair], search: Str, shows_identical: Bool) -> List<Text> {
+  var shown = Set<Text>()
+  for pair in all {
+    if pair.is_identical() and not shows_identical { continue }
+    if search.is_blank() or pair.paths().any(path => text_search.contains(path, search.trim())) {
+      for path in pair.paths() { shown.add(path) }
+    }
+  }
+
+  shown.keys()
+}

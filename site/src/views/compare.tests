@@ -1,0 +1,37 @@
+import test_tabs { css, open_tab }
+
+with test_tabs
+
+test "each tree has its own side's files, with how they differ" {
+  tab = open_tab("/")
+  tab.type("Find a file", "chapters")
+  expect tab.texts(css(".left .name"))
+    == ["chapters", "02-harbor.md", "03-lighthouse.md", "04-ferries.md"]
+  expect tab.texts(css(".left .tag")) == ["newer", "renamed", "only here"]
+  expect tab.texts(css(".right .name")) == ["chapters", "02-harbor.md", "03-untitled.md"]
+  expect tab.texts(css(".right .tag")) == ["older", "renamed"]
+  tab.click("Show identical files")
+  expect tab.texts(css(".right .name"))[1] == "01-arrival.md"
+}
+
+test "swapped names are joined by ribbons that cross, until their folder is closed" {
+  tab = open_tab("/")
+  tab.type("Find a file", "cover")
+  gutter = `[data-path="cover/back.jpg"] .gutter`
+  expect tab.attribute(css("{gutter} path:first-of-type"), "d") == "M0 0 C1 0 1 1 2 1"
+  expect tab.attribute(css("{gutter} path:last-of-type"), "d") == "M0 1 C1 1 1 0 2 0"
+  tab.click(css(".right .twisty"))
+  expect tab.count(css(".gutter path")) == 0
+}
+
+test "names that differ only in capitals are flagged" {
+  tab = open_tab("/")
+  tab.type("Find a file", ".md")
+  expect tab.texts(css(".entry:has(.flag) .name")).sorted() == ["README.md", "Readme.md"]
+}
+
+test "a search that finds nothing says so" {
+  tab = open_tab("/")
+  tab.type("Find a file", "zebra")
+  expect tab.is_visible("No file that's shown has “zebra” in its path.")
+}
