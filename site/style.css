@@ -7,6 +7,7 @@
   --left: light-dark(#0b6f85, #5fc9de);
   --right: light-dark(#a8480f, #f5a468);
   --both: light-dark(#6d45b8, #bba0f2);
+  --lost: light-dark(#b3202c, #ff8f94);
   --paper: light-dark(#f6f4ef, #141312);
   --font-heading: "Iowan Old Style", Charter, Georgia, serif;
 }
@@ -15,7 +16,7 @@
 .right { --side: var(--right) }
 .both { --side: var(--both) }
 
-body { background: var(--paper) }
+html, body { background: var(--paper) }
 
 .page { max-width: 88rem; margin-inline: auto; padding: 0 clamp(0.75rem, 2vw, 1.5rem) 1.5rem }
 
@@ -23,7 +24,7 @@ body { background: var(--paper) }
 .masthead h1 { display: flex; align-items: center; gap: 0.5rem; margin: 0; font-size: 1.3rem }
 
 .stages { counter-reset: stage; border: 0; box-shadow: none }
-.stages [role="tab"]::before { content: counter(stage) / ""; counter-increment: stage; font-size: 0.75rem; opacity: 0.7 }
+.stages [role="tab"]::before { content: counter(stage) / ""; counter-increment: stage; font-size: 0.75rem; opacity: 0.7; align-self: center }
 .screen { --gap: 0.75rem; margin: 0; padding: 0 }
 
 .tag, .flag { flex: none; padding: 0 0.4rem; font-size: 0.72rem; font-weight: 500; line-height: 1.125rem; border-radius: 0.3rem }

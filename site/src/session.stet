@@ -1,15 +1,80 @@
 // The comparison of the two listings, and what she has decided about it.
+import json { Json }
+import storage
+import extra/undo
+import ./rules/choices { Choice, Choices, Ruling }
 import ./rules/facing { Facing }
 import ./rules/lookalikes
-import ./rules/matching
+import ./rules/matching { Guess }
+import ./rules/names { Casing }
+import ./rules/pairs { Pair }
 import ./sources
 
-live comparison = matching.compare(sources.files)
+data Decisions {
+  choices: Choices = Choices {},
+  rejected: List<Guess> = [],
+  casing: Casing = :ignored,
+}
+
+Decisions is Json
+
+// What a choice can be made on.
+pub type Subject = file(Pair) | folder(Text)
+
+var history = undo.History<Decisions>.new(max_steps: 100)
+live saved = storage.slot("decisions", Decisions {}, on.outside_change: @history.clear())
+
+pub live chosen = @saved.value.choices
+pub live rejected = @saved.value.rejected
+pub live can_undo = @history.can_undo()
+pub live can_redo = @history.can_redo()
+
+live comparison = matching.compare(sources.files, rejected: @rejected)
 pub live facing = Facing(@comparison)
 pub live pairs = @comparison.pairs
+pub live differences = @pairs.filter(pair => not pair.is_identical())
+pub live undecided = @differences.filter(pair => @chosen.ruling(pair).choice() is none)
 pub live collisions = lookalikes.groups(sources.files.left.keys() + sources.files.right.keys())
+
+pub fn ruling(subject: Subject) -> Ruling {
+  match subject {
+    :file(pair) => @chosen.ruling(pair)
+    :folder(folder) => @chosen.folder_ruling(folder)
+  }
+}
 
 // The other paths that differ from this one only in capitals.
 pub fn lookalikes_of(path: Str) -> List<Text> {
   (@collisions.get(lookalikes.key(path)) else []).filter(other => other != path)
+}
+
+// A moved folder gets the choice under both of its names.
+pub fn choose(subject: Subject, choice: Choice?) {
+  change(it => match subject {
+    :file(pair) => it.choices.set_file(pair, choice)
+    :folder(folder) => for name in @facing.names_of(folder) { it.choices.set_folder(name, choice) }
+  })
+}
+
+// Making the same choice again takes it back.
+pub fn toggle(subject: Subject, choice: Choice) {
+  choose(subject, if ruling(subject) == :own(choice) { none } else { choice })
+}
+
+pub fn undo_last() {
+  var decisions = copy @saved.value
+  if @history.undo(edit decisions) { @saved.set(decisions) }
+}
+
+pub fn redo_last() {
+  var decisions = copy @saved.value
+  if @history.redo(edit decisions) { @saved.set(decisions) }
+}
+
+fn change(make_change: fn(edit Decisions)) {
+  var decisions = copy @saved.value
+  make_change(edit decisions)
+  if decisions == @saved.value { return }
+  @history.record(@saved.value)
+  @saved.set(decisions)
 }

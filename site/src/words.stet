@@ -1,7 +1,7 @@
 // How the page puts things into words.
 import printf
 import time
-import ./rules/pairs { Pair }
+import ./rules/pairs { Kind, Pair }
 import ./rules/sides { Side }
 
 pub fn size(bytes: Int) -> Text { printf.format_size(bytes, :decimal) }
@@ -18,13 +18,26 @@ pub fn date(moment: Moment) -> Text {
 
 // How one side's file differs from the other's.
 pub fn difference(pair: Pair, side: Side) -> Text {
+  age = match pair.newer_side() {
+    some(newer) => if newer == side { "newer" } else { "older" }
+    none => "size differs"
+  }
+
   match pair.kind() {
-    :identical => ""
-    :edited if pair.newer_side() is none => "differs"
-    :edited => if pair.newer_side() == side { "newer" } else { "older" }
+    :identical => "identical"
+    :edited => age
     :renamed => "renamed"
     :moved => "moved"
-    :moved_and_edited => if pair.newer_side() == side { "moved, newer" } else { "moved, differs" }
+    :moved_and_edited => "moved, {age}"
     :only(_) => "only here"
   }
+}
+
+// What happens to the file on the losing side.
+pub table loss(kind: Kind) -> Str {
+  :identical                   => "stays"
+  :edited or :moved_and_edited => "to replace"
+  :renamed                     => "to rename"
+  :moved                       => "to move"
+  :only(_)                     => "to delete"
 }

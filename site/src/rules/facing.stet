@@ -53,6 +53,11 @@ pub fn Facing.files_in(self, side: Side, folder: Str) -> Int {
 // A moved folder's path on the other side.
 pub fn Facing.twin(self, side: Side, folder: Str) -> Text? { @twins.at(side).get(folder) }
 
+// A folder's path, and any that it moved to or from.
+pub fn Facing.names_of(self, folder: Text) -> List<Text> {
+  [folder] + Side.all.filter_map(side => @twin(side, folder))
+}
+
 // A line between the trees. `rows` says how far below the row that draws it each end is.
 pub data Ribbon { move: Move, rows: Sided<Int> }
 

@@ -18,6 +18,10 @@
 .entry.folder { padding-inline-start: var(--indent) }
 .folder .name { font-weight: 650 }
 .identical { color: var(--muted-foreground) }
+.entry .fate { color: var(--both) }
+.lost .fate { color: var(--lost) }
+.lost .name { color: var(--muted-foreground); text-decoration: line-through var(--lost) }
+.arriving { color: var(--side); background: color-mix(in srgb, var(--side) 6%, transparent) }
 
 .absent {
   background: repeating-linear-gradient(135deg, transparent 0 4px, color-mix(in srgb, var(--border) 45%, transparent) 4px 4.95px);
@@ -28,7 +32,7 @@
 .name { overflow: hidden; text-overflow: ellipsis }
 
 .facts { margin-inline-start: auto; font-size: 0.75rem; font-variant-numeric: tabular-nums; color: var(--muted-foreground) }
-.date { margin-inline-start: 0.625rem }
+.date { margin-inline-start: 0.5rem }
 
 @container (width < 62rem) {
   .date { display: none }

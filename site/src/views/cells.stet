@@ -1,10 +1,12 @@
 // One side's half of a row in the facing trees.
 import icons { Icon }
 import extra/tree_view { Row }
+import ../rules/choices { Choice }
 import ../rules/paths
 import ../rules/sides { Side }
 import ../session
 import ../words
+import ./picks { Pick }
 
 pub view Cell(side: Side, row: Row, on.toggle) {
   <div class="cell {side.name}" style.--depth={row.depth}>
@@ -38,23 +40,42 @@ view FolderCell(side: Side, row: Row, on.toggle) {
       <span class="facts">{words.files(count)}</span>
     }
   </div>
+  <Pick side={side} subject={:folder(row.id)} name={row.id} tabindex="-1"/>
 }
 
 view FileCell(side: Side, row: Row) {
   pair = session.facing.pair_in_row(side, row.id) else return
+  choice = session.chosen.ruling(pair).choice()
 
   if pair.file(side) is some(file) and file.path == row.id {
-    <div class="entry" class.identical={pair.is_identical()}>
+    is_losing = choice == Choice.wins(side.other()) and not pair.is_identical()
+    is_only_moved = pair.kind() is :renamed | :moved
+    <div
+      class="entry"
+      class.identical={pair.is_identical()}
+      class.lost={is_losing and not is_only_moved}
+    >
       <Icon name={icons.file}/>
       <Name row={row}/>
-      if not pair.is_identical() { <span class="tag">{words.difference(pair, side)}</span> }
+      if not (is_losing and is_only_moved) {
+        <span class="tag">{words.difference(pair, side)}</span>
+      }
+      if is_losing { <span class="tag fate">{words.loss(pair.kind())}</span> }
       <span class="facts">
-        {words.size(file.stamp.size)}
+        "{words.size(file.stamp.size)} "
         <span class="date">{words.date(file.stamp.modified)}</span>
       </span>
     </div>
+  } else if choice is some(chosen) and chosen != :wins(side) {
+    <div class="entry arriving {side.other().name}">
+      <Icon name={icons.plus}/><i>{row.label}</i>
+    </div>
   } else {
     <div class="entry absent"></div>
+  }
+
+  if not pair.is_identical() {
+    <Pick side={side} subject={:file(pair)} name={row.id} tabindex="-1"/>
   }
 }
 

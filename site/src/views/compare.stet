@@ -1,4 +1,5 @@
 // The screen where she compares the folders, and chooses between them.
+import icons { Icon }
 import text_search
 import ../rules/pairs { Pair }
 import ../rules/paths
@@ -16,6 +17,16 @@ pub view Compare() {
     <label>
       <input type="checkbox" role="switch" checked={edit @shows_identical}/>"Show identical files"
     </label>
+    <span class="end muted" role="status">
+      "{(session.differences.size - session.undecided.size).with_commas()} of "
+      "{session.differences.size.with_noun("difference", "differences")} settled"
+    </span>
+    <button class="ghost" disabled={not session.can_undo} on.click={session.undo_last()}>
+      <Icon name={icons.undo_2}/>"Undo"
+    </button>
+    <button class="ghost" disabled={not session.can_redo} on.click={session.redo_last()}>
+      <Icon name={icons.redo_2}/>"Redo"
+    </button>
   </div>
   if not @shown.is_empty() {
     <div class="workspace">

@@ -32,7 +32,11 @@
   border-bottom: 1px solid var(--border);
 }
 
-.side { display: flex; flex-wrap: wrap; align-items: center; gap: 0.25rem 0.625rem; padding: 0.5rem 0.75rem }
+.side { display: flex; align-items: center; gap: 0.25rem 0.625rem; padding-block: 0.5rem }
+.side.left { padding-inline-start: 0.75rem }
+.everything { display: flex; align-items: center; color: var(--side) }
+.left .everything { margin-inline-start: auto }
+.right .everything { order: -1; flex-direction: row-reverse }
 .side h2 { margin: 0; font-size: 1.15rem; color: var(--side); overflow-wrap: anywhere }
 
 .gutter { position: relative; z-index: 1; width: 100%; height: var(--row); overflow: visible; pointer-events: none }

@@ -8,6 +8,7 @@ import ../session
 import ../sources
 import ../words
 import ./cells { Cell }
+import ./picks { Pick }
 
 // With more files than this, the folders start closed, for an overview.
 pub const most_files_open = 300
@@ -56,6 +57,10 @@ view Heading(side: Side) {
   <div class="side {side.name}">
     <h2>{sources.names.at(side)}</h2>
     <small class="muted wide-only">{words.files(session.facing.files_in(side, paths.top))}</small>
+    <span class="everything">
+      <small class="wide-only" aria-hidden="true">"All"</small>
+      <Pick side={side} subject={:folder(paths.top)} name="everything"/>
+    </span>
   </div>
 }
 
