@@ -9,6 +9,7 @@
   --both: light-dark(#6d45b8, #bba0f2);
   --lost: light-dark(#b3202c, #ff8f94);
   --paper: light-dark(#f6f4ef, #141312);
+  --pane-height: max(24rem, calc(100dvh - 11rem));
   --font-heading: "Iowan Old Style", Charter, Georgia, serif;
 }
 

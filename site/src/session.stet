@@ -43,6 +43,13 @@ pub fn ruling(subject: Subject) -> Ruling {
   }
 }
 
+// How many files in a folder go another way because of choices further down.
+pub fn exceptions_in(folder: Text) -> Int {
+  var cleared = copy @chosen
+  cleared.clear_inside(@facing.names_of(folder), @differences)
+  @differences.count(pair => cleared.ruling(pair).choice() != @chosen.ruling(pair).choice())
+}
+
 // The other paths that differ from this one only in capitals.
 pub fn lookalikes_of(path: Str) -> List<Text> {
   (@collisions.get(lookalikes.key(path)) else []).filter(other => other != path)
@@ -60,6 +67,16 @@ pub fn choose(subject: Subject, choice: Choice?) {
 pub fn toggle(subject: Subject, choice: Choice) {
   choose(subject, if ruling(subject) == :own(choice) { none } else { choice })
 }
+
+pub fn clear_exceptions(folder: Text) {
+  change(it => it.choices.clear_inside(@facing.names_of(folder), @differences))
+}
+
+pub fn reject(guess: Pair) {
+  if guess.paths() is [left, right] { change(it => it.rejected.push((left, right))) }
+}
+
+pub fn restore_guesses() { change(it => it.rejected.clear()) }
 
 pub fn undo_last() {
   var decisions = copy @saved.value

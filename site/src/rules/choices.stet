@@ -46,6 +46,16 @@ pub fn Choices.set_folder(edit self, folder: Text, choice: Choice?) {
   set(edit @on_folders, folder, choice)
 }
 
+// Takes back the choices further down. `names` has the paths of one folder, which may have moved.
+pub fn Choices.clear_inside(edit self, names: [Text], pairs: [Pair]) {
+  @on_folders.retain(
+    (folder, _) => names.has(folder) or not names.any(name => folder.starts_with(name))
+  )
+  for pair in pairs {
+    if pair.is_in_any(names) { @set_file(pair, none) }
+  }
+}
+
 fn set<K: Key + Copy>(edit choices: Map<K, Choice>, key: K, choice: Choice?) {
   from key
 

@@ -39,11 +39,16 @@ fn moves_in(comparison: Comparison) -> List<Move> {
   moves.filter(move => moved_folders.carry(folders, move.left) != move.right)
 }
 
-pub fn Facing.pair(self, side: Side, path: Str) -> Pair? { @pairs.at(side).get(path) }
+fn Facing.pair(self, side: Side, path: Str) -> Pair? { @pairs.at(side).get(path) }
 
 // Where a side has no file, its half of the row is about the file that faces it.
 pub fn Facing.pair_in_row(self, side: Side, path: Str) -> Pair? {
   @pair(side, path) else @pair(side.other(), path)
+}
+
+// There are two if the files that face each other aren't the same one, as after a swap.
+pub fn Facing.pairs_in_row(self, path: Str) -> List<Pair> {
+  Set.of(Side.all.filter_map(side => @pair(side, path))).keys()
 }
 
 pub fn Facing.files_in(self, side: Side, folder: Str) -> Int {

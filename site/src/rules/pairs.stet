@@ -19,6 +19,10 @@ pub fn Pair.file(self, side: Side) -> read File? {
 
 pub fn Pair.paths(self) -> List<Text> { Side.all.filter_map(side => @file(side)?.path) }
 
+pub fn Pair.is_in_any(self, folders: [Text]) -> Bool {
+  @paths().any(path => folders.any(folder => path.starts_with(folder)))
+}
+
 pub fn Pair.is_identical(self) -> Bool { @left == @right }
 
 pub fn Pair.kind(self) -> Kind {

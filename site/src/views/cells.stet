@@ -26,7 +26,7 @@ view FolderCell(side: Side, row: Row, on.toggle) {
       <span
         class="twisty"
         class.open={row.is_open == true}
-        aria-hidden="true"
+        role="presentation"
         on.click={
           event.stop_propagation()
           on.toggle()

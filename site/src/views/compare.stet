@@ -4,6 +4,7 @@ import text_search
 import ../rules/pairs { Pair }
 import ../rules/paths
 import ../session
+import ./details { Details }
 import ./trees { FacingTrees }
 
 pub view Compare() {
@@ -11,6 +12,13 @@ pub view Compare() {
   var search = ""
   var shows_identical = false
   live shown = files_to_show(session.pairs, @search, @shows_identical)
+
+  // Each press goes on to the next one, and from the last to the first.
+  fn select_undecided() {
+    waiting = session.undecided.map(pair => pair.paths()[0]).sorted()
+    @selected = waiting.first_where(path => path > @selected) else waiting.first() else return
+    @search = ""
+  }
 
   <div class="row toolbar">
     <input type="search" aria-label="Find a file" placeholder="Find a file" value={edit @search}/>
@@ -31,6 +39,20 @@ pub view Compare() {
   if not @shown.is_empty() {
     <div class="workspace">
       <FacingTrees files={@shown} selected={@selected} on.select={@selected = value}/>
+      <aside class="stack" aria-label="Details" tabindex="-1">
+        if @selected != paths.top {
+          <button class="link back" on.click={@selected = paths.top}>"Back to everything"</button>
+        }
+        <Details path={@selected}/>
+        if not session.undecided.is_empty() {
+          <button class="small" on.click={select_undecided()}>"Go to an undecided file"</button>
+        }
+        if not session.rejected.is_empty() {
+          <button class="small" on.click={session.restore_guesses()}>
+            "Restore {session.rejected.size.with_noun("rejected guess", "rejected guesses")}"
+          </button>
+        }
+      </aside>
     </div>
   } else if @search.is_blank() {
     <p class="empty">"The two folders are the same, going by their paths, sizes and dates."</p>

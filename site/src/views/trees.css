@@ -3,7 +3,7 @@
   container-type: inline-size;
   display: flex;
   flex-direction: column;
-  max-height: max(24rem, calc(100dvh - 11rem));
+  max-height: var(--pane-height);
   overflow: hidden;
   background: var(--card);
   border: 1px solid var(--border);

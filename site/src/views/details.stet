@@ -1,0 +1,133 @@
+// The panel beside the trees, which explains the selected row and offers every choice for it.
+import ../rules/choices { Choice, Ruling }
+import ../rules/pairs { Evidence, Pair }
+import ../rules/paths
+import ../rules/sides { Side }
+import ../session { Subject }
+import ../sources
+import ../words
+
+pub view Details(path: Text) {
+  <h2>
+    if path == paths.top { "Everything" } else { {paths.name(path)} }
+  </h2>
+  for other in session.lookalikes_of(path) {
+    <p>
+      <span class="flag">"Aa"</span>
+      " This may collide with {other}, which differs only in capitals."
+    </p>
+  }
+  if paths.is_folder(path) {
+    <FolderDetails folder={path}/>
+  } else {
+    for i, pair in session.facing.pairs_in_row(path) key i { <FileDetails pair={pair}/> }
+  }
+}
+
+view FolderDetails(folder: Text) {
+  live exceptions = session.exceptions_in(folder)
+
+  <div class="stack subject">
+    if folder == paths.top {
+      <p class="muted">
+        "Pick a winner for the whole project. "
+        "Then tick any folder or file in the trees to make an exception."
+      </p>
+    }
+    for side in Side.all {
+      if session.facing.twin(side, folder) is some(twin) {
+        <p class="muted">
+          "This folder has probably moved. On {sources.names.at(side.other())}, it's {twin}"
+        </p>
+      }
+    }
+    <Options subject={:folder(folder)}/>
+    if @exceptions > 0 {
+      <button class="small" on.click={session.clear_exceptions(folder)}>
+        "Clear the exceptions for {words.files(@exceptions)}"
+      </button>
+    }
+  </div>
+}
+
+view FileDetails(pair: Pair) {
+  <div class="stack subject">
+    for side in Side.all {
+      <div class="version {side.name}">
+        <strong>{sources.names.at(side)}</strong>
+        if pair.file(side) is some(file) {
+          <span class="tag">{words.difference(pair, side)}</span>
+          <p>{file.path}</p>
+          <small class="muted">
+            "{file.stamp.size.with_noun("byte", "bytes")} · {words.date(file.stamp.modified)}"
+          </small>
+        } else {
+          <p class="muted">"Not there"</p>
+        }
+      </div>
+    }
+    if pair.evidence is some(evidence) and reason_for_guess(evidence) is some(reason) {
+      <p class="muted">
+        "These are probably one file, since {reason}. "
+        <button class="link" on.click={session.reject(pair)}>"They're different files"</button>
+      </p>
+    }
+    if not pair.is_identical() { <Options subject={:file(pair)}/> }
+  </div>
+}
+
+table reason_for_guess(evidence: Evidence) -> Str? {
+  :same_path     => none
+  :size_and_date => "they have the same size and date"
+  :name_and_size => "they have the same name and size"
+  :moved_folder  => "they have the same place in a folder that moved"
+}
+
+view Options(subject: Subject) {
+  live ruling = session.ruling(subject)
+
+  <div class="options" role="group" aria-label="Winner">
+    for i, choice in [Choice.wins(:left), Choice.wins(:right), Choice.both] key i {
+      <button
+        class="plain option"
+        class.left={choice == :wins(:left)}
+        class.right={choice == :wins(:right)}
+        class.both={choice is :both}
+        class.applies={@ruling.choice() == choice}
+        aria-pressed={@ruling == :own(choice)}
+        on.click={session.toggle(subject, choice)}
+      >
+        <strong>
+          if choice is :wins(side) { "{sources.names.at(side)} wins" } else { "Keep both" }
+        </strong>
+        <small>{consequence(subject, choice)}</small>
+      </button>
+    }
+  </div>
+  <small class="muted ruling">{origin(@ruling)}</small>
+}
+
+fn consequence(subject: Subject, choice: Choice) -> Text {
+  :wins(winner) = choice else return "Each side gets what it lacks."
+  loser = sources.names.at(winner.other())
+  :file(pair) = subject else return "{loser} is made to match, deletions included."
+  match pair.kind() {
+    :identical => "Nothing changes."
+    :only(side) if side == winner => "It's copied to {loser}."
+    :only(_) => "It's deleted from {loser}."
+    :edited => "The version on {loser} is replaced."
+    :renamed => "It's renamed on {loser}."
+    :moved => "It's moved on {loser}."
+    :moved_and_edited => "The version on {loser} is moved and replaced."
+  }
+}
+
+fn origin(ruling: Ruling) -> Text {
+  match ruling {
+    :own(_) => "You chose this here. Press it again to take it back."
+    :inherited(_, folder) if folder == paths.top => "This follows your choice for everything."
+    :inherited(_, folder) => "This follows your choice for {folder}"
+    :disputed => "Your choices for its two places disagree, so it needs one of its own."
+    :undecided => "What has no choice is left as it is."
+  }
+}

@@ -1,0 +1,58 @@
+import test_tabs { BrowserTab, css, open_tab }
+
+with test_tabs
+
+fn select(tab: BrowserTab, path: Str) {
+  tab.type("Find a file", path)
+  tab.click(css("[data-path='{path}'] .cell.left .entry"))
+}
+
+test "a file's details give both versions, and say what each choice would do" {
+  tab = open_tab("/")
+  select(tab, "budget.xlsx")
+  expect tab.texts(css(".version small"))
+    == ["18,220 bytes · 2026-11-03 16:45", "19,476 bytes · 2026-12-15 10:32"]
+  select(tab, "notes/interview.txt")
+  expect tab.texts(css(".option small"))[..2]
+    == ["It's deleted from Shared drive.", "It's copied to Laptop."]
+}
+
+test "a wrong guess can be rejected, and restored" {
+  tab = open_tab("/")
+  select(tab, "admin/contract.pdf")
+  tab.click("They're different files")
+  expect tab.texts(css(".entry .tag")) == ["only here"]
+  expect tab.is_visible("0 of 16 differences settled")
+  tab.click("Restore 1 rejected guess")
+  expect tab.texts(css(".entry .tag")) == ["moved", "moved"]
+}
+
+test "a folder's exceptions are counted, and cleared without touching others" {
+  tab = open_tab("/")
+  tab.click("Laptop wins admin/contract.pdf")
+  tab.click("Laptop wins chapters/")
+  tab.click("Shared drive wins chapters/02-harbor.md")
+  select(tab, "chapters/")
+  tab.click("Clear the exceptions for 1 file")
+  select(tab, "chapters/02-harbor.md")
+  expect tab.is_visible("This follows your choice for chapters/")
+  expect tab.is_visible("4 of 15 differences settled")
+}
+
+test "every difference can be settled by going from one undecided file to the next" {
+  tab = open_tab("/")
+  for _ in 0..15 {
+    tab.click("Go to an undecided file")
+    tab.click(css(".subject:nth-child(1 of .subject:not(:has(.applies))) .option.both"))
+  }
+
+  expect tab.is_visible("15 of 15 differences settled")
+    and not tab.is_visible("Go to an undecided file")
+}
+
+test "the keyboard selects a row" {
+  tab = open_tab("/")
+  tab.press_in(css("[role=tree]"), "down")
+  tab.press("enter")
+  expect tab.texts(css("aside h2")) == ["contract.pdf"]
+}
