@@ -31,3 +31,16 @@ html, body { background: var(--paper) }
 .tag, .flag { flex: none; padding: 0 0.4rem; font-size: 0.72rem; font-weight: 500; line-height: 1.125rem; border-radius: 0.3rem }
 .tag { color: var(--muted-foreground); background: color-mix(in srgb, currentColor 12%, transparent) }
 .flag { font-weight: 700; color: #4a3200; background: #fbd560 }
+.tag.sided { color: var(--side) }
+
+.panel {
+  --gap: 0.625rem;
+  min-width: 0;
+  padding: 0.875rem 1rem 1rem;
+  overflow-wrap: anywhere;
+  background: var(--card);
+  border: 1px solid var(--border);
+  border-radius: var(--radius);
+}
+
+.panel h2 { margin: 0; font-size: 1.15rem }

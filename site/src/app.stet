@@ -3,11 +3,13 @@ import widgets/tabs
 import widgets/tooltips
 import ./sources
 import ./views/compare { Compare }
+import ./views/final_tree { FinalTree }
 import ./views/listings { Listings }
 
-table Stage | title: Str {
-  listings  | "Listings"
-  compare   | "Compare"
+table Stage  | title: Str {
+  listings   | "Listings"
+  compare    | "Compare"
+  final_tree | "Final tree"
 }
 
 view Page() {
@@ -35,6 +37,7 @@ view Page() {
             "This needs two listings that can be read in full."
           </p>
           :compare => <Compare/>
+          :final_tree => <FinalTree/>
         }
       </tabs.Panel>
     </main>

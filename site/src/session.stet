@@ -8,6 +8,7 @@ import ./rules/lookalikes
 import ./rules/matching { Guess }
 import ./rules/names { Casing }
 import ./rules/pairs { Pair }
+import ./rules/settlement
 import ./sources
 
 data Decisions {
@@ -34,6 +35,7 @@ pub live facing = Facing(@comparison)
 pub live pairs = @comparison.pairs
 pub live differences = @pairs.filter(pair => not pair.is_identical())
 pub live undecided = @differences.filter(pair => @chosen.ruling(pair).choice() is none)
+pub live settled = settlement.settle(@pairs, @chosen, @saved.value.casing, sources.tags)
 pub live collisions = lookalikes.groups(sources.files.left.keys() + sources.files.right.keys())
 
 pub fn ruling(subject: Subject) -> Ruling {
@@ -77,6 +79,8 @@ pub fn reject(guess: Pair) {
 }
 
 pub fn restore_guesses() { change(it => it.rejected.clear()) }
+
+pub fn set_casing(casing: Casing) { change(it => it.casing = casing) }
 
 pub fn undo_last() {
   var decisions = copy @saved.value

@@ -3,6 +3,7 @@ import json { Json }
 import storage
 import ./example
 import ./rules/listing
+import ./rules/names { as_tag }
 import ./rules/sides { Side, Sided }
 
 data Texts { left: Text, right: Text }
@@ -21,6 +22,7 @@ live saved_names = storage.slot("names", usual_names)
 pub live texts = Sided.by(side => copy @saved_texts.value.at(side))
 pub live typed_names = Sided.by(side => copy @saved_names.value.at(side))
 pub live names = distinct_names(@typed_names)
+pub live tags = Sided.by(side => as_tag(@names.at(side)))
 pub live is_example = @saved_texts.value == examples
 
 pub live listings = Sided.by(side => listing.read(@texts.at(side)))

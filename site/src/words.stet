@@ -1,10 +1,12 @@
 // How the page puts things into words.
 import printf
 import time
-import ./rules/pairs { Kind, Pair }
+import ./rules/pairs { File, Kind, Pair }
 import ./rules/sides { Side }
 
 pub fn size(bytes: Int) -> Text { printf.format_size(bytes, :decimal) }
+
+pub fn total_size(all: [File]) -> Text { size(all.sum(file => file.stamp.size)) }
 
 pub fn files(count: Int) -> Text { count.with_noun("file", "files") }
 
@@ -40,4 +42,8 @@ pub table loss(kind: Kind) -> Str {
   :renamed                     => "to rename"
   :moved                       => "to move"
   :only(_)                     => "to delete"
+}
+
+pub fn undecided(count: Int) -> Text {
+  "{count.with_noun("difference has", "differences have")} no winner yet, and will be left alone."
 }

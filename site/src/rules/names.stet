@@ -61,6 +61,12 @@ pub fn Names.alternative(self, wanted: Str, tag: Str) -> Text {
   }
 }
 
+// A folder's title, without whatever a file's name might not be allowed to have.
+pub fn as_tag(title: Str) -> Text {
+  words = unicode.split_where(title, c => not unicode.is_word_char(c)).filter(word => word != "")
+  if words.is_empty() { "other" } else { words.join(" ") }
+}
+
 fn tagged(path: Str, tag: Str) -> Text {
   match paths.name(path).cut_last('.') {
     (stem, some(extension)) if stem != "" => "{paths.parent(path)}{stem} ({tag}).{extension}"

@@ -25,3 +25,7 @@ test "an alternative tags the name that's in the way" {
   expect names.alternative("notes/a.txt", "L") == "notes (L)/a.txt"
   expect names.alternative("free", "L") == "free"
 }
+
+test "a tag can't add a folder to a path" {
+  expect as_tag("Z:/Zoë/..") == "Z Zoë" and as_tag("//") == "other"
+}

@@ -7,17 +7,7 @@
   align-items: start;
 }
 
-aside {
-  --gap: 0.625rem;
-  max-height: var(--pane-height);
-  padding: 0.75rem 1rem 1rem;
-  overflow: auto;
-  overflow-wrap: anywhere;
-  background: var(--card);
-  border: 1px solid var(--border);
-  border-radius: var(--radius);
-}
-
+aside { max-height: var(--pane-height); overflow: auto }
 aside > :global(*) { flex: none }
 .back { align-self: start }
 

@@ -39,7 +39,7 @@ pub view Compare() {
   if not @shown.is_empty() {
     <div class="workspace">
       <FacingTrees files={@shown} selected={@selected} on.select={@selected = value}/>
-      <aside class="stack" aria-label="Details" tabindex="-1">
+      <aside class="panel stack" aria-label="Details" tabindex="-1">
         if @selected != paths.top {
           <button class="link back" on.click={@selected = paths.top}>"Back to everything"</button>
         }

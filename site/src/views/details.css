@@ -1,4 +1,3 @@
-h2 { margin: 0; font-size: 1.15rem }
 .subject { --gap: 0.625rem }
 .subject + .subject { padding-top: 1rem; border-top: 1px solid var(--border) }
 

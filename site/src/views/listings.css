@@ -5,18 +5,7 @@
   align-items: start;
 }
 
-.source {
-  --gap: 0.75rem;
-  --code-min-height: 21rem;
-  --code-max-height: 21rem;
-  min-width: 0;
-  padding: 1rem;
-  background: var(--card);
-  border: 1px solid var(--border);
-  border-top: 4px solid var(--side);
-  border-radius: var(--radius);
-}
-
+.source { --code-min-height: 21rem; --code-max-height: 21rem; border-top: 4px solid var(--side) }
 .source .row { --gap: 0.25rem }
 .side-name { width: 12rem; font-weight: 650; color: var(--side) }
 label.button:focus-within { outline: 2px solid var(--ring) }

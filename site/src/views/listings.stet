@@ -38,7 +38,7 @@ view Source(side: Side) {
     }
   }
 
-  <section class="source stack {side.name}">
+  <section class="source panel stack {side.name}">
     <div class="row">
       <input
         class="side-name"
