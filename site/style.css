@@ -44,3 +44,12 @@ html, body { background: var(--paper) }
 }
 
 .panel h2 { margin: 0; font-size: 1.15rem }
+
+.notice { --gap: 0 0.5rem; color: var(--muted-foreground) }
+.notice p { margin: 0 }
+.lockable { --gap: 0.75rem; min-width: 0; margin: 0; padding: 0; border: 0 }
+
+@media print {
+  html, body { background: none }
+  .masthead > :not(h1), .notice { display: none }
+}

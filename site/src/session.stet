@@ -92,6 +92,11 @@ pub fn redo_last() {
   if @history.redo(edit decisions) { @saved.set(decisions) }
 }
 
+pub fn forget() {
+  @history.clear()
+  @saved.set(Decisions {})
+}
+
 fn change(make_change: fn(edit Decisions)) {
   var decisions = copy @saved.value
   make_change(edit decisions)

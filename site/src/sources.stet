@@ -23,6 +23,7 @@ pub live texts = Sided.by(side => copy @saved_texts.value.at(side))
 pub live typed_names = Sided.by(side => copy @saved_names.value.at(side))
 pub live names = distinct_names(@typed_names)
 pub live tags = Sided.by(side => as_tag(@names.at(side)))
+pub live are_blank = @texts.left.is_blank() and @texts.right.is_blank()
 pub live is_example = @saved_texts.value == examples
 
 pub live listings = Sided.by(side => listing.read(@texts.at(side)))

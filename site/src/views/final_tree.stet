@@ -2,6 +2,7 @@
 import icons { Icon }
 import extra/tree_view
 import extra/viewers/trees
+import ../progress
 import ../rules/lookalikes
 import ../rules/paths
 import ../rules/preview { Cause, Entry }
@@ -120,6 +121,7 @@ view Collisions(groups: List<List<Text>>) {
       <input
         type="checkbox"
         role="switch"
+        disabled={progress.has_begun}
         checked={session.settled.casing is :respected}
         on.change={session.set_casing(if checked { :respected } else { :ignored })}
       />

@@ -3,16 +3,26 @@ import browser
 import icons { Icon }
 import uploads
 import extra/code_view
+import ../progress
 import ../rules/listing { Listing }
 import ../rules/sides { Side }
+import ../session
 import ../sources
 import ../words
 
 const most_problems_shown = 5
 
-pub view Listings() {
+pub view Listings(on.compare) {
   <div class="listings">
     for side in Side.all { <Source side={side}/> }
+  </div>
+  <div class="row">
+    <button class="primary" disabled={not sources.are_ready} on.click={on.compare()}>
+      "Compare them"
+    </button>
+    if sources.are_blank {
+      <button class="ghost" on.click={sources.show_example()}>"Show the example"</button>
+    }
   </div>
   <Help/>
 }
@@ -23,6 +33,10 @@ view Source(side: Side) {
   live marks = marked_lines(sources.texts.at(side), @found)
 
   fn set_text(text: Text) {
+    if progress.has_begun { return }
+
+    // What she tried out on the example mustn't decide the fate of her own files.
+    if sources.is_example { session.forget() }
     @notice = ""
     sources.set_text(side, text)
   }

@@ -1,0 +1,114 @@
+import test_tabs { BrowserTab, css, open_tab }
+
+with test_tabs
+
+const next_box = ".next input"
+
+fn open_checklist() -> BrowserTab {
+  tab = open_tab("/")
+  tab.resize(1400, 1200)
+  tab.click("Laptop wins everything")
+  tab.click("Shared drive wins notes/")
+  tab.click("Checklist")
+  tab
+}
+
+test "the example's checklist" {
+  tab = open_checklist()
+  expect tab.texts(css(".wording > *")) == [
+    "Delete a file on Shared drive",
+    "Readme.md",
+    "Rename a file on Shared drive",
+    "chapters/03-untitled.md → chapters/03-lighthouse.md",
+    "Move a file on Shared drive",
+    "contract.pdf → admin/contract.pdf",
+    "Move a folder on Shared drive",
+    "photos/ → media/photos/",
+    "3 files, 13.2 MB.",
+    "Move a file to a temporary name on Shared drive",
+    "cover/back.jpg → temp-1-back.jpg",
+    "Rename a file on Shared drive",
+    "cover/front.jpg → cover/back.jpg",
+    "Move a file to its final name on Shared drive",
+    "temp-1-back.jpg → cover/front.jpg",
+    "Copy a file from Shared drive to Laptop",
+    "notes/interview.txt",
+    "Copy a file from Laptop over the one on Shared drive",
+    "budget.xlsx",
+    "The version that's replaced is the newer one.",
+    "Copy a file from Laptop over the one on Shared drive",
+    "chapters/02-harbor.md",
+    "Copy a file from Laptop over the one on Shared drive",
+    "media/photos/pier.jpg",
+    "Copy a file from Laptop to Shared drive",
+    "README.md",
+    "Copy a file from Laptop to Shared drive",
+    "chapters/04-ferries.md",
+    "Delete the listed files in a folder on Shared drive",
+    "old-drafts/",
+    "2 files, 4.9 kB. Then remove old-drafts/, which has no files left.",
+  ]
+  expect tab.texts(css(".totals li"))
+    == ["7 files moved or renamed", "6 files copied, 3.0 MB", "3 files deleted"]
+  tab.click("Copy")
+  expect (tab.copied() else "").contains(
+    "[ ] 3. Move a file on Shared drive\n    contract.pdf → admin/contract.pdf\n"
+  )
+}
+
+test "steps are ticked in order, and a reload comes back to them" {
+  tab = open_checklist()
+  expect tab.count(css(".step input:enabled")) == 1
+  for _ in 0..3 { tab.click(css(next_box)) }
+  tab.click(css(".done input:enabled"))
+  tab.reload()
+  expect tab.is_visible("2 of 14 steps done") and tab.texts(css(".next .place")) == ["3"]
+  for _ in 2..14 { tab.click(css(next_box)) }
+  expect tab.is_visible("That's all. To check your work, start over with fresh listings.")
+}
+
+test "nothing can change the checklist once it's begun, until she says that the disks haven't" {
+  tab = open_checklist()
+  tab.click(css(next_box))
+  tab.click("Listings")
+  tab.add_file("list.txt", "text/plain", "a 1 2026-01-01".bytes)
+  tab.drop_files(css(".left .drop-zone"), ["list.txt"])
+  expect tab.is_disabled("Listing of the left folder") and tab.is_visible("13 files, 16.9 MB")
+  tab.click("Compare")
+  expect tab.is_disabled("Shared drive wins everything") and tab.is_disabled("Undo")
+  tab.click("Untick every step")
+  tab.click("They are")
+  expect not tab.is_disabled("Shared drive wins everything")
+}
+
+test "choices that were tried on the example don't carry over to her own listings" {
+  tab = open_checklist()
+  tab.click(each("Paste your own listings", "Listings"))
+  tab.type("Listing of the left folder", "a 1 2026-01-01")
+  tab.type("Listing of the right folder", "b 2 2026-01-01")
+  tab.click("Compare them")
+  expect tab.is_visible("0 of 2 differences settled") and tab.is_disabled("Undo")
+}
+
+test "there's no checklist while a line can't be read" {
+  tab = open_checklist()
+  tab.click("Listings")
+  tab.type("Listing of the left folder", "a 1 2026-01-01\nprecious.txt")
+  tab.click("Checklist")
+  expect tab.is_visible("This needs two listings that can be read in full.")
+}
+
+test "starting over asks first, and the example can be brought back" {
+  tab = open_checklist()
+  tab.click(css(next_box))
+  tab.click("Start over")
+  tab.click("Cancel")
+  expect tab.is_visible("1 of 14 steps done")
+  tab.click("Start over")
+  tab.click("Clear it all")
+  expect tab.value("Listing of the left folder") == ""
+  tab.click("Show the example")
+  expect tab.value("Listing of the left folder").starts_with("README.md")
+  tab.click("Compare them")
+  expect tab.is_visible("0 of 15 differences settled")
+}

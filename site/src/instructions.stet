@@ -1,0 +1,63 @@
+// A checklist's steps in words, for the screen and for copying.
+import ./rules/paths
+import ./rules/sides { Sided }
+import ./rules/steps { Phase, Step }
+import ./words
+
+pub table heading(phase: Phase) -> Str {
+  :clearing => "Clear the way"
+  :moving   => "Move and rename"
+  :copying  => "Copy across"
+  :deleting => "Delete what's left"
+}
+
+pub fn command(step: Step, names: Sided<Text>) -> Text {
+  here = names.at(step.side)
+  there = names.at(step.side.other())
+  thing = if step.load.is_folder() { "folder" } else { "file" }
+  is_rename = paths.parent(step.load.from) == paths.parent(step.load.to)
+  match step.verb {
+    :move if is_rename => "Rename a {thing} on {here}"
+    :move => "Move a {thing} on {here}"
+    :park => "Move a {thing} to a temporary name on {here}"
+    :unpark => "Move a {thing} to its final name on {here}"
+    :add => "Copy a {thing} from {there} to {here}"
+    :replace(_) => "Copy a {thing} from {there} over the one on {here}"
+    :delete if step.load.is_folder() => "Delete the listed files in a folder on {here}"
+    :delete => "Delete a file on {here}"
+  }
+}
+
+pub fn route(step: Step) -> Text {
+  if step.verb.is_move() { "{step.load.from} → {step.load.to}" } else { step.load.from }
+}
+
+pub fn note(step: Step) -> Text {
+  var sentences = List<Text>()
+  files = step.load.files
+  if step.load.is_folder() {
+    sentences.push("{words.files(files.size)}, {words.total_size(files)}.")
+  }
+
+  if step.verb is :replace(loser) and loser.modified > files[0].stamp.modified {
+    sentences.push("The version that's replaced is the newer one.")
+  }
+
+  for folder in step.emptied {
+    if not step.emptied.has(paths.parent(folder)) {
+      sentences.push("Then remove {folder}, which has no files left.")
+    }
+  }
+
+  sentences.join(" ")
+}
+
+pub fn as_text(all: [Step], names: Sided<Text>) -> Text {
+  var text = "Do these in order, and make any folder that's missing as you go.\n"
+  for index, step in all {
+    text.add("\n[ ] {index + 1}. {command(step, names)}\n    {route(step)}\n")
+    if note(step) != "" { text.add("    {note(step)}\n") }
+  }
+
+  text
+}

@@ -1,0 +1,32 @@
+// The checklist, and how far she has got with it.
+import crc
+import json { Json }
+import storage
+import ./instructions
+import ./rules/checklist
+import ./session
+import ./sources
+
+// The steps are only safe in order, so a count says which are done. The fingerprint keeps the ticks
+// from showing on any other checklist.
+data Ticks { count: Size = 0, fingerprint: u32 = 0 }
+Ticks is Json
+
+live saved = storage.slot("ticks", Ticks {})
+
+pub live steps = checklist.write(sources.files, session.settled)
+pub live text = instructions.as_text(@steps else [], sources.names)
+live fingerprint = crc.crc32(0, @text)
+
+pub live done = if @saved.value.count > 0 and @saved.value.fingerprint == @fingerprint {
+  @saved.value.count
+} else {
+  0
+}
+
+// Once a step is done, the listings no longer describe the disks, and a new checklist that was made
+// from them could do harm. So the listings and the choices are locked.
+pub live has_begun = @done > 0
+
+pub fn set_done(count: Size) { @saved.set(Ticks { count, fingerprint: @fingerprint }) }
+pub fn untick_all() { @saved.set(Ticks {}) }
