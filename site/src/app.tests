@@ -112,3 +112,12 @@ test "starting over asks first, and the example can be brought back" {
   tab.click("Compare them")
   expect tab.is_visible("0 of 15 differences settled")
 }
+
+test "the script that's downloaded has the checklist's steps" {
+  tab = open_checklist()
+  tab.click("Shell script")
+  tab.click("Download settle.sh")
+  text = tab.downloads()[0].text()
+  expect text.contains(`move "$right"/photos "$right"/media/photos`)
+  expect text.contains(`copy "$right"/notes/interview.txt "$left"/notes/interview.txt`)
+}

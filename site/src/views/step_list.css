@@ -3,6 +3,8 @@
 aside { position: sticky; top: 1rem }
 progress { width: 100% }
 .totals { margin: 0; padding-inline-start: 1.25rem }
+.exports { display: grid; grid-template-columns: 1fr 1fr }
+.script { --code-max-height: 50dvh; width: 56rem; max-width: calc(100vw - 2rem) }
 
 .steps { margin: 0; padding-top: 0; list-style: none }
 .steps li { margin: 0; break-inside: avoid }

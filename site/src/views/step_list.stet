@@ -1,9 +1,12 @@
 // The screen with the checklist.
 import browser
 import icons { Icon }
+import extra/code_view
+import widgets/dialog
 import widgets/toasts
 import ../instructions
 import ../progress
+import ../rules/script
 import ../rules/steps { Step }
 import ../session
 import ../sources
@@ -60,6 +63,7 @@ view StepRow(index: Size, step: Step) {
 }
 
 view Summary(all: List<Step>) {
+  var shows_script = false
   live moved = all.filter(it => it.verb is :move | :unpark).flat_map(it => it.load.files)
   live copied = all.filter(it => it.verb.is_copy()).flat_map(it => it.load.files)
   live deleted = all.filter(it => it.verb is :delete).flat_map(it => it.load.files)
@@ -97,6 +101,32 @@ view Summary(all: List<Step>) {
         <Icon name={icons.download}/>"Download"
       </button>
       <button class="small" on.click={Window.print()}><Icon name={icons.printer}/>"Print"</button>
+      <button class="small" on.click={@shows_script = true}>
+        <Icon name={icons.terminal}/>"Shell script"
+      </button>
     </div>
+    if @shows_script { <Script all={all} on.close={@shows_script = false}/> }
   </aside>
+}
+
+view Script(all: List<Step>, on.close) {
+  live text = script.write(all, sources.names)
+
+  <dialog.Dialog class="script" aria-label="Shell script" on.close={on.close()}>
+    <div class="stack">
+      <h2>"The checklist as a script"</h2>
+      <p>
+        "Run it once, as " <code>"sh settle.sh FIRST SECOND"</code> ", where FIRST is the folder "
+        "on {sources.names.left} and SECOND is the one on {sources.names.right}. "
+        "What it deletes doesn't go to the trash."
+      </p>
+      <code_view.Code text={@text} title="settle.sh"/>
+      <div class="row">
+        <button class="primary" on.click={Files.download(File([@text], "settle.sh"))}>
+          "Download settle.sh"
+        </button>
+        <button on.click={on.close()}>"Close"</button>
+      </div>
+    </div>
+  </dialog.Dialog>
 }

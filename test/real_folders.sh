@@ -1,0 +1,50 @@
+#!/bin/sh
+# Lists two real folders with the command that the page suggests, and settles them with its script.
+set -eu
+
+work=$(mktemp -d)
+trap 'rm -rf "$work"' EXIT
+left="$work/my laptop" right="$work/drive"
+
+put() {
+  mkdir -p "${1%/*}"
+  printf %s "$2" > "$1"
+  touch -d '2026-03-04 09:05:07' "$1"
+}
+
+# Each text has its own length, so that sizes tell the files apart.
+make_folders() {
+  rm -rf "$left" "$right"
+  put "$left/a" 1;                        put "$right/b" 1
+  put "$left/b" 22;                       put "$right/a" 22
+  put "$left/new/deep/one" 333;           put "$right/old/one" 333
+  put "$left/new/deep/two" 4444;          put "$right/old/two" 4444
+  put "$left/edited" 55555;               put "$right/edited" 666666
+  put "$left/was a folder" 7777777;       put "$right/was a folder/x" 88888888
+  put "$left/-rf it's \$HOME *" 999999999
+  put "$right/theirs/é" 0000000000
+}
+
+list() { (cd "$1" && TZ=UTC find . -type f -printf '%p\t%s\t%T+Z\n'); }
+
+# The texts go to Stet and back in hex, which needs no quoting.
+as_stet() { echo "(codec.from_hex(\"$(list "$1" | basenc --base16 -w0)\") else []).utf8_lossy()"; }
+
+make_folders
+stet eval site/src/rules/script.stet -v \
+  "codec.hex(script_for($(as_stet "$left"), $(as_stet "$right")).bytes)" |
+  sed -n 's/.*=> "\([0-9a-f]*\)"$/\1/p' | tr a-f A-F | basenc --base16 -d > "$work/settle.sh"
+
+cp -a "$left" "$work/expected"
+cp -a "$right/theirs" "$work/expected"
+sh "$work/settle.sh" "$left" "$right"
+diff -r "$work/expected" "$left"
+diff -r "$work/expected" "$right"
+
+# A file that has been saved since the listings were made stops the script, and survives.
+for surprise in edited "was a folder/x" "-rf it's \$HOME *"; do
+  make_folders
+  put "$right/$surprise" "written just now"
+  if sh "$work/settle.sh" "$left" "$right"; then exit 1; fi
+  [ "$(cat "$right/$surprise")" = "written just now" ]
+done
