@@ -6,7 +6,14 @@ import ./rules/sides { Side }
 
 pub fn size(bytes: Int) -> Text { printf.format_size(bytes, :decimal) }
 
-pub fn total_size(all: [File]) -> Text { size(all.sum(file => file.stamp.size)) }
+pub fn total_size(all: [File]) -> Text {
+  var total = 0
+  for file in all {
+    total = total.checked_add(file.stamp.size) else return "over 9 EB"
+  }
+
+  size(total)
+}
 
 pub fn files(count: Int) -> Text { count.with_noun("file", "files") }
 

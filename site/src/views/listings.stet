@@ -5,6 +5,7 @@ import uploads
 import extra/code_view
 import ../progress
 import ../rules/listing { Listing }
+import ../rules/pairs
 import ../rules/sides { Side }
 import ../session
 import ../sources
@@ -136,9 +137,10 @@ fn line_for(file: File) -> Text {
 view Report(found: Listing) {
   <div class="report" role="status">
     if found.is_ready() {
+      listed = found.files.map((path, stamp) => pairs.File { path, stamp })
       <p>
         <span class="status success">
-          "{words.files(found.files.size)}, {words.size(found.files.values().sum(it => it.size))}"
+          "{words.files(found.files.size)}, {words.total_size(listed)}"
         </span>
         if found.root != "" { <span class="muted">" in {found.root}"</span> }
       </p>

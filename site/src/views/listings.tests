@@ -30,3 +30,10 @@ test "a listing can be dropped as a file, if it's text" {
   expect tab.value(left_field) == "a 1 2026-01-01"
   expect tab.is_visible("That file isn't UTF-8 text.")
 }
+
+test "absurd sizes don't break the total" {
+  tab = open_tab("/")
+  tab.click("Paste your own listings")
+  tab.paste(left_field, List.filled_by(200, i => "a{i} 72057594037927930 2026-01-01").join("\n"))
+  expect tab.is_visible("200 files, over 9 EB")
+}
