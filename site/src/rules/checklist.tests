@@ -90,3 +90,10 @@ test "so does a folder that moves into itself" {
 test "folders that differ in capitals are removed once both are empty" {
   expect written("f=1 g=2", "X/f=1 x/g=2") == ["right: move X/f f", "right: move x/g g -X/ -x/"]
 }
+
+test "there's no checklist if two kept files were given one name" {
+  files = folders("a=1", "a=2")
+  var broken = settled(files, [("", :both)])
+  for edit kept in broken.kept { kept.path = "a" }
+  expect write(files, broken) is none
+}
