@@ -8,7 +8,9 @@ import ./rules/lookalikes
 import ./rules/matching { Guess }
 import ./rules/names { Casing }
 import ./rules/pairs { Pair }
+import ./rules/paths
 import ./rules/settlement
+import ./rules/sides { Sided }
 import ./sources
 
 data Decisions {
@@ -35,6 +37,10 @@ pub live facing = Facing(@comparison)
 pub live pairs = @comparison.pairs
 pub live differences = @pairs.filter(pair => not pair.is_identical())
 pub live undecided = @differences.filter(pair => @chosen.ruling(pair).choice() is none)
+
+pub live undecided_by_folder =
+  Sided.by(side => paths.count_by_folder(@undecided.filter_map(pair => pair.file(side)?.path)))
+
 pub live settled = settlement.settle(@pairs, @chosen, @saved.value.casing, sources.tags)
 pub live collisions = lookalikes.groups(sources.files.left.keys() + sources.files.right.keys())
 
@@ -50,6 +56,16 @@ pub fn exceptions_in(folder: Text) -> Int {
   var cleared = copy @chosen
   cleared.clear_inside(@facing.names_of(folder), @differences)
   @differences.count(pair => cleared.ruling(pair).choice() != @chosen.ruling(pair).choice())
+}
+
+// The files in a folder that have a newer side, and no choice of their own.
+pub fn edited_in(folder: Text) -> List<Pair> {
+  folder_names = @facing.names_of(folder)
+  @differences.filter(
+    pair => pair.newer_side() is not none
+      and pair.is_in_any(folder_names)
+      and @chosen.ruling(pair) is not :own(_)
+  )
 }
 
 // The other paths that differ from this one only in capitals.
@@ -68,6 +84,14 @@ pub fn choose(subject: Subject, choice: Choice?) {
 // Making the same choice again takes it back.
 pub fn toggle(subject: Subject, choice: Choice) {
   choose(subject, if ruling(subject) == :own(choice) { none } else { choice })
+}
+
+pub fn choose_newer(folder: Text) {
+  change(
+    it => for pair in edited_in(folder) {
+      it.choices.set_file(pair, pair.newer_side().map(side => Choice.wins(side)))
+    }
+  )
 }
 
 pub fn clear_exceptions(folder: Text) {

@@ -37,6 +37,10 @@ view FolderCell(side: Side, row: Row, on.toggle) {
       <Icon name={icons.folder}/>
       <Name row={row}/>
       if session.facing.twin(side, row.id) is not none { <span class="tag">"folder moved"</span> }
+      if row.is_open == false
+          and session.undecided_by_folder.at(side).get(row.id) is some(waiting) {
+        <span class="tag">"{waiting.with_commas()} undecided"</span>
+      }
       <span class="facts">{words.files(count)}</span>
     }
   </div>

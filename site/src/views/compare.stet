@@ -5,7 +5,7 @@ import ../rules/pairs { Pair }
 import ../rules/paths
 import ../session
 import ./details { Details }
-import ./trees { FacingTrees }
+import ./facing_trees { FacingTrees, starts_open }
 
 pub view Compare() {
   var selected: Text = paths.top
@@ -38,7 +38,13 @@ pub view Compare() {
   </div>
   if not @shown.is_empty() {
     <div class="workspace">
-      <FacingTrees files={@shown} selected={@selected} on.select={@selected = value}/>
+      // The key opens a large tree's folders once a search has narrowed it down.
+      <FacingTrees
+        key={starts_open(@shown.size)}
+        files={@shown}
+        selected={@selected}
+        on.select={@selected = value}
+      />
       <aside class="panel stack" aria-label="Details" tabindex="-1">
         if @selected != paths.top {
           <button class="link back" on.click={@selected = paths.top}>"Back to everything"</button>

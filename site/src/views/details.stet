@@ -26,6 +26,7 @@ pub view Details(path: Text) {
 
 view FolderDetails(folder: Text) {
   live exceptions = session.exceptions_in(folder)
+  live edited = session.edited_in(folder).size
 
   <div class="stack subject">
     if folder == paths.top {
@@ -42,6 +43,11 @@ view FolderDetails(folder: Text) {
       }
     }
     <Options subject={:folder(folder)}/>
+    if @edited > 0 {
+      <button class="small" on.click={session.choose_newer(folder)}>
+        "Pick the newer side for {words.files(@edited)}"
+      </button>
+    }
     if @exceptions > 0 {
       <button class="small" on.click={session.clear_exceptions(folder)}>
         "Clear the exceptions for {words.files(@exceptions)}"

@@ -56,3 +56,15 @@ test "the keyboard selects a row" {
   tab.press("enter")
   expect tab.texts(css("aside h2")) == ["contract.pdf"]
 }
+
+test "the newer side can be picked for every edited file that has no choice of its own" {
+  tab = open_tab("/")
+  tab.click("Shared drive wins chapters/02-harbor.md")
+  tab.click("Pick the newer side for 2 files")
+  tab.click("Final tree")
+  expect tab.texts(css(".losses li > *")) == [
+    "chapters/02-harbor.md", "replaced by an older version on Laptop",
+    "budget.xlsx", "replaced on Laptop",
+    "photos/pier.jpg", "replaced on Shared drive",
+  ]
+}

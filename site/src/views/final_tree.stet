@@ -9,8 +9,7 @@ import ../rules/preview { Cause, Entry }
 import ../session
 import ../sources
 import ../words
-
-const most_files_open = 300
+import ./facing_trees { starts_open }
 
 pub view FinalTree() {
   live entries = preview.final_tree(session.settled)
@@ -36,7 +35,7 @@ pub view FinalTree() {
 }
 
 view Outline(entries: Map<Text, Entry>, flagged: Set<Text>) {
-  live outline = trees.from_paths(entries.keys(), starts_open: entries.size <= most_files_open)
+  live outline = trees.from_paths(entries.keys(), starts_open: starts_open(entries.size))
   live tree = tree_view.tree(@outline)
 
   <tree_view.Rows tree={@tree} label="The final tree" class="final">

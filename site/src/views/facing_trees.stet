@@ -10,11 +10,11 @@ import ../words
 import ./cells { Cell }
 import ./picks { Pick }
 
-// With more files than this, the folders start closed, for an overview.
-pub const most_files_open = 300
+// A large tree starts with its folders closed, for an overview.
+pub fn starts_open(file_count: Int) -> Bool { file_count <= 300 }
 
 pub view FacingTrees(files: List<Text>, selected: Text, on.select: Text) {
-  live outline = trees.from_paths(files, starts_open: files.size <= most_files_open)
+  live outline = trees.from_paths(files, starts_open: starts_open(files.size))
   live tree = tree_view.tree(
     @outline,
     selected: selected,
