@@ -113,11 +113,13 @@ test "starting over asks first, and the example can be brought back" {
   expect tab.is_visible("0 of 15 differences settled")
 }
 
-test "the script that's downloaded has the checklist's steps" {
+test "the script that's downloaded has the steps that are left" {
   tab = open_checklist()
+  tab.click(css(next_box))
   tab.click("Shell script")
   tab.click("Download settle.sh")
   text = tab.downloads()[0].text()
+  expect not text.contains("Readme.md") and text.contains("echo Step 2\ncheck")
   expect text.contains(`move "$right"/photos "$right"/media/photos`)
   expect text.contains(`copy "$right"/notes/interview.txt "$left"/notes/interview.txt`)
 }

@@ -5,7 +5,8 @@ import ./steps { Step }
 
 const preamble: Str = embed "script_preamble.sh"
 
-pub fn write(all: [Step], names: Sided<Text>) -> Text {
+// It leaves out the first `done` steps, which she has done by hand.
+pub fn write(all: [Step], names: Sided<Text>, done: Size = 0) -> Text {
   usage = "give the two folders, first the one on {names.left} and then the one on {names.right}."
   var lines: List<Text> = [
     preamble,
@@ -13,7 +14,7 @@ pub fn write(all: [Step], names: Sided<Text>) -> Text {
     `left=$1 right=$2`,
   ]
 
-  for index, step in all { lines += ["", "echo Step {index + 1}"] + commands(step) }
+  for index, step in all[done..] { lines += ["", "echo Step {done + index + 1}"] + commands(step) }
   lines.join("\n") + "\n\necho Done.\n"
 }
 

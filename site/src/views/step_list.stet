@@ -110,7 +110,7 @@ view Summary(all: List<Step>) {
 }
 
 view Script(all: List<Step>, on.close) {
-  live text = script.write(all, sources.names)
+  live text = script.write(all, sources.names, done: progress.done)
 
   <dialog.Dialog class="script" aria-label="Shell script" on.close={on.close()}>
     <div class="stack">
@@ -118,7 +118,7 @@ view Script(all: List<Step>, on.close) {
       <p>
         "Run it once, as " <code>"sh settle.sh FIRST SECOND"</code> ", where FIRST is the folder "
         "on {sources.names.left} and SECOND is the one on {sources.names.right}. "
-        "What it deletes doesn't go to the trash."
+        "It skips the steps that you've ticked. What it deletes doesn't go to the trash."
       </p>
       <code_view.Code text={@text} title="settle.sh"/>
       <div class="row">
