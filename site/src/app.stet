@@ -11,11 +11,11 @@ import ./views/listings { Listings }
 import ./views/notices { Notice, StartOver }
 import ./views/step_list { Checklist }
 
-table Stage  | title: Str {
-  listings   | "Listings"
-  compare    | "Compare"
-  final_tree | "Final tree"
-  checklist  | "Checklist"
+table Stage  | title: Str   | hint: Str {
+  listings   | "Listings"   | "Paste a listing of each folder. Nothing leaves this browser."
+  compare    | "Compare"    | "Tick the side that wins. Ribbons join what probably moved."
+  final_tree | "Final tree" | "This is how the folders will be once the checklist is done."
+  checklist  | "Checklist"  | "No step here overwrites a file that you chose to keep."
 }
 
 fn first_stage() -> Stage {
@@ -43,9 +43,20 @@ view Page() {
     </header>
     <main>
       <tabs.Panel id="stages" class="stack screen">
-        <Notice on.started_over={@stage = :listings}/>
+        <div class="row guidance">
+          <Notice hint={@stage.hint} on.started_over={@stage = :listings}/>
+          if Stage.all.get(Int(@stage) + 1) is some(next) {
+            <button
+              class="primary small end"
+              disabled={not sources.are_ready}
+              on.click={@stage = next}
+            >
+              "Next: {next.title}"
+            </button>
+          }
+        </div>
         match @stage {
-          :listings => <Lockable><Listings on.compare={@stage = :compare}/></Lockable>
+          :listings => <Lockable><Listings/></Lockable>
           _ if not sources.are_ready => <p class="empty">
             "This needs two listings that can be read in full."
           </p>

@@ -13,11 +13,18 @@ fn open_checklist() -> BrowserTab {
   tab
 }
 
+fn paste_over(tab: BrowserTab, side: Str, listing: Str) {
+  field = "Listing of the {side} folder"
+  tab.type(field, "")
+  tab.paste(field, listing)
+}
+
 test "the example's checklist" {
   tab = open_checklist()
   expect tab.texts(css(".wording > *")) == [
     "Delete a file on Shared drive",
     "Readme.md",
+    "This goes first, as it's in a later step's way.",
     "Rename a file on Shared drive",
     "chapters/03-untitled.md → chapters/03-lighthouse.md",
     "Move a file on Shared drive",
@@ -84,16 +91,16 @@ test "nothing can change the checklist once it's begun, until she says that the 
 test "choices that were tried on the example don't carry over to her own listings" {
   tab = open_checklist()
   tab.click(each("Paste your own listings", "Listings"))
-  tab.type("Listing of the left folder", "a 1 2026-01-01")
-  tab.type("Listing of the right folder", "b 2 2026-01-01")
-  tab.click("Compare them")
+  paste_over(tab, "left", "a 1 2026-01-01")
+  paste_over(tab, "right", "b 2 2026-01-01")
+  tab.click("Next: Compare")
   expect tab.is_visible("0 of 2 differences settled") and tab.is_disabled("Undo")
 }
 
 test "there's no checklist while a line can't be read" {
   tab = open_checklist()
   tab.click("Listings")
-  tab.type("Listing of the left folder", "a 1 2026-01-01\nprecious.txt")
+  paste_over(tab, "left", "a 1 2026-01-01\nprecious.txt")
   tab.click("Checklist")
   expect tab.is_visible("This needs two listings that can be read in full.")
 }
@@ -109,7 +116,7 @@ test "starting over asks first, and the example can be brought back" {
   expect tab.value("Listing of the left folder") == ""
   tab.click("Show the example")
   expect tab.value("Listing of the left folder").starts_with("README.md")
-  tab.click("Compare them")
+  tab.click("Next: Compare")
   expect tab.is_visible("0 of 15 differences settled")
 }
 
@@ -122,4 +129,19 @@ test "the script that's downloaded has the steps that are left" {
   expect not text.contains("Readme.md") and text.contains("echo Step 2\ncheck")
   expect text.contains(`move "$right"/photos "$right"/media/photos`)
   expect text.contains(`copy "$right"/notes/interview.txt "$left"/notes/interview.txt`)
+}
+
+test "every screen fits a phone, and leads to the next" {
+  tab = open_tab("/")
+  tab.resize(390, 800)
+  tab.click(css(".option.both"))
+  for button in ["Listings", "Next: Compare", "Next: Final tree", "Next: Checklist"] {
+    tab.click(button)
+    expect not tab.overflows_horizontally(css("html"))
+  }
+}
+
+test "clicking and typing at random breaks nothing" {
+  set_time_limit(120s)
+  open_tab("/").run_random_steps(60)
 }

@@ -39,6 +39,10 @@ pub fn note(step: Step) -> Text {
     sentences.push("{words.files(files.size)}, {words.total_size(files)}.")
   }
 
+  if step.phase is :clearing {
+    sentences.push("This goes first, as it's in a later step's way.")
+  }
+
   if step.verb is :replace(loser) and loser.modified > files[0].stamp.modified {
     sentences.push("The version that's replaced is the newer one.")
   }

@@ -14,7 +14,10 @@ pub fn write(all: [Step], names: Sided<Text>, done: Size = 0) -> Text {
     `left=$1 right=$2`,
   ]
 
-  for index, step in all[done..] { lines += ["", "echo Step {done + index + 1}"] + commands(step) }
+  for index, step in all[done..] {
+    lines += ["", "echo Step {done + index + 1}"] + commands(step)
+  }
+
   lines.join("\n") + "\n\necho Done.\n"
 }
 

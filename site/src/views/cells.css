@@ -27,11 +27,25 @@
   background: repeating-linear-gradient(135deg, transparent 0 4px, color-mix(in srgb, var(--border) 45%, transparent) 4px 4.95px);
 }
 
-.twisty { display: grid; flex: none; place-items: center; width: 1rem; height: 100%; cursor: pointer }
+.twisty {
+  display: grid;
+  flex: none;
+  place-items: center;
+  width: 1rem;
+  height: 100%;
+  cursor: pointer;
+}
+
 .twisty.open :global(svg) { rotate: 90deg }
 .name { overflow: hidden; text-overflow: ellipsis }
 
-.facts { margin-inline-start: auto; font-size: 0.75rem; font-variant-numeric: tabular-nums; color: var(--muted-foreground) }
+.facts {
+  margin-inline-start: auto;
+  font-size: 0.75rem;
+  font-variant-numeric: tabular-nums;
+  color: var(--muted-foreground);
+}
+
 .date { margin-inline-start: 0.5rem }
 
 @container (width < 62rem) {
@@ -39,6 +53,12 @@
 }
 
 @container (width < 42rem) {
-  .entry { --indent: calc(var(--depth) * 0.5rem); gap: 0.2rem; padding-inline: calc(var(--indent) + 0.75rem) 0; font-size: 0.8125rem }
+  .entry {
+    --indent: calc(var(--depth) * 0.5rem);
+    gap: 0.2rem;
+    padding-inline: calc(var(--indent) + 0.75rem) 0;
+    font-size: 0.8125rem;
+  }
+
   .facts, .entry .tag, .entry > :global(svg) { display: none }
 }

@@ -42,7 +42,7 @@ test "a large tree starts closed, counts what's undecided, and opens for a searc
   many = List.filled_by(400, i => "src/file{i}.c 1 2026-01-01").join("\n")
   tab.paste("Listing of the left folder", many)
   tab.paste("Listing of the right folder", "src/file0.c 1 2026-01-01\nsrc/x 2 2026-01-01")
-  tab.click("Compare them")
+  tab.click("Next: Compare")
   expect tab.texts(css(".entry .tag")) == ["399 undecided", "1 undecided"]
   tab.type("Find a file", "file399")
   expect tab.texts(css(".left .name")) == ["src", "file399.c"]

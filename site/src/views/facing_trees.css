@@ -21,7 +21,11 @@
 }
 
 .pair[role="treeitem"]:hover { background: color-mix(in srgb, var(--foreground) 4%, transparent) }
-.pair[role="treeitem"][aria-selected="true"] { background: color-mix(in srgb, var(--both) 12%, transparent) }
+
+.pair[role="treeitem"][aria-selected="true"] {
+  background: color-mix(in srgb, var(--both) 12%, transparent);
+}
+
 .rows:focus-visible .current { outline: 2px solid var(--ring); outline-offset: -2px }
 
 .heading {
@@ -39,7 +43,14 @@
 .right .everything { order: -1; flex-direction: row-reverse }
 .side h2 { margin: 0; font-size: 1.15rem; color: var(--side); overflow-wrap: anywhere }
 
-.gutter { position: relative; z-index: 1; width: 100%; height: var(--row); overflow: visible; pointer-events: none }
+.gutter {
+  position: relative;
+  z-index: 1;
+  width: 100%;
+  height: var(--row);
+  overflow: visible;
+  pointer-events: none;
+}
 
 .gutter path {
   fill: none;

@@ -29,7 +29,9 @@ pub view FinalTree() {
     <div class="stack">
       <Losses/>
       <NewNames/>
-      if not @collisions.is_empty() { <Collisions groups={@collisions.values()}/> }
+      if not @collisions.is_empty() or session.settled.casing is :respected {
+        <Collisions groups={@collisions.values()}/>
+      }
     </div>
   </div>
 }

@@ -6,8 +6,9 @@
 }
 
 .source { --code-min-height: 21rem; --code-max-height: 21rem; border-top: 4px solid var(--side) }
-.source .row { --gap: 0.25rem }
+.source .row { --gap: 0.25rem; align-items: center }
 .side-name { width: 12rem; font-weight: 650; color: var(--side) }
+label.button { margin: 0; align-self: center }
 label.button:focus-within { outline: 2px solid var(--ring) }
 .problems { display: block }
 .problems ul { margin: 0.25rem 0 0 }

@@ -13,18 +13,13 @@ import ../words
 
 const most_problems_shown = 5
 
-pub view Listings(on.compare) {
+pub view Listings() {
   <div class="listings">
     for side in Side.all { <Source side={side}/> }
   </div>
-  <div class="row">
-    <button class="primary" disabled={not sources.are_ready} on.click={on.compare()}>
-      "Compare them"
-    </button>
-    if sources.are_blank {
-      <button class="ghost" on.click={sources.show_example()}>"Show the example"</button>
-    }
-  </div>
+  if sources.are_blank {
+    <div><button on.click={sources.show_example()}>"Show the example"</button></div>
+  }
   <Help/>
 }
 

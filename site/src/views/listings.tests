@@ -37,3 +37,11 @@ test "absurd sizes don't break the total" {
   tab.paste(left_field, List.filled_by(200, i => "a{i} 72057594037927930 2026-01-01").join("\n"))
   expect tab.is_visible("200 files, over 9 EB")
 }
+
+test "the files of a chosen folder become a listing" {
+  tab = open_tab("/")
+  tab.click("Paste your own listings")
+  tab.add_file("plan.txt", "text/plain", "twelve bytes".bytes)
+  tab.type("List a folder for the left side", "plan.txt")
+  expect tab.value(left_field).starts_with("plan.txt\t12\t") and tab.is_visible("1 file, 12 B")
+}

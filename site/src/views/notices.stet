@@ -4,7 +4,7 @@ import ../progress
 import ../session
 import ../sources
 
-pub view Notice(on.started_over) {
+pub view Notice(hint: Str, on.started_over) {
   if progress.has_begun {
     <div class="row notice">
       <p>
@@ -14,7 +14,7 @@ pub view Notice(on.started_over) {
     </div>
   } else if sources.is_example {
     <div class="row notice">
-      <p>"This is an example: a guidebook whose two copies have wandered apart."</p>
+      <p>"{hint} These folders are an example."</p>
       <button
         class="link"
         on.click={
@@ -25,6 +25,8 @@ pub view Notice(on.started_over) {
         "Paste your own listings"
       </button>
     </div>
+  } else {
+    <div class="notice">{hint}</div>
   }
 }
 

@@ -24,5 +24,11 @@
 }
 
 .pick:hover :global(svg) { box-shadow: 0 0 0 3px color-mix(in srgb, var(--side) 22%, transparent) }
-.pick[aria-pressed="true"] :global(svg) { color: var(--side); background: color-mix(in srgb, var(--side) 18%, var(--card)); border-color: transparent }
+
+.pick[aria-pressed="true"] :global(svg) {
+  color: var(--side);
+  background: color-mix(in srgb, var(--side) 18%, var(--card));
+  border-color: transparent;
+}
+
 .pick.own[aria-pressed="true"] :global(svg) { color: var(--card); background: var(--side) }

@@ -24,7 +24,13 @@ progress { width: 100% }
 .next { background: color-mix(in srgb, var(--side) 10%, transparent) }
 .done .wording { color: var(--muted-foreground); text-decoration: line-through }
 .place { flex: none; min-width: 1.25rem; font-weight: 650; color: var(--side); text-align: end }
-.wording { display: grid; padding-inline-start: 0.625rem; border-inline-start: 3px solid var(--side) }
+
+.wording {
+  display: grid;
+  padding-inline-start: 0.625rem;
+  border-inline-start: 3px solid var(--side);
+}
+
 .route { font-family: ui-monospace, monospace; font-size: 0.8125rem; white-space: pre-wrap }
 
 @media (width < 60rem), print {
