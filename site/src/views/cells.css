@@ -52,6 +52,10 @@
   .date { display: none }
 }
 
+@container (width < 52rem) {
+  .facts { display: none }
+}
+
 @container (width < 42rem) {
   .entry {
     --indent: calc(var(--depth) * 0.5rem);
@@ -60,5 +64,5 @@
     font-size: 0.8125rem;
   }
 
-  .facts, .entry .tag, .entry > :global(svg) { display: none }
+  .entry .tag, .entry > :global(svg) { display: none }
 }

@@ -145,7 +145,7 @@ view Report(found: Listing) {
       </p>
     } else {
       <div class="alert danger problems">
-        <strong>"Mend or remove {found.problems.size.with_noun("line", "lines")} to go on"</strong>
+        <strong>"Mend {found.problems.size.with_noun("line", "lines")} to go on"</strong>
         <ul>
           for problem in found.problems.first_items(most_problems_shown) {
             <li>"Line {problem.line} {problem.fault.message}."</li>
