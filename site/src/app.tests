@@ -145,3 +145,16 @@ test "clicking and typing at random breaks nothing" {
   set_time_limit(120s)
   open_tab("/").run_random_steps(60)
 }
+
+test "each kind of step is under its heading" {
+  expect open_checklist().texts(css(".steps h2"))
+    == ["Clear the way", "Move and rename", "Copy across", "Delete what's left"]
+}
+
+test "steps can tell the folders apart even if they're given one name" {
+  tab = open_checklist()
+  tab.click("Listings")
+  tab.type("Name of the right folder", "Laptop")
+  tab.click("Checklist")
+  expect tab.is_visible("Copy a file from Laptop (right) to Laptop (left)")
+}

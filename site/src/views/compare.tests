@@ -47,3 +47,12 @@ test "a large tree starts closed, counts what's undecided, and opens for a searc
   tab.type("Find a file", "file399")
   expect tab.texts(css(".left .name")) == ["src", "file399.c"]
 }
+
+test "each side shows its own counts, sizes and dates" {
+  tab = open_tab("/")
+  tab.resize(1400, 900)
+  tab.type("Find a file", "harbor")
+  expect tab.texts(css(".heading .muted")) == ["13 files", "15 files"]
+  expect tab.texts(css(".left .facts")) == ["4 files", "21.9 kB 2027-01-04 21:18"]
+  expect tab.texts(css(".right .facts")) == ["3 files", "17.4 kB 2026-11-08 17:51"]
+}
