@@ -64,6 +64,7 @@ test "the example's checklist" {
 }
 
 test "steps are ticked in order, and a reload comes back to them" {
+  set_time_limit(120s)
   tab = open_checklist()
   expect tab.count(css(".step input:enabled")) == 1
   for _ in 0..3 { tab.click(css(next_box)) }

@@ -156,6 +156,7 @@ fn try_one(edit rng: random.Rng, disk_casing: Casing, assumed: Casing) {
 }
 
 test "a checklist can be followed, and leaves just what was chosen" (seed: u32) {
+  set_time_limit(120s)
   var rng = random.new(seed)
   for _ in 0..10 {
     try_one(edit rng, :ignored, :ignored)

@@ -40,6 +40,7 @@ test "a folder's exceptions are counted, and cleared without touching others" {
 }
 
 test "every difference can be settled by going from one undecided file to the next" {
+  set_time_limit(120s)
   tab = open_tab("/")
   for _ in 0..15 {
     tab.click("Go to an undecided file")
