@@ -29,6 +29,13 @@ pub fn Ruling.choice(self) -> Choice? {
 pub fn Choices.set_file(edit self, pair: Pair, choice: Choice?) {
   claim every side: Side { pair.file(side) is none or @own_choice(pair, side) == choice }
 
+  // Every other choice stays as it was.
+  claim every place: Place {
+    pair.file(place.side)?.path == place.path or @on_files.get(place) == (old @on_files).get(place)
+  }
+
+  claim identical(@on_folders, old @on_folders)
+
   if pair.left is some(file) {
     set(edit @on_files, Place { side: :left, path: file.path }, choice)
   }
@@ -39,8 +46,13 @@ pub fn Choices.set_file(edit self, pair: Pair, choice: Choice?) {
 }
 
 pub fn Choices.set_folder(edit self, folder: Text, choice: Choice?) {
-  // Choosing for a folder never wipes out an exception in it.
-  claim every other, kept in old @on_folders { other == folder or @on_folders.get(other) == kept }
+  claim @on_folders.get(folder) == choice
+
+  // Choosing for a folder never wipes out an exception in it, or makes one.
+  claim every other: Text {
+    other == folder or @on_folders.get(other) == (old @on_folders).get(other)
+  }
+
   claim identical(@on_files, old @on_files)
 
   set(edit @on_folders, folder, choice)
@@ -48,6 +60,19 @@ pub fn Choices.set_folder(edit self, folder: Text, choice: Choice?) {
 
 // Takes back the choices further down. `names` has the paths of one folder, which may have moved.
 pub fn Choices.clear_inside(edit self, names: [Text], pairs: [Pair]) {
+  claim every folder: Text {
+    is_inside = not names.has(folder) and any name in names { folder.starts_with(name) }
+    @on_folders.get(folder) == if is_inside { none } else { (old @on_folders).get(folder) }
+  }
+
+  claim every place: Place {
+    is_inside = any pair in pairs {
+      pair.is_in_any(names) and pair.file(place.side)?.path == place.path
+    }
+
+    @on_files.get(place) == if is_inside { none } else { (old @on_files).get(place) }
+  }
+
   @on_folders.retain(
     (folder, _) => names.has(folder) or not names.any(name => folder.starts_with(name))
   )
@@ -71,11 +96,43 @@ pub fn Choices.ruling(self, pair: Pair) -> Ruling {
     }
   }
 
+  claim if every side: Side { @own_choice(pair, side) is none } { @follows_folders(pair, result) }
+
   match (@own_choice(pair, :left), @own_choice(pair, :right)) {
     (some(left), some(right)) if left != right => :disputed
     (some(choice), _) | (_, some(choice)) => :own(choice)
     (none, none) => reconcile(@inherited_by(pair, :left), @inherited_by(pair, :right))
   }
+}
+
+// The ruling on a file that has no choice of its own.
+spec fn Choices.follows_folders(self, pair: Pair, ruling: Ruling) -> Bool {
+  match ruling {
+    :own(_) => false
+    :undecided => every folder, _ in @on_folders { not is_in(pair, folder) }
+    :inherited(choice, folder) => @on_folders.get(folder) == choice
+      and @has_a_say(folder, pair)
+      and every other, theirs in @on_folders {
+        if @has_a_say(other, pair) { theirs == choice }
+      }
+    :disputed => any one, first in @on_folders {
+      any other, second in @on_folders {
+        @has_a_say(one, pair) and @has_a_say(other, pair) and first != second
+      }
+    }
+  }
+}
+
+// The file is in this folder, and isn't in any folder further down that has a choice.
+spec fn Choices.has_a_say(self, folder: Text, pair: Pair) -> Bool {
+  is_in(pair, folder) and every inner, _ in @on_folders {
+    if inner != folder and inner.starts_with(folder) { not is_in(pair, inner) }
+  }
+}
+
+spec fn is_in(pair: Pair, folder: Text) -> Bool {
+  (pair.left is some(left) and paths.holds(folder, left.path))
+    or (pair.right is some(right) and paths.holds(folder, right.path))
 }
 
 fn Choices.own_choice(self, pair: Pair, side: Side) -> Choice? {
@@ -91,6 +148,16 @@ pub fn Choices.folder_ruling(self, folder: Str) -> Ruling {
 }
 
 fn Choices.inherited(self, path: Str) -> Ruling {
+  claim match result {
+    :inherited(choice, folder) => @on_folders.get(folder) == choice
+      and paths.holds(folder, path)
+      and every other, _ in @on_folders {
+        if paths.holds(other, path) { folder.starts_with(other) }
+      }
+    :undecided => every folder, _ in @on_folders { not paths.holds(folder, path) }
+    else => false
+  }
+
   @innermost([paths.top] + paths.folders_above(path))
 }
 

@@ -16,8 +16,21 @@ pub fn parent(path: Str) -> Text {
   if after is none { top } else { "{before}/" }
 }
 
+// Whether the path is in the folder, at any depth.
+pub spec fn holds(folder: Str, path: Str) -> Bool {
+  folder == top or (folder.ends_with("/") and path.starts_with(folder) and folder.size < path.size)
+}
+
 // The folders that hold a path, outermost first, without the top.
 pub fn folders_above(path: Str) -> List<Text> {
+  claim every folder: Text {
+    result.has(folder) == (folder != top and holds(folder, path))
+  }
+
+  claim every inner in 0..result.size {
+    every outer in 0..inner { result[outer].size < result[inner].size }
+  }
+
   var folders = List<Text>()
   for end in 1..path.size {
     if path[end - 1] == '/' { folders.push(path.first_bytes(end)) }
