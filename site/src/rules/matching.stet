@@ -15,6 +15,8 @@ pub data Comparison { pairs: List<Pair>, twins: Sided<Map<Text, Text>> }
 // The passes go from the strongest evidence to the weakest. A matching size and date comes before a
 // matching path, or two files that swapped names would look like two edits.
 pub fn compare(files: Sided<Files>, rejected: [Guess] = []) -> Comparison {
+  claim pairs.is_pairing(result.pairs, files)
+
   var matcher = Matcher { unlinked: files, rejected: Set.of(rejected), links: Links() }
   for path, stamp in files.left {
     if files.right.get(path) == stamp { matcher.link(path, path, :same_path) }

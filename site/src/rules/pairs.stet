@@ -60,18 +60,54 @@ pub fn Links.add(edit self, left: Str, right: Str, evidence: Evidence) {
   @left_of[right] = left
 }
 
+// Each listed file is in exactly one pair, and the pairs have no other files.
+pub spec fn is_pairing(all: [Pair], files: Sided<Files>) -> Bool {
+  (every pair in all { pair.left is not none or pair.right is not none })
+    and has_each_once(all, :left, files.left)
+    and has_each_once(all, :right, files.right)
+}
+
+spec fn has_each_once(all: [Pair], side: Side, listed: Files) -> Bool {
+  (every path, stamp in listed {
+    any pair in all { pair.file(side) == File { path, stamp } }
+  })
+    and every at, pair in all {
+      if pair.file(side) is some(file) {
+        listed.get(file.path) == file.stamp
+          and every earlier in 0..at { all[earlier].file(side)?.path != file.path }
+      }
+    }
+}
+
 pub fn Links.pairs(self, files: Sided<Files>) -> List<Pair> {
-  // No listed file is left out.
-  claim every path, stamp in files.left { result.any(pair => pair.left == File { path, stamp }) }
-  claim every path, stamp in files.right { result.any(pair => pair.right == File { path, stamp }) }
+  claim is_pairing(result, files)
 
   var pairs = files.left.map((path, stamp) => @pair_for(File { path, stamp }, files.right))
   for path, stamp in files.right {
-    if @left_of.get(path) is some(left) and files.left.has(left) { continue }
+    invariant has_each_once(pairs, :left, files.left)
+    invariant every at, pair in pairs {
+      if pair.right is some(file) {
+        files.right.get(file.path) == file.stamp
+          and (@is_paired(file.path, files.left) or not _rest.has(file.path))
+          and every earlier in 0..at { pairs[earlier].right?.path != file.path }
+      }
+    }
+
+    invariant every right, _ in files.right {
+      if @is_paired(right, files.left) or not _rest.has(right) {
+        any pair in pairs { pair.right?.path == right }
+      }
+    }
+
+    if @is_paired(path, files.left) { continue }
     pairs.push(Pair { left: none, right: File { path, stamp } })
   }
 
   pairs
+}
+
+fn Links.is_paired(self, right: Text, left_files: Files) -> Bool {
+  @left_of.get(right) is some(left) and left_files.has(left)
 }
 
 fn Links.pair_for(self, left: File, right_files: Files) -> Pair {
