@@ -10,12 +10,60 @@ pub fn key(path: Str) -> Text { Casing.ignored.key(path.trim_suffix("/")) }
 // The files, and the folders above them, whose names could collide, by the key that they share.
 // For Docs/a and docs/a, it's the folders that are flagged.
 pub fn groups(files: [Text]) -> Map<Text, List<Text>> {
+  claim every path: Text {
+    if has_lookalike(path, files) { result.get(key(path)) is some(group) and group.has(path) }
+  }
+
+  claim every shared, group in result {
+    every path in group { key(path) == shared and has_lookalike(path, files) }
+  }
+
+  by_key(lookalikes(files).sorted())
+}
+
+fn by_key(all: [Text]) -> Map<Text, List<Text>> {
+  claim every path in all { result.get(key(path)) is some(group) and group.has(path) }
+  claim every shared, group in result {
+    every path in group { key(path) == shared and all.has(path) }
+  }
+
+  var grouped = Map<Text, List<Text>>()
+  for path in all { grouped.get_or_insert(key(path), []).push(path) }
+  grouped
+}
+
+fn lookalikes(files: [Text]) -> List<Text> {
+  claim every path in result { has_lookalike(path, files) }
+  claim every path: Text {
+    if has_lookalike(path, files) { result.has(path) }
+  }
+
   all = Set.of(paths.count_by_folder(files).keys() + files).keys()
+  prove every path: Text { all.has(path) == is_in_tree(path, files) }
   spellings = all.map(path => Spelling { path, key: key(path), name: paths.name(path) })
-  flagged(spellings).map(spelling => spelling.path).sorted().group_by(path => key(path))
+  found = flagged(spellings)
+  prove every i, path in all { found.has(spellings[i]) == has_lookalike(path, files) }
+  found_paths = found.map(spelling => spelling.path)
+  prove every spelling in found { found_paths.has(spelling.path) }
+  prove every path in all {
+    if has_lookalike(path, files) { found_paths.has(path) }
+  }
+
+  found_paths
+}
+
+spec fn has_lookalike(path: Text, files: [Text]) -> Bool {
+  is_in_tree(path, files) and any other: Text {
+    is_in_tree(other, files) and key(other) == key(path) and paths.name(other) != paths.name(path)
+  }
+}
+
+spec fn is_in_tree(path: Text, files: [Text]) -> Bool {
+  files.has(path) or (path != paths.top and any file in files { paths.holds(path, file) })
 }
 
 fn flagged(all: [Spelling]) -> List<Spelling> {
+  claim every one in result { all.has(one) }
   claim every one in all {
     result.has(one) == any other in all { other.key == one.key and other.name != one.name }
   }

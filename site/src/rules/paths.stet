@@ -41,6 +41,10 @@ pub fn folders_above(path: Str) -> List<Text> {
 
 // How many of the files each folder holds, at any depth.
 pub fn count_by_folder(files: [Text]) -> Map<Text, Int> {
+  claim every folder: Text {
+    result.has(folder) == (folder != top and any file in files { holds(folder, file) })
+  }
+
   var counts = Map<Text, Int>()
   for file in files {
     for folder in folders_above(file) { counts.increment(folder) }
