@@ -2,7 +2,7 @@
 import ./choices { Choice, Choices }
 import ./names { Casing, Names }
 import ./pairs { File, Pair }
-import ./sides { Side, Sided }
+import ./sides { Place, Side, Sided }
 
 // A file that both folders will have, at `path`. It takes the place of its twin on the other side.
 pub data Kept { side: Side, file: File, twin: File?, path: Text }
@@ -24,11 +24,32 @@ pub fn Kept.needs_copy(self) -> Bool { @twin?.stamp != @file.stamp }
 
 // `tags` go into the names of files that can't keep their own.
 pub fn settle(pairs: [Pair], choices: Choices, casing: Casing, tags: Sided<Text>) -> Settlement {
-  // Every file on a winning side is kept.
+  // Every file on a winning side is kept, and takes the place of the loser in its own pair.
   claim every pair in pairs {
     every side: Side {
-      if pair.file(side) is some(file) and decision(pair, choices) is some(choice) {
-        choice == :wins(side.other()) or result.kept.any(it => it.side == side and it.file == file)
+      if pair.file(side) is not none and decision(pair, choices) is some(choice) {
+        choice == :wins(side.other())
+          or any kept in result.kept { kept.side == side and kept.comes_from(pair, choice) }
+      }
+    }
+  }
+
+  // Nothing else is kept, and nothing is kept twice.
+  claim every kept in result.kept {
+    any pair in pairs {
+      decision(pair, choices) is some(choice) and kept.comes_from(pair, choice)
+    }
+  }
+
+  claim result.kept.size == pairs.sum(pair => winners_in(pair, decision(pair, choices)))
+
+  // A loser that has no file to take its place is dropped.
+  claim every pair in pairs {
+    every side: Side {
+      if pair.file(side) is some(file)
+          and pair.file(side.other()) is none
+          and decision(pair, choices) == :wins(side.other()) {
+        result.dropped.has(Dropped { side, file })
       }
     }
   }
@@ -43,22 +64,96 @@ pub fn settle(pairs: [Pair], choices: Choices, casing: Casing, tags: Sided<Text>
     }
   }
 
-  claim every pair in pairs {
-    result.untouched.has(pair) == (decision(pair, choices) is none)
+  claim every pair: Pair {
+    result.untouched.has(pair) == (pairs.has(pair) and decision(pair, choices) is none)
   }
+
+  // Whatever she chose for its folders, a file that she ticked to keep is never deleted or
+  // replaced.
+  claim every dropped in result.dropped { not is_ticked(dropped.side, dropped.file, choices) }
+  claim every kept in result.kept {
+    if kept.twin is some(twin) { not is_ticked(kept.side.other(), twin, choices) }
+  }
+
+  claim keep_their_names(result.kept, result.untouched, casing)
+  claim have_free_names(result.kept, result.untouched, casing)
+  claim result.casing == casing
 
   untouched = pairs.filter(pair => decision(pair, choices) is none)
   dropped = pairs.filter_map(pair => dropped_from(pair, decision(pair, choices)))
   var kept = pairs.flat_map(pair => kept_from(pair, decision(pair, choices)))
-  give_free_names(edit kept, taken_names(untouched, casing), tags)
+  give_free_names(edit kept, untouched, casing, tags)
   Settlement { casing, kept, dropped, untouched }
 }
 
+spec fn Kept.comes_from(self, pair: Pair, choice: Choice) -> Bool {
+  pair.file(@side) == @file and match choice {
+    :wins(winner) => winner == @side and @twin == pair.file(winner.other())
+    :both => @twin is none
+  }
+}
+
+spec fn winners_in(pair: Pair, decision: Choice?) -> Int {
+  choice = decision else return 0
+  (if pair.left is not none and choice != :wins(:right) { 1 } else { 0 })
+    + (if pair.right is not none and choice != :wins(:left) { 1 } else { 0 })
+}
+
+spec fn is_ticked(side: Side, file: File, choices: Choices) -> Bool {
+  choices.on_files.get(Place { side, path: file.path }) is some(choice)
+    and (choice == :wins(side) or choice == :both)
+}
+
+// A file keeps its name, unless one that's untouched or has kept its own is in the way.
+spec fn keep_their_names(all: [Kept], untouched: [Pair], casing: Casing) -> Bool {
+  opaque
+
+  every kept in all {
+    kept.path == kept.file.path
+      or is_blocked_by_any(untouched, kept.file.path, casing)
+      or any other in all {
+        other.path == other.file.path and casing.blocks(other.path, kept.file.path)
+      }
+  }
+}
+
+// No kept file gets a name that another file will have.
+spec fn have_free_names(all: [Kept], untouched: [Pair], casing: Casing) -> Bool {
+  opaque
+
+  every at, kept in all {
+    not is_blocked_by_any(untouched, kept.path, casing)
+      and every earlier in 0..at { casing.key(all[earlier].path) != casing.key(kept.path) }
+  }
+}
+
+spec fn is_blocked_by_any(untouched: [Pair], path: Text, casing: Casing) -> Bool {
+  any pair in untouched {
+    (pair.left is some(left) and casing.blocks(left.path, path))
+      or (pair.right is some(right) and casing.blocks(right.path, path))
+  }
+}
+
 fn decision(pair: Pair, choices: Choices) -> Choice? {
+  claim match choices.ruling(pair) {
+    :own(choice) | :inherited(choice, _) if pair.left != pair.right => result == choice
+    else => result is none
+  }
+
+  // No file is decided against a choice that she made on it.
+  claim every side: Side {
+    if pair.file(side) is some(file)
+        and choices.on_files.get(Place { side, path: file.path }) is some(own) {
+      result is none or result == own
+    }
+  }
+
   if pair.is_identical() { none } else { choices.ruling(pair).choice() }
 }
 
 fn kept_from(pair: Pair, decision: Choice?) -> List<Kept> {
+  claim result.size == winners_in(pair, decision)
+
   match decision {
     none => []
     some(:wins(side)) => keep(pair, side, pair.file(side.other()))
@@ -78,6 +173,11 @@ fn dropped_from(pair: Pair, decision: Choice?) -> Dropped? {
 }
 
 fn taken_names(untouched: [Pair], casing: Casing) -> Names {
+  claim result.casing == casing and result.is_sound()
+  claim every path: Text {
+    result.is_taken(path) == is_blocked_by_any(untouched, path, casing)
+  }
+
   var names = Names(casing, [])
   for pair in untouched {
     if pair.left is some(file) { names.add(file.path) }
@@ -89,20 +189,71 @@ fn taken_names(untouched: [Pair], casing: Casing) -> Names {
 
 // If several files want one name, a folder gets it before a file, and the newest file before the
 // rest. Alternatives are made up last, so that they can't take a name that another file has.
-fn give_free_names(edit kept: List<Kept>, take names: Names, tags: Sided<Text>) {
+fn give_free_names(edit kept: List<Kept>, untouched: [Pair], casing: Casing, tags: Sided<Text>) {
+  proved require every one in kept { one.path == one.file.path }
   claim kept.size == old kept.size
-  claim every i, before in old kept { kept[i].side == before.side and kept[i].file == before.file }
+  claim every i, before in old kept { kept[i] == Kept { ..before, path: kept[i].path } }
+  claim keep_their_names(kept, untouched, casing)
+  claim have_free_names(kept, untouched, casing)
 
-  order = List.filled_by(kept.size, i => i).sorted_by(i => priority(kept[i].file))
-  var displaced = List<Int>()
-  for i in order {
-    if names.is_free(kept[i].path) { names.add(kept[i].path) } else { displaced.push(i) }
+  order = by_priority(kept)
+  var names = taken_names(untouched, casing)
+  spec at_first = names
+  var is_named = List.filled(kept.size, false)
+  for done, i in order {
+    invariant names.is_sound() and names.casing == casing and is_named.size == kept.size
+    invariant are_named(kept, is_named, at_first, names)
+    invariant every j in order[..done] { is_named[j] or names.is_taken(kept[j].path) }
+
+    if not is_named[i] and names.is_free(kept[i].path) {
+      names.add(kept[i].path)
+      is_named[i] = true
+    }
   }
 
-  for i in displaced {
+  spec has_own_name = is_named
+  for done, i in order {
+    invariant names.is_sound() and names.casing == casing and is_named.size == kept.size
+    invariant kept.size == old kept.size
+    invariant are_named(kept, is_named, at_first, names)
+    invariant every j in order[..done] { is_named[j] }
+    invariant every j, before in old kept {
+      kept[j] == Kept { ..before, path: kept[j].path }
+        and if has_own_name[j] { is_named[j] and kept[j].path == before.path }
+    }
+
+    if is_named[i] { continue }
     kept[i].path = names.alternative(kept[i].path, tags.at(kept[i].side))
     names.add(kept[i].path)
+    is_named[i] = true
   }
+}
+
+// The files that are named so far each got a free name, and `now` has had just those added.
+spec fn are_named(kept: [Kept], is_named: [Bool], at_first: Names, now: Names) -> Bool {
+  require is_named.size == kept.size
+
+  casing = at_first.casing
+  (every path: Text {
+    now.is_taken(path)
+      == (at_first.is_taken(path)
+        or any i, one in kept { is_named[i] and casing.blocks(one.path, path) })
+  })
+    and every i, one in kept {
+      if is_named[i] {
+        not at_first.is_taken(one.path) and every j in 0..i {
+          if is_named[j] { casing.key(kept[j].path) != casing.key(one.path) }
+        }
+      }
+    }
+}
+
+// Returns the position of every file.
+fn by_priority(kept: [Kept]) -> List<Int> {
+  claim every i in result { 0 <= i < kept.size }
+  claim every i, _ in kept { result.has(i) }
+
+  List.filled_by(kept.size, i => i).sorted_by(i => priority(kept[i].file))
 }
 
 fn priority(file: File) -> (Int, Int) { (-file.path.count("/"), -file.stamp.modified.ms()) }
