@@ -97,3 +97,14 @@ test "there's no checklist if two kept files were given one name" {
   for edit kept in broken.kept { kept.path = "a" }
   expect write(files, broken) is none
 }
+
+test "a goal is refused if the other side doesn't get a kept file" {
+  chosen = settled(folders("added=1 edited=2 new=4", "edited=3 old=4"), [("", left_wins)])
+  var disks = finish(chosen)
+  expect protects_all(disks, chosen)
+  place = Place { side: :right, path: each("added", "edited", "new") }
+  disks[place] = place
+  expect not protects_all(disks, chosen)
+  disks.swap_remove(place)
+  expect not protects_all(disks, chosen)
+}
