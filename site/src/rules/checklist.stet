@@ -61,7 +61,8 @@ fn ends_at(disks: Disks, side: Side, listed_path: Text, final_path: Text) -> Boo
 
 fn actions(all: [Step]) -> List<Action> { all.flat_map(step => step.actions()) }
 
-fn goal(files: Sided<Files>, settled: Settlement) -> Goal {
+// What the disks hold now, and what they have to hold after the last step.
+pub fn goal(files: Sided<Files>, settled: Settlement) -> Goal {
   claim result.casing == settled.casing
   claim every place: Place {
     result.start.get(place) == if files.at(place.side).has(place.path) { place } else { none }

@@ -7,6 +7,15 @@ pub type Entry = identical(File) | kept(Kept) | undecided
 
 // Every path that either folder will have.
 pub fn final_tree(settled: Settlement) -> Map<Text, Entry> {
+  claim every kept in settled.kept { result.has(kept.path) }
+  claim every pair in settled.untouched {
+    every side: Side {
+      if pair.file(side) is some(file) { result.has(file.path) }
+    }
+  }
+
+  claim every path, entry in result { entry.is_for(path, settled) }
+
   var entries = Map.of(settled.kept, kept => (kept.path, Entry.kept(kept)))
   for pair in settled.untouched {
     if pair.is_identical() and pair.left is some(file) {
@@ -17,6 +26,17 @@ pub fn final_tree(settled: Settlement) -> Map<Text, Entry> {
   }
 
   entries
+}
+
+spec fn Entry.is_for(self, path: Text, settled: Settlement) -> Bool {
+  match self {
+    :kept(kept) => kept.path == path and settled.kept.has(kept)
+    :identical(file) => file.path == path
+      and any pair in settled.untouched { pair.left == file and pair.right == file }
+    :undecided => any pair in settled.untouched {
+      pair.left != pair.right and (pair.left?.path == path or pair.right?.path == path)
+    }
+  }
 }
 
 // The listed file that both folders will have a copy of.
@@ -35,9 +55,34 @@ pub type Cause = replaced_by_older | deleted | replaced
 pub data Loss { side: Side, file: File, cause: Cause }
 
 pub fn losses(settled: Settlement) -> List<Loss> {
+  claim every loss in result { loss.is_in(settled) }
+  claim every it in settled.dropped { is_among(result, it.side, it.file) }
+  claim every kept in settled.kept {
+    if kept.twin is some(twin) and twin.stamp != kept.file.stamp {
+      is_among(result, kept.side.other(), twin)
+    }
+  }
+
   deleted = settled.dropped.map(it => Loss { side: it.side, file: it.file, cause: :deleted })
   all = deleted + settled.kept.filter_map(kept => replaced_by(kept))
   all.sorted_by(loss => (Int(loss.cause), loss.file.path[..]))
+}
+
+pub spec fn is_among(all: [Loss], side: Side, file: File) -> Bool {
+  any loss in all { loss.side == side and loss.file == file }
+}
+
+spec fn Loss.is_in(self, settled: Settlement) -> Bool {
+  if @cause is :deleted {
+    return any it in settled.dropped { it.side == @side and it.file == @file }
+  }
+
+  any kept in settled.kept {
+    kept.side != @side
+      and kept.twin == @file
+      and kept.file.stamp != @file.stamp
+      and (@cause is :replaced_by_older) == (kept.file.stamp.modified < @file.stamp.modified)
+  }
 }
 
 fn replaced_by(kept: Kept) -> Loss? {

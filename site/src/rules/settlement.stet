@@ -24,49 +24,7 @@ pub fn Kept.needs_copy(self) -> Bool { @twin?.stamp != @file.stamp }
 
 // `tags` go into the names of files that can't keep their own.
 pub fn settle(pairs: [Pair], choices: Choices, casing: Casing, tags: Sided<Text>) -> Settlement {
-  // Every file on a winning side is kept, and takes the place of the loser in its own pair.
-  claim every pair in pairs {
-    every side: Side {
-      if pair.file(side) is not none and decision(pair, choices) is some(choice) {
-        choice == :wins(side.other())
-          or any kept in result.kept { kept.side == side and kept.comes_from(pair, choice) }
-      }
-    }
-  }
-
-  // Nothing else is kept, and nothing is kept twice.
-  claim every kept in result.kept {
-    any pair in pairs {
-      decision(pair, choices) is some(choice) and kept.comes_from(pair, choice)
-    }
-  }
-
-  claim result.kept.size == pairs.sum(pair => winners_in(pair, decision(pair, choices)))
-
-  // A loser that has no file to take its place is dropped.
-  claim every pair in pairs {
-    every side: Side {
-      if pair.file(side) is some(file)
-          and pair.file(side.other()) is none
-          and decision(pair, choices) == :wins(side.other()) {
-        result.dropped.has(Dropped { side, file })
-      }
-    }
-  }
-
-  // A file is only dropped if the other side won, and doesn't have it.
-  claim every dropped in result.dropped {
-    any pair in pairs {
-      winner = dropped.side.other()
-      pair.file(dropped.side) == dropped.file
-        and pair.file(winner) is none
-        and decision(pair, choices) == :wins(winner)
-    }
-  }
-
-  claim every pair: Pair {
-    result.untouched.has(pair) == (pairs.has(pair) and decision(pair, choices) is none)
-  }
+  claim result.follows(pairs, choices)
 
   // Whatever she chose for its folders, a file that she ticked to keep is never deleted or
   // replaced.
@@ -80,12 +38,72 @@ pub fn settle(pairs: [Pair], choices: Choices, casing: Casing, tags: Sided<Text>
   claim result.casing == casing
 
   untouched = pairs.filter(pair => decision(pair, choices) is none)
-  dropped = pairs.filter_map(pair => dropped_from(pair, decision(pair, choices)))
-  var kept = pairs.flat_map(pair => kept_from(pair, decision(pair, choices)))
+  dropped = lone_losers(pairs, choices)
+  var kept = winners(pairs, choices)
+  spec unnamed = kept
   give_free_names(edit kept, untouched, casing, tags)
+  proof names_make_no_difference(unnamed, kept, pairs, choices)
   Settlement { casing, kept, dropped, untouched }
 }
 
+pub spec fn Settlement.follows(self, pairs: [Pair], choices: Choices) -> Bool {
+  are_the_winners(@kept, pairs, choices)
+    and are_the_lone_losers(@dropped, pairs, choices)
+    and every pair: Pair {
+      @untouched.has(pair) == (pairs.has(pair) and decision(pair, choices) is none)
+    }
+}
+
+// Every file on a winning side is kept once, and nothing else is.
+spec fn are_the_winners(all: [Kept], pairs: [Pair], choices: Choices) -> Bool {
+  has_each_winner(all, pairs, choices)
+    and has_only_winners(all, pairs, choices)
+    and all.size == pairs.sum(pair => winners_in(pair, decision(pair, choices)))
+}
+
+spec fn has_each_winner(all: [Kept], pairs: [Pair], choices: Choices) -> Bool {
+  opaque
+
+  every pair in pairs {
+    every side: Side {
+      if pair.file(side) is not none and decision(pair, choices) is some(choice) {
+        choice == :wins(side.other())
+          or any kept in all { kept.side == side and kept.comes_from(pair, choice) }
+      }
+    }
+  }
+}
+
+spec fn has_only_winners(all: [Kept], pairs: [Pair], choices: Choices) -> Bool {
+  opaque
+
+  every kept in all {
+    any pair in pairs {
+      decision(pair, choices) is some(choice) and kept.comes_from(pair, choice)
+    }
+  }
+}
+
+proof fn names_make_no_difference(before: [Kept], after: [Kept], pairs: [Pair], choices: Choices) {
+  require are_the_winners(before, pairs, choices), after.size == before.size
+  require every i, kept in before { after[i] == Kept { ..kept, path: after[i].path } }
+  claim has_each_winner(after, pairs, choices)
+  claim has_only_winners(after, pairs, choices)
+}
+
+// A file is dropped just if the other side won, and doesn't have it.
+spec fn are_the_lone_losers(all: [Dropped], pairs: [Pair], choices: Choices) -> Bool {
+  every dropped: Dropped {
+    all.has(dropped) == any pair in pairs {
+      winner = dropped.side.other()
+      pair.file(dropped.side) == dropped.file
+        and pair.file(winner) is none
+        and decision(pair, choices) == :wins(winner)
+    }
+  }
+}
+
+// A winner replaces the loser of its own pair. If both are kept, neither replaces anything.
 spec fn Kept.comes_from(self, pair: Pair, choice: Choice) -> Bool {
   pair.file(@side) == @file and match choice {
     :wins(winner) => winner == @side and @twin == pair.file(winner.other())
@@ -118,7 +136,7 @@ spec fn keep_their_names(all: [Kept], untouched: [Pair], casing: Casing) -> Bool
 }
 
 // No kept file gets a name that another file will have.
-spec fn have_free_names(all: [Kept], untouched: [Pair], casing: Casing) -> Bool {
+pub spec fn have_free_names(all: [Kept], untouched: [Pair], casing: Casing) -> Bool {
   opaque
 
   every at, kept in all {
@@ -134,7 +152,7 @@ spec fn is_blocked_by_any(untouched: [Pair], path: Text, casing: Casing) -> Bool
   }
 }
 
-fn decision(pair: Pair, choices: Choices) -> Choice? {
+pub fn decision(pair: Pair, choices: Choices) -> Choice? {
   claim match choices.ruling(pair) {
     :own(choice) | :inherited(choice, _) if pair.left != pair.right => result == choice
     else => result is none
@@ -151,6 +169,15 @@ fn decision(pair: Pair, choices: Choices) -> Choice? {
   if pair.is_identical() { none } else { choices.ruling(pair).choice() }
 }
 
+fn winners(pairs: [Pair], choices: Choices) -> List<Kept> {
+  claim has_each_winner(result, pairs, choices)
+  claim has_only_winners(result, pairs, choices)
+  claim result.size == pairs.sum(pair => winners_in(pair, decision(pair, choices)))
+  claim every kept in result { kept.path == kept.file.path }
+
+  pairs.flat_map(pair => kept_from(pair, decision(pair, choices)))
+}
+
 fn kept_from(pair: Pair, decision: Choice?) -> List<Kept> {
   claim result.size == winners_in(pair, decision)
 
@@ -164,6 +191,12 @@ fn kept_from(pair: Pair, decision: Choice?) -> List<Kept> {
 fn keep(pair: Pair, side: Side, twin: File?) -> List<Kept> {
   file = pair.file(side) else return []
   [Kept { side, file, twin, path: file.path }]
+}
+
+fn lone_losers(pairs: [Pair], choices: Choices) -> List<Dropped> {
+  claim are_the_lone_losers(result, pairs, choices)
+
+  pairs.filter_map(pair => dropped_from(pair, decision(pair, choices)))
 }
 
 fn dropped_from(pair: Pair, decision: Choice?) -> Dropped? {

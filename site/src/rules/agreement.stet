@@ -1,0 +1,191 @@
+// She decides by the preview, and then follows the checklist. The two are worked out separately, so
+// this proves that they agree, whatever the listings and the choices are.
+import ./checklist
+import ./choices { Choices }
+import ./listing { Files }
+import ./matching { Guess }
+import ./names { Casing }
+import ./pairs { File, Pair }
+import ./preview { Entry, Loss }
+import ./rehearsal { Disks }
+import ./settlement { Dropped, Settlement }
+import ./sides { Place, Side, Sided }
+
+pub proof fn preview_agrees_with_checklist(
+  files: Sided<Files>,
+  rejected: List<Guess>,
+  chosen: Choices,
+  casing: Casing,
+  tags: Sided<Text>,
+) {
+  claim if matching.compare(files, rejected) returns comparison
+      and settlement.settle(comparison.pairs, chosen, casing, tags) returns settled
+      and checklist.write(files, settled) returns some(_)
+      and preview.final_tree(settled) returns tree {
+    // That the steps leave exactly this is the first claim of `write`.
+    disks = checklist.goal(files, settled).finish
+    shows(tree, disks, files) and are_lost(preview.losses(settled), disks, files)
+  }
+
+  if matching.compare(files, rejected) returns comparison
+      and settlement.settle(comparison.pairs, chosen, casing, tags) returns settled
+      and checklist.write(files, settled) returns some(_) {
+    prove accounts_for(files, settled) by {
+      prove every side: Side {
+        every file: File { has_one_fate(files, settled, side, file) }
+      } by {
+        fate_is_its_pairs(files, comparison.pairs, chosen, settled, side, file)
+      }
+    }
+
+    kept_names_are_new(settled)
+    tree_is_outcome(files, settled, checklist.goal(files, settled).finish)
+    losses_are_the_rest(files, settled, checklist.goal(files, settled).finish)
+  }
+}
+
+// The tree has just the paths that are on the disks. Both have the version that it names, and what
+// it calls undecided is where it was listed.
+spec fn shows(tree: Map<Text, Entry>, disks: Disks, files: Sided<Files>) -> Bool {
+  opaque
+
+  (every place, _ in disks { tree.has(place.path) }) and every path, entry in tree {
+    (disks.has(Place { side: :left, path }) or disks.has(Place { side: :right, path }))
+      and every side: Side {
+        origin = disks.get(Place { side, path })
+        match entry.source() {
+          some(file) => origin is some(place) and files.at(place.side).get(place.path) == file.stamp
+          none => origin is none or origin == Place { side, path }
+        }
+      }
+  }
+}
+
+// The losses are just the listed files that are nowhere on the disks.
+spec fn are_lost(losses: [Loss], disks: Disks, files: Sided<Files>) -> Bool {
+  opaque
+
+  every side: Side {
+    every file: File {
+      preview.is_among(losses, side, file)
+        == (is_listed(files, side, file) and not is_on(disks, Place { side, path: file.path }))
+    }
+  }
+}
+
+spec fn is_listed(files: Sided<Files>, side: Side, file: File) -> Bool {
+  files.at(side).get(file.path) == file.stamp
+}
+
+spec fn is_on(disks: Disks, listed_at: Place) -> Bool {
+  any _, origin in disks { origin == listed_at }
+}
+
+// The rest of this file is the proof.
+
+spec fn stays(settled: Settlement, side: Side, file: File) -> Bool {
+  (any pair in settled.untouched { pair.file(side) == file }) or any kept in settled.kept {
+    if kept.side == side {
+      kept.file == file
+    } else {
+      kept.twin == file and file.stamp == kept.file.stamp
+    }
+  }
+}
+
+spec fn goes(settled: Settlement, side: Side, file: File) -> Bool {
+  (any it in settled.dropped { it.side == side and it.file == file }) or any kept in settled.kept {
+    kept.side != side and kept.twin == file and file.stamp != kept.file.stamp
+  }
+}
+
+spec fn has_one_fate(files: Sided<Files>, settled: Settlement, side: Side, file: File) -> Bool {
+  is_listed(files, side, file) == (stays(settled, side, file) or goes(settled, side, file))
+    and not (stays(settled, side, file) and goes(settled, side, file))
+}
+
+spec fn accounts_for(files: Sided<Files>, settled: Settlement) -> Bool {
+  every side: Side {
+    every file: File { has_one_fate(files, settled, side, file) }
+  }
+}
+
+spec fn spares_untouched_names(settled: Settlement) -> Bool {
+  every kept in settled.kept {
+    every pair in settled.untouched {
+      pair.left?.path != kept.path and pair.right?.path != kept.path
+    }
+  }
+}
+
+proof fn fate_is_its_pairs(
+  files: Sided<Files>,
+  all: List<Pair>,
+  chosen: Choices,
+  settled: Settlement,
+  side: Side,
+  file: File,
+) {
+  require pairs.is_pairing(all, files), settled.follows(all, chosen)
+  claim has_one_fate(files, settled, side, file)
+
+  if all.first_where(pair => pair.file(side) == file) is some(own) {
+    prove every pair in all {
+      if pair.file(side) == file { pair == own }
+    }
+
+    prove is_listed(files, side, file)
+    choice = settlement.decision(own, chosen)
+    has_lost = choice == :wins(side.other())
+    is_lost = has_lost and own.file(side.other())?.stamp != file.stamp
+    prove if stays(settled, side, file) { not is_lost }
+    prove if goes(settled, side, file) { is_lost }
+    if choice is none {
+      prove settled.untouched.has(own)
+    } else if not has_lost {
+      prove any kept in settled.kept { kept.side == side and kept.file == file }
+    } else if own.file(side.other()) is none {
+      prove settled.dropped.has(Dropped { side, file })
+    } else {
+      prove any kept in settled.kept { kept.side == side.other() and kept.twin == file }
+    }
+  } else {
+    prove not is_listed(files, side, file)
+    prove not stays(settled, side, file) and not goes(settled, side, file)
+  }
+}
+
+proof fn kept_names_are_new(settled: Settlement) {
+  require settlement.have_free_names(settled.kept, settled.untouched, settled.casing)
+  claim spares_untouched_names(settled)
+}
+
+proof fn tree_is_outcome(files: Sided<Files>, settled: Settlement, disks: Disks) {
+  require accounts_for(files, settled), spares_untouched_names(settled)
+  require checklist.is_outcome(disks, settled)
+  claim if preview.final_tree(settled) returns tree { shows(tree, disks, files) }
+
+  prove every kept in settled.kept {
+    has_one_fate(files, settled, kept.side, kept.file) and is_listed(files, kept.side, kept.file)
+  }
+
+  prove every kept in settled.kept {
+    if kept.twin is some(twin) {
+      has_one_fate(files, settled, kept.side.other(), twin)
+        and is_listed(files, kept.side.other(), twin)
+    }
+  }
+
+  prove every pair in settled.untouched {
+    every side: Side {
+      if pair.file(side) is some(file) {
+        has_one_fate(files, settled, side, file) and is_listed(files, side, file)
+      }
+    }
+  }
+}
+
+proof fn losses_are_the_rest(files: Sided<Files>, settled: Settlement, disks: Disks) {
+  require accounts_for(files, settled), checklist.is_outcome(disks, settled)
+  claim are_lost(preview.losses(settled), disks, files)
+}
