@@ -1,0 +1,89 @@
+// Generates two folders that have wandered apart, some choices, and the checklist for them.
+import random
+import ./checklist
+import ./choices { Choice, Choices }
+import ./helpers
+import ./listing { Files }
+import ./matching
+import ./model_disk { Disk, Entry }
+import ./names { Casing }
+import ./pairs { Pair }
+import ./settlement { Settlement }
+import ./sides { Side, Sided }
+import ./steps { Step }
+
+pub data Sample {
+  disks: Sided<Disk>,
+  files: Sided<Files>,
+  pairs: List<Pair>,
+  choices: Choices,
+  settled: Settlement,
+  steps: List<Step>,
+}
+
+const plain_parts: List<Text> = ["a", "b", "c", "A"]
+
+// Each round has a sample for each kind of disk, and each thing that she may safely say of it.
+pub fn generate(seed: u32, rounds: Int, parts: List<Text> = plain_parts) -> List<Sample> {
+  var rng = random.new(seed), all = List<Sample>()
+  for _ in 0..rounds {
+    all.push(sample(edit rng, parts, :ignored, :ignored))
+    all.push(sample(edit rng, parts, :respected, :ignored))
+    all.push(sample(edit rng, parts, :respected, :respected))
+  }
+
+  all
+}
+
+fn sample(edit rng: random.Rng, parts: [Text], disk_casing: Casing, assumed: Casing) -> Sample {
+  disks = random_disks(edit rng, parts, disk_casing)
+  files = Sided.by(side => disks.at(side).files())
+  all = matching.compare(files).pairs
+  made = random_choices(edit rng, parts, all)
+  settled = settlement.settle(all, made, assumed, helpers.tags)
+  written = checklist.write(files, settled) else panic("the rehearsal failed")
+  Sample { disks, files, pairs: all, choices: made, settled, steps: written }
+}
+
+// So few names make swaps, and clashes of every kind, common.
+fn random_path(edit rng: random.Rng, parts: [Text]) -> Text {
+  List.filled_by(1 + rng.below(3), _ => parts[rng.below(parts.size)]).join("/")
+}
+
+fn random_disks(edit rng: random.Rng, parts: [Text], casing: Casing) -> Sided<Disk> {
+  var disks = Sided.by(_ => Disk { casing })
+  new_homes = List.filled_by(2, _ => random_path(edit rng, parts))
+  for size in 1..=rng.below(12) {
+    path = random_path(edit rng, parts)
+    carried = match path.cut('/') {
+      (first, some(rest)) if first == parts[0] => "{new_homes[0]}/{rest}"
+      (first, some(rest)) if first == parts[1] => "{new_homes[1]}/{rest}"
+      else => path
+    }
+
+    twin = if rng.below(4) == 0 { random_path(edit rng, parts) } else { carried }
+    _ = disks.left.create(Entry { path, stamp: helpers.stamp(size) })
+    _ = disks.right.create(Entry { path: twin, stamp: helpers.stamp(size, day: rng.below(5) / 4) })
+  }
+
+  // These are empty, or look just like another file.
+  for _ in 0..rng.below(3) {
+    entry = Entry { path: random_path(edit rng, parts), stamp: helpers.stamp(rng.below(3)) }
+    _ = disks.at(Side.all[rng.below(2)]).create(entry)
+  }
+
+  disks
+}
+
+fn random_choices(edit rng: random.Rng, parts: [Text], all: [Pair]) -> Choices {
+  options: List<Choice?> = [helpers.left_wins, helpers.right_wins, Choice.both, none]
+  var made = Choices {}
+  made.set_folder("", options[rng.below(4)])
+  made.set_folder("{random_path(edit rng, parts)}/", options[rng.below(4)])
+  for pair in all {
+    if rng.below(6) == 0 { made.set_file(pair, options[rng.below(3)]) }
+  }
+
+  made
+}
+
