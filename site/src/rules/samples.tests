@@ -8,6 +8,7 @@ import ./matching
 import ./model_disk { Disk, Entry }
 import ./names { Casing }
 import ./pairs { Pair }
+import ./preview
 import ./settlement { Settlement }
 import ./sides { Side, Sided }
 import ./steps { Step }
@@ -19,6 +20,15 @@ pub data Sample {
   choices: Choices,
   settled: Settlement,
   steps: List<Step>,
+}
+
+// What the final tree says that one side will have. An undecided file stays on its own side.
+pub fn Sample.promised(self, side: Side) -> Files {
+  waiting = @pairs.filter(it => @choices.ruling(it).choice() is none).filter_map(it => it.file(side))
+  Map.of_pairs(preview.final_tree(@settled).filter_map((path, entry) => {
+    if entry.source() is some(file) { return some((path, file.stamp)) }
+    waiting.first_where(it => it.path == path).map(file => (path, file.stamp))
+  }))
 }
 
 const plain_parts: List<Text> = ["a", "b", "c", "A"]
