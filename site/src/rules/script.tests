@@ -1,6 +1,10 @@
+import time
+import ../by_hand
+import ../instructions
 import ./checklist
 import ./helpers
-import ./listing
+import ./listing { Files }
+import ./samples
 
 // test/real_folders.sh calls this too, with listings of real folders.
 fn script_for(left: Str, right: Str) -> Text {
@@ -13,4 +17,46 @@ fn script_for(left: Str, right: Str) -> Text {
 test "a file's name can't run as a command" {
   text = script_for("$(reboot) 1 2026-01-01", "")
   expect text.contains(`copy "$left"/'$(reboot)' "$right"/'$(reboot)'`)
+}
+
+// A shell would take each of these for something else, if it weren't quoted.
+const awkward_parts: List<Text> = ["-rf", `it's "$HOME" `, "-RF", `*;é\n$(x)&`]
+
+fn in_quotes(text: Str) -> Text { "'{text.replace("'", `'\''`)}'" }
+
+// Commands that make a folder with these files. Their contents differ wherever their stamps do.
+fn commands_to_make(folder: Str, files: Files) -> List<Text> {
+  ["mkdir {folder}"] + files.map((path, stamp) => {
+    contents = "{time.date(stamp.modified).day}".repeat(stamp.size)
+    "put {folder}/{in_quotes(path)} '{contents}'"
+  })
+}
+
+// For test/generated_folders.sh. Each trial makes two folders, and the two that the final tree
+// promises, and has the script that should turn the former into the latter.
+fn trials(seed: u32, rounds: Int) -> Text {
+  var lines = List<Text>()
+  for number, sample in samples.generate(seed, rounds, parts: awkward_parts) {
+    // In every other trial, she has done half of the steps by hand.
+    done = number % 2 * sample.steps.size / 2
+    var disks = copy sample.disks
+    _ = by_hand.follow(edit disks, instructions.as_text(sample.steps[..done], by_hand.titles))
+
+    lines.push("begin {number} {sample.settled.casing.name}")
+    for side in Side.all {
+      lines += commands_to_make(side.name, disks.at(side).files())
+      lines += commands_to_make("promised-{side.name}", sample.promised(side))
+    }
+
+    lines.push("settle {in_quotes(write(sample.steps, by_hand.titles, done: done))}")
+  }
+
+  lines.join("\n")
+}
+
+test "the trials on real folders have every command" {
+  text = trials(1, 20)
+  expect text.contains(
+    "\n{each("check", "move", "copy", "delete", "prune")} \"${each("left", "right")}\"/"
+  )
 }

@@ -1,0 +1,50 @@
+#!/bin/sh
+# Runs the scripts of generated checklists on real folders, which have to end up as the final tree
+# says, with no empty folder left behind. `trials` in script.tests writes calls of these functions.
+set -eu
+
+seed=${1:-1} rounds=100
+work=$(mktemp -d)
+trap 'rm -rf "$work"' EXIT
+
+begin() {
+  trial=$1 capitals=$2
+  mkdir "$work/$trial"
+  cd "$work/$trial"
+}
+
+put() {
+  [ -d "${1%/*}" ] || mkdir -p "${1%/*}"
+  printf %s "$2" > "$1"
+}
+
+# If the disks may ignore capitals, an emptied A/ is left beside a/, as they could be one folder.
+is_as_promised() {
+  if [ "$capitals" = ignored ]; then
+    find "$1" -mindepth 1 -depth -type d | while IFS= read -r folder; do
+      [ ! -d "promised-$folder" ] || continue
+      if find "promised-$1" -type d | grep -qiFx "promised-$folder"; then rmdir "$folder"; fi
+    done
+  fi
+  diff -r "promised-$1" "$1"
+}
+
+settle() {
+  printf %s "$1" > settle.sh
+  if sh settle.sh left right > /dev/null && is_as_promised left && is_as_promised right; then
+    passed=$((passed + 1))
+  else
+    echo "Trial $trial of seed $seed failed, with this script:"
+    cat settle.sh
+    exit 1
+  fi
+}
+
+# The text comes back in hex, which needs no quoting.
+stet eval site/src/rules/script.stet -v "codec.hex(trials($seed, $rounds).bytes)" |
+  sed -n 's/.*=> "\([0-9a-f]*\)"$/\1/p' | tr a-f A-F | basenc --base16 -d > "$work/trials.sh"
+
+passed=0
+. "$work/trials.sh"
+echo "$passed trials passed."
+[ "$passed" -eq $((3 * rounds)) ]
