@@ -1,4 +1,8 @@
-import test_tabs { css, open_tab }
+import json
+import test_tabs { BrowserTab, css, open_blank_tab, open_tab }
+import ../by_hand { Gone, titles }
+import ../rules/samples { Sample }
+import ../rules/sides { Side, Sided }
 
 with test_tabs
 
@@ -51,4 +55,94 @@ test "keeping both loses nothing, and a collision stays flagged whatever the dis
   tab.click("Both of my disks tell capitals apart")
   expect not tab.texts(css(".new-names li span")).has("Readme (Shared drive).md")
   expect tab.is_visible("README.md and Readme.md")
+}
+
+fn open_with(sample: Sample) -> BrowserTab {
+  texts = Map.of(Side.all, side => {
+    rows = sample.files.at(side).map((path, stamp) => "{path}\t{stamp.size}\t{stamp.modified}")
+    ("{side.name}", rows.join("\n"))
+  })
+
+  (choices, casing) = (json.encode(sample.choices), json.encode(sample.settled.casing))
+  tab = open_blank_tab()
+  tab.resize(1400, 3000)
+  tab.store(:local, "listings", json.encode(texts))
+  tab.store(:local, "decisions", `{"choices":` + choices + `,"casing":` + casing + `}`)
+  tab.visit("/")
+  tab
+}
+
+// The tag of each file in the tree that's drawn, by its path.
+fn drawn_tree(tab: BrowserTab) -> Map<Text, Text> {
+  entries = tab.texts(css(".final .entry"))
+  var tags = Map<Text, Text>(), parts = List<Text>()
+  for index, name in tab.texts(css(".final .name")) {
+    row = css(".final :nth-child({index + 1} of [role=treeitem])")
+    level = tab.attribute(row, "aria-level")?.to_int() else panic("a row has a level")
+    parts.truncate(level - 1)
+    parts.push(name)
+    if tab.attribute(row, "aria-expanded") is none {
+      tags[parts.join("/")] = entries[index].trim_prefix(name).trim_prefix(" Aa").trim()
+    }
+  }
+
+  tags
+}
+
+fn in_words(gone: Gone) -> Text {
+  winner = gone.replaced_by else return "deleted from {titles.at(gone.side)}"
+  how = if winner.modified < gone.stamp.modified { " by an older version" } else { "" }
+  "replaced{how} on {titles.at(gone.side)}"
+}
+
+fn without_number(row: Str) -> Text {
+  if row.starts_with("[ ] ") { row.cut_text(". ").1 else "" } else { row.trim() }
+}
+
+// In this test a file is known by its stamp, so no two on one side may share one.
+fn is_worth_drawing(sample: Sample) -> Bool {
+  sample.steps.size >= 4
+    and not preview.losses(sample.settled).is_empty()
+    and Side.all.all(side => {
+      files = sample.files.at(side)
+      not files.is_empty() and Set.of(files.values()).size == files.size
+    })
+}
+
+test "what's drawn is what she gets by following the checklist that the page gives her" {
+  set_time_limit(120s)
+  all = samples.generate(u32(each(1..=8)), 20)
+  sample = all.first_where(it => is_worth_drawing(it)) else panic("no sample will do")
+  tab = open_with(sample)
+  tab.click("Checklist")
+  tab.click("Copy")
+  copied = tab.copied() else ""
+  rows = copied.lines()
+  expect tab.texts(css(".wording > *"))
+    == rows[1..].filter(row => row != "").map(row => without_number(row))
+
+  var disks = copy sample.disks
+  gone = by_hand.follow(edit disks, copied)
+  after = Sided.by(side => disks.at(side).files())
+
+  tab.click("Final tree")
+  tree = drawn_tree(tab)
+  expect Set.of(tree.keys()) == Set.of(after.left.keys() + after.right.keys())
+  for path, tag in tree {
+    expect tag == "undecided" or after.left[path] == after.right[path]
+    for side in Side.all.filter(it => tag.ends_with(titles.at(it))) {
+      expect sample.files.at(side).values().has(after.left[path])
+    }
+  }
+
+  shared = after.left.filter((path, stamp) => after.right.get(path) == stamp).values()
+  total = "{shared.size.with_noun("file", "files")}, {shared.sum(it => it.size)} B"
+  expect tab.is_visible("Both folders will have {total}")
+
+  lost = gone.flat_map(it => {
+    listed = sample.files.at(it.side).filter((_, stamp) => stamp == it.stamp)
+    listed.map((path, _) => "{path} {in_words(it)}")
+  })
+
+  expect tab.texts(css(".losses li")).sorted() == lost.sorted()
 }
