@@ -21,25 +21,52 @@ pub data Listing { files: Files, problems: List<Problem>, precision: Precision, 
 pub fn Listing.is_ready(self) -> Bool { @problems.is_empty() and not @files.is_empty() }
 
 pub fn read(text: Str) -> Listing {
-  (entries, unread) = read_lines(text)
-  root = shared_root(entries.map((_, line) => line.path))
-  found = Map.of_pairs(entries.map((number, line) => (number, relative_path(line.path, root))))
-  folders = paths.count_by_folder(found.filter_map((_, path) => path))
+  // Each row that isn't passed over gives one file or one problem, and nothing else does.
+  claim every index, row in read_rows(text) {
+    is_accounted_for(row, index + 1, result.root, result.files, result.problems)
+  }
 
-  var files = Files()
-  var problems = unread.map(line => Problem { line, fault: :unreadable })
-  for line, entry in entries {
-    match found[line] {
-      none => problems.push(Problem { line, fault: :unsafe_path })
-      some(path) if files.has(path) => problems.push(Problem { line, fault: :repeated })
-      some(path) if folders.has("{path}/") => problems.push(Problem { line, fault: :also_folder })
-      some(path) => files[path] = entry.stamp
+  claim result.files.size + result.problems.size
+    == read_rows(text).count(row => row is not :passed_over)
+
+  rows = read_rows(text)
+  entries = rows.filter_map(row => row.line())
+  root = shared_root(entries.map(line => line.path))
+  found = rows.map(row => row.path(root))
+  folders = paths.count_by_folder(found.filter_map(path => path))
+  precision = entries.min_by(line => line.precision.ms)?.precision else :second
+
+  var files = Files(), problems = List<Problem>()
+  for index, row in rows {
+    invariant every i in 0..index { is_accounted_for(rows[i], i + 1, root, files, problems) }
+    invariant files.size + problems.size == rows[..index].count(it => it is not :passed_over)
+
+    line = index + 1
+    match row {
+      :passed_over => {}
+      :faulty(fault) => problems.push(Problem { line, fault })
+      :file(entry) => match found[index] {
+        none => problems.push(Problem { line, fault: :unsafe_path })
+        some(path) if files.has(path) => problems.push(Problem { line, fault: :repeated })
+        some(path) if folders.has("{path}/") => problems.push(Problem { line, fault: :also_folder })
+        some(path) => files[path] = entry.stamp
+      }
     }
   }
 
-  problems.sort_by(problem => problem.line)
-  precision = entries.values().min_by(line => line.precision.ms)?.precision else :second
   Listing { files, problems, precision, root }
+}
+
+spec fn is_accounted_for(
+  row: Row,
+  number: Int,
+  root: Text,
+  files: Files,
+  problems: [Problem],
+) -> Bool {
+  row is :passed_over
+    or (row is :file(line) and row.path(root) is some(path) and files.get(path) == line.stamp)
+    or any problem in problems { problem.line == number }
 }
 
 // Its files, with dates that are no more exact than the other listing's, so that they can be equal.
@@ -47,26 +74,56 @@ pub fn Listing.comparable_with(self, other: Listing) -> Files {
   Map.of_pairs(@files.map((path, stamp) => (path, stamp.rounded_down(other.precision))))
 }
 
-// Returns the lines that list files, by their numbers, and the numbers of those that didn't read.
-fn read_lines(text: Str) -> (Map<Size, Line>, List<Size>) {
-  rows = text.trim_prefix("\u{feff}").lines()
-  layout = best_layout(rows)
-  var entries = Map<Size, Line>(), unread = List<Size>()
-  for index, row in rows {
-    if lines.read(row, layout) is some(line) {
-      entries[index + 1] = line
-    } else if not (row.is_blank() or (entries.is_empty() and is_header(row))) {
-      unread.push(index + 1)
-    }
+// What one line of the text comes to.
+type Row = passed_over | faulty(Fault) | file(Line)
+
+fn Row.line(self) -> Line? {
+  if self is :file(line) { line } else { none }
+}
+
+fn Row.path(self, root: Str) -> Text? {
+  if self is :file(line) { relative_path(line.path, root) } else { none }
+}
+
+fn split(text: Str) -> List<Str> { text.trim_prefix("\u{feff}").lines() }
+
+fn read_rows(text: Str) -> List<Row> {
+  claim result.size == split(text).size
+  claim every index, row in result {
+    if row is :passed_over { lists_no_file(split(text), index) }
   }
+
+  rows = split(text)
+  layout = best_layout(rows)
+  parsed = rows.map(row => lines.read(row, layout))
+  first = rows.find_where(row => not row.is_blank())
 
   // Where paths have forward slashes, a backslash is just part of a name.
-  if not entries.any((_, line) => line.path.has('/')) {
-    for _, edit line in entries { line.path = line.path.replace(`\`, "/") }
-  }
+  has_slashes = parsed.any(line => line?.path.has('/') == true)
+  List.filled_by(rows.size, index => match parsed[index] {
+    some(line) => row_for(line, has_slashes)
+    none if rows[index].is_blank() or (first == index and is_header(rows[index])) => :passed_over
+    none => :faulty(:unreadable)
+  })
+}
 
-  entries.retain((_, line) => not line.path.ends_with("/"))
-  (entries, unread)
+// The row is blank, is a header above all the others, or lists a folder.
+spec fn lists_no_file(rows: [Str], index: Int) -> Bool {
+  require 0 <= index < rows.size
+
+  rows[index].is_blank()
+    or (is_header(rows[index]) and every above in 0..index { rows[above].is_blank() })
+    or any layout: Layout {
+      lines.read(rows[index], layout) is some(line)
+        and (line.path.ends_with("/") or line.path.ends_with(`\`))
+    }
+}
+
+fn row_for(line: Line, has_slashes: Bool) -> Row {
+  if line.path.ends_with("/") { return :passed_over }
+  if has_slashes { return :file(line) }
+  if line.path.ends_with(`\`) { return :passed_over }
+  :file(Line { ..line, path: line.path.replace(`\`, "/") })
 }
 
 // One layout serves the whole listing, so that a file named "2024" isn't taken for a size.
@@ -78,10 +135,22 @@ fn best_layout(rows: [Str]) -> Layout {
     else panic("there are layouts")
 }
 
+const column_titles: List<List<Text>> = [
+  ["path", "name", "file"],
+  ["size", "length", "bytes"],
+  ["date", "mtime", "time", "modified", "changed"],
+]
+
+const other_header_words: List<Text> = ["full", "relative", "last", "write", "stamp", "utc", "in"]
+const header_marks = ascii_set("\t,;| \"()_-")
+
+// A header has a title for each column, and nothing else. Anything more might be a file's name, or
+// a complaint from the program that made the listing.
 fn is_header(row: Str) -> Bool {
-  words = row.lower_ascii()
-  names_size = ["size", "length", "bytes"].any(word => words.contains(word))
-  names_size and not row.bytes.any(byte => byte.is_digit())
+  var rest = row.lower_ascii()
+  if not column_titles.all(titles => titles.any(title => rest.contains(title))) { return false }
+  for word in column_titles.flatten() + other_header_words { rest = rest.replace(word, " ") }
+  rest.bytes.all(byte => header_marks.has(byte))
 }
 
 fn is_absolute(path: Str) -> Bool { path.starts_with("/") or path.find_bytes(":/") == 1 }

@@ -69,3 +69,20 @@ test "no path that's read leads outside the folder" (first: Text, second: Text) 
     expect path.split('/').all(part => part is not ("" | "." | ".."))
   }
 }
+
+test "a first line isn't a header just because it mentions a size" {
+  first = each("find: './resized': Permission denied", "sizes.txt", "size", "file/size/date")
+  expect summary("{first}\n./a\t1\t2026-01-01") == ["a=1", "1: unreadable"]
+}
+
+test "a header is passed over, but only at the top" {
+  header = each(
+    `"FullName","Length","LastWriteTimeUtc"`,
+    "File name | Size (bytes) | Date modified",
+    "mtime\tsize_in_bytes\trelative-path",
+  )
+
+  expect summary("\n{header}\na 1 2026-01-01") == ["a=1"]
+  expect summary("{header}\n{header}\na 1 2026-01-01\n{header}")
+    == ["a=1", "2: unreadable", "4: unreadable"]
+}
