@@ -3,7 +3,15 @@ import ./stamps { Precision, Stamp }
 
 pub type Order = path_size_date | size_date_path | date_size_path | path_date_size
 pub data Layout { separator: Ascii, order: Order }
-pub data Line { path: Text, stamp: Stamp, precision: Precision }
+
+pub data Line {
+  path: Text,
+  stamp: Stamp,
+  precision: Precision,
+  date_cells: Int,
+  // As in a,1,204,2026-01-01, where the path may be "a,1" or the size may be 1,204.
+  may_have_split_size: Bool,
+}
 
 const separators: [Ascii] = ['\t', ',', ';', '|', ' ']
 
@@ -25,9 +33,13 @@ pub fn read(text: Str, layout: Layout) -> Line? {
     (outer, rest) = take_cells(text, layout.separator, end, counts.0) else continue
     (inner, path) = take_cells(rest, layout.separator, end, counts.1) else continue
     (date, size_text) = if is_date_outermost { (outer, inner) } else { (inner, outer) }
-    size = stamps.read_size(unquoted(size_text.trim())) else continue
-    (modified, precision) = stamps.read_date(unquoted(date.trim())) else continue
-    return Line { path: unquoted(path), stamp: Stamp { size, modified }, precision }
+    size = stamps.read_size(unquoted(size_text.trim()) else continue) else continue
+    (modified, precision) = stamps.read_date(unquoted(date.trim()) else continue) else continue
+    may_have_split_size = layout.separator == ',' and is_date_outermost
+      and take_cells(rest, ',', end, 2) is some((longer, _))
+      and stamps.read_size(longer) is not none
+    stamp = Stamp { size, modified }
+    return Line { path: try unquoted(path), stamp, precision, date_cells, may_have_split_size }
   }
 
   none
@@ -42,18 +54,29 @@ fn take_cells(text: Str, separator: Ascii, end: End, count: Int) -> (Str, Str)? 
   whole = if is_padded { text.trim() } else { text }
   var rest = whole
   for _ in 0..count {
+    if separator == ',' { rest = past_quotes(rest, end) else rest }
     if not rest.has(separator) { return none }
     rest = if end is :front { try rest.cut(separator).1 } else { rest.cut_last(separator).0 }
     if is_padded { rest = rest.trim() }
   }
 
   cells = if end is :front { whole.trim_suffix(rest) } else { whole.trim_prefix(rest) }
-  (cells.trim_chars(padding), rest)
+  (without_separator(cells.trim(), separator, end).trim(), rest)
 }
 
-const padding = ascii_set("\t,;| ")
+// A comma inside quotes, as in "1,204", doesn't end a cell.
+fn past_quotes(text: Str, end: End) -> Str? {
+  if end is :front { return (try text.strip_prefix(`"`)).cut('"').1 }
+  (try text.strip_suffix(`"`)).cut_last('"').0
+}
 
-fn unquoted(cell: Str) -> Text {
+fn without_separator(cells: Str, separator: Ascii, end: End) -> Str {
+  mark = "{Char(separator)}"
+  if end is :front { cells.trim_suffix(mark) } else { cells.trim_prefix(mark) }
+}
+
+// Returns none for "a","b", which is two cells.
+fn unquoted(cell: Str) -> Text? {
   inside = cell.strip_prefix(`"`)?.strip_suffix(`"`) else return cell
-  inside.replace(`""`, `"`)
+  if inside.replace(`""`, "").has('"') { none } else { inside.replace(`""`, `"`) }
 }

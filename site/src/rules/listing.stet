@@ -11,6 +11,8 @@ pub table Fault | message: Str {
   unsafe_path   | "has a path that leads outside the folder, or has a control character"
   repeated      | "lists a file for the second time"
   also_folder   | "lists a folder as a file. Remove it, or end its path with a slash"
+  mixed_slashes | "has backslashes, but other lines have forward slashes. Use one kind"
+  ambiguous     | `could be read in two ways. Write its date as the other lines do, and its path as "./name"`
 }
 
 pub data Problem { key line: Size, fault: Fault }
@@ -94,14 +96,12 @@ fn read_rows(text: Str) -> List<Row> {
   }
 
   rows = split(text)
-  layout = best_layout(rows)
+  (layout, rivals) = best_layouts(rows)
   parsed = rows.map(row => lines.read(row, layout))
+  style = Style(layout, rivals, parsed.filter_map(line => line))
   first = rows.find_where(row => not row.is_blank())
-
-  // Where paths have forward slashes, a backslash is just part of a name.
-  has_slashes = parsed.any(line => line?.path.has('/') == true)
   List.filled_by(rows.size, index => match parsed[index] {
-    some(line) => row_for(line, has_slashes)
+    some(line) => style.row_for(rows[index], line)
     none if rows[index].is_blank() or (first == index and is_header(rows[index])) => :passed_over
     none => :faulty(:unreadable)
   })
@@ -119,20 +119,50 @@ spec fn lists_no_file(rows: [Str], index: Int) -> Bool {
     }
 }
 
-fn row_for(line: Line, has_slashes: Bool) -> Row {
+// How a listing is written, going by all of its lines. `rivals` are other layouts that fit as well.
+type Style { layout: Layout, rivals: List<Layout>, has_slashes: Bool, usual_date_cells: Int }
+
+fn Style.new(layout: Layout, rivals: List<Layout>, all: [Line]) -> Style {
+  has_slashes = all.any(line => line.path.trim_suffix("/").has('/'))
+  usual_date_cells = [1, 2, 3].max_by(cells => all.count(line => line.date_cells == cells))
+    else panic("there are three")
+  Style { layout, rivals, has_slashes, usual_date_cells }
+}
+
+fn Style.row_for(self, text: Str, line: Line) -> Row {
   if line.path.ends_with("/") { return :passed_over }
-  if has_slashes { return :file(line) }
+  if @is_ambiguous(text, line) { return :faulty(:ambiguous) }
+
+  // In a path that has forward slashes, a backslash is just part of a name.
+  if line.path.has('/') or not line.path.has('\\') { return :file(line) }
+  if @has_slashes { return :faulty(:mixed_slashes) }
   if line.path.ends_with(`\`) { return :passed_over }
   :file(Line { ..line, path: line.path.replace(`\`, "/") })
 }
 
-// One layout serves the whole listing, so that a file named "2024" isn't taken for a size.
-fn best_layout(rows: [Str]) -> Layout {
+fn Style.is_ambiguous(self, text: Str, line: Line) -> Bool {
+  // A date may swallow the start of a name that follows it, as in "09:05 Z report.pdf".
+  can_swallow = @layout == Layout { separator: ' ', order: :size_date_path }
+  line.may_have_split_size
+    or (can_swallow and line.date_cells != @usual_date_cells)
+    or @rivals.any(rival => lines.read(text, rival) is some(other) and other.path != line.path)
+}
+
+// One layout serves the whole listing, so that a file named "2024" isn't taken for a size. This
+// also returns any other orders of the columns that fit just as well.
+fn best_layouts(rows: [Str]) -> (Layout, List<Layout>) {
   filled = rows.filter(row => not row.is_blank())
   sample = filled.first_items(20)
   layouts = lines.layouts()
-  layouts.min_by(layout => sample.count(row => lines.read(row, layout) is none))
+  best = layouts.min_by(layout => sample.count(row => lines.read(row, layout) is none))
     else panic("there are layouts")
+  rivals = layouts.filter(other => {
+    other != best
+      and other.separator == best.separator
+      and rows.all(row => lines.read(row, other) is not none or lines.read(row, best) is none)
+  })
+
+  (best, rivals)
 }
 
 const column_titles: List<List<Text>> = [
