@@ -122,11 +122,12 @@ view FolderButton(side: Side, on.listed: Text) {
   </label>
 }
 
+// After "./", a name's own quotes and backslashes are read as they are.
 fn line_for(file: File) -> Text {
   whole_path = file.webkit_relative_path
   path = "{whole_path.cut('/').1 else file.name}"
   modified = Moment.epoch() + Duration.from_ms(file.last_modified.floor().to_int() else 0)
-  "{path}\t{Files.size(file)}\t{modified}"
+  "./{path}\t{Files.size(file)}\t{modified}"
 }
 
 view Report(found: Listing) {

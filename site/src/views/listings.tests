@@ -43,5 +43,16 @@ test "the files of a chosen folder become a listing" {
   tab.click("Paste your own listings")
   tab.add_file("plan.txt", "text/plain", "twelve bytes".bytes)
   tab.type("List a folder for the left side", "plan.txt")
-  expect tab.value(left_field).starts_with("plan.txt\t12\t") and tab.is_visible("1 file, 12 B")
+  expect tab.value(left_field).starts_with("./plan.txt\t12\t") and tab.is_visible("1 file, 12 B")
+}
+
+test "a chosen folder's file keeps a name that has quotes or a backslash" {
+  name = each(`"draft"`, `either\or`)
+  tab = open_tab("/")
+  tab.click("Paste your own listings")
+  tab.add_file(name, "text/plain", "twelve bytes".bytes)
+  tab.type("List a folder for the left side", name)
+  tab.paste("Listing of the right folder", "b 1 2026-01-01")
+  tab.click("Compare")
+  expect tab.texts(css(".left .name")) == [name]
 }
