@@ -45,7 +45,9 @@ fn understand(command: Str) -> Order {
     ]
 
     for (wording, deed) in meanings {
-      if command == wording { return Order { deed, side, is_folder: command.contains("folder") } }
+      if command == wording {
+        return Order { deed, side, is_folder: command.contains("folder") }
+      }
     }
   }
 

@@ -28,7 +28,7 @@ pub live is_example = @saved_texts.value == examples
 
 pub live listings = Sided.by(side => listing.read(@texts.at(side)))
 pub live are_ready = @listings.left.is_ready() and @listings.right.is_ready()
-pub live files = Sided.by(side => @listings.at(side).comparable_with(@listings.at(side.other())))
+pub live files = listing.to_compare(@listings)
 
 pub fn set_text(side: Side, text: Text) { @saved_texts.change(it => it.at(side) = copy text) }
 pub fn set_name(side: Side, name: Text) { @saved_names.change(it => it.at(side) = copy name) }

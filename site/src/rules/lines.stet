@@ -35,7 +35,8 @@ pub fn read(text: Str, layout: Layout) -> Line? {
     (date, size_text) = if is_date_outermost { (outer, inner) } else { (inner, outer) }
     size = stamps.read_size(unquoted(size_text.trim()) else continue) else continue
     (modified, precision) = stamps.read_date(unquoted(date.trim()) else continue) else continue
-    may_have_split_size = layout.separator == ',' and is_date_outermost
+    may_have_split_size = layout.separator == ','
+      and is_date_outermost
       and take_cells(rest, ',', end, 2) is some((longer, _))
       and stamps.read_size(longer) is not none
     stamp = Stamp { size, modified }

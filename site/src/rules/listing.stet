@@ -2,6 +2,7 @@
 // would then seem to be missing, and could be overwritten or have its twin deleted.
 import ./lines { Layout, Line }
 import ./paths
+import ./sides { Sided }
 import ./stamps { Precision, Stamp }
 
 pub type Files = Map<Text, Stamp>
@@ -71,9 +72,31 @@ spec fn is_accounted_for(
     or any problem in problems { problem.line == number }
 }
 
+// The files to compare. While a line can't be read there are none, so there are no steps either.
+pub fn to_compare(both: Sided<Listing>) -> Sided<Files> {
+  claim if both.left.problems.size + both.right.problems.size > 0 {
+    result.left.is_empty() and result.right.is_empty()
+  }
+
+  claim if both.left.is_ready() and both.right.is_ready() {
+    has_same_sizes(result.left, both.left.files) and has_same_sizes(result.right, both.right.files)
+  }
+
+  if not (both.left.is_ready() and both.right.is_ready()) { return Sided.by(_ => Files()) }
+  Sided.by(side => both.at(side).comparable_with(both.at(side.other())))
+}
+
+spec fn has_same_sizes(one: Files, other: Files) -> Bool {
+  every path: Text { one.get(path)?.size == other.get(path)?.size }
+}
+
 // Its files, with dates that are no more exact than the other listing's, so that they can be equal.
-pub fn Listing.comparable_with(self, other: Listing) -> Files {
-  Map.of_pairs(@files.map((path, stamp) => (path, stamp.rounded_down(other.precision))))
+fn Listing.comparable_with(self, other: Listing) -> Files {
+  claim has_same_sizes(result, @files)
+
+  var files = @files
+  for _, edit stamp in files { stamp = stamp.rounded_down(other.precision) }
+  files
 }
 
 // What one line of the text comes to.

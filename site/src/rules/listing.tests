@@ -213,3 +213,11 @@ test "a line that has lost its size or its date is reported, wherever it is" (se
   rows.insert(at, name + rest)
   expect read(rows.join("\n")).problems.has(Problem { line: at + 1, fault: :unreadable })
 }
+
+test "nothing is compared while either listing has a bad line" {
+  (exact, rough) = (read("a 1 2026-01-01 09:05"), read("a 1 2026-01-01"))
+  var both = Sided { left: exact, right: rough }
+  expect to_compare(both) == Sided { left: rough.files, right: rough.files }
+  both.at(each(sides.Side.left, sides.Side.right)) = read("a 1 2026-01-01\nb")
+  expect to_compare(both) == Sided.by(_ => Files())
+}

@@ -46,4 +46,3 @@ pub fn Disk.remove_one(edit self, path: Str) {
 pub fn Disk.files(self) -> Files {
   Map.of_pairs(@entries.filter_map(it => it.stamp.map(stamp => (it.path, stamp))))
 }
-

@@ -24,7 +24,8 @@ pub data Sample {
 
 // What the final tree says that one side will have. An undecided file stays on its own side.
 pub fn Sample.promised(self, side: Side) -> Files {
-  waiting = @pairs.filter(it => @choices.ruling(it).choice() is none).filter_map(it => it.file(side))
+  waiting =
+    @pairs.filter(it => @choices.ruling(it).choice() is none).filter_map(it => it.file(side))
   Map.of_pairs(preview.final_tree(@settled).filter_map((path, entry) => {
     if entry.source() is some(file) { return some((path, file.stamp)) }
     waiting.first_where(it => it.path == path).map(file => (path, file.stamp))
@@ -96,4 +97,3 @@ fn random_choices(edit rng: random.Rng, parts: [Text], all: [Pair]) -> Choices {
 
   made
 }
-
