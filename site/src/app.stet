@@ -4,12 +4,41 @@ import widgets/tabs
 import widgets/toasts
 import widgets/tooltips
 import ./progress
+import ./session
 import ./sources
 import ./views/compare { Compare }
 import ./views/final_tree { FinalTree }
 import ./views/listings { Listings }
 import ./views/notices { Notice, StartOver }
 import ./views/step_list { Checklist }
+
+// Once a step is ticked, no handler changes the listings, their names or the choices.
+claim before sources.save(_) { progress.is_locked returned false }
+claim before session.save(_) { progress.is_locked returned false }
+
+claim never uses Storage.set except [
+  sources.save,
+  session.save,
+  progress.set_done,
+  progress.untick_all,
+]
+
+// None of these can wait, so no step is ticked between their asking and their saving.
+claim never uses sources.save except [sources.change]
+
+claim never uses session.save except [
+  session.change,
+  session.undo_last,
+  session.redo_last,
+  session.forget,
+]
+
+// Her ticks only go by a step's own box, or once she has confirmed it.
+claim before progress.untick_all() {
+  dialog.confirm returned true or progress.is_locked returned false
+}
+
+claim never uses progress.set_done except [step_list.StepRow]
 
 table Stage  | title: Str   | hint: Str {
   listings   | "Listings"   | "Paste a listing of each folder. Nothing leaves this browser."

@@ -159,3 +159,35 @@ test "steps can tell the folders apart even if they're given one name" {
   tab.click("Checklist")
   expect tab.is_visible("Copy a file from Laptop (right) to Laptop (left)")
 }
+
+fn saved_work(tab: BrowserTab) -> List<Text?> {
+  ["listings", "names", "decisions"].map(key => tab.stored(:local, key))
+}
+
+test "a step that's ticked in one tab locks the others" {
+  set_time_limit(120s)
+  first = open_checklist()
+  (second, third) = (open_tab("/"), open_tab("/"))
+  third.click("Listings")
+  before = saved_work(first)
+  expect not second.is_disabled("Shared drive wins everything")
+
+  first.click(css(next_box))
+  third.add_file("list.txt", "text/plain", "a 1 2026-01-01".bytes)
+  third.drop_files(css(".left .drop-zone"), ["list.txt"])
+  expect second.is_disabled("Shared drive wins everything")
+  expect third.is_disabled("Name of the left folder")
+  expect saved_work(first) == before and first.is_visible("1 of 14 steps done")
+
+  first.click(css(".done input"))
+  second.click("Shared drive wins everything")
+  expect saved_work(first) != before
+}
+
+test "her ticks stay unless she says that the disks are as they were" {
+  tab = open_checklist()
+  tab.click(css(next_box))
+  tab.click("Untick every step")
+  tab.click("Cancel")
+  expect tab.is_visible("1 of 14 steps done")
+}

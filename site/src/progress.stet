@@ -28,5 +28,8 @@ pub live done = if @saved.value.count > 0 and @saved.value.fingerprint == @finge
 // from them could do harm. So the listings and the choices are locked.
 pub live has_begun = @done > 0
 
+// The claims in app.stet can ask about a call, but not about a live value.
+pub fn is_locked() -> Bool { @has_begun }
+
 pub fn set_done(count: Size) { @saved.set(Ticks { count, fingerprint: @fingerprint }) }
 pub fn untick_all() { @saved.set(Ticks {}) }

@@ -2,6 +2,7 @@
 import json { Json }
 import storage
 import extra/undo
+import ./progress
 import ./rules/choices { Choice, Choices, Ruling }
 import ./rules/facing { Facing }
 import ./rules/lookalikes
@@ -107,24 +108,30 @@ pub fn restore_guesses() { change(it => it.rejected.clear()) }
 pub fn set_casing(casing: Casing) { change(it => it.casing = casing) }
 
 pub fn undo_last() {
+  if progress.is_locked() { return }
   var decisions = copy @saved.value
-  if @history.undo(edit decisions) { @saved.set(decisions) }
+  if @history.undo(edit decisions) { save(decisions) }
 }
 
 pub fn redo_last() {
+  if progress.is_locked() { return }
   var decisions = copy @saved.value
-  if @history.redo(edit decisions) { @saved.set(decisions) }
+  if @history.redo(edit decisions) { save(decisions) }
 }
 
 pub fn forget() {
+  if progress.is_locked() { return }
   @history.clear()
-  @saved.set(Decisions {})
+  save(Decisions {})
 }
 
 fn change(make_change: fn(edit Decisions)) {
+  if progress.is_locked() { return }
   var decisions = copy @saved.value
   make_change(edit decisions)
   if decisions == @saved.value { return }
   @history.record(@saved.value)
-  @saved.set(decisions)
+  save(decisions)
 }
+
+fn save(decisions: Decisions) { @saved.set(decisions) }

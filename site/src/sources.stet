@@ -2,6 +2,7 @@
 import json { Json }
 import storage
 import ./example
+import ./progress
 import ./rules/listing
 import ./rules/names { as_tag }
 import ./rules/sides { Side, Sided }
@@ -30,10 +31,24 @@ pub live listings = Sided.by(side => listing.read(@texts.at(side)))
 pub live are_ready = @listings.left.is_ready() and @listings.right.is_ready()
 pub live files = listing.to_compare(@listings)
 
-pub fn set_text(side: Side, text: Text) { @saved_texts.change(it => it.at(side) = copy text) }
-pub fn set_name(side: Side, name: Text) { @saved_names.change(it => it.at(side) = copy name) }
-pub fn clear() { @saved_texts.set(Texts { left: "", right: "" }) }
-pub fn show_example() { @saved_texts.set(examples) }
+pub fn set_text(side: Side, text: Text) { change(:text(side, text)) }
+pub fn set_name(side: Side, name: Text) { change(:name(side, name)) }
+pub fn clear() { change(:both_texts(Texts { left: "", right: "" })) }
+pub fn show_example() { change(:both_texts(examples)) }
+
+type Change = text(Side, Text) | name(Side, Text) | both_texts(Texts)
+
+fn change(wanted: Change) {
+  if not progress.is_locked() { save(wanted) }
+}
+
+fn save(wanted: Change) {
+  match wanted {
+    :text(side, text) => @saved_texts.change(it => it.at(side) = copy text)
+    :name(side, name) => @saved_names.change(it => it.at(side) = copy name)
+    :both_texts(both) => @saved_texts.set(both)
+  }
+}
 
 // A step such as "Delete it from Backup" must never leave a doubt about which folder is meant.
 fn distinct_names(typed: Sided<Text>) -> Sided<Text> {

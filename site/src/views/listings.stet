@@ -3,7 +3,6 @@ import browser
 import icons { Icon }
 import uploads
 import extra/code_view
-import ../progress
 import ../rules/listing { Listing }
 import ../rules/pairs
 import ../rules/sides { Side }
@@ -29,8 +28,6 @@ view Source(side: Side) {
   live marks = marked_lines(sources.texts.at(side), @found)
 
   fn set_text(text: Text) {
-    if progress.has_begun { return }
-
     // What she tried out on the example mustn't decide the fate of her own files.
     if sources.is_example { session.forget() }
     @notice = ""

@@ -18,6 +18,7 @@ pub view Notice(hint: Str, on.started_over) {
       <button
         class="link"
         on.click={
+          if progress.is_locked() { return }
           forget_everything()
           on.started_over()
         }
