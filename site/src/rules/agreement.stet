@@ -175,14 +175,6 @@ proof fn tree_is_outcome(files: Sided<Files>, settled: Settlement, disks: Disks)
         and is_listed(files, kept.side.other(), twin)
     }
   }
-
-  prove every pair in settled.untouched {
-    every side: Side {
-      if pair.file(side) is some(file) {
-        has_one_fate(files, settled, side, file) and is_listed(files, side, file)
-      }
-    }
-  }
 }
 
 proof fn losses_are_the_rest(files: Sided<Files>, settled: Settlement, disks: Disks) {

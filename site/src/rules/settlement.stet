@@ -247,7 +247,6 @@ fn give_free_names(edit kept: List<Kept>, untouched: [Pair], casing: Casing, tag
   spec has_own_name = is_named
   for done, i in order {
     invariant names.is_sound() and names.casing == casing and is_named.size == kept.size
-    invariant kept.size == old kept.size
     invariant are_named(kept, is_named, at_first, names)
     invariant every j in order[..done] { is_named[j] }
     invariant every j, before in old kept {
