@@ -41,3 +41,17 @@ test "Undo can't erase what was chosen in another tab" {
   second.click("Laptop wins chapters/")
   expect first.is_visible("4 of 15 differences settled") and first.is_disabled("Undo")
 }
+
+// The drive's p/ has moved on the laptop, which has since put something new in p/.
+test "an exception for a moved folder leaves alone what else is under its old name" {
+  moved = each("p/2026/", "archive/")
+  tab = open_tab("/")
+  tab.click("Paste your own listings")
+  tab.paste("Listing of the left folder", "{moved}a 1 2026-01-01\np/new 3 2026-01-01")
+  tab.paste("Listing of the right folder", "p/a 1 2026-01-01")
+  tab.click("Compare")
+  tab.click("Laptop wins p/")
+  tab.click("Shared drive wins {moved}")
+  tab.click("Final tree")
+  expect tab.texts(css(".losses li")) == [] and tab.is_visible("from Laptop")
+}
