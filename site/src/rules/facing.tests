@@ -1,4 +1,5 @@
 import ./helpers { folders }
+import ./samples { Sample }
 
 fn drawn_at(row: Str, visible: [Text]) -> List<(Int, Int)> {
   files = folders("new/a=1 new/b=2 docs/c=3 docs/d=4", "old/a=1 old/b=2 c=3 docs/d=4")
@@ -15,4 +16,25 @@ test "a moved folder has one ribbon, which both of its rows draw" {
 test "a closed folder stands for a file in it, but an open one doesn't" {
   expect drawn_at("c", ["docs/", "new/", "old/", "c"]) == [(-3, 0)]
   expect drawn_at("c", ["docs/", "docs/d", "c"]).is_empty()
+}
+
+fn folders_in(sample: Sample) -> List<Text> {
+  paths.count_by_folder(sample.files.left.keys() + sample.files.right.keys()).keys()
+}
+
+test "a folder's choice reaches only its own files, by whichever name it's made" (seed: u32) {
+  set_time_limit(120s)
+  for sample in samples.generate(seed, 3) {
+    facing = Facing(matching.compare(sample.files))
+    for folder in folders_in(sample) {
+      for name in facing.names_of(folder) {
+        expect facing.names_of(name).has(folder)
+        for side in Side.all {
+          moved_to = facing.twin(side.other(), folder) else folder
+          reached = sample.files.at(side).keys().filter(path => path.starts_with(name))
+          expect reached.all(path => path.starts_with(folder) or path.starts_with(moved_to))
+        }
+      }
+    }
+  }
 }
