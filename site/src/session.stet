@@ -74,7 +74,6 @@ pub fn lookalikes_of(path: Str) -> List<Text> {
   (@collisions.get(lookalikes.key(path)) else []).filter(other => other != path)
 }
 
-// A moved folder gets the choice under both of its names.
 pub fn choose(subject: Subject, choice: Choice?) {
   change(it => match subject {
     :file(pair) => it.choices.set_file(pair, choice)

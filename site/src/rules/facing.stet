@@ -58,9 +58,18 @@ pub fn Facing.files_in(self, side: Side, folder: Str) -> Int {
 // A moved folder's path on the other side.
 pub fn Facing.twin(self, side: Side, folder: Str) -> Text? { @twins.at(side).get(folder) }
 
-// A folder's path, and any that it moved to or from.
+// The paths that share a folder's choice: its own, and any that it moved to or from. A choice
+// covers its path on both sides, so it isn't shared if either path has other files too.
 pub fn Facing.names_of(self, folder: Text) -> List<Text> {
-  [folder] + Side.all.filter_map(side => @twin(side, folder))
+  twins = Side.all.filter_map(side => @twin(side, folder))
+  [folder] + twins.filter(twin => @holds_only(twin, folder) and @holds_only(folder, twin))
+}
+
+fn Facing.holds_only(self, path: Text, folder: Text) -> Bool {
+  Side.all.all(side => {
+    nested = if folder.starts_with(path) { @files_in(side, folder) } else { 0 }
+    @twin(side, path) == folder or @files_in(side, path) == nested
+  })
 }
 
 // A line between the trees. `rows` says how far below the row that draws it each end is.

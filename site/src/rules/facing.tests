@@ -18,6 +18,15 @@ test "a closed folder stands for a file in it, but an open one doesn't" {
   expect drawn_at("c", ["docs/", "docs/d", "c"]).is_empty()
 }
 
+fn names_of(left: Str, right: Str, folder: Text) -> Set<Text> {
+  Set.of(Facing(matching.compare(folders(left, right))).names_of(folder))
+}
+
+test "folders that swapped names share a choice, as does one that only moved into itself" {
+  expect names_of("x/a=1 y/a=2", "x/a=2 y/a=1", "x/").keys() == ["x/", "y/"]
+  expect names_of("x/y/a=1", "x/a=1", "x/y/").keys() == ["x/y/", "x/"]
+}
+
 fn folders_in(sample: Sample) -> List<Text> {
   paths.count_by_folder(sample.files.left.keys() + sample.files.right.keys()).keys()
 }

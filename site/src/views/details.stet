@@ -40,6 +40,9 @@ view FolderDetails(folder: Text) {
         <p class="muted">
           "This folder has probably moved. On {sources.names.at(side.other())}, it's {twin}"
         </p>
+        if not session.facing.names_of(folder).has(twin) {
+          <p class="muted">"One of the two names has other files too, so choose for each."</p>
+        }
       }
     }
     <Options subject={:folder(folder)}/>

@@ -52,6 +52,8 @@ test "an exception for a moved folder leaves alone what else is under its old na
   tab.click("Compare")
   tab.click("Laptop wins p/")
   tab.click("Shared drive wins {moved}")
+  tab.click(css("[data-path='{moved}'] .cell.left .entry"))
+  expect tab.is_visible("One of the two names has other files too, so choose for each.")
   tab.click("Final tree")
   expect tab.texts(css(".losses li")) == [] and tab.is_visible("from Laptop")
 }
