@@ -69,3 +69,13 @@ test "the newer side can be picked for every edited file that has no choice of i
     "photos/pier.jpg", "replaced on Shared drive",
   ]
 }
+
+test "clearing an exception for a moved folder has its files follow the outer choice" {
+  tab = open_tab("/")
+  select(tab, "media/")
+  tab.click("Laptop wins media/")
+  tab.click("Shared drive wins media/photos/")
+  tab.click("Clear the exceptions for 3 files")
+  select(tab, "media/photos/pier.jpg")
+  expect tab.texts(css(".ruling")) == ["This follows your choice for media/"]
+}
