@@ -55,7 +55,7 @@ pub fn ruling(subject: Subject) -> Ruling {
 // How many files in a folder go another way because of choices further down.
 pub fn exceptions_in(folder: Text) -> Int {
   var cleared = copy @chosen
-  cleared.clear_inside(@facing.names_of(folder), @differences)
+  @facing.clear_exceptions(edit cleared, folder, @differences)
   @differences.count(pair => cleared.ruling(pair).choice() != @chosen.ruling(pair).choice())
 }
 
@@ -95,7 +95,7 @@ pub fn choose_newer(folder: Text) {
 }
 
 pub fn clear_exceptions(folder: Text) {
-  change(it => it.choices.clear_inside(@facing.names_of(folder), @differences))
+  change(it => @facing.clear_exceptions(edit it.choices, folder, @differences))
 }
 
 pub fn reject(guess: Pair) {

@@ -1,4 +1,5 @@
 // The comparison as the facing trees need it. They have a row for each path that's on either side.
+import ./choices { Choices }
 import ./matching { Comparison }
 import ./moved_folders
 import ./pairs { Pair }
@@ -70,6 +71,10 @@ fn Facing.holds_only(self, path: Text, folder: Text) -> Bool {
     nested = if folder.starts_with(path) { @files_in(side, folder) } else { 0 }
     @twin(side, path) == folder or @files_in(side, path) == nested
   })
+}
+
+pub fn Facing.clear_exceptions(self, edit chosen: Choices, folder: Text, differences: [Pair]) {
+  chosen.clear_inside(@names_of(folder), differences)
 }
 
 // A line between the trees. `rows` says how far below the row that draws it each end is.

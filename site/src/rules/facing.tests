@@ -47,3 +47,23 @@ test "a folder's choice reaches only its own files, by whichever name it's made"
     }
   }
 }
+
+test "making an exception and clearing it leaves the choices as they were" (seed: u32) {
+  set_time_limit(120s)
+  for sample in samples.generate(seed, 3) {
+    facing = Facing(matching.compare(sample.files))
+    for inner in folders_in(sample) {
+      for outer in [paths.top] + paths.folders_above(inner) {
+        // Under two names, one folder can't be an exception to itself.
+        if facing.names_of(inner).any(name => facing.names_of(outer).has(name)) { continue }
+
+        var before = Choices {}
+        for name in facing.names_of(outer) { before.set_folder(name, helpers.left_wins) }
+        var after = copy before
+        for name in facing.names_of(inner) { after.set_folder(name, helpers.right_wins) }
+        facing.clear_exceptions(edit after, outer, sample.pairs)
+        expect after == before
+      }
+    }
+  }
+}
