@@ -73,8 +73,15 @@ fn Facing.holds_only(self, path: Text, folder: Text) -> Bool {
   })
 }
 
+// A moved folder's exception goes under both of its names, though one may be outside this folder.
 pub fn Facing.clear_exceptions(self, edit chosen: Choices, folder: Text, differences: [Pair]) {
-  chosen.clear_inside(@names_of(folder), differences)
+  names = @names_of(folder)
+  had_choices = chosen.on_folders.keys()
+  chosen.clear_inside(names, differences)
+  cleared = had_choices.filter(inner => not chosen.on_folders.has(inner))
+  for name in cleared.flat_map(inner => @names_of(inner)) {
+    if not names.has(name) { chosen.set_folder(name, none) }
+  }
 }
 
 // A line between the trees. `rows` says how far below the row that draws it each end is.
