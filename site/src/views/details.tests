@@ -79,3 +79,15 @@ test "clearing an exception for a moved folder has its files follow the outer ch
   select(tab, "media/photos/pier.jpg")
   expect tab.texts(css(".ruling")) == ["This follows your choice for media/"]
 }
+
+test "picking the newer side leaves an exception further down as it is" {
+  tab = open_tab("/")
+  tab.click("Shared drive wins chapters/")
+  tab.click(css("button", showing: "Pick the newer side"))
+  tab.click("Final tree")
+  expect tab.texts(css(".losses li")) == [
+    "chapters/04-ferries.md deleted from Laptop",
+    "budget.xlsx replaced on Laptop",
+    "photos/pier.jpg replaced on Shared drive",
+  ]
+}
