@@ -59,14 +59,10 @@ pub fn exceptions_in(folder: Text) -> Int {
   @differences.count(pair => cleared.ruling(pair).choice() != @chosen.ruling(pair).choice())
 }
 
-// The files in a folder that have a newer side, and no choice of their own.
+// The files that "Pick the newer side" would settle.
 pub fn edited_in(folder: Text) -> List<Pair> {
-  folder_names = @facing.names_of(folder)
-  @differences.filter(
-    pair => pair.newer_side() is not none
-      and pair.is_in_any(folder_names)
-      and @chosen.ruling(pair) is not :own(_)
-  )
+  edited = @differences.filter(pair => pair.newer_side() is not none)
+  @chosen.governed_by(@facing.names_of(folder), edited)
 }
 
 // The other paths that differ from this one only in capitals.

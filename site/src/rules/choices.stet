@@ -81,6 +81,24 @@ pub fn Choices.clear_inside(edit self, names: [Text], pairs: [Pair]) {
   }
 }
 
+// The files that may be settled in bulk from a folder, which has these names.
+pub fn Choices.governed_by(self, names: [Text], pairs: [Pair]) -> List<Pair> {
+  // She has chosen nothing for them, except on this folder or one above it.
+  claim every pair in result {
+    every side: Side { @own_choice(pair, side) is none }
+  }
+
+  claim every pair in result {
+    every folder, _ in @on_folders {
+      if is_in(pair, folder) {
+        any name in names { name.starts_with(folder) }
+      }
+    }
+  }
+
+  pairs.filter(pair => pair.is_in_any(names) and @ruling(pair) is not :own(_))
+}
+
 fn set<K: Key + Copy>(edit choices: Map<K, Choice>, key: K, choice: Choice?) {
   from key
 
