@@ -96,7 +96,15 @@ pub fn Choices.governed_by(self, names: [Text], pairs: [Pair]) -> List<Pair> {
     }
   }
 
-  pairs.filter(pair => pair.is_in_any(names) and @ruling(pair) is not :own(_))
+  pairs.filter(pair => {
+    pair.is_in_any(names) and @defers_to(names, pair, :left) and @defers_to(names, pair, :right)
+  })
+}
+
+fn Choices.defers_to(self, names: [Text], pair: Pair, side: Side) -> Bool {
+  if @own_choice(pair, side) is not none { return false }
+  :inherited(_, folder) = @inherited_by(pair, side) else return true
+  names.any(name => name.starts_with(folder))
 }
 
 fn set<K: Key + Copy>(edit choices: Map<K, Choice>, key: K, choice: Choice?) {

@@ -33,3 +33,10 @@ test "two files that she chose to keep aren't settled by being paired later" {
   made = choose(apart, [("", left_wins), ("a/f", left_wins), ("b/f", right_wins)])
   expect made.ruling(matching.compare(files).pairs[0]) == :disputed
 }
+
+test "a folder governs a file unless she chose for it further down, or where it moved to" {
+  found = matching.compare(folders("a/b/f=1", "c/f=1@1")).pairs
+  expect choose(found, [(each("", "a/"), left_wins)]).governed_by(["a/"], found) == found
+  made = choose(found, [(each("a/b/", "a/b/f", "c/"), Choice.both)])
+  expect made.governed_by(["a/"], found).is_empty()
+}

@@ -86,6 +86,7 @@ test "picking the newer side leaves an exception further down as it is" {
   tab.click(css("button", showing: "Pick the newer side"))
   tab.click("Final tree")
   expect tab.texts(css(".losses li")) == [
+    "chapters/02-harbor.md replaced by an older version on Laptop",
     "chapters/04-ferries.md deleted from Laptop",
     "budget.xlsx replaced on Laptop",
     "photos/pier.jpg replaced on Shared drive",
