@@ -92,3 +92,12 @@ test "picking the newer side leaves an exception further down as it is" {
     "photos/pier.jpg replaced on Shared drive",
   ]
 }
+
+test "rejecting a guess doesn't turn her choice of a name into a deletion" {
+  tab = open_tab("/")
+  select(tab, "admin/contract.pdf")
+  tab.click("Laptop wins admin/contract.pdf")
+  tab.click("They're different files")
+  tab.click("Final tree")
+  expect tab.texts(css(".losses li")) == [] and tab.is_visible("from Laptop")
+}
