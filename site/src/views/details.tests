@@ -101,3 +101,15 @@ test "rejecting a guess doesn't turn her choice of a name into a deletion" {
   tab.click("Final tree")
   expect tab.texts(css(".losses li")) == [] and tab.is_visible("from Laptop")
 }
+
+test "under Keep both, a rejected guess keeps both files, whatever she had chosen for it" {
+  set_time_limit(120s)
+  tab = open_tab("/")
+  tab.click(css(".option.both"))
+  select(tab, each("chapters/03-lighthouse.md", "media/photos/boats.jpg", "media/photos/pier.jpg"))
+  tab.click(css(each(".option.left", ".option.right", ".option.both")))
+  tab.click("They're different files")
+  expect tab.is_visible("16 of 16 differences settled")
+  tab.click("Final tree")
+  expect tab.texts(css(".losses li")) == []
+}
