@@ -94,8 +94,16 @@ pub fn clear_exceptions(folder: Text) {
   change(it => @facing.clear_exceptions(edit it.choices, folder, @differences))
 }
 
+// Other pairs may come apart too, if a folder no longer seems to have moved.
 pub fn reject(guess: Pair) {
-  if guess.paths() is [left, right] { change(it => it.rejected.push((left, right))) }
+  [left, right] = guess.paths() else return
+  lasting = Set.of(matching.compare(sources.files, rejected: @rejected + [(left, right)]).pairs)
+  change(it => {
+    it.rejected.push((left, right))
+    for pair in @differences {
+      if not lasting.has(pair) { it.choices.separate(pair) }
+    }
+  })
 }
 
 pub fn restore_guesses() { change(it => it.rejected.clear()) }

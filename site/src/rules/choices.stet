@@ -45,6 +45,16 @@ pub fn Choices.set_file(edit self, pair: Pair, choice: Choice?) {
   }
 }
 
+// When a pair turns out to be two files, the loser goes back to following its folder. Otherwise
+// what only renamed or replaced it would now delete it.
+pub fn Choices.separate(edit self, pair: Pair) {
+  match @ruling(pair) {
+    :own(:wins(:left)) => @set_file(Pair { ..pair, left: none }, none)
+    :own(:wins(:right)) => @set_file(Pair { ..pair, right: none }, none)
+    else => {}
+  }
+}
+
 pub fn Choices.set_folder(edit self, folder: Text, choice: Choice?) {
   claim @on_folders.get(folder) == choice
 

@@ -106,10 +106,22 @@ test "under Keep both, a rejected guess keeps both files, whatever she had chose
   set_time_limit(120s)
   tab = open_tab("/")
   tab.click(css(".option.both"))
-  select(tab, each("chapters/03-lighthouse.md", "media/photos/boats.jpg", "media/photos/pier.jpg"))
+  (path, differences) = each(
+    ("chapters/03-lighthouse.md", 16),
+    ("media/photos/boats.jpg", 17),
+    ("media/photos/pier.jpg", 16),
+  )
+
+  // Without boats.jpg the folder hasn't moved, so this pair comes apart too.
+  if path.ends_with("boats.jpg") {
+    select(tab, "media/photos/pier.jpg")
+    tab.click(css(".option.left"))
+  }
+
+  select(tab, path)
   tab.click(css(each(".option.left", ".option.right", ".option.both")))
   tab.click("They're different files")
-  expect tab.is_visible("16 of 16 differences settled")
+  expect tab.is_visible("{differences} of {differences} differences settled")
   tab.click("Final tree")
   expect tab.texts(css(".losses li")) == []
 }
