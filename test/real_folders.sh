@@ -6,10 +6,11 @@ work=$(mktemp -d)
 trap 'rm -rf "$work"' EXIT
 left="$work/my laptop" right="$work/drive"
 
+# FILE TEXT [DATE]
 put() {
   mkdir -p "${1%/*}"
   printf %s "$2" > "$1"
-  touch -d '2026-03-04 09:05:07' "$1"
+  touch -d "${3:-2026-03-04 09:05:07}" "$1"
 }
 
 # Each text has its own length, so that sizes tell the files apart.
@@ -30,11 +31,14 @@ list() { (cd "$1" && TZ=UTC find . -type f -printf '%p\t%s\t%T+Z\n'); }
 # The texts go to Stet and back in hex, which needs no quoting.
 as_stet() { echo "(codec.from_hex(\"$(list "$1" | basenc --base16 -w0)\") else []).utf8_lossy()"; }
 
-make_folders
-stet eval site/src/rules/script.stet -v \
-  "codec.hex(script_for($(as_stet "$left"), $(as_stet "$right")).bytes)" |
-  sed -n 's/.*=> "\([0-9a-f]*\)"$/\1/p' | tr a-f A-F | basenc --base16 -d > "$work/settle.sh"
+write_script() {
+  stet eval site/src/rules/script.stet -v \
+    "codec.hex(script_for($(as_stet "$left"), $(as_stet "$right")).bytes)" |
+    sed -n 's/.*=> "\([0-9a-f]*\)"$/\1/p' | tr a-f A-F | basenc --base16 -d > "$work/settle.sh"
+}
 
+make_folders
+write_script
 cp -a "$left" "$work/expected"
 cp -a "$right/theirs" "$work/expected"
 sh "$work/settle.sh" "$left" "$right"
@@ -48,3 +52,10 @@ for surprise in edited "was a folder/x" "-rf it's \$HOME *"; do
   if sh "$work/settle.sh" "$left" "$right"; then exit 1; fi
   [ "$(cat "$right/$surprise")" = "written just now" ]
 done
+
+# Folders that are given in the wrong order stop it too, even if their versions have one size.
+rm -rf "$left" "$right"
+put "$left/ledger" new 2026-05-05; put "$right/ledger" old
+write_script
+if sh "$work/settle.sh" "$right" "$left"; then exit 1; fi
+[ "$(cat "$left/ledger")" = new ]
