@@ -1,6 +1,7 @@
 #!/bin/sh
 # Runs the scripts of generated checklists on real folders, which have to end up as the final tree
-# says, with no empty folder left behind. `trials` in script.tests writes calls of these functions.
+# says, with no empty folder left behind. On folders that aren't as they were listed, a script may
+# stop, but mustn't lose work. `trials` in script.tests writes calls of these functions.
 set -eu
 
 seed=${1:-1} rounds=100
@@ -16,6 +17,7 @@ begin() {
 put() {
   [ -d "${1%/*}" ] || mkdir -p "${1%/*}"
   printf %s "$2" > "$1"
+  touch -d "$3" "$1"
 }
 
 # If the disks may ignore capitals, an emptied A/ is left beside a/, as they could be one folder.
@@ -29,9 +31,34 @@ is_as_promised() {
   diff -r "promised-$1" "$1"
 }
 
+stamps() { find "$@" -type f -printf '%s %T@\n' | sort -u; }
+
+# STAMPS FIRST SECOND. Whether or not the script stops, a file with each stamp has to be left.
+survives() {
+  sh settle.sh "$2" "$3" > /dev/null 2>&1 || true
+  ! stamps "$2" "$3" | comm -23 "$1" - | sed "s/^/Lost from $1: /" | grep .
+}
+
+# Every file on one side has been saved again since the listing, and has kept its size.
+spares_later_edits() {
+  mkdir "edited-$1"
+  cp -a left right "edited-$1"
+  find "edited-$1/$1" -type f -exec touch {} +
+  stamps "edited-$1/$1" > later-edits
+  survives later-edits "edited-$1/left" "edited-$1/right"
+}
+
+spares_winners_in_wrong_order() {
+  mkdir swapped
+  cp -a left right swapped
+  stamps promised-left promised-right > winners
+  survives winners swapped/right swapped/left
+}
+
 settle() {
   printf %s "$1" > settle.sh
-  if sh settle.sh left right > /dev/null && is_as_promised left && is_as_promised right; then
+  if spares_later_edits left && spares_later_edits right && spares_winners_in_wrong_order &&
+    sh settle.sh left right > /dev/null && is_as_promised left && is_as_promised right; then
     passed=$((passed + 1))
   else
     echo "Trial $trial of seed $seed failed, with this script:"

@@ -28,7 +28,7 @@ fn in_quotes(text: Str) -> Text { "'{text.replace("'", `'\''`)}'" }
 fn commands_to_make(folder: Str, files: Files) -> List<Text> {
   ["mkdir {folder}"] + files.map((path, stamp) => {
     contents = "{time.date(stamp.modified).day}".repeat(stamp.size)
-    "put {folder}/{in_quotes(path)} '{contents}'"
+    "put {folder}/{in_quotes(path)} '{contents}' {stamp.modified}"
   })
 }
 
