@@ -59,3 +59,13 @@ put "$left/ledger" new 2026-05-05; put "$right/ledger" old
 write_script
 if sh "$work/settle.sh" "$right" "$left"; then exit 1; fi
 [ "$(cat "$left/ledger")" = new ]
+
+# A date that's in local time, or has no seconds or no time, doesn't stop it.
+export TZ=JST-9
+for format in '%TF %TT' '%TF %TH:%TM' '%TF'; do
+  list() { (cd "$1" && find . -type f -printf "%p\t%s\t$format\n"); }
+  put "$left/ledger" new '2026-05-05 03:04:05'; put "$right/ledger" old
+  write_script
+  sh "$work/settle.sh" "$left" "$right"
+  [ "$(cat "$right/ledger")" = new ]
+done

@@ -1,6 +1,7 @@
 // A checklist as a POSIX shell script.
 import shlex { quote }
 import ./sides { Side, Sided }
+import ./stamps { Stamp }
 import ./steps { Step }
 
 const preamble: Str = embed "script_preamble.sh"
@@ -26,12 +27,16 @@ fn commands(step: Step) -> List<Text> {
   for file in step.load.files {
     from = full_path(step.source_side(), step.load.from + file.path)
     to = full_path(step.side, step.load.to + file.path)
-    size = file.stamp.size
+    listed = arguments(file.stamp)
     lines += match step.verb {
-      :move | :park | :unpark => ["check {from} {size}"]
-      :add => ["check {from} {size}", "copy {from} {to}"]
-      :replace(loser) => ["check {from} {size}", "delete {to} {loser.size}", "copy {from} {to}"]
-      :delete => ["delete {from} {size}"]
+      :move | :park | :unpark => ["check {from} {listed}"]
+      :add => ["check {from} {listed}", "copy {from} {to}"]
+      :replace(loser) => [
+        "check {from} {listed}",
+        "delete {to} {arguments(loser)}",
+        "copy {from} {to}",
+      ]
+      :delete => ["delete {from} {listed}"]
     }
   }
 
@@ -42,6 +47,12 @@ fn commands(step: Step) -> List<Text> {
   }
 
   lines + step.emptied.map(folder => "prune {full_path(step.side, folder)}")
+}
+
+// Dates are only as exact as the rougher listing's, so zeros at the end may stand for anything.
+fn arguments(stamp: Stamp) -> Text {
+  to_the_second = "{stamp.modified}".first_bytes(19)
+  "{stamp.size} {to_the_second.trim_suffix("T00:00:00").trim_suffix(":00")}"
 }
 
 fn full_path(side: Side, path: Str) -> Text { "\"${side.name}\"/{quote(path)}" }

@@ -19,6 +19,11 @@ test "a file's name can't run as a command" {
   expect text.contains(`copy "$left"/'$(reboot)' "$right"/'$(reboot)'`)
 }
 
+test "a file's date is checked as exactly as it's known" {
+  date = each("2026-03-04", "2026-03-04T09:00", "2026-03-04T00:05", "2026-03-04T00:00:07")
+  expect script_for("a 1 {date}", "").contains("check \"$left\"/a 1 {date}\n")
+}
+
 // A shell would take each of these for something else, if it weren't quoted.
 const awkward_parts: List<Text> = ["-rf", `it's "$HOME" `, "-RF", `*;é\n$(x)&`]
 

@@ -1,12 +1,22 @@
 #!/bin/sh
 # Carries out a checklist from Two Folder Listings Settled. Read it, and then run it once.
-# It stops if a file doesn't have the size that was listed, or if a name that should be free isn't.
+# It stops if a file's size or date isn't as it was listed, or if a name that should be free isn't.
 set -eu
 
 stop() { printf 'Stopped: %s\n' "$1" >&2; exit 1; }
 
-# FILE SIZE
-check() { [ -f "$1" ] && [ $(($(wc -c < "$1"))) -eq "$2" ] || stop "$1 isn't as it was listed."; }
+# FILE DATE. A listing's dates may be in UTC or in this computer's time zone.
+has_date() {
+  case $(date -u -r "$1" +%FT%T) in "$2"*) return 0; esac
+  case $(date -r "$1" +%FT%T) in "$2"*) return 0; esac
+  return 1
+}
+
+# FILE SIZE DATE
+check() {
+  [ -f "$1" ] && [ $(($(wc -c < "$1"))) -eq "$2" ] && has_date "$1" "$3" ||
+    stop "$1 isn't as it was listed, with $2 bytes and the date $3."
+}
 
 make_room() {
   if [ -e "$1" ] || [ -L "$1" ]; then stop "$1 is in the way."; fi
@@ -17,8 +27,8 @@ make_room() {
 move() { make_room "$2"; mv -- "$1" "$2"; }
 copy() { make_room "$2"; cp -p -- "$1" "$2"; }
 
-# FILE SIZE
-delete() { check "$1" "$2"; rm -f -- "$1"; }
+# FILE SIZE DATE
+delete() { check "$@"; rm -f -- "$1"; }
 
 # A folder stays if it holds anything that wasn't listed.
 prune() { [ ! -d "$1" ] || rmdir -- "$1" || true; }
