@@ -191,3 +191,19 @@ test "her ticks stay unless she says that the disks are as they were" {
   tab.click("Cancel")
   expect tab.is_visible("1 of 14 steps done")
 }
+
+test "a listing that couldn't be saved doesn't give her another checklist halfway through" {
+  tab = open_tab("/")
+  tab.click("Paste your own listings")
+  paste_over(tab, "left", "a 1 2026-01-01")
+  paste_over(tab, "right", "a 1 2026-01-01\nb 2 2026-01-01")
+  tab.set_storage_full(true)
+  paste_over(tab, "left", "a 1 2026-01-01\nb 2 2026-01-01\nc 3 2026-01-01")
+  tab.set_storage_full(false)
+  for target in ["Compare", "Laptop wins everything", "Checklist"] { tab.click(target) }
+  expect tab.texts(css(".wording")) == ["Copy a file from Laptop to Shared drive c"]
+  tab.click(css(next_box))
+  tab.reload()
+  tab.click("Checklist")
+  expect tab.texts(css(".wording")) == []
+}
