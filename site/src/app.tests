@@ -207,3 +207,27 @@ test "a listing that couldn't be saved doesn't give her another checklist halfwa
   tab.click("Checklist")
   expect tab.texts(css(".wording")) == []
 }
+
+test "however her saved work changes under a ticked step, the lock holds and no steps show" {
+  set_time_limit(120s)
+  tab = open_checklist()
+  tab.click(css(next_box))
+  (key, text) = each(
+    ("listings", `{"left":"a 1 2026-01-01","right":"b 2 2026-01-01"}`),
+    ("names", `{"left":"Shared drive","right":"Laptop"}`),
+    ("decisions", "unreadable"),
+    // Another version of the page wrote other steps.
+    ("ticks", `{"count":1,"fingerprint":7}`),
+  )
+
+  tab.store(:local, key, text)
+  tab.reload()
+  tab.click("Compare")
+  expect tab.is_disabled(css(".option.both"))
+  tab.click("Checklist")
+  expect tab.count(css(".step")) == 0 and tab.has_text(css(".danger"), "fresh listings")
+
+  tab.click("Untick every step")
+  tab.click("They are")
+  expect tab.count(css(".alert.danger")) == 0
+}
