@@ -26,7 +26,10 @@ pub live done = if @saved.value.count > 0 and @saved.value.fingerprint == @finge
 
 // Once a step is done, the listings no longer describe the disks, and a new checklist that was made
 // from them could do harm. So the listings and the choices are locked.
-pub live has_begun = @done > 0
+pub live has_begun = @saved.value.count > 0
+
+// She began a checklist that isn't this one, as when a listing was too large to save.
+pub live is_lost = @has_begun and @done == 0
 
 // The claims in app.stet can ask about a call, but not about a live value.
 pub fn is_locked() -> Bool { @has_begun }

@@ -17,6 +17,10 @@ pub view Checklist() {
     <p class="alert warning">{words.undecided(session.undecided.size)}</p>
   }
   match progress.steps {
+    _ if progress.is_lost => <p class="alert danger">
+      "The checklist that you began can't be made again from what this browser saved. "
+      "Start over with fresh listings."
+    </p>
     none => <p class="alert danger">
       "The steps for these choices failed their safety check, so none are shown. That's a bug in this page."
     </p>
