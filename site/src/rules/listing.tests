@@ -221,3 +221,13 @@ test "nothing is compared while either listing has a bad line" {
   both.at(each(sides.Side.left, sides.Side.right)) = read("a 1 2026-01-01\nb")
   expect to_compare(both) == Sided.by(_ => Files())
 }
+
+test "a fourth column isn't taken for part of the path" {
+  text = each(
+    "Name,Path,Size,Date\na.txt,docs/a.txt,12,2026-01-01\nb.txt,b.txt,13,2026-01-01",
+    "12 2026-01-01 09:05 PM a.txt\n13 2026-01-01 11:05 AM b.txt",
+    "2026-01-01 09:05 12 KB a.txt\n2026-01-01 09:05 13 MB b.txt",
+  )
+
+  expect read(text).files.keys() == [] and read(text).problems.size == 2
+}
