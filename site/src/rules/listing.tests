@@ -231,3 +231,24 @@ test "a fourth column isn't taken for part of the path" {
 
   expect read(text).files.keys() == [] and read(text).problems.size == 2
 }
+
+test "a listing with a cell too many beside each path is refused" (seed: u32) {
+  var rng = random.new(seed)
+  (files, writer) = (random_files(edit rng), random_writer(edit rng))
+
+  // Between spaces, only what belongs to the size or the date can be told from a word of the name.
+  extras: List<Text> = match (writer.separator, writer.order) {
+    (" " | "   ", :size_date_path) => ["AM", "pm", "CET", "AEDT", "+01"]
+    (" " | "   ", :date_size_path) => ["B", "bytes", "kB", "MB", "GiB"]
+    (" " | "   ", _) => return
+    else => ["ann", "9f86d081", "09:05", "-rw-r--r--"]
+  }
+
+  rows = files.map((path, stamp) => {
+    cells = [writer.cell(one_of(edit rng, extras)), writer.cell("./{path}")]
+    Writer { ..writer, start: "" }.line("PATH", stamp)
+      .replace(writer.cell("PATH"), cells.join(writer.separator))
+  })
+
+  expect (rows, read(rows.join("\n")).files.keys()) == (rows, [])
+}
