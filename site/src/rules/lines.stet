@@ -11,6 +11,8 @@ pub data Line {
   date_cells: Int,
   // As in a,1,204,2026-01-01, where the path may be "a,1" or the size may be 1,204.
   may_have_split_size: Bool,
+  // As in a,ann,5,2026-01-01, where "ann" may be the end of the name or the file's owner.
+  may_have_extra_cell: Bool,
 }
 
 const separators: [Ascii] = ['\t', ',', ';', '|', ' ']
@@ -40,10 +42,31 @@ pub fn read(text: Str, layout: Layout) -> Line? {
       and take_cells(rest, ',', end, 2) is some((longer, _))
       and stamps.read_size(longer) is not none
     stamp = Stamp { size, modified }
-    return Line { path: try unquoted(path), stamp, precision, date_cells, may_have_split_size }
+    may_have_extra_cell = may_be_two_cells(path, layout)
+    return Line { path: try unquoted(path), stamp, precision, date_cells, may_have_split_size, may_have_extra_cell }
   }
 
   none
+}
+
+// Many names have spaces, so between those it takes a word that could belong to the cell before.
+fn may_be_two_cells(path: Str, layout: Layout) -> Bool {
+  if unquoted(path) != path or not path.has(layout.separator) { return false }
+  if layout.separator != ' ' { return true }
+  word = path.cut(' ').0
+  match layout.order {
+    :size_date_path => word.lower_ascii() is "am" | "pm" or is_like_time_zone(word)
+    :date_size_path => size_units.has(word.lower_ascii())
+    :path_size_date | :path_date_size => false
+  }
+}
+
+const size_units: List<Text> = ["b", "bytes", "kb", "mb", "gb", "tb", "kib", "mib", "gib", "tib"]
+
+// Such as CET, AEDT or +01.
+fn is_like_time_zone(word: Str) -> Bool {
+  if word.size == 3 and word[0] is '+' | '-' { return word.to_int() is not none }
+  word.size is 3 | 4 and word.ends_with("T") and word.bytes.all(byte => byte is 'A'..='Z')
 }
 
 type End = front | back

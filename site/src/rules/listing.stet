@@ -13,6 +13,7 @@ pub table Fault | message: Str {
   repeated      | "lists a file for the second time"
   also_folder   | "lists a folder as a file. Remove it, or end its path with a slash"
   mixed_slashes | "has backslashes, but other lines have forward slashes. Use one kind"
+  extra_column  | `seems to have more than a path, a size in bytes and a 24-hour date. If not, put its path in quotes`
   ambiguous     | `could be read in two ways. Write its date as the other lines do, and its path as "./name"`
 }
 
@@ -143,18 +144,26 @@ spec fn lists_no_file(rows: [Str], index: Int) -> Bool {
 }
 
 // How a listing is written, going by all of its lines. `rivals` are other layouts that fit as well.
-type Style { layout: Layout, rivals: List<Layout>, has_slashes: Bool, usual_date_cells: Int }
+type Style {
+  layout: Layout,
+  rivals: List<Layout>,
+  has_slashes: Bool,
+  has_extra_column: Bool,
+  usual_date_cells: Int,
+}
 
 fn Style.new(layout: Layout, rivals: List<Layout>, all: [Line]) -> Style {
   has_slashes = all.any(line => line.path.trim_suffix("/").has('/'))
+  has_extra_column = all.count(line => line.may_have_extra_cell) * 2 > all.size
   usual_date_cells = [1, 2, 3].max_by(cells => all.count(line => line.date_cells == cells))
     else panic("there are three")
-  Style { layout, rivals, has_slashes, usual_date_cells }
+  Style { layout, rivals, has_slashes, has_extra_column, usual_date_cells }
 }
 
 fn Style.row_for(self, text: Str, line: Line) -> Row {
   if line.path.ends_with("/") { return :passed_over }
   if @is_ambiguous(text, line) { return :faulty(:ambiguous) }
+  if @has_extra_column and line.may_have_extra_cell { return :faulty(:extra_column) }
 
   // In a path that has forward slashes, a backslash is just part of a name.
   if line.path.has('/') or not line.path.has('\\') { return :file(line) }

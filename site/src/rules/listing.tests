@@ -232,6 +232,12 @@ test "a fourth column isn't taken for part of the path" {
   expect read(text).files.keys() == [] and read(text).problems.size == 2
 }
 
+test "a name may look like two cells if most don't, or if it's in quotes" {
+  expect summary("a, b,1,2026-01-01\nc,2,2026-01-01") == ["a, b=1", "c=2"]
+  expect summary("1 2026-01-01 09:05 PM notes\n2 2026-01-01 09:05 c") == ["PM notes=1", "c=2"]
+  expect summary(`2026-01-01 1 "KB articles/a"`) == ["KB articles/a=1"]
+}
+
 test "a listing with a cell too many beside each path is refused" (seed: u32) {
   var rng = random.new(seed)
   (files, writer) = (random_files(edit rng), random_writer(edit rng))
