@@ -1,5 +1,7 @@
 // The proofs are about what the steps do. These tests are about what they say.
 import ./by_hand { Gone, titles }
+import ./rules/checklist
+import ./rules/helpers
 import ./rules/preview { Cause }
 import ./rules/samples
 import ./rules/sides { Side }
@@ -29,4 +31,13 @@ test "the words delete or replace just what she was told that she gives up" (see
       expect gone.count(it => it == one) == told.count(it => it == one)
     }
   }
+}
+
+// An arrow between two right-to-left letters is laid out with them, but isn't turned round.
+test "the arrow of a move reads from left to right, in any alphabet" {
+  (before, after) =
+    each(("ישן", "חדש"), ("قديم", "جديد"), ("ﺎ", "ﺐ"), ("𞤀", "𞤁"), ("a/ישן2", "3חדש"))
+  files = helpers.folders("{after}=1", "{before}=1")
+  all = checklist.write(files, helpers.settled(files, [("", helpers.left_wins)])) else []
+  expect all.map(step => route(step)) == ["{before} \u{200e}→ {after}"]
 }
