@@ -29,7 +29,16 @@ pub fn command(step: Step, names: Sided<Text>) -> Text {
 }
 
 pub fn route(step: Step) -> Text {
-  if step.verb.is_move() { "{step.load.from} → {step.load.to}" } else { step.load.from }
+  if not step.verb.is_move() { return step.load.from }
+
+  // Without this mark, two Hebrew or Arabic names are drawn on the wrong sides of the arrow.
+  mark = if step.load.from.chars.any(c => is_right_to_left(c)) { "\u{200e}" } else { "" }
+  "{step.load.from} {mark}→ {step.load.to}"
+}
+
+fn is_right_to_left(c: Char) -> Bool {
+  Int(c) is 0x590..=0x8ff | 0xfb1d..=0xfdff | 0xfe70..=0xfefc | 0x10800..=0x10fff
+    | 0x1e800..=0x1efff
 }
 
 pub fn note(step: Step) -> Text {
