@@ -108,3 +108,8 @@ test "a goal is refused if the other side doesn't get a kept file" {
   disks.swap_remove(place)
   expect not protects_all(disks, chosen)
 }
+
+test "a temporary name isn't too long for a disk" {
+  (a, b) = ("あ".repeat(85), "い".repeat(85))
+  expect written("{a}=1 {b}=2", "{a}=2 {b}=1")[0] == "right: park {a} temp-1-{"あ".repeat(82)}"
+}
