@@ -72,3 +72,17 @@ test "a checklist can be followed, and leaves just what was chosen" (seed: u32) 
   set_time_limit(120s)
   for sample in samples.generate(seed, 10) { try_one(sample) }
 }
+
+test "if the listed names fit on a disk, so does each one that a step makes" (seed: u32) {
+  set_time_limit(120s)
+  long: List<Text> = [
+    "a".repeat(255),
+    "A".repeat(255),
+    "é".repeat(125) + ".txt",
+    "a." + "x".repeat(253),
+  ]
+  for sample in samples.generate(seed, 1, parts: long) {
+    for step in sample.steps { expect step.load.to.split('/').all(name => name.size <= 255) }
+    try_one(sample)
+  }
+}
