@@ -61,7 +61,7 @@ fn Mover.carry_out(edit self, verb: Verb, load: Load) {
 fn Mover.new_temporary_name(edit self, path: Str) -> Text {
   var number = @temporary_names.size + 1
   loop {
-    name = "temp-{number}-{paths.name(path)}"
+    name = names.fitted("temp-{number}-{paths.name(path)}")
     if @now.is_free(name) and @finally.is_free(name) and @temporary_names.add(name) { return name }
     number += 1
   }

@@ -139,8 +139,17 @@ pub fn as_tag(title: Str) -> Text {
 }
 
 fn tagged(path: Str, tag: Str) -> Text {
-  match paths.name(path).cut_last('.') {
-    (stem, some(extension)) if stem != "" => "{paths.parent(path)}{stem} ({tag}).{extension}"
-    else => "{path} ({tag})"
+  name = paths.name(path)
+  paths.parent(path) + match name.cut_last('.') {
+    (stem, some(extension)) if stem != "" and " ({tag}).{extension}".size < most_name_bytes =>
+      fitted(stem, ending: " ({tag}).{extension}")
+    else => fitted(name, ending: " ({tag})")
   }
+}
+
+const most_name_bytes = 255
+
+// Cuts the start of a made-up name short, if a disk would refuse the whole.
+pub fn fitted(start: Str, ending: Str = "") -> Text {
+  start.first_bytes(max(0, most_name_bytes - ending.size)) + ending
 }
