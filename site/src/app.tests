@@ -231,3 +231,16 @@ test "however her saved work changes under a ticked step, the lock holds and no 
   tab.click("They are")
   expect tab.count(css(".alert.danger")) == 0
 }
+
+test "a checklist that's too long to print in full says so" {
+  set_time_limit(120s)
+  count = each(10_000, 10_001)
+  rows = List.filled_by(count + 1, i => "f{i} 1 2026-01-01")
+  tab = open_tab("/")
+  tab.store(:local, "listings", `{"left":"` + rows.join(`\n`) + `","right":"f0 1 2026-01-01"}`)
+  tab.click("Laptop wins everything")
+  tab.click("Checklist")
+  expect tab.is_visible("0 of {count.with_commas()} steps done")
+  expect tab.is_disabled("Print") == (count > 10_000)
+  expect tab.has_text(css("main"), "too long to print") == (count > 10_000)
+}
