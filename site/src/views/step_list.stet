@@ -12,6 +12,9 @@ import ../session
 import ../sources
 import ../words
 
+// A printout gets only this many rows of a loop that has a row_height.
+const most_steps_printed = 10_000
+
 pub view Checklist() {
   if not session.undecided.is_empty() {
     <p class="alert warning">{words.undecided(session.undecided.size)}</p>
@@ -27,7 +30,12 @@ pub view Checklist() {
     some([]) => <p class="empty">
       "There's nothing to do. Steps appear here when you choose the winner of a difference."
     </p>
-    some(all) => <div class="sheet"><Steps all={all}/><Summary all={all}/></div>
+    some(all) => {
+      if all.size > most_steps_printed {
+        <p class="alert warning">"This checklist is too long to print in full. Download it instead."</p>
+      }
+      <div class="sheet"><Steps all={all}/><Summary all={all}/></div>
+    }
   }
 }
 
@@ -104,7 +112,7 @@ view Summary(all: List<Step>) {
       <button class="small" on.click={Files.download(File([progress.text], "checklist.txt"))}>
         <Icon name={icons.download}/>"Download"
       </button>
-      <button class="small" on.click={Window.print()}><Icon name={icons.printer}/>"Print"</button>
+      <button class="small" disabled={all.size > most_steps_printed} on.click={Window.print()}><Icon name={icons.printer}/>"Print"</button>
       <button class="small" on.click={@shows_script = true}>
         <Icon name={icons.terminal}/>"Shell script"
       </button>
