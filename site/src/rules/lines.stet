@@ -43,7 +43,14 @@ pub fn read(text: Str, layout: Layout) -> Line? {
       and stamps.read_size(longer) is not none
     stamp = Stamp { size, modified }
     may_have_extra_cell = may_be_two_cells(path, layout)
-    return Line { path: try unquoted(path), stamp, precision, date_cells, may_have_split_size, may_have_extra_cell }
+    return Line {
+      path: try unquoted(path),
+      stamp,
+      precision,
+      date_cells,
+      may_have_split_size,
+      may_have_extra_cell,
+    }
   }
 
   none

@@ -1,4 +1,4 @@
-// A checklist as a POSIX shell script.
+// A checklist as a shell script. Beyond POSIX, it needs a `date` that has -r.
 import shlex { quote }
 import ./sides { Side, Sided }
 import ./stamps { Stamp }

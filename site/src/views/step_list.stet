@@ -32,7 +32,9 @@ pub view Checklist() {
     </p>
     some(all) => {
       if all.size > most_steps_printed {
-        <p class="alert warning">"This checklist is too long to print in full. Download it instead."</p>
+        <p class="alert warning">
+          "This checklist is too long to print in full. Download it instead."
+        </p>
       }
       <div class="sheet"><Steps all={all}/><Summary all={all}/></div>
     }
@@ -112,7 +114,9 @@ view Summary(all: List<Step>) {
       <button class="small" on.click={Files.download(File([progress.text], "checklist.txt"))}>
         <Icon name={icons.download}/>"Download"
       </button>
-      <button class="small" disabled={all.size > most_steps_printed} on.click={Window.print()}><Icon name={icons.printer}/>"Print"</button>
+      <button class="small" disabled={all.size > most_steps_printed} on.click={Window.print()}>
+        <Icon name={icons.printer}/>"Print"
+      </button>
       <button class="small" on.click={@shows_script = true}>
         <Icon name={icons.terminal}/>"Shell script"
       </button>
