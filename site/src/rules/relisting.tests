@@ -1,0 +1,59 @@
+// Makes choices on generated listings, and then changes the listings under them.
+import random
+import ./choices { Choices }
+import ./helpers
+import ./listing { Files }
+import ./matching
+import ./pairs { Pair }
+import ./samples { Sample }
+import ./settlement
+import ./sides { Place, Side, Sided }
+
+// Some files go, are saved again, get another name or turn up on the other side.
+fn relisted(edit rng: random.Rng, before: Sided<Files>) -> Sided<Files> {
+  var files = copy before
+  for side in Side.all {
+    for path, stamp in before.at(side) {
+      change = rng.below(20)
+      if change <= 2 { files.at(side).swap_remove(path) }
+      match change {
+        1 => files.at(side)["{path}2"] = stamp
+        2 | 3 => files.at(side.other())[path] = stamp
+        4 => files.at(side)[path].size += 1
+        5 => files.at(side)[path].modified += 1m
+        else => {}
+      }
+    }
+  }
+
+  files
+}
+
+fn ticked_rows(sample: Sample) -> List<Pair> {
+  sample.pairs.filter(pair => sample.choices.ruling(pair) is :own(_))
+}
+
+fn share_a_file(one: Pair, other: Pair) -> Bool {
+  Side.all.any(side => one.file(side) is some(file) and other.file(side)?.path == file.path)
+}
+
+test "a file's choice decides the row that it was made on, and no other" (seed: u32) {
+  set_time_limit(120s)
+  var rng = random.new(seed)
+  for sample in samples.generate(seed, 5) {
+    after = matching.compare(relisted(edit rng, sample.files)).pairs
+    chosen = sample.choices
+    ticked = ticked_rows(sample)
+    by_folders = Choices { on_folders: sample.choices.on_folders }
+    for pair in after {
+      decision = settlement.decision(pair, chosen)
+      if ticked.first_where(it => it.left == pair.left and it.right == pair.right) is some(same) {
+        expect decision == settlement.decision(same, sample.choices)
+      } else if ticked.any(it => share_a_file(it, pair)) {
+        expect decision == none
+      } else if not ticked.any(it => it.paths().any(path => pair.paths().has(path))) {
+        expect decision == settlement.decision(pair, by_folders)
+      }
+    }
+  }
+}
