@@ -6,7 +6,7 @@ import ./progress
 import ./rules/choices { Choice, Choices, Ruling }
 import ./rules/facing { Facing }
 import ./rules/lookalikes
-import ./rules/matching { Guess }
+import ./rules/matching { Comparison, Guess }
 import ./rules/names { Casing }
 import ./rules/pairs { Pair }
 import ./rules/paths
@@ -33,7 +33,7 @@ pub live rejected = @saved.value.rejected
 pub live can_undo = @history.can_undo()
 pub live can_redo = @history.can_redo()
 
-live comparison = matching.compare(sources.files, rejected: @rejected)
+live comparison = compare(@rejected)
 pub live facing = Facing(@comparison)
 pub live pairs = @comparison.pairs
 pub live differences = @pairs.filter(pair => not pair.is_identical())
@@ -44,6 +44,10 @@ pub live undecided_by_folder =
 
 pub live settled = settlement.settle(@pairs, @chosen, @saved.value.casing, sources.tags)
 pub live collisions = lookalikes.groups(sources.files.left.keys() + sources.files.right.keys())
+
+fn compare(without: [Guess]) -> Comparison {
+  matching.compare(sources.files, sources.as_listed, rejected: without)
+}
 
 pub fn ruling(subject: Subject) -> Ruling {
   match subject {
@@ -97,7 +101,7 @@ pub fn clear_exceptions(folder: Text) {
 // Other pairs may come apart too, if a folder no longer seems to have moved.
 pub fn reject(guess: Pair) {
   [left, right] = guess.paths() else return
-  lasting = Set.of(matching.compare(sources.files, rejected: @rejected + [(left, right)]).pairs)
+  lasting = Set.of(compare(@rejected + [(left, right)]).pairs)
   change(it => {
     it.rejected.push((left, right))
     for pair in @differences {

@@ -1,4 +1,4 @@
-import test_tabs { css }
+import test_tabs { BrowserTab, css, open_blank_tab }
 import ./visits { open_with, relist, steps_shown }
 
 with test_tabs
@@ -17,4 +17,27 @@ test "a choice to keep a file doesn't become its deletion" {
   expect steps_shown(tab) == []
   relist(tab, "left", laptop)
   expect steps_shown(tab) == [copy_plan]
+}
+
+// The page saved this before choices knew their files. The drive wins everything but plan.txt, and
+// the first of two steps is ticked.
+fn open_earlier_work() -> BrowserTab {
+  listings = `{"left":"plan.txt 12 2026-12-01 09:30\nnew.txt 1 2026-12-01 09:30",`
+    + `"right":"plan.txt 10 2026-12-01 13:00Z"}`
+  decisions = `{"choices":{"on_files":[[{"side":"left","path":"plan.txt"},{"wins":"left"}],`
+    + `[{"side":"right","path":"plan.txt"},{"wins":"left"}]],`
+    + `"on_folders":{"":{"wins":"right"}}},"rejected":[],"casing":"ignored"}`
+  tab = open_blank_tab()
+  tab.store(:local, "listings", listings)
+  tab.store(:local, "decisions", decisions)
+  tab.store(:local, "ticks", `{"count":1,"fingerprint":515274996}`)
+  tab.visit("/")
+  tab
+}
+
+test "work that was saved earlier opens with its choices and its ticks" {
+  tab = open_earlier_work()
+  expect tab.is_visible("1 of 2 steps done")
+  expect tab.texts(css(".wording strong"))
+    == ["Copy a file from Laptop over the one on Shared drive", "Delete a file on Laptop"]
 }

@@ -30,6 +30,7 @@ pub live is_example = @saved_texts.value == examples
 pub live listings = Sided.by(side => listing.read(@texts.at(side)))
 pub live are_ready = @listings.left.is_ready() and @listings.right.is_ready()
 pub live files = listing.to_compare(@listings)
+pub live as_listed = Sided.by(side => copy @listings.at(side).as_listed)
 
 pub fn set_text(side: Side, text: Text) { change(:text(side, text)) }
 pub fn set_name(side: Side, name: Text) { change(:name(side, name)) }

@@ -2,7 +2,7 @@
 // this proves that they agree, whatever the listings and the choices are.
 import ./checklist
 import ./choices { Choices }
-import ./listing { Files }
+import ./listing { AsListed, Files }
 import ./matching { Guess }
 import ./names { Casing }
 import ./pairs { File, Pair }
@@ -13,12 +13,13 @@ import ./sides { Place, Side, Sided }
 
 pub proof fn preview_agrees_with_checklist(
   files: Sided<Files>,
+  as_listed: Sided<AsListed>,
   rejected: List<Guess>,
   chosen: Choices,
   casing: Casing,
   tags: Sided<Text>,
 ) {
-  claim if matching.compare(files, rejected) returns comparison
+  claim if matching.compare(files, as_listed, rejected) returns comparison
       and settlement.settle(comparison.pairs, chosen, casing, tags) returns settled
       and checklist.write(files, settled) returns some(_)
       and preview.final_tree(settled) returns tree {
@@ -27,7 +28,7 @@ pub proof fn preview_agrees_with_checklist(
     shows(tree, disks, files) and are_lost(preview.losses(settled), disks, files)
   }
 
-  if matching.compare(files, rejected) returns comparison
+  if matching.compare(files, as_listed, rejected) returns comparison
       and settlement.settle(comparison.pairs, chosen, casing, tags) returns settled
       and checklist.write(files, settled) returns some(_) {
     prove accounts_for(files, settled) by {

@@ -1,9 +1,8 @@
 import ./helpers { choose, folders, left_wins, right_wins }
-import ./matching
 
 // The ruling on a file that's at these paths.
 fn ruling(left: Str, right: Str, made: [(Str, Choice)]) -> Ruling {
-  found = matching.compare(folders("{left}=1", "{right}=1@1")).pairs
+  found = helpers.compared(folders("{left}=1", "{right}=1@1")).pairs
   choose(found, made).ruling(found[0])
 }
 
@@ -29,13 +28,13 @@ test "a moved file follows either of its folders, unless they disagree" {
 
 test "two files that she chose to keep aren't settled by being paired later" {
   files = folders("a/f=1", "b/f=1@1")
-  apart = matching.compare(files, [("a/f", "b/f")]).pairs
+  apart = helpers.compared(files, [("a/f", "b/f")]).pairs
   made = choose(apart, [("", left_wins), ("a/f", left_wins), ("b/f", right_wins)])
-  expect made.ruling(matching.compare(files).pairs[0]) == :disputed
+  expect made.ruling(helpers.compared(files).pairs[0]) == :disputed
 }
 
 test "a folder governs a file unless she chose for it further down, or where it moved to" {
-  found = matching.compare(folders("a/b/f=1", "c/f=1@1")).pairs
+  found = helpers.compared(folders("a/b/f=1", "c/f=1@1")).pairs
   expect choose(found, [(each("", "a/"), left_wins)]).governed_by(["a/"], found) == found
   made = choose(found, [(each("a/b/", "a/b/f", "c/"), Choice.both)])
   expect made.governed_by(["a/"], found).is_empty()

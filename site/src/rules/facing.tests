@@ -3,7 +3,7 @@ import ./samples { Sample }
 
 fn drawn_at(row: Str, visible: [Text]) -> List<(Int, Int)> {
   files = folders("new/a=1 new/b=2 docs/c=3 docs/d=4", "old/a=1 old/b=2 c=3 docs/d=4")
-  ribbons = Facing(matching.compare(files)).ribbons(visible)
+  ribbons = Facing(helpers.compared(files)).ribbons(visible)
   (ribbons.get(row) else []).map(ribbon => (ribbon.rows.left, ribbon.rows.right))
 }
 
@@ -19,7 +19,7 @@ test "a closed folder stands for a file in it, but an open one doesn't" {
 }
 
 fn names_of(left: Str, right: Str, folder: Text) -> Set<Text> {
-  Set.of(Facing(matching.compare(folders(left, right))).names_of(folder))
+  Set.of(Facing(helpers.compared(folders(left, right))).names_of(folder))
 }
 
 test "folders that swapped names share a choice, as does one that only moved into itself" {
@@ -34,7 +34,7 @@ fn folders_in(sample: Sample) -> List<Text> {
 test "a folder's choice reaches only its own files, by whichever name it's made" (seed: u32) {
   set_time_limit(120s)
   for sample in samples.generate(seed, 3) {
-    facing = Facing(matching.compare(sample.files))
+    facing = Facing(helpers.compared(sample.files))
     for folder in folders_in(sample) {
       for name in facing.names_of(folder) {
         expect facing.names_of(name).has(folder)
@@ -51,7 +51,7 @@ test "a folder's choice reaches only its own files, by whichever name it's made"
 test "making an exception and clearing it leaves the choices as they were" (seed: u32) {
   set_time_limit(120s)
   for sample in samples.generate(seed, 3) {
-    facing = Facing(matching.compare(sample.files))
+    facing = Facing(helpers.compared(sample.files))
     for inner in folders_in(sample) {
       for outer in [paths.top] + paths.folders_above(inner) {
         // Under two names, one folder can't be an exception to itself.

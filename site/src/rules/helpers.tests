@@ -1,6 +1,6 @@
 import ./choices { Choice, Choices }
-import ./listing { Files }
-import ./matching
+import ./listing { Files, Listed }
+import ./matching { Comparison, Guess }
 import ./names { Casing }
 import ./pairs { Pair }
 import ./paths
@@ -26,6 +26,15 @@ fn files(text: Str) -> Files {
 
 pub fn stamp(size: Size, day: Int = 0) -> Stamp {
   Stamp { size, modified: Moment.epoch() + 24h * day }
+}
+
+// Compares files whose listings said no more than their stamps do.
+pub fn compared(both: Sided<Files>, rejected: [Guess] = []) -> Comparison {
+  as_listed = Sided.by(side => {
+    Map.of_pairs(both.at(side).map((path, it) => (path, Listed { modified: it.modified })))
+  })
+
+  matching.compare(both, as_listed, rejected)
 }
 
 pub const left_wins = Choice.wins(:left)
@@ -55,6 +64,6 @@ pub fn settled(
   made: [(Str, Choice)],
   casing: Casing = :ignored,
 ) -> Settlement {
-  found = matching.compare(files).pairs
+  found = compared(files).pairs
   settlement.settle(found, choose(found, made), casing, tags)
 }

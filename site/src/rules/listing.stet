@@ -7,6 +7,10 @@ import ./stamps { Precision, Stamp }
 
 pub type Files = Map<Text, Stamp>
 
+// What a file's own line says. Its stamp may be rounded to suit the other listing, and this isn't.
+pub data Listed { modified: Moment }
+pub type AsListed = Map<Text, Listed>
+
 pub table Fault | message: Str {
   unreadable    | "needs a path, a size in bytes and a date such as 2026-12-31"
   unsafe_path   | "has a path that leads outside the folder, or has a control character"
@@ -20,7 +24,13 @@ pub table Fault | message: Str {
 pub data Problem { key line: Size, fault: Fault }
 
 // `root` is the folder that was taken off the front of full paths, if the listing has those.
-pub data Listing { files: Files, problems: List<Problem>, precision: Precision, root: Text }
+pub data Listing {
+  files: Files,
+  as_listed: AsListed,
+  problems: List<Problem>,
+  precision: Precision,
+  root: Text,
+}
 
 pub fn Listing.is_ready(self) -> Bool { @problems.is_empty() and not @files.is_empty() }
 
@@ -40,7 +50,7 @@ pub fn read(text: Str) -> Listing {
   folders = paths.count_by_folder(found.filter_map(path => path))
   precision = entries.min_by(line => line.precision.ms)?.precision else :second
 
-  var files = Files(), problems = List<Problem>()
+  var files = Files(), as_listed = AsListed(), problems = List<Problem>()
   for index, row in rows {
     invariant every i in 0..index { is_accounted_for(rows[i], i + 1, root, files, problems) }
     invariant files.size + problems.size == rows[..index].count(it => it is not :passed_over)
@@ -53,12 +63,15 @@ pub fn read(text: Str) -> Listing {
         none => problems.push(Problem { line, fault: :unsafe_path })
         some(path) if files.has(path) => problems.push(Problem { line, fault: :repeated })
         some(path) if folders.has("{path}/") => problems.push(Problem { line, fault: :also_folder })
-        some(path) => files[path] = entry.stamp
+        some(path) => {
+          files[path] = entry.stamp
+          as_listed[path] = Listed { modified: entry.stamp.modified }
+        }
       }
     }
   }
 
-  Listing { files, problems, precision, root }
+  Listing { files, as_listed, problems, precision, root }
 }
 
 spec fn is_accounted_for(

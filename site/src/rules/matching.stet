@@ -1,5 +1,5 @@
 // Guesses which files and folders are the same ones under other names.
-import ./listing { Files }
+import ./listing { AsListed, Files }
 import ./moved_folders
 import ./pairs { Evidence, Links, Pair }
 import ./paths
@@ -14,7 +14,11 @@ pub data Comparison { pairs: List<Pair>, twins: Sided<Map<Text, Text>> }
 
 // The passes go from the strongest evidence to the weakest. A matching size and date comes before a
 // matching path, or two files that swapped names would look like two edits.
-pub fn compare(files: Sided<Files>, rejected: [Guess] = []) -> Comparison {
+pub fn compare(
+  files: Sided<Files>,
+  as_listed: Sided<AsListed>,
+  rejected: [Guess] = [],
+) -> Comparison {
   claim pairs.is_pairing(result.pairs, files)
 
   var matcher = Matcher { unlinked: files, rejected: Set.of(rejected), links: Links() }
@@ -34,7 +38,13 @@ pub fn compare(files: Sided<Files>, rejected: [Guess] = []) -> Comparison {
   }
 
   moved_back = Map.of_pairs(moved.map((left, right) => (right, left)))
-  Comparison { pairs: matcher.links.pairs(files), twins: Sided { left: moved, right: moved_back } }
+  found = matcher.links.pairs(files).map(pair => with_lines(pair, as_listed))
+  Comparison { pairs: found, twins: Sided { left: moved, right: moved_back } }
+}
+
+fn with_lines(pair: Pair, as_listed: Sided<AsListed>) -> Pair {
+  listed = Sided.by(side => pair.file(side).map(file => as_listed.at(side)[file.path]))
+  Pair { ..pair, listed }
 }
 
 type Matcher { unlinked: Sided<Files>, rejected: Set<Guess>, links: Links }

@@ -1,18 +1,18 @@
-import ./helpers { folders }
+import ./helpers { compared, folders }
 
 fn paired(left: Str, right: Str, rejected: [Guess] = []) -> List<Text> {
-  compare(folders(left, right), rejected).pairs
+  compared(folders(left, right), rejected).pairs
     .map(pair => { "{pair.left?.path else "-"} {pair.right?.path else "-"}" })
 }
 
 fn moved(left: Str, right: Str) -> List<Text> {
-  compare(folders(left, right)).twins.left.map((from, to) => "{from} {to}")
+  compared(folders(left, right)).twins.left.map((from, to) => "{from} {to}")
 }
 
 test "each kind of difference is told apart" {
   files =
     folders("same=1 edit=2@1 new=3 x/m=4 y/both=5@1 l=6", "same=1 edit=2 old=3 m=4 both=5 r=7")
-  found = compare(files).pairs
+  found = compared(files).pairs
   expect found.map(pair => pair.kind())
     == [:identical, :edited, :renamed, :moved, :moved_and_edited, :only(:left), :only(:right)]
   expect found[..3].map(pair => pair.newer_side()) == [none, :left, none]

@@ -1,5 +1,5 @@
 // A pair is one file as the two folders have it. It's what a choice is made about.
-import ./listing { Files }
+import ./listing { Files, Listed }
 import ./paths
 import ./sides { Side, Sided }
 import ./stamps { Stamp }
@@ -9,7 +9,12 @@ pub data File { path: Text, stamp: Stamp }
 // Why two files are taken to be the same one.
 pub type Evidence = same_path | size_and_date | name_and_size | moved_folder
 
-pub data Pair { left: File?, right: File?, evidence: Evidence? = none }
+pub data Pair {
+  left: File?,
+  right: File?,
+  evidence: Evidence? = none,
+  listed: Sided<Listed?> = Sided { left: none, right: none },
+}
 
 pub type Kind = identical | edited | renamed | moved | moved_and_edited | only(Side)
 

@@ -3,7 +3,6 @@ import random
 import ./choices { Choices }
 import ./helpers
 import ./listing { Files }
-import ./matching
 import ./pairs { Pair }
 import ./samples { Sample }
 import ./settlement
@@ -41,7 +40,7 @@ test "a file's choice decides the row that it was made on, and no other" (seed: 
   set_time_limit(120s)
   var rng = random.new(seed)
   for sample in samples.generate(seed, 5) {
-    after = matching.compare(relisted(edit rng, sample.files)).pairs
+    after = helpers.compared(relisted(edit rng, sample.files)).pairs
     chosen = sample.choices
     ticked = ticked_rows(sample)
     by_folders = Choices { on_folders: sample.choices.on_folders }

@@ -4,7 +4,6 @@ import ./checklist
 import ./choices { Choice, Choices }
 import ./helpers
 import ./listing { Files }
-import ./matching
 import ./model_disk { Disk, Entry }
 import ./names { Casing }
 import ./pairs { Pair }
@@ -49,7 +48,7 @@ pub fn generate(seed: u32, rounds: Int, parts: List<Text> = plain_parts) -> List
 fn sample(edit rng: random.Rng, parts: [Text], disk_casing: Casing, assumed: Casing) -> Sample {
   disks = random_disks(edit rng, parts, disk_casing)
   files = Sided.by(side => disks.at(side).files())
-  all = matching.compare(files).pairs
+  all = helpers.compared(files).pairs
   made = random_choices(edit rng, parts, all)
   settled = settlement.settle(all, made, assumed, helpers.tags)
   written = checklist.write(files, settled) else panic("the rehearsal failed")
