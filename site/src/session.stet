@@ -28,7 +28,9 @@ pub type Subject = file(Pair) | folder(Text)
 var history = undo.History<Decisions>.new(max_steps: 100)
 live saved = storage.slot("decisions", Decisions {}, on.outside_change: @history.clear())
 
-pub live chosen = @saved.value.choices
+live current = Decisions { ..@saved.value, choices: @chosen }
+
+pub live chosen = up_to_date(@saved.value.choices)
 pub live rejected = @saved.value.rejected
 pub live can_undo = @history.can_undo()
 pub live can_redo = @history.can_redo()
@@ -47,6 +49,18 @@ pub live collisions = lookalikes.groups(sources.files.left.keys() + sources.file
 
 fn compare(without: [Guess]) -> Comparison {
   matching.compare(sources.files, sources.as_listed, rejected: without)
+}
+
+fn up_to_date(take made: Choices) -> Choices {
+  if sources.predate_bases { made.assume_made_on(@pairs) }
+  made
+}
+
+// This has to come before a listing changes, while it still shows what she chose between.
+pub fn save_bases() {
+  if sources.predate_bases {
+    change(_ => {})
+  }
 }
 
 pub fn ruling(subject: Subject) -> Ruling {
@@ -110,19 +124,24 @@ pub fn reject(guess: Pair) {
   })
 }
 
-pub fn restore_guesses() { change(it => it.rejected.clear()) }
+pub fn restore_guesses() {
+  change(it => {
+    it.rejected.clear()
+    it.choices.rejoin_all()
+  })
+}
 
 pub fn set_casing(casing: Casing) { change(it => it.casing = casing) }
 
 pub fn undo_last() {
   if progress.is_locked() { return }
-  var decisions = copy @saved.value
+  var decisions = copy @current
   if @history.undo(edit decisions) { save(decisions) }
 }
 
 pub fn redo_last() {
   if progress.is_locked() { return }
-  var decisions = copy @saved.value
+  var decisions = copy @current
   if @history.redo(edit decisions) { save(decisions) }
 }
 
@@ -134,11 +153,10 @@ pub fn forget() {
 
 fn change(make_change: fn(edit Decisions)) {
   if progress.is_locked() { return }
-  var decisions = copy @saved.value
+  var decisions = copy @current
   make_change(edit decisions)
-  if decisions == @saved.value { return }
-  @history.record(@saved.value)
-  save(decisions)
+  if decisions != @current { @history.record(@current) }
+  if decisions != @saved.value { save(decisions) }
 }
 
 fn save(decisions: Decisions) { @saved.set(decisions) }

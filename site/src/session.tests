@@ -1,4 +1,4 @@
-import test_tabs { BrowserTab, css, open_blank_tab }
+import test_tabs { BrowserTab, css, open_blank_tab, open_tab }
 import ./visits { open_with, relist, steps_shown }
 
 with test_tabs
@@ -40,4 +40,72 @@ test "work that was saved earlier opens with its choices and its ticks" {
   expect tab.is_visible("1 of 2 steps done")
   expect tab.texts(css(".wording strong"))
     == ["Copy a file from Laptop over the one on Shared drive", "Delete a file on Laptop"]
+}
+
+test "a choice that was saved earlier doesn't outlast its files, even if it can't be saved again" {
+  tab = open_earlier_work()
+  earlier = tab.stored(:local, "decisions") else ""
+  tab.click(css(".done input"))
+  relist(tab, "left", "new.txt 1 2026-12-01 09:30")
+  if each(false, true) { tab.store(:local, "decisions", earlier) }
+  tab.reload()
+  expect steps_shown(tab) == ["Delete a file on Laptop new.txt"]
+}
+
+test "a choice that was saved earlier outlasts a change to other files" {
+  tab = open_earlier_work()
+  tab.click(css(".done input"))
+  relist(tab, "left", "plan.txt 12 2026-12-01 09:30")
+  tab.reload()
+  expect steps_shown(tab) is [step] and step.starts_with(copy_plan)
+}
+
+fn open_with_exception() -> BrowserTab {
+  tab = open_with(laptop, drive)
+  tab.click("Shared drive wins everything")
+  tab.click("Laptop wins plan.txt")
+  tab
+}
+
+test "a file that has changed doesn't follow its folder, and can be chosen again" {
+  tab = open_with_exception()
+  relist(tab, "left", laptop.replace(" 12 ", " 14 "))
+  expect tab.is_visible("0 of 1 difference settled") and steps_shown(tab) == []
+  tab.click("Laptop wins plan.txt")
+  expect steps_shown(tab) == [copy_plan]
+  tab.click("Undo")
+  expect steps_shown(tab) == []
+}
+
+test "choices on folders and on unchanged files outlast a new listing" {
+  tab = open_with_exception()
+  relist(tab, "right", "{drive}\nnew.txt 7 2026-12-03 08:00Z")
+  expect steps_shown(tab) == ["Copy a file from Shared drive to Laptop new.txt", copy_plan]
+}
+
+test "a listing that's changed in one tab suspends a choice that was made in another" {
+  first = open_with_exception()
+  relist(open_tab("/"), "left", notes)
+  expect steps_shown(first) == []
+}
+
+test "a choice goes by its files' own dates, however the other listing rounds them" {
+  tab = open_with("a 1 2026-12-01 09:30:15", "b 2 2026-12-01 09:30:15")
+  tab.click("Shared drive wins a")
+  relist(tab, "right", "b 2 2026-12-01")
+  expect steps_shown(tab) == ["Delete a file on Laptop a"]
+  relist(tab, "left", "a 1 2026-12-01 17:00:00")
+  expect steps_shown(tab) == []
+}
+
+test "a choice on a guess still counts once she has rejected and restored it" {
+  tab = open_with("new 1 2026-12-01\n{notes}", "old 1 2026-12-01\n{notes}")
+  tab.click("Laptop wins new")
+  tab.click(css("[data-path='new'] .left .entry"))
+  tab.click("They're different files")
+  expect steps_shown(tab) == ["Copy a file from Laptop to Shared drive new"]
+  tab.click("Restore 1 rejected guess")
+  expect steps_shown(tab) == ["Rename a file on Shared drive old → new"]
+  relist(tab, "right", notes)
+  expect steps_shown(tab) == []
 }

@@ -6,6 +6,7 @@ import ./progress
 import ./rules/listing
 import ./rules/names { as_tag }
 import ./rules/sides { Side, Sided }
+import ./session
 
 data Texts { left: Text, right: Text }
 Texts is Json
@@ -14,10 +15,22 @@ fn Texts.at(self, side: Side) -> edit Text {
   if side is :left { @left } else { @right }
 }
 
+// `predate_bases` holds until they're saved by a page that records what each choice was made on.
+data Pasted { left: Text, right: Text, predate_bases: Bool = true }
+Pasted is Json
+
+fn Pasted.new(both: Texts) -> Pasted {
+  Pasted { left: both.left, right: both.right, predate_bases: false }
+}
+
+fn Pasted.at(self, side: Side) -> edit Text {
+  if side is :left { @left } else { @right }
+}
+
 const examples = Texts { left: example.laptop, right: example.shared_drive }
 const usual_names = Texts { left: "Laptop", right: "Shared drive" }
 
-live saved_texts = storage.slot("listings", examples)
+live saved_texts = storage.slot("listings", Pasted { left: examples.left, right: examples.right })
 live saved_names = storage.slot("names", usual_names)
 
 pub live texts = Sided.by(side => copy @saved_texts.value.at(side))
@@ -25,7 +38,8 @@ pub live typed_names = Sided.by(side => copy @saved_names.value.at(side))
 pub live names = distinct_names(@typed_names)
 pub live tags = Sided.by(side => as_tag(@names.at(side)))
 pub live are_blank = @texts.left.is_blank() and @texts.right.is_blank()
-pub live is_example = @saved_texts.value == examples
+pub live is_example = @texts.left == examples.left and @texts.right == examples.right
+pub live predate_bases = @saved_texts.value.predate_bases
 
 pub live listings = Sided.by(side => listing.read(@texts.at(side)))
 pub live are_ready = @listings.left.is_ready() and @listings.right.is_ready()
@@ -40,14 +54,19 @@ pub fn show_example() { change(:both_texts(examples)) }
 type Change = text(Side, Text) | name(Side, Text) | both_texts(Texts)
 
 fn change(wanted: Change) {
-  if not progress.is_locked() { save(wanted) }
+  if progress.is_locked() { return }
+  session.save_bases()
+  save(wanted)
 }
 
 fn save(wanted: Change) {
   match wanted {
-    :text(side, text) => @saved_texts.change(it => it.at(side) = copy text)
+    :text(side, text) => @saved_texts.change(it => {
+      it.at(side) = copy text
+      it.predate_bases = false
+    })
     :name(side, name) => @saved_names.change(it => it.at(side) = copy name)
-    :both_texts(both) => @saved_texts.set(both)
+    :both_texts(both) => @saved_texts.set(Pasted(both))
   }
 }
 

@@ -1,5 +1,6 @@
 // What she has chosen, and which of those choices decides each file.
 import json { Json }
+import ./bases { Basis, version }
 import ./pairs { Pair }
 import ./paths
 import ./sides { Place, Side }
@@ -8,51 +9,76 @@ import ./sides { Place, Side }
 pub type Choice = wins(Side) | both
 pub Choice is Json
 
-// A file's choice is kept under each of its two paths, so it lasts if the file is paired anew.
-pub data Choices { on_files: Map<Place, Choice> = Map(), on_folders: Map<Text, Choice> = Map() }
+// A file's choice is kept under each of its two paths, so it's found however they're paired later.
+pub data Choices {
+  on_files: Map<Place, Choice> = Map(),
+  made_on: Map<Place, Basis> = Map(),
+  on_folders: Map<Text, Choice> = Map(),
+}
+
 pub Choices is Json
 
 pub type Ruling =
   | own(choice: Choice)
   | inherited(choice: Choice, folder: Text)
   | disputed
+  // She chose for this file, but its row had other files then.
+  | changed
   | undecided
 
 pub fn Ruling.choice(self) -> Choice? {
   match self {
     :own(choice) | :inherited(choice, _) => choice
-    :disputed | :undecided => none
+    :disputed | :changed | :undecided => none
   }
 }
 
 // With none, the file goes back to following its folder.
 pub fn Choices.set_file(edit self, pair: Pair, choice: Choice?) {
   claim every side: Side { pair.file(side) is none or @own_choice(pair, side) == choice }
+  claim every side: Side { not @has_lapsed(pair, side) }
 
   // Every other choice stays as it was.
   claim every place: Place {
-    pair.file(place.side)?.path == place.path or @on_files.get(place) == (old @on_files).get(place)
+    pair.file(place.side)?.path == place.path
+      or (@on_files.get(place) == (old @on_files).get(place)
+        and @made_on.get(place) == (old @made_on).get(place))
   }
 
   claim identical(@on_folders, old @on_folders)
 
-  if pair.left is some(file) {
-    set(edit @on_files, Place { side: :left, path: file.path }, choice)
-  }
+  @set_side(pair, :left, choice)
+  @set_side(pair, :right, choice)
+}
 
-  if pair.right is some(file) {
-    set(edit @on_files, Place { side: :right, path: file.path }, choice)
+fn Choices.set_side(edit self, pair: Pair, side: Side, choice: Choice?) {
+  place = pair.place(side) else return
+  set(edit @on_files, place, choice)
+  set(edit @made_on, place, choice.map(_ => Basis(pair, side)))
+}
+
+// An earlier version of the page saved no bases. This takes its choices to be made on these pairs.
+pub fn Choices.assume_made_on(edit self, pairs: [Pair]) {
+  for pair in pairs {
+    for side in Side.all {
+      place = pair.place(side) else continue
+      if @on_files.has(place) and not @made_on.has(place) { @made_on[place] = Basis(pair, side) }
+    }
   }
 }
 
 // When a pair turns out to be two files, the loser goes back to following its folder. Otherwise
 // what only renamed or replaced it would now delete it.
 pub fn Choices.separate(edit self, pair: Pair) {
-  match @ruling(pair) {
-    :own(:wins(:left)) => @set_file(Pair { ..pair, left: none }, none)
-    :own(:wins(:right)) => @set_file(Pair { ..pair, right: none }, none)
-    else => {}
+  :own(choice) = @ruling(pair) else return
+  if choice is :wins(winner) { @set_side(pair, winner.other(), none) }
+  for side in Side.all {
+    if edit @made_on.get(pair.place(side) else continue) is some(basis) { basis.is_parted = true }
   }
+}
+
+pub fn Choices.rejoin_all(edit self) {
+  for _, edit basis in @made_on { basis.is_parted = false }
 }
 
 pub fn Choices.set_folder(edit self, folder: Text, choice: Choice?) {
@@ -117,23 +143,26 @@ fn Choices.defers_to(self, names: [Text], pair: Pair, side: Side) -> Bool {
   names.any(name => name.starts_with(folder))
 }
 
-fn set<K: Key + Copy>(edit choices: Map<K, Choice>, key: K, choice: Choice?) {
+fn set<K: Key + Copy, V: Copy + Owned>(edit all: Map<K, V>, key: K, wanted: V?) {
   from key
 
-  if choice is some(chosen) { choices[key] = chosen } else { choices.swap_remove(key) }
+  if wanted is some(value) { all[key] = value } else { all.swap_remove(key) }
 }
 
 pub fn Choices.ruling(self, pair: Pair) -> Ruling {
   // A choice on a file beats every folder's. It only gives way to a different one on the same file.
+  // If its row has changed, nothing decides it.
   claim every side: Side {
     if @own_choice(pair, side) is some(choice) {
       is_opposed = (@own_choice(pair, side.other()) else choice) != choice
-      result == if is_opposed { :disputed } else { :own(choice) }
+      has_changed = @has_lapsed(pair, :left) or @has_lapsed(pair, :right)
+      result == if has_changed { :changed } else if is_opposed { :disputed } else { :own(choice) }
     }
   }
 
   claim if every side: Side { @own_choice(pair, side) is none } { @follows_folders(pair, result) }
 
+  if @has_lapsed(pair, :left) or @has_lapsed(pair, :right) { return :changed }
   match (@own_choice(pair, :left), @own_choice(pair, :right)) {
     (some(left), some(right)) if left != right => :disputed
     (some(choice), _) | (_, some(choice)) => :own(choice)
@@ -144,7 +173,7 @@ pub fn Choices.ruling(self, pair: Pair) -> Ruling {
 // The ruling on a file that has no choice of its own.
 spec fn Choices.follows_folders(self, pair: Pair, ruling: Ruling) -> Bool {
   match ruling {
-    :own(_) => false
+    :own(_) | :changed => false
     :undecided => every folder, _ in @on_folders { not is_in(pair, folder) }
     :inherited(choice, folder) => @on_folders.get(folder) == choice
       and @has_a_say(folder, pair)
@@ -172,7 +201,18 @@ spec fn is_in(pair: Pair, folder: Text) -> Bool {
 }
 
 fn Choices.own_choice(self, pair: Pair, side: Side) -> Choice? {
-  @on_files.get(Place { side, path: try pair.file(side)?.path })
+  @on_files.get(try pair.place(side))
+}
+
+// Whether this side's file has a choice that was made on other files than the pair's.
+fn Choices.has_lapsed(self, pair: Pair, side: Side) -> Bool {
+  place = pair.place(side) else return false
+  choice = @on_files.get(place) else return false
+  basis = @made_on.get(place) else return true
+  other = side.other()
+  is_kept_alone = basis.is_parted and pair.file(other) is none and choice != :wins(other)
+  basis.at(side) != version(pair, side)
+    or (basis.at(other) != version(pair, other) and not is_kept_alone)
 }
 
 fn Choices.inherited_by(self, pair: Pair, side: Side) -> Ruling {

@@ -30,7 +30,7 @@ test "two files that she chose to keep aren't settled by being paired later" {
   files = folders("a/f=1", "b/f=1@1")
   apart = helpers.compared(files, [("a/f", "b/f")]).pairs
   made = choose(apart, [("", left_wins), ("a/f", left_wins), ("b/f", right_wins)])
-  expect made.ruling(helpers.compared(files).pairs[0]) == :disputed
+  expect made.ruling(helpers.compared(files).pairs[0]) == :changed
 }
 
 test "a folder governs a file unless she chose for it further down, or where it moved to" {

@@ -20,6 +20,11 @@ pub fn compare(
   rejected: [Guess] = [],
 ) -> Comparison {
   claim pairs.is_pairing(result.pairs, files)
+  claim every pair in result.pairs {
+    every side: Side {
+      if pair.file(side) is some(file) { pair.listed.at(side) == as_listed.at(side).get(file.path) }
+    }
+  }
 
   var matcher = Matcher { unlinked: files, rejected: Set.of(rejected), links: Links() }
   for path, stamp in files.left {

@@ -1,7 +1,7 @@
 // A pair is one file as the two folders have it. It's what a choice is made about.
 import ./listing { Files, Listed }
 import ./paths
-import ./sides { Side, Sided }
+import ./sides { Place, Side, Sided }
 import ./stamps { Stamp }
 
 pub data File { path: Text, stamp: Stamp }
@@ -21,6 +21,8 @@ pub type Kind = identical | edited | renamed | moved | moved_and_edited | only(S
 pub fn Pair.file(self, side: Side) -> read File? {
   if side is :left { @left } else { @right }
 }
+
+pub fn Pair.place(self, side: Side) -> Place? { Place { side, path: try @file(side)?.path } }
 
 pub fn Pair.paths(self) -> List<Text> { Side.all.filter_map(side => @file(side)?.path) }
 

@@ -1,4 +1,5 @@
 // What becomes of every file, given her choices.
+import ./bases { version }
 import ./choices { Choice, Choices }
 import ./names { Casing, Names }
 import ./pairs { File, Pair }
@@ -31,6 +32,12 @@ pub fn settle(pairs: [Pair], choices: Choices, casing: Casing, tags: Sided<Text>
   claim every dropped in result.dropped { not is_ticked(dropped.side, dropped.file, choices) }
   claim every kept in result.kept {
     if kept.twin is some(twin) { not is_ticked(kept.side.other(), twin, choices) }
+  }
+
+  // However the listings have changed, a choice on a file only costs the version that she gave up.
+  claim every it in result.dropped { was_given_up(it.side, it.file, pairs, choices) }
+  claim every kept in result.kept {
+    if kept.twin is some(twin) { was_given_up(kept.side.other(), twin, pairs, choices) }
   }
 
   claim keep_their_names(result.kept, result.untouched, casing)
@@ -120,6 +127,20 @@ spec fn winners_in(pair: Pair, decision: Choice?) -> Int {
 spec fn is_ticked(side: Side, file: File, choices: Choices) -> Bool {
   choices.on_files.get(Place { side, path: file.path }) is some(choice)
     and (choice == :wins(side) or choice == :both)
+}
+
+// Any choice on the file or its twin is for the other side, and was made on these very versions.
+spec fn was_given_up(loser: Side, file: File, pairs: [Pair], choices: Choices) -> Bool {
+  any pair in pairs {
+    pair.file(loser) == file and every side: Side {
+      if pair.place(side) is some(place) and choices.on_files.get(place) is some(choice) {
+        choice == :wins(loser.other())
+          and choices.made_on.get(place) is some(basis)
+          and basis.left == version(pair, :left)
+          and basis.right == version(pair, :right)
+      }
+    }
+  }
 }
 
 // A file keeps its name, unless one that's untouched or has kept its own is in the way.

@@ -137,6 +137,7 @@ fn origin(ruling: Ruling) -> Text {
     :inherited(_, folder) if folder == paths.top => "This follows your choice for everything."
     :inherited(_, folder) => "This follows your choice for {folder}"
     :disputed => "Your choices for its two places disagree, so it needs one of its own."
+    :changed => "This has changed since you chose. Choose again, or clear that choice."
     :undecided => "What has no choice is left as it is."
   }
 }

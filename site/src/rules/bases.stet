@@ -1,0 +1,32 @@
+// The files that a choice was made on. It only counts for those.
+import json { Json }
+import ./pairs { Pair }
+import ./sides { Side }
+
+// The date is as it was listed, so the other listing has no effect on it.
+pub data Version { path: Text, size: Size, modified: Moment }
+pub Version is Json
+
+// The row as it was when she chose for its file on `side`. It's parted while she says that its two
+// files are different ones.
+pub data Basis { side: Side, left: Version?, right: Version?, is_parted: Bool = false }
+pub Basis is Json
+
+pub fn Basis.new(pair: Pair, side: Side) -> Basis {
+  Basis { side, left: version(pair, :left), right: version(pair, :right) }
+}
+
+pub fn Basis.at(self, side: Side) -> read Version? {
+  if side is :left { @left } else { @right }
+}
+
+pub fn version(pair: Pair, side: Side) -> Version? {
+  claim (result is none) == (pair.file(side) is none)
+  claim if pair.file(side) is some(file) and pair.listed.at(side) is some(line) {
+    result == Version { path: file.path, size: file.stamp.size, modified: line.modified }
+  }
+
+  file = try pair.file(side)
+  modified = pair.listed.at(side)?.modified else file.stamp.modified
+  Version { path: file.path, size: file.stamp.size, modified }
+}
