@@ -10,6 +10,7 @@ import ./rules/matching { Comparison, Guess }
 import ./rules/names { Casing }
 import ./rules/pairs { Pair }
 import ./rules/paths
+import ./rules/relisting
 import ./rules/settlement
 import ./rules/sides { Sided }
 import ./sources
@@ -53,7 +54,7 @@ fn compare(without: [Guess]) -> Comparison {
 
 fn up_to_date(take made: Choices) -> Choices {
   if sources.predate_bases { made.assume_made_on(@pairs) }
-  made
+  relisting.carry_over(made, @facing)
 }
 
 // This has to come before a listing changes, while it still shows what she chose between.

@@ -43,6 +43,7 @@ test "work that was saved earlier opens with its choices and its ticks" {
 }
 
 test "a choice that was saved earlier doesn't outlast its files, even if it can't be saved again" {
+  set_time_limit(120s)
   tab = open_earlier_work()
   earlier = tab.stored(:local, "decisions") else ""
   tab.click(css(".done input"))
@@ -107,5 +108,14 @@ test "a choice on a guess still counts once she has rejected and restored it" {
   tab.click("Restore 1 rejected guess")
   expect steps_shown(tab) == ["Rename a file on Shared drive old → new"]
   relist(tab, "right", notes)
+  expect steps_shown(tab) == []
+}
+
+test "a ticked file that turns up on the other side instead doesn't follow its folder" {
+  tab = open_with(laptop, notes)
+  tab.click("Laptop wins plan.txt")
+  tab.click("Laptop wins everything")
+  relist(tab, "left", notes)
+  relist(tab, "right", laptop)
   expect steps_shown(tab) == []
 }

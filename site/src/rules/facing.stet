@@ -40,7 +40,7 @@ fn moves_in(comparison: Comparison) -> List<Move> {
   moves.filter(move => moved_folders.carry(folders, move.left) != move.right)
 }
 
-fn Facing.pair(self, side: Side, path: Str) -> Pair? { @pairs.at(side).get(path) }
+pub fn Facing.pair(self, side: Side, path: Str) -> Pair? { @pairs.at(side).get(path) }
 
 // Where a side has no file, its half of the row is about the file that faces it.
 pub fn Facing.pair_in_row(self, side: Side, path: Str) -> Pair? {

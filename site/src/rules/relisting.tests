@@ -1,12 +1,11 @@
 // Makes choices on generated listings, and then changes the listings under them.
 import random
-import ./choices { Choices }
 import ./helpers
 import ./listing { Files }
 import ./pairs { Pair }
 import ./samples { Sample }
 import ./settlement
-import ./sides { Place, Side, Sided }
+import ./sides { Side, Sided }
 
 // Some files go, are saved again, get another name or turn up on the other side.
 fn relisted(edit rng: random.Rng, before: Sided<Files>) -> Sided<Files> {
@@ -36,23 +35,29 @@ fn share_a_file(one: Pair, other: Pair) -> Bool {
   Side.all.any(side => one.file(side) is some(file) and other.file(side)?.path == file.path)
 }
 
+fn are_one_lone_row(one: Pair, other: Pair) -> Bool {
+  one.paths().size == 1 and one.paths() == other.paths()
+}
+
 test "a file's choice decides the row that it was made on, and no other" (seed: u32) {
   set_time_limit(120s)
   var rng = random.new(seed)
   for sample in samples.generate(seed, 5) {
-    after = helpers.compared(relisted(edit rng, sample.files)).pairs
-    chosen = sample.choices
+    after = helpers.compared(relisted(edit rng, sample.files))
+    chosen = carry_over(sample.choices, Facing(after))
     ticked = ticked_rows(sample)
-    by_folders = Choices { on_folders: sample.choices.on_folders }
-    for pair in after {
+    by_folders = Choices { ..sample.choices, on_files: Map() }
+    for pair in after.pairs {
       decision = settlement.decision(pair, chosen)
       if ticked.first_where(it => it.left == pair.left and it.right == pair.right) is some(same) {
         expect decision == settlement.decision(same, sample.choices)
-      } else if ticked.any(it => share_a_file(it, pair)) {
+      } else if ticked.any(it => share_a_file(it, pair) or are_one_lone_row(it, pair)) {
         expect decision == none
-      } else if not ticked.any(it => it.paths().any(path => pair.paths().has(path))) {
+      } else {
         expect decision == settlement.decision(pair, by_folders)
       }
     }
+
+    expect carry_over(chosen, Facing(helpers.compared(sample.files))) == sample.choices
   }
 }

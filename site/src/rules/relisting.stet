@@ -1,0 +1,57 @@
+// Keeps each file's choice with its row when the listings change. Otherwise that row would seem
+// never to have had one, and would follow its folder.
+import ./bases { Basis }
+import ./choices { Choices }
+import ./facing { Facing }
+import ./sides { Place }
+
+pub fn carry_over(saved: Choices, facing: Facing) -> Choices {
+  claim result.on_folders == saved.on_folders
+
+  // No choice is made up, or is taken to have been made on other files.
+  claim every place, choice in result.on_files {
+    any before, same in saved.on_files {
+      same == choice and result.made_on.get(place) == saved.made_on.get(before)
+    }
+  }
+
+  var carried = Choices { ..saved, on_files: Map(), made_on: Map() }
+  for place, before in new_places(saved, facing) {
+    carried.on_files[place] = saved.on_files[before]
+    if saved.made_on.get(before) is some(basis) { carried.made_on[place] = basis }
+  }
+
+  carried
+}
+
+// Where each choice was saved, by where it belongs now. A file's own choice comes before any other.
+fn new_places(saved: Choices, facing: Facing) -> Map<Place, Place> {
+  var places = Map<Place, Place>(), strays = List<Place>()
+  for before, _ in saved.on_files {
+    place = if saved.made_on.get(before) is some(basis) { own_file(basis, facing) } else { before }
+    if place is some(found) { places[found] = before } else { strays.push(before) }
+  }
+
+  for before in strays {
+    wanted = stand_ins(saved.made_on[before], facing)
+    places[wanted.first_where(place => not places.has(place)) else continue] = before
+  }
+
+  places
+}
+
+fn own_file(basis: Basis, facing: Facing) -> Place? {
+  facing.pair(basis.side, try basis.at(basis.side)?.path)?.place(basis.side)
+}
+
+// The file has gone. If it was alone, the other side may now have the only one in its row.
+fn stand_ins(basis: Basis, facing: Facing) -> List<Place> {
+  (side, other) = (basis.side, basis.side.other())
+  path = basis.at(side)?.path else return []
+  has_crossed = basis.at(other) is none and facing.pair(other, path)?.kind() == :only(other)
+  if has_crossed {
+    [Place { side: other, path }, Place { side, path }]
+  } else {
+    [Place { side, path }]
+  }
+}
