@@ -41,6 +41,7 @@ pub live facing = Facing(@comparison)
 pub live pairs = @comparison.pairs
 pub live differences = @pairs.filter(pair => not pair.is_identical())
 pub live undecided = @differences.filter(pair => @chosen.ruling(pair).choice() is none)
+pub live changed = @undecided.filter(pair => @chosen.ruling(pair) is :changed)
 
 pub live undecided_by_folder =
   Sided.by(side => paths.count_by_folder(@undecided.filter_map(pair => pair.file(side)?.path)))
@@ -71,11 +72,14 @@ pub fn ruling(subject: Subject) -> Ruling {
   }
 }
 
-// How many files in a folder go another way because of choices further down.
+// How many files in a folder go another way, or are held up, because of choices further down.
 pub fn exceptions_in(folder: Text) -> Int {
   var cleared = copy @chosen
   @facing.clear_exceptions(edit cleared, folder, @differences)
-  @differences.count(pair => cleared.ruling(pair).choice() != @chosen.ruling(pair).choice())
+  @differences.count(pair => {
+    (now, then) = (@chosen.ruling(pair), cleared.ruling(pair))
+    now.choice() != then.choice() or (now is :changed and then is not :changed)
+  })
 }
 
 // The files that "Pick the newer side" would settle.

@@ -8,15 +8,18 @@ const laptop = "plan.txt 12 2026-12-02 10:00Z\n{notes}"
 const drive = "plan.txt 10 2026-12-01 10:00Z\n{notes}"
 const copy_plan = "Copy a file from Laptop over the one on Shared drive plan.txt"
 
+fn changed_names(tab: BrowserTab) -> List<Text> { tab.texts(css(".entry:has(.changed) .name")) }
+
 test "a choice to keep a file doesn't become its deletion" {
   tab = open_with(laptop, drive)
   tab.click("Laptop wins plan.txt")
   relist(tab, "left", notes)
-  expect steps_shown(tab) == []
+  expect steps_shown(tab) == [] and changed_names(tab) == ["plan.txt"]
   tab.reload()
-  expect steps_shown(tab) == []
+  expect steps_shown(tab) == [] and tab.is_visible("0 of 1 difference settled")
+  expect tab.texts(css(".entry .tag")) == ["only here", "changed since you chose"]
   relist(tab, "left", laptop)
-  expect steps_shown(tab) == [copy_plan]
+  expect steps_shown(tab) == [copy_plan] and changed_names(tab) == []
 }
 
 // The page saved this before choices knew their files. The drive wins everything but plan.txt, and
@@ -82,6 +85,7 @@ test "choices on folders and on unchanged files outlast a new listing" {
   tab = open_with_exception()
   relist(tab, "right", "{drive}\nnew.txt 7 2026-12-03 08:00Z")
   expect steps_shown(tab) == ["Copy a file from Shared drive to Laptop new.txt", copy_plan]
+  expect changed_names(tab) == [] and tab.count(css(".alert")) == 0
 }
 
 test "a listing that's changed in one tab suspends a choice that was made in another" {
@@ -118,4 +122,26 @@ test "a ticked file that turns up on the other side instead doesn't follow its f
   relist(tab, "left", notes)
   relist(tab, "right", laptop)
   expect steps_shown(tab) == []
+}
+
+test "Compare counts the differences that have changed, until their choices are cleared" {
+  set_time_limit(120s)
+  listing = "a 1 2026-12-01 09:00\nb 2 2026-12-01 09:00\nc 3 2026-12-01 09:00"
+  tab = open_with(listing, listing.replace("09:", "10:"))
+  tab.click("Pick the newer side for 3 files")
+  relist(tab, "left", "a 1 2026-12-01 11:00\nb 2 2026-12-01 11:00\nc 3 2026-12-01 10:00")
+  tab.click("Show identical files")
+  expect changed_names(tab) == ["a", "a", "b", "b"]
+  expect tab.texts(css(".alert"))
+    == ["2 files changed since you chose, and will be left alone until you choose again."]
+  expect tab.texts(css(".subject > button")) == ["Clear the exceptions for 2 files"]
+
+  tab.click("Laptop wins everything")
+  tab.click(css("[data-path='a'] .left .entry"))
+  tab.click("Clear the choice")
+  expect tab.is_visible("This follows your choice for everything.")
+  expect changed_names(tab) == ["b", "b"]
+  tab.click("Back to everything")
+  tab.click("Clear the exceptions for 1 file")
+  expect tab.is_visible("2 of 2 differences settled") and tab.count(css(".alert")) == 0
 }

@@ -54,3 +54,7 @@ pub table loss(kind: Kind) -> Str {
 pub fn undecided(count: Int) -> Text {
   "{count.with_noun("difference has", "differences have")} no winner yet, and will be left alone."
 }
+
+pub fn changed(count: Int) -> Text {
+  "{files(count)} changed since you chose, and will be left alone until you choose again."
+}

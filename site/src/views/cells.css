@@ -23,6 +23,14 @@
 .lost .name { color: var(--muted-foreground); text-decoration: line-through var(--lost) }
 .arriving { color: var(--side); background: color-mix(in srgb, var(--side) 6%, transparent) }
 
+.entry .changed {
+  flex: 1 0 4.5rem;
+  max-width: max-content;
+  overflow: hidden;
+  color: var(--lost);
+  text-overflow: ellipsis;
+}
+
 .absent {
   background: repeating-linear-gradient(135deg, transparent 0 4px, color-mix(in srgb, var(--border) 45%, transparent) 4px 4.95px);
 }
@@ -64,5 +72,5 @@
     font-size: 0.8125rem;
   }
 
-  .entry .tag, .entry > :global(svg) { display: none }
+  .entry .tag:not(.changed), .entry > :global(svg) { display: none }
 }

@@ -49,7 +49,8 @@ view FolderCell(side: Side, row: Row, on.toggle) {
 
 view FileCell(side: Side, row: Row) {
   pair = session.facing.pair_in_row(side, row.id) else return
-  choice = session.chosen.ruling(pair).choice()
+  ruling = session.chosen.ruling(pair)
+  choice = ruling.choice()
 
   if pair.file(side) is some(file) and file.path == row.id {
     is_losing = choice == Choice.wins(side.other()) and not pair.is_identical()
@@ -63,6 +64,9 @@ view FileCell(side: Side, row: Row) {
       <Name row={row}/>
       if not (is_losing and is_only_moved) {
         <span class="tag">{words.difference(pair, side)}</span>
+      }
+      if ruling is :changed and not pair.is_identical() {
+        <span class="tag changed">"changed since you chose"</span>
       }
       if is_losing { <span class="tag fate">{words.loss(pair.kind())}</span> }
       <span class="facts">

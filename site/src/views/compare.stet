@@ -4,6 +4,7 @@ import text_search
 import ../rules/pairs { Pair }
 import ../rules/paths
 import ../session
+import ../words
 import ./details { Details }
 import ./facing_trees { FacingTrees, starts_open }
 
@@ -20,6 +21,9 @@ pub view Compare() {
     @search = ""
   }
 
+  if not session.changed.is_empty() {
+    <p class="alert warning">{words.changed(session.changed.size)}</p>
+  }
   <div class="row toolbar">
     <input type="search" aria-label="Find a file" placeholder="Find a file" value={edit @search}/>
     <label>

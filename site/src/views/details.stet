@@ -114,6 +114,9 @@ view Options(subject: Subject) {
     }
   </div>
   <small class="muted ruling">{origin(@ruling)}</small>
+  if @ruling is :changed {
+    <button class="small" on.click={session.choose(subject, none)}>"Clear the choice"</button>
+  }
 }
 
 fn consequence(subject: Subject, choice: Choice) -> Text {
@@ -137,7 +140,7 @@ fn origin(ruling: Ruling) -> Text {
     :inherited(_, folder) if folder == paths.top => "This follows your choice for everything."
     :inherited(_, folder) => "This follows your choice for {folder}"
     :disputed => "Your choices for its two places disagree, so it needs one of its own."
-    :changed => "This has changed since you chose. Choose again, or clear that choice."
+    :changed => "This has changed since you chose. Choose again, or clear the choice."
     :undecided => "What has no choice is left as it is."
   }
 }
