@@ -1,0 +1,40 @@
+import random
+import ../instructions
+import ./checklist
+import ./helpers
+import ./matching
+import ./preview
+import ./settlement
+
+// A moment as a listing gives it: in UTC, or by a clock in any time zone, which it doesn't name.
+fn written(edit rng: random.Rng, moment: Moment, has_zone: Bool) -> Text {
+  if has_zone { return "{moment}".first_bytes([16, 19][rng.below(2)]) + "Z" }
+  "{moment + 1h * (rng.below(27) - 12)}".first_bytes([10, 16, 19][rng.below(3)])
+}
+
+test "a version that's called newer was saved later, whichever zone is missing" (seed: u32) {
+  set_time_limit(120s)
+  var rng = random.new(seed)
+  for _ in 0..10 {
+    saved = Sided { left: rng.below(300_000), right: rng.below(300_000) }
+    zoned = Side.all[rng.below(2)]
+    var texts = Sided<Text> { left: "a 1 ", right: "a 2 " }
+    for side in Side.all {
+      texts.at(side) += written(edit rng, Moment.epoch() + 1s * saved.at(side), side == zoned)
+
+      // One rough line has the other listing's dates rounded.
+      if rng.below(4) == 0 { texts.at(side) += "\nrough 9 2026-01-01" }
+    }
+
+    both = Sided.by(side => listing.read(texts.at(side)))
+    files = listing.to_compare(both)
+    found = matching.compare(files, Sided.by(side => copy both.at(side).as_listed)).pairs
+    for side in Side.all.filter(it => saved.at(it) <= saved.at(it.other())) {
+      expect found[0].newer_side() != side
+      made = helpers.choose(found, [("a", :wins(side.other()))])
+      settled = settlement.settle(found, made, :ignored, helpers.tags)
+      expect preview.losses(settled).map(loss => loss.cause) == [:replaced]
+      expect checklist.write(files, settled) is some([step]) and instructions.note(step) == ""
+    }
+  }
+}
