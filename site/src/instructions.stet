@@ -52,7 +52,7 @@ pub fn note(step: Step) -> Text {
     sentences.push("This goes first, as it's in a later step's way.")
   }
 
-  if step.verb is :replace(loser) and loser.modified > files[0].stamp.modified {
+  if step.replaces_newer {
     sentences.push("The version that's replaced is the newer one.")
   }
 

@@ -4,6 +4,7 @@ import json { Json }
 import storage
 import ./instructions
 import ./rules/checklist
+import ./rules/steps { Step }
 import ./session
 import ./sources
 
@@ -16,7 +17,15 @@ live saved = storage.slot("ticks", Ticks {})
 
 pub live steps = checklist.write(sources.files, session.settled)
 pub live text = instructions.as_text(@steps else [], sources.names)
-live fingerprint = crc.crc32(0, @text)
+
+live fingerprint =
+  crc.crc32(0, instructions.as_text((@steps else []).map(ignoring_zones), sources.names))
+
+// Ticks that are already saved are for a text that called any later date newer.
+fn ignoring_zones(step: Step) -> Step {
+  :replace(loser) = step.verb else return step
+  Step { ..step, replaces_newer: loser.modified > step.load.files[0].stamp.modified }
+}
 
 pub live done = if @saved.value.count > 0 and @saved.value.fingerprint == @fingerprint {
   @saved.value.count

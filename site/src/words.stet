@@ -29,6 +29,7 @@ pub fn date(moment: Moment) -> Text {
 pub fn difference(pair: Pair, side: Side) -> Text {
   age = match pair.newer_side() {
     some(newer) => if newer == side { "newer" } else { "older" }
+    none if pair.left?.stamp.size == pair.right?.stamp.size => "date differs"
     none => "size differs"
   }
 

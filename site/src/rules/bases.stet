@@ -22,11 +22,11 @@ pub fn Basis.at(self, side: Side) -> read Version? {
 
 pub fn version(pair: Pair, side: Side) -> Version? {
   claim (result is none) == (pair.file(side) is none)
-  claim if pair.file(side) is some(file) and pair.listed.at(side) is some(line) {
-    result == Version { path: file.path, size: file.stamp.size, modified: line.modified }
+  claim if pair.file(side) is some(file) and pair.date(side) is some(date) {
+    result == Version { path: file.path, size: file.stamp.size, modified: date.moment }
   }
 
   file = try pair.file(side)
-  modified = pair.listed.at(side)?.modified else file.stamp.modified
+  modified = pair.date(side)?.moment else file.stamp.modified
   Version { path: file.path, size: file.stamp.size, modified }
 }

@@ -6,7 +6,7 @@ import ./pairs { Pair }
 import ./paths
 import ./settlement { Settlement }
 import ./sides { Sided }
-import ./stamps { Stamp }
+import ./stamps { Date, Stamp }
 
 // In "a=5 art/b=7@2", a has 5 bytes, and art/b has 7 and was saved two days later.
 pub fn folders(left: Str, right: Str) -> Sided<Files> {
@@ -30,11 +30,12 @@ pub fn stamp(size: Size, day: Int = 0) -> Stamp {
 
 // Compares files whose listings said no more than their stamps do.
 pub fn compared(both: Sided<Files>, rejected: [Guess] = []) -> Comparison {
-  as_listed = Sided.by(side => {
-    Map.of_pairs(both.at(side).map((path, it) => (path, Listed { modified: it.modified })))
-  })
-
+  as_listed = Sided.by(side => Map.of_pairs(both.at(side).map((path, it) => (path, listed(it)))))
   matching.compare(both, as_listed, rejected)
+}
+
+fn listed(exact: Stamp) -> Listed {
+  Listed { date: Date { moment: exact.modified, precision: :second, has_zone: true } }
 }
 
 pub const left_wins = Choice.wins(:left)

@@ -1,5 +1,5 @@
 // One line of a listing, in any of the layouts that common tools write.
-import ./stamps { Precision, Stamp }
+import ./stamps { Date, Stamp }
 
 pub type Order = path_size_date | size_date_path | date_size_path | path_date_size
 pub data Layout { separator: Ascii, order: Order }
@@ -7,7 +7,7 @@ pub data Layout { separator: Ascii, order: Order }
 pub data Line {
   path: Text,
   stamp: Stamp,
-  precision: Precision,
+  date: Date,
   date_cells: Int,
   // As in a,1,204,2026-01-01, where the path may be "a,1" or the size may be 1,204.
   may_have_split_size: Bool,
@@ -36,17 +36,17 @@ pub fn read(text: Str, layout: Layout) -> Line? {
     (inner, path) = take_cells(rest, layout.separator, end, counts.1) else continue
     (date, size_text) = if is_date_outermost { (outer, inner) } else { (inner, outer) }
     size = stamps.read_size(unquoted(size_text.trim()) else continue) else continue
-    (modified, precision) = stamps.read_date(unquoted(date.trim()) else continue) else continue
+    saved = stamps.read_date(unquoted(date.trim()) else continue) else continue
     may_have_split_size = layout.separator == ','
       and is_date_outermost
       and take_cells(rest, ',', end, 2) is some((longer, _))
       and stamps.read_size(longer) is not none
-    stamp = Stamp { size, modified }
+    stamp = Stamp { size, modified: saved.moment }
     may_have_extra_cell = may_be_two_cells(path, layout)
     return Line {
       path: try unquoted(path),
       stamp,
-      precision,
+      date: saved,
       date_cells,
       may_have_split_size,
       may_have_extra_cell,

@@ -3,12 +3,12 @@
 import ./lines { Layout, Line }
 import ./paths
 import ./sides { Sided }
-import ./stamps { Precision, Stamp }
+import ./stamps { Date, Precision, Stamp }
 
 pub type Files = Map<Text, Stamp>
 
 // What a file's own line says. Its stamp may be rounded to suit the other listing, and this isn't.
-pub data Listed { modified: Moment }
+pub data Listed { date: Date }
 pub type AsListed = Map<Text, Listed>
 
 pub table Fault | message: Str {
@@ -48,7 +48,7 @@ pub fn read(text: Str) -> Listing {
   root = shared_root(entries.map(line => line.path))
   found = rows.map(row => row.path(root))
   folders = paths.count_by_folder(found.filter_map(path => path))
-  precision = entries.min_by(line => line.precision.ms)?.precision else :second
+  precision = entries.min_by(line => line.date.precision.ms)?.date.precision else :second
 
   var files = Files(), as_listed = AsListed(), problems = List<Problem>()
   for index, row in rows {
@@ -65,7 +65,7 @@ pub fn read(text: Str) -> Listing {
         some(path) if folders.has("{path}/") => problems.push(Problem { line, fault: :also_folder })
         some(path) => {
           files[path] = entry.stamp
-          as_listed[path] = Listed { modified: entry.stamp.modified }
+          as_listed[path] = Listed { date: entry.date }
         }
       }
     }

@@ -2,7 +2,7 @@
 import ./listing { Files, Listed }
 import ./paths
 import ./sides { Place, Side, Sided }
-import ./stamps { Stamp }
+import ./stamps { Date, Stamp }
 
 pub data File { path: Text, stamp: Stamp }
 
@@ -24,6 +24,8 @@ pub fn Pair.file(self, side: Side) -> read File? {
 
 pub fn Pair.place(self, side: Side) -> Place? { Place { side, path: try @file(side)?.path } }
 
+pub fn Pair.date(self, side: Side) -> Date? { @listed.at(side)?.date }
+
 pub fn Pair.paths(self) -> List<Text> { Side.all.filter_map(side => @file(side)?.path) }
 
 pub fn Pair.is_in_any(self, folders: [Text]) -> Bool {
@@ -42,9 +44,41 @@ pub fn Pair.kind(self) -> Kind {
 }
 
 pub fn Pair.newer_side(self) -> Side? {
-  left = try @left?.stamp.modified
-  right = try @right?.stamp.modified
-  if left == right { none } else if left > right { :left } else { :right }
+  claim every side: Side {
+    if @file(side) is some(file)
+        and @file(side.other()) is some(twin)
+        and @date(side) is some(own)
+        and @date(side.other()) is some(other) {
+      gap = own.moment.ms() - other.moment.ms()
+      (result == side)
+        == if own.has_zone == other.has_zone {
+          file.stamp.modified > twin.stamp.modified
+        } else {
+          gap >= 86_400_000 + other.precision.ms
+        }
+    }
+  }
+
+  // Wherever on Earth the one date with no zone was written, the newer version was saved later.
+  claim if result is some(side) {
+    @date(side) is some(newer)
+      and @date(side.other()) is some(older)
+      and every minutes in -840..=840 {
+        latest = older.moment.ms() + older.precision.ms + minutes * 60_000
+        newer.has_zone == older.has_zone or newer.moment.ms() > latest
+      }
+  }
+
+  if @is_newer(:left) { :left } else if @is_newer(:right) { :right } else { none }
+}
+
+fn Pair.is_newer(self, side: Side) -> Bool {
+  (some(file), some(twin)) = (@file(side), @file(side.other())) else return false
+  (some(own), some(other)) = (@date(side), @date(side.other())) else return false
+  if own.has_zone == other.has_zone { return file.stamp.modified > twin.stamp.modified }
+
+  // The other may have been saved at the very end of its minute, or of its day.
+  own.moment.ms() - (other.moment.ms() + other.precision.ms) >= 24h.ms()
 }
 
 pub data Link { right: Text, evidence: Evidence }

@@ -22,8 +22,8 @@ test "a version that's called newer was saved later, whichever zone is missing" 
     for side in Side.all {
       texts.at(side) += written(edit rng, Moment.epoch() + 1s * saved.at(side), side == zoned)
 
-      // One rough line has the other listing's dates rounded.
-      if rng.below(4) == 0 { texts.at(side) += "\nrough 9 2026-01-01" }
+      // One exact line keeps the other listing's dates from being rounded.
+      if rng.below(2) == 0 { texts.at(side) += "\nexact 9 2026-01-01T00:00:00" }
     }
 
     both = Sided.by(side => listing.read(texts.at(side)))

@@ -79,7 +79,13 @@ fn copy_to(edit draft: Draft, side: Side, all_kept: [Kept]) {
   for kept in all_kept.filter(it => it.side != side and it.needs_copy()).sorted_by(it => it.path) {
     load = Load.of_file(File { ..kept.file, path: kept.path }, kept.path)
     match kept.twin {
-      some(twin) => draft.add(Step { phase: :copying, verb: :replace(twin.stamp), side, load })
+      some(twin) => draft.add(Step {
+        phase: :copying,
+        verb: :replace(twin.stamp),
+        side,
+        load,
+        replaces_newer: kept.is_older,
+      })
       none => new_files.push(load)
     }
   }

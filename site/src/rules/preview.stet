@@ -81,17 +81,16 @@ spec fn Loss.is_in(self, settled: Settlement) -> Bool {
     kept.side != @side
       and kept.twin == @file
       and kept.file.stamp != @file.stamp
-      and (@cause is :replaced_by_older) == (kept.file.stamp.modified < @file.stamp.modified)
+      and (@cause is :replaced_by_older) == kept.is_older
   }
 }
 
 fn replaced_by(kept: Kept) -> Loss? {
   twin = try kept.twin
   if not kept.needs_copy() { return none }
-  is_newer = twin.stamp.modified > kept.file.stamp.modified
   Loss {
     side: kept.side.other(),
     file: twin,
-    cause: if is_newer { :replaced_by_older } else { :replaced },
+    cause: if kept.is_older { :replaced_by_older } else { :replaced },
   }
 }

@@ -6,7 +6,7 @@ import ./pairs { File, Pair }
 import ./sides { Place, Side, Sided }
 
 // A file that both folders will have, at `path`. It takes the place of its twin on the other side.
-pub data Kept { side: Side, file: File, twin: File?, path: Text }
+pub data Kept { side: Side, file: File, twin: File?, is_older: Bool, path: Text }
 
 pub data Dropped { side: Side, file: File }
 
@@ -211,7 +211,7 @@ fn kept_from(pair: Pair, decision: Choice?) -> List<Kept> {
 
 fn keep(pair: Pair, side: Side, twin: File?) -> List<Kept> {
   file = pair.file(side) else return []
-  [Kept { side, file, twin, path: file.path }]
+  [Kept { side, file, twin, is_older: pair.newer_side() == side.other(), path: file.path }]
 }
 
 fn lone_losers(pairs: [Pair], choices: Choices) -> List<Dropped> {

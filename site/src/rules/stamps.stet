@@ -22,20 +22,27 @@ pub fn read_size(text: Str) -> Size? {
   Size.of(try text.replace(",", "").parse_digits(10))
 }
 
+// One with no time zone is read as if it were in UTC.
+pub data Date { moment: Moment, precision: Precision, has_zone: Bool }
+
 // Reads a date that has its year first, with or without a time and an offset from UTC. Other orders
 // are refused, since 03/04/2026 could be in March or in April.
-pub fn read_date(text: Str) -> (Moment, Precision)? {
+pub fn read_date(text: Str) -> Date? {
   day_text = text.first_bytes(10)
   day = try time.Date.parse(day_text.replace("/", "-"))
   rest = text.trim_prefix(day_text)
-  if rest.is_empty() { return (day.start_of_day(), :day) }
+  if rest.is_empty() {
+    return Date { moment: day.start_of_day(), precision: :day, has_zone: false }
+  }
+
   if rest[0] is not (' ' | 'T' | '+') { return none }
 
   zoned = rest[1..].trim()
   (clock, _) = zoned.cut_in(zone_starts)
   (time_of_day, precision) = try read_clock(clock)
-  offset = try read_offset(zoned.trim_prefix(clock).trim())
-  (day.at(time_of_day) - offset, precision)
+  zone = zoned.trim_prefix(clock).trim()
+  offset = try read_offset(zone)
+  Date { moment: day.at(time_of_day) - offset, precision, has_zone: zone != "" }
 }
 
 const zone_starts = ascii_set(" Z+-")

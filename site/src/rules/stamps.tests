@@ -1,5 +1,5 @@
 fn read(text: Str) -> Text {
-  (moment, precision) = read_date(text) else return "refused"
+  Date { moment, precision, .. } = read_date(text) else return "refused"
   "{time.format(moment).replace(".000", "")} to the {precision.name}"
 }
 
@@ -27,4 +27,9 @@ test "a date that's ambiguous or impossible is refused" {
 
 test "an offset can't push a date off the calendar" {
   expect read("9999-12-31 23:59 -1200") == "9999-12-31T23:59:59.999Z to the minute"
+}
+
+test "a date has a time zone only if one is written" {
+  expect read_date("2026-03-04 09:05" + each("Z", " UTC", "+00:00", " -0500"))?.has_zone == true
+  expect read_date("2026-03-04" + each("", " 09:05", "+09:05:07.5"))?.has_zone == false
 }

@@ -29,7 +29,14 @@ pub fn Load.target(self) -> Text { @to.trim_suffix("/") }
 
 // `side` is the one that changes. `emptied` has the folders that this step leaves with no files,
 // innermost first. They have to be removed, since a later step may need one of their names.
-pub data Step { phase: Phase, verb: Verb, side: Side, load: Load, emptied: List<Text> = [] }
+pub data Step {
+  phase: Phase,
+  verb: Verb,
+  side: Side,
+  load: Load,
+  emptied: List<Text> = [],
+  replaces_newer: Bool = false,
+}
 
 pub fn Step.source_side(self) -> Side {
   if @verb.is_copy() { @side.other() } else { @side }

@@ -18,3 +18,36 @@ test "if just one version has a time zone, it takes over 24 hours to be newer" {
   tab.click("Pick the newer side for 1 file")
   expect steps_shown(tab) == ["Copy a file from Shared drive over the one on Laptop old.txt"]
 }
+
+test "with a time zone on every line or on none, any later date is newer" {
+  zone = each("Z", "")
+  tab = open_with(laptop.replace(":30", ":30{zone}"), drive.replace("Z", zone))
+  tab.click("Pick the newer side for 3 files")
+  expect steps_shown(tab) == ["edge", "old", "plan"].map(name => {
+    "Copy a file from Shared drive over the one on Laptop {name}.txt"
+  })
+}
+
+test "no screen calls a version newer or older if a time zone could reverse that" {
+  tab = open_with(laptop, drive.replace(" 10 ", " 12 "))
+  tab.click("Laptop wins everything")
+  tab.click(css("[data-path='plan.txt'] .left .entry"))
+  expect tab.texts(css(".version .tag")) == ["date differs", "date differs"]
+  tab.click("Final tree")
+  expect tab.texts(css(".losses li")) == [
+    "old.txt replaced by an older version on Shared drive",
+    "edge.txt replaced on Shared drive",
+    "plan.txt replaced on Shared drive",
+  ]
+  tab.click("Checklist")
+  expect tab.texts(css(".wording > :not(strong)"))
+    == ["edge.txt", "old.txt", "The version that's replaced is the newer one.", "plan.txt"]
+}
+
+test "a date with no time may stand for the end of its day" {
+  tab = open_with(
+    "a 1 2026-12-01\nb 3 2026-12-01\nc 5 2026-12-01 09:30",
+    "a 2 2026-12-02 01:00Z\nb 4 2026-12-03 00:00Z",
+  )
+  expect tab.texts(css(".right .tag")) == ["size differs", "newer"]
+}
