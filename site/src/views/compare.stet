@@ -5,6 +5,7 @@ import ../rules/pairs { Pair }
 import ../rules/paths
 import ../session
 import ../words
+import ./dates { DateWarnings }
 import ./details { Details }
 import ./facing_trees { FacingTrees, starts_open }
 
@@ -21,6 +22,7 @@ pub view Compare() {
     @search = ""
   }
 
+  <DateWarnings/>
   if not session.changed.is_empty() {
     <p class="alert warning">{words.changed(session.changed.size)}</p>
   }

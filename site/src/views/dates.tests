@@ -1,5 +1,5 @@
 // What the screens make of dates that have no time zone, or no time.
-import test_tabs { css }
+import test_tabs { BrowserTab, css }
 import ../visits { open_with, steps_shown }
 
 with test_tabs
@@ -9,6 +9,15 @@ const laptop =
 
 const drive =
   "plan.txt 10 2026-12-01 13:00Z\nedge.txt 4 2026-10-02 09:30Z\nold.txt 8 2026-11-02 09:31Z"
+
+// Compare and Checklist have to give the same ones.
+fn warnings(tab: BrowserTab) -> List<Text> {
+  on_compare = tab.texts(css(".alert"))
+  tab.click("Checklist")
+  expect tab.texts(css(".alert")).filter(it => not it.contains("no winner yet")) == on_compare
+  tab.click("Compare")
+  on_compare
+}
 
 test "if just one version has a time zone, it takes over 24 hours to be newer" {
   tab = open_with(laptop, drive)
@@ -22,6 +31,7 @@ test "if just one version has a time zone, it takes over 24 hours to be newer" {
 test "with a time zone on every line or on none, any later date is newer" {
   zone = each("Z", "")
   tab = open_with(laptop.replace(":30", ":30{zone}"), drive.replace("Z", zone))
+  expect warnings(tab) == []
   tab.click("Pick the newer side for 3 files")
   expect steps_shown(tab) == ["edge", "old", "plan"].map(name => {
     "Copy a file from Shared drive over the one on Laptop {name}.txt"
@@ -50,4 +60,18 @@ test "a date with no time may stand for the end of its day" {
     "a 2 2026-12-02 01:00Z\nb 4 2026-12-03 00:00Z",
   )
   expect tab.texts(css(".right .tag")) == ["size differs", "newer"]
+}
+
+test "the warning names each listing that lacks time zones, if other dates have them" {
+  set_time_limit(120s)
+  partly = "{drive}\nnew.txt 1 2026-12-01 09:30"
+  (left, right, named) = each(
+    (laptop, drive, "Laptop"),
+    (drive, partly, "Shared drive"),
+    (laptop, partly, "Laptop and that of Shared drive"),
+  )
+
+  [warning] = warnings(open_with(left, right)) else panic("there should be one warning")
+  expect warning.starts_with("Time zones are missing from the listing of {named}, though")
+  expect warning.contains("“List a folder”")
 }

@@ -11,11 +11,13 @@ import ../rules/steps { Step }
 import ../session
 import ../sources
 import ../words
+import ./dates { DateWarnings }
 
 // A printout gets only this many rows of a loop that has a row_height.
 const most_steps_printed = 10_000
 
 pub view Checklist() {
+  <DateWarnings/>
   if not session.undecided.is_empty() {
     <p class="alert warning">{words.undecided(session.undecided.size)}</p>
   }
