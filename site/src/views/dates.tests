@@ -75,3 +75,17 @@ test "the warning names each listing that lacks time zones, if other dates have 
   expect warning.starts_with("Time zones are missing from the listing of {named}, though")
   expect warning.contains("“List a folder”")
 }
+
+const no_times =
+  "Some dates have no times, so two versions with one size and day count as identical."
+
+test "dates with no times get a warning, even if the folders seem the same" {
+  time = each("", " 09:30")
+  tab = open_with("budget.xls 4096 2026-12-01{time}", "budget.xls 4096 2026-12-01{time}")
+  expect tab.is_visible("0 of 0 differences settled") and steps_shown(tab) == []
+  expect warnings(tab).join("|") == if time == "" { no_times } else { "" }
+}
+
+test "one date with no time is enough for the warning" {
+  expect warnings(open_with(laptop, "{laptop}\nnew.txt 1 2026-12-01")) == [no_times]
+}
