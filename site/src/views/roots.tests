@@ -25,3 +25,15 @@ test "she can pick a folder above the one that full paths share, until she ticks
   tab.click("Compare")
   expect tab.is_disabled(left_root) and tab.value(left_root) == "/home/p/"
 }
+
+test "with the project's folder picked, full paths give the steps that relative ones would" {
+  set_time_limit(120s)
+  (project, slash) = each(("/", "/"), ("/home/p/", "/"), ("C:/", `\`), ("//nas/my work/", `\`))
+  left = dated(["{project}x/y/a 1", "{project}x/y/b 2"])
+  right = dated(["{project}x/y/a 1", "{project}x/c 3"])
+  tab = open_with(left.replace("/", slash), right.replace("/", slash))
+  for field in [left_root, right_root] { tab.type(field, project) }
+  tab.click("Laptop wins everything")
+  expect steps_shown(tab)
+    == ["Copy a file from Laptop to Shared drive x/y/b", "Delete a file on Shared drive x/c"]
+}
