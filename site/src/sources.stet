@@ -15,8 +15,15 @@ fn Texts.at(self, side: Side) -> edit Text {
   if side is :left { @left } else { @right }
 }
 
+// `roots` has the folders that she picked for full paths to start from.
 // `predate_bases` holds until they're saved by a page that records what each choice was made on.
-data Pasted { left: Text, right: Text, predate_bases: Bool = true }
+data Pasted {
+  left: Text,
+  right: Text,
+  roots: Texts = Texts { left: "", right: "" },
+  predate_bases: Bool = true,
+}
+
 Pasted is Json
 
 fn Pasted.new(both: Texts) -> Pasted {
@@ -41,17 +48,20 @@ pub live are_blank = @texts.left.is_blank() and @texts.right.is_blank()
 pub live is_example = @texts.left == examples.left and @texts.right == examples.right
 pub live predate_bases = @saved_texts.value.predate_bases
 
-pub live listings = Sided.by(side => listing.read(@texts.at(side)))
+pub live listings =
+  Sided.by(side => listing.read(@texts.at(side), picked: @saved_texts.value.roots.at(side)))
+
 pub live are_ready = @listings.left.is_ready() and @listings.right.is_ready()
 pub live files = listing.to_compare(@listings)
 pub live as_listed = Sided.by(side => copy @listings.at(side).as_listed)
 
 pub fn set_text(side: Side, text: Text) { change(:text(side, text)) }
+pub fn set_root(side: Side, root: Text) { change(:root(side, root)) }
 pub fn set_name(side: Side, name: Text) { change(:name(side, name)) }
 pub fn clear() { change(:both_texts(Texts { left: "", right: "" })) }
 pub fn show_example() { change(:both_texts(examples)) }
 
-type Change = text(Side, Text) | name(Side, Text) | both_texts(Texts)
+type Change = text(Side, Text) | root(Side, Text) | name(Side, Text) | both_texts(Texts)
 
 fn change(wanted: Change) {
   if progress.is_locked() { return }
@@ -63,6 +73,10 @@ fn save(wanted: Change) {
   match wanted {
     :text(side, text) => @saved_texts.change(it => {
       it.at(side) = copy text
+      it.predate_bases = false
+    })
+    :root(side, root) => @saved_texts.change(it => {
+      it.roots.at(side) = copy root
       it.predate_bases = false
     })
     :name(side, name) => @saved_names.change(it => it.at(side) = copy name)

@@ -24,17 +24,20 @@ pub table Fault | message: Str {
 pub data Problem { key line: Size, fault: Fault }
 
 // `root` is the folder that was taken off the front of full paths, if the listing has those.
+// `roots` has each folder that it could be.
 pub data Listing {
   files: Files,
   as_listed: AsListed,
   problems: List<Problem>,
   precision: Precision,
   root: Text,
+  roots: List<Text>,
 }
 
 pub fn Listing.is_ready(self) -> Bool { @problems.is_empty() and not @files.is_empty() }
 
-pub fn read(text: Str) -> Listing {
+// `picked` is the root that she wants, which only counts if it holds every path.
+pub fn read(text: Str, picked: Text = "") -> Listing {
   // Each row that isn't passed over gives one file or one problem, and nothing else does.
   claim every index, row in read_rows(text) {
     is_accounted_for(row, index + 1, result.root, result.files, result.problems)
@@ -43,9 +46,12 @@ pub fn read(text: Str) -> Listing {
   claim result.files.size + result.problems.size
     == read_rows(text).count(row => row is not :passed_over)
 
+  claim result.root == if result.roots.has(picked) { picked } else { result.roots.last() else "" }
+
   rows = read_rows(text)
   entries = rows.filter_map(row => row.line())
-  root = shared_root(entries.map(line => line.path))
+  roots = possible_roots(shared_root(entries.map(line => line.path)))
+  root = if roots.has(picked) { picked } else { roots.last() else "" }
   found = rows.map(row => row.path(root))
   folders = paths.count_by_folder(found.filter_map(path => path))
   precision = entries.min_by(line => line.date.precision.ms)?.date.precision else :second
@@ -71,7 +77,7 @@ pub fn read(text: Str) -> Listing {
     }
   }
 
-  Listing { files, as_listed, problems, precision, root }
+  Listing { files, as_listed, problems, precision, root, roots }
 }
 
 spec fn is_accounted_for(
@@ -235,6 +241,13 @@ fn shared_root(all: [Text]) -> Text {
   var shared: Str = all.first() else return ""
   for path in all { shared = shared.first_bytes(shared.common_prefix(path).size) }
   if is_absolute(shared) { "{shared.cut_last('/').0}/" } else { "" }
+}
+
+// Outermost first. A folder is left out if the paths couldn't be read from it, as with "/" for
+// "//nas/work/".
+fn possible_roots(shared: Text) -> List<Text> {
+  if shared == "" { return [] }
+  paths.folders_above(shared).filter(it => relative_path("{shared}file", it) is not none) + [shared]
 }
 
 fn relative_path(written: Str, root: Str) -> Text? {

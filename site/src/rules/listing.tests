@@ -258,3 +258,10 @@ test "a listing with a cell too many beside each path is refused" (seed: u32) {
 
   expect (rows, read(rows.join("\n")).files.keys()) == (rows, [])
 }
+
+test "just those folders are offered that every path can be read from" {
+  expect read("//nas/work/a 1 2026-01-01").roots == ["//", "//nas/", "//nas/work/"]
+  expect read("/x/../p/a 1 2026-01-01").roots == ["/x/../", "/x/../p/"]
+  expect read("p/a 1 2026-01-01", picked: "p/").files.keys() == ["p/a"]
+  expect read("/p/q/a 1 2026-01-01\n/p/b 1 2026-01-01", picked: each("/p/q/", "/p")).root == "/p/"
+}

@@ -3,11 +3,14 @@ import icons { Icon }
 import text_search
 import ../rules/pairs { Pair }
 import ../rules/paths
+import ../rules/sides { Side }
 import ../session
+import ../sources
 import ../words
 import ./dates { DateWarnings }
 import ./details { Details }
 import ./facing_trees { FacingTrees, starts_open }
+import ./roots { RootPicker }
 
 pub view Compare() {
   var selected: Text = paths.top
@@ -67,6 +70,12 @@ pub view Compare() {
       </aside>
     </div>
   } else if @search.is_blank() {
+    <div class="row">
+      for side in Side.all.filter(it => sources.listings.at(it).root != "") {
+        <strong>{sources.names.at(side)}</strong>
+        <RootPicker side={side}/>
+      }
+    </div>
     <p class="empty">"The two folders are the same, going by their paths, sizes and dates."</p>
   } else {
     <p class="empty">"No file that's shown has “{@search}” in its path."</p>

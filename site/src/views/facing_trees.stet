@@ -9,6 +9,7 @@ import ../sources
 import ../words
 import ./cells { Cell }
 import ./picks { Pick }
+import ./roots { RootPicker }
 
 // A large tree starts with its folders closed, for an overview.
 pub fn starts_open(file_count: Int) -> Bool { file_count <= 300 }
@@ -28,6 +29,9 @@ pub view FacingTrees(files: List<Text>, selected: Text, on.select: Text) {
       <Heading side={:left}/>
       <div></div>
       <Heading side={:right}/>
+      for side in Side.all {
+        <div class="top {side.name}"><RootPicker side={side}/></div>
+      }
     </div>
     <tree_view.Rows tree={@tree} label="Both folders" class="rows">
       view row(it) {

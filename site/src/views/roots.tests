@@ -1,5 +1,5 @@
 import test_tabs { css }
-import ../visits { open_with, steps_shown }
+import ../visits { open_with, relist, steps_shown }
 
 with test_tabs
 
@@ -36,4 +36,30 @@ test "with the project's folder picked, full paths give the steps that relative 
   tab.click("Laptop wins everything")
   expect steps_shown(tab)
     == ["Copy a file from Laptop to Shared drive x/y/b", "Delete a file on Shared drive x/c"]
+}
+
+test "her pick holds while it has every path, and goes when she starts over" {
+  set_time_limit(120s)
+  tab = open_with(laptop, drive)
+  expect tab.texts(css(".heading .left option")) == ["/", "/home/", "/home/p/", "/home/p/src/"]
+  tab.type(left_root, "/home/p/")
+  relist(tab, "left", dated(["/home/p/doc/a 1"]))
+  expect tab.value(left_root) == "/home/p/"
+  relist(tab, "left", dated(["/home/p2/doc/a 1"]))
+  expect tab.value(left_root) == "/home/p2/doc/"
+  relist(tab, "left", laptop)
+  expect tab.value(left_root) == "/home/p/"
+
+  tab.click("Start over")
+  tab.click("Clear it all")
+  relist(tab, "left", laptop)
+  relist(tab, "right", dated(["README 5"]))
+  expect tab.value(left_root) == "/home/p/src/" and not tab.is_visible(right_root)
+}
+
+test "a folder can be picked even if the guess makes the two seem the same" {
+  tab = open_with(laptop, laptop.replace("src", "lib"))
+  expect tab.is_visible("0 of 0 differences settled")
+  tab.type(left_root, "/home/p/")
+  expect tab.is_visible("0 of 2 differences settled")
 }
