@@ -55,7 +55,7 @@ fn compare(without: [Guess]) -> Comparison {
 
 fn up_to_date(take made: Choices) -> Choices {
   if sources.predate_bases { made.assume_made_on(@pairs) }
-  relisting.carry_over(made, @facing)
+  relisting.carry_over(made, @facing, sources.roots)
 }
 
 // This has to come before a listing changes, while it still shows what she chose between.

@@ -53,6 +53,7 @@ pub live listings =
 
 pub live are_ready = @listings.left.is_ready() and @listings.right.is_ready()
 pub live files = listing.to_compare(@listings)
+pub live roots = Sided.by(side => copy @listings.at(side).root)
 pub live as_listed = Sided.by(side => copy @listings.at(side).as_listed)
 
 pub fn set_text(side: Side, text: Text) { change(:text(side, text)) }

@@ -7,13 +7,14 @@ import ./sides { Side }
 pub data Version { path: Text, size: Size, modified: Moment }
 pub Version is Json
 
-// The row as it was when she chose for its file on `side`. It's parted while she says that its two
-// files are different ones.
-pub data Basis { side: Side, left: Version?, right: Version?, is_parted: Bool = false }
+// The row as it was when she chose for its file on `side`, whose path then started from `root`.
+// It's parted while she says that its two files are different ones.
+pub data Basis { side: Side, root: Text, left: Version?, right: Version?, is_parted: Bool = false }
 pub Basis is Json
 
 pub fn Basis.new(pair: Pair, side: Side) -> Basis {
-  Basis { side, left: version(pair, :left), right: version(pair, :right) }
+  root = pair.listed.at(side)?.root else ""
+  Basis { side, root, left: version(pair, :left), right: version(pair, :right) }
 }
 
 pub fn Basis.at(self, side: Side) -> read Version? {

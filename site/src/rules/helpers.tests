@@ -35,7 +35,7 @@ pub fn compared(both: Sided<Files>, rejected: [Guess] = []) -> Comparison {
 }
 
 fn listed(exact: Stamp) -> Listed {
-  Listed { date: Date { moment: exact.modified, precision: :second, has_zone: true } }
+  Listed { root: "", date: Date { moment: exact.modified, precision: :second, has_zone: true } }
 }
 
 pub const left_wins = Choice.wins(:left)

@@ -8,7 +8,7 @@ import ./stamps { Date, Precision, Stamp }
 pub type Files = Map<Text, Stamp>
 
 // What a file's own line says. Its stamp may be rounded to suit the other listing, and this isn't.
-pub data Listed { date: Date }
+pub data Listed { root: Text, date: Date }
 pub type AsListed = Map<Text, Listed>
 
 pub table Fault | message: Str {
@@ -71,7 +71,7 @@ pub fn read(text: Str, picked: Text = "") -> Listing {
         some(path) if folders.has("{path}/") => problems.push(Problem { line, fault: :also_folder })
         some(path) => {
           files[path] = entry.stamp
-          as_listed[path] = Listed { date: entry.date }
+          as_listed[path] = Listed { root, date: entry.date }
         }
       }
     }

@@ -3,9 +3,9 @@
 import ./bases { Basis }
 import ./choices { Choices }
 import ./facing { Facing }
-import ./sides { Place }
+import ./sides { Place, Sided }
 
-pub fn carry_over(saved: Choices, facing: Facing) -> Choices {
+pub fn carry_over(saved: Choices, facing: Facing, roots: Sided<Text>) -> Choices {
   claim result.on_folders == saved.on_folders
 
   // No choice is made up, or is taken to have been made on other files.
@@ -16,7 +16,7 @@ pub fn carry_over(saved: Choices, facing: Facing) -> Choices {
   }
 
   var carried = Choices { ..saved, on_files: Map(), made_on: Map() }
-  for place, before in new_places(saved, facing) {
+  for place, before in new_places(saved, facing, roots) {
     carried.on_files[place] = saved.on_files[before]
     if saved.made_on.get(before) is some(basis) { carried.made_on[place] = basis }
   }
@@ -25,10 +25,15 @@ pub fn carry_over(saved: Choices, facing: Facing) -> Choices {
 }
 
 // Where each choice was saved, by where it belongs now. A file's own choice comes before any other.
-fn new_places(saved: Choices, facing: Facing) -> Map<Place, Place> {
+fn new_places(saved: Choices, facing: Facing, roots: Sided<Text>) -> Map<Place, Place> {
   var places = Map<Place, Place>(), strays = List<Place>()
   for before, _ in saved.on_files {
-    place = if saved.made_on.get(before) is some(basis) { own_file(basis, facing) } else { before }
+    place = if saved.made_on.get(before) is some(basis) {
+      own_file(basis, facing, roots)
+    } else {
+      before
+    }
+
     if place is some(found) { places[found] = before } else { strays.push(before) }
   }
 
@@ -40,18 +45,21 @@ fn new_places(saved: Choices, facing: Facing) -> Map<Place, Place> {
   places
 }
 
-fn own_file(basis: Basis, facing: Facing) -> Place? {
-  facing.pair(basis.side, try basis.at(basis.side)?.path)?.place(basis.side)
+// The file that has the same full path, which may start from another folder now.
+fn own_file(basis: Basis, facing: Facing, roots: Sided<Text>) -> Place? {
+  full_path = basis.root + try basis.at(basis.side)?.path
+  facing.pair(basis.side, try full_path.strip_prefix(roots.at(basis.side)))?.place(basis.side)
 }
 
-// The file has gone. If it was alone, the other side may now have the only one in its row.
+// No file has that full path now. If the file was alone, the other side may have the only one in
+// its row. As a last resort the choice waits under the full path, which no row has.
 fn stand_ins(basis: Basis, facing: Facing) -> List<Place> {
   (side, other) = (basis.side, basis.side.other())
   path = basis.at(side)?.path else return []
-  has_crossed = basis.at(other) is none and facing.pair(other, path)?.kind() == :only(other)
-  if has_crossed {
-    [Place { side: other, path }, Place { side, path }]
-  } else {
-    [Place { side, path }]
+  var places: List<Place> = [Place { side, path }, Place { side, path: basis.root + path }]
+  if basis.at(other) is none and facing.pair(other, path)?.kind() == :only(other) {
+    places.insert(0, Place { side: other, path })
   }
+
+  places
 }

@@ -7,6 +7,8 @@ import ./samples { Sample }
 import ./settlement
 import ./sides { Side, Sided }
 
+const no_roots = Sided<Text> { left: "", right: "" }
+
 // Some files go, are saved again, get another name or turn up on the other side.
 fn relisted(edit rng: random.Rng, before: Sided<Files>) -> Sided<Files> {
   var files = copy before
@@ -44,7 +46,7 @@ test "a file's choice decides the row that it was made on, and no other" (seed: 
   var rng = random.new(seed)
   for sample in samples.generate(seed, 5) {
     after = helpers.compared(relisted(edit rng, sample.files))
-    chosen = carry_over(sample.choices, Facing(after))
+    chosen = carry_over(sample.choices, Facing(after), no_roots)
     ticked = ticked_rows(sample)
     by_folders = Choices { ..sample.choices, on_files: Map() }
     for pair in after.pairs {
@@ -58,6 +60,6 @@ test "a file's choice decides the row that it was made on, and no other" (seed: 
       }
     }
 
-    expect carry_over(chosen, Facing(helpers.compared(sample.files))) == sample.choices
+    expect carry_over(chosen, Facing(helpers.compared(sample.files)), no_roots) == sample.choices
   }
 }

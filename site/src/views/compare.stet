@@ -71,7 +71,7 @@ pub view Compare() {
     </div>
   } else if @search.is_blank() {
     <div class="row">
-      for side in Side.all.filter(it => sources.listings.at(it).root != "") {
+      for side in Side.all.filter(it => sources.roots.at(it) != "") {
         <strong>{sources.names.at(side)}</strong>
         <RootPicker side={side}/>
       }

@@ -3,7 +3,7 @@ import ../rules/sides { Side }
 import ../sources
 
 pub view RootPicker(side: Side) {
-  live root = copy sources.listings.at(side).root
+  live root = copy sources.roots.at(side)
 
   if @root != "" {
     <select

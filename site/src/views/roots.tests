@@ -63,3 +63,37 @@ test "a folder can be picked even if the guess makes the two seem the same" {
   tab.type(left_root, "/home/p/")
   expect tab.is_visible("0 of 2 differences settled")
 }
+
+test "a ticked file is undecided while its path starts from another folder" {
+  set_time_limit(120s)
+  tab = open_with(laptop, dated(["a.c 10"]))
+  tab.click("Shared drive wins everything")
+  tab.click("Laptop wins b.c")
+  tab.type(left_root, "/home/p/")
+  expect tab.texts(css(".entry:has(.changed) .name")) == ["b.c"]
+  expect steps_shown(tab) == ["Move a file on Laptop src/a.c → a.c"]
+
+  // This saves the choices while b.c is at its other path.
+  tab.click(css(".option.both"))
+  tab.click("Shared drive wins everything")
+  tab.type(left_root, "/home/p/src/")
+  expect steps_shown(tab) == ["Copy a file from Laptop to Shared drive b.c"]
+  relist(tab, "left", laptop.replace("/home/p/src/", each("./", "/media/p/")))
+  expect steps_shown(tab) == ["Copy a file from Laptop to Shared drive b.c"]
+}
+
+test "when a new listing moves the guess, a choice stays with its file and not with its namesake" {
+  set_time_limit(120s)
+  wider = "{laptop}\n{dated(["/home/p/b.c 30"])}"
+  tab = open_with(laptop, dated(["a.c 10"]))
+  tab.click("Laptop wins b.c")
+  relist(tab, "left", wider)
+  tab.click("Shared drive wins b.c")
+  expect tab.count(css(".changed")) == 1 and tab.is_visible(css("[data-path='src/b.c'] .changed"))
+  relist(tab, "left", laptop)
+  expect steps_shown(tab) == ["Copy a file from Laptop to Shared drive b.c"]
+
+  for _ in 0..2 { tab.click("Laptop wins everything") }
+  relist(tab, "left", wider)
+  expect steps_shown(tab) == ["Delete a file on Laptop b.c"]
+}
