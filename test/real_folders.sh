@@ -37,6 +37,14 @@ write_script() {
     sed -n 's/.*=> "\([0-9a-f]*\)"$/\1/p' | tr a-f A-F | basenc --base16 -d > "$work/settle.sh"
 }
 
+stops_with() {
+  if sh "$work/settle.sh" "$left" "$right" 2> "$work/complaint"; then
+    echo "It finished, and didn't say that $1."
+    exit 1
+  fi
+  grep -F "Stopped: $1" "$work/complaint"
+}
+
 make_folders
 write_script
 cp -a "$left" "$work/expected"
@@ -59,6 +67,37 @@ put "$left/ledger" new 2026-05-05; put "$right/ledger" old
 write_script
 if sh "$work/settle.sh" "$right" "$left"; then exit 1; fi
 [ "$(cat "$left/ledger")" = new ]
+
+# A link on a step's path stops it before it changes anything, but a given folder may be one.
+rm -rf "$left" "$right"
+put "$left/x" 1; put "$right/x" 1; put "$left/a" 22; put "$left/lib/a" 333
+mkdir "$work/elsewhere"
+ln -s "$work/elsewhere" "$right/lib"
+write_script
+stops_with "$right/lib is a link"
+[ ! -e "$right/a" ]
+[ -z "$(ls -A "$work/elsewhere")" ]
+rm "$right/lib"
+ln -s "$right" "$work/shortcut"
+sh "$work/settle.sh" "$left" "$work/shortcut"
+diff -r "$left" "$right"
+
+# A folder in a step's way is removed, unless it holds anything but empty folders.
+make_empty_folder() {
+  rm -rf "$left" "$right"
+  put "$left/x" 1; put "$right/x" 1; put "$left/a" 22; put "$left/out" 333
+  mkdir -p "$right/out/tmp"
+}
+
+make_empty_folder
+write_script
+sh "$work/settle.sh" "$left" "$right"
+diff -r "$left" "$right"
+
+make_empty_folder
+put "$right/out/tmp/.unlisted" precious
+stops_with "$right/out is in the way"
+[ "$(cat "$right/out/tmp/.unlisted")" = precious ]
 
 # A date that's in local time, or has no seconds or no time, doesn't stop it.
 export TZ=JST-9
