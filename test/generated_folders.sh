@@ -55,9 +55,68 @@ spares_winners_in_wrong_order() {
   survives winners swapped/right swapped/left
 }
 
+picture() { find "$@" -printf '%p %y %s %T@\n' | sort; }
+
+# Whatever links there are, nothing outside may change. A script that stops has to name a link and
+# have changed nothing, unless a folder that holds one is in its way.
+stays_inside() {
+  picture odd/outside > outside
+  picture odd > everything
+  if ! sh settle.sh odd/left odd/right > /dev/null 2> complaint; then
+    link=$(sed -n 's/^Stopped: \(.*\) is a link.*/\1/p' complaint)
+    obstacle=$(sed -n 's/^Stopped: \(.*\) is in the way\.$/\1/p' complaint)
+    { [ -L "$link" ] && picture odd | diff everything -; } ||
+      [ -n "$(find "$obstacle" -mindepth 1 -type l)" ] || return 1
+  fi
+  picture odd/outside | diff outside -
+}
+
+# One file or folder is really somewhere else.
+with_a_listed_link() {
+  find odd/left odd/right -mindepth 1 | sort > entries
+  [ -s entries ] || return 0
+  entry=$(sed -n "$((trial % $(wc -l < entries) + 1))p" entries)
+  mv "$entry" odd/outside/entry && ln -s "$PWD/odd/outside/entry" "$entry" && stays_inside
+}
+
+# Each free name in a folder that's about to move or go is a link.
+with_unlisted_links() {
+  find promised-left promised-right -mindepth 1 -printf '%f\n' | sort -u > names
+  find left right -type d | while IFS= read -r folder; do
+    [ ! -d "promised-$folder" ] || continue
+    while IFS= read -r name; do
+      [ -e "$folder/$name" ] || ln -s "$PWD/odd/outside" "odd/$folder/$name"
+    done < names
+  done
+  stays_inside
+}
+
+files() { find "$1" -type f -printf '%P %s %T@\n' | sort; }
+
+# There are empty folders in every folder, and at each free name that's wanted.
+with_empty_folders() {
+  { find left right; find promised-left promised-right | sed 's/^promised-//'; } |
+    sed 's|.*|odd/&/.empty/too|' | tr '\n' '\0' | xargs -0 mkdir -p 2> /dev/null
+  sh settle.sh odd/left odd/right > /dev/null 2>&1 &&
+    [ "$(files odd/left)" = "$(files promised-left)" ] &&
+    [ "$(files odd/right)" = "$(files promised-right)" ]
+}
+
+# There are six kinds of trial, and each meets these in turn.
+copes_with_what_listings_omit() {
+  mkdir -p odd/outside
+  cp -a left right odd
+  case $((trial / 6 % 3)) in
+    0) with_a_listed_link ;;
+    1) with_unlisted_links ;;
+    2) with_empty_folders ;;
+  esac
+}
+
 settle() {
   printf %s "$1" > settle.sh
   if spares_later_edits left && spares_later_edits right && spares_winners_in_wrong_order &&
+    copes_with_what_listings_omit &&
     sh settle.sh left right > /dev/null && is_as_promised left && is_as_promised right; then
     passed=$((passed + 1))
   else
