@@ -65,3 +65,13 @@ test "the trials on real folders have every command" {
     "\n{each("check", "move", "copy", "delete", "prune")} \"${each("left", "right")}\"/"
   )
 }
+
+test "a link is looked for where it is before its folder moves" {
+  text = script_for(
+    "x/a 1 2026-01-01\ny/a 2 2026-01-01\n{each("x", "X")}/lib/new 3 2026-01-01",
+    "x/a 2 2026-01-01\ny/a 1 2026-01-01",
+  )
+
+  expect text.contains(`move "$right"/y "$right"/x`)
+  expect text.cut_text("echo Step 1").0.contains("no_link \"$right\"/y/lib\n")
+}

@@ -1,9 +1,12 @@
 #!/bin/sh
 # Carries out a checklist from Two Folder Listings Settled. Read it, and then run it once.
 # It stops if a file's size or date isn't as it was listed, or if a name that should be free isn't.
+# It changes nothing if a step's path leads through a link.
 set -eu
 
 stop() { printf 'Stopped: %s\n' "$1" >&2; exit 1; }
+
+no_link() { [ ! -L "$1" ] || stop "$1 is a link, so nothing was changed."; }
 
 # FILE DATE. A listing's dates may be in UTC or in this computer's time zone.
 has_date() {
