@@ -21,7 +21,14 @@ check() {
     stop "$1 isn't as it was listed, with $2 bytes and the date $3."
 }
 
+# Removes a folder that holds nothing but empty folders. With "./", find can't take it for an option.
+remove_if_empty() {
+  case $1 in /*) ;; *) set -- "./$1"; esac
+  [ -n "$(find "$1" ! -type d)" ] || find "$1" -depth -type d -exec rmdir {} +
+}
+
 make_room() {
+  if [ -d "$1" ]; then remove_if_empty "$1"; fi
   if [ -e "$1" ] || [ -L "$1" ]; then stop "$1 is in the way."; fi
   mkdir -p -- "${1%/*}"
 }
