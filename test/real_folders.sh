@@ -82,6 +82,15 @@ ln -s "$right" "$work/shortcut"
 sh "$work/settle.sh" "$left" "$work/shortcut"
 diff -r "$left" "$right"
 
+# So does a link that would only be on a step's path once its folder has moved.
+rm -rf "$left" "$right"
+put "$left/new/x" 1; put "$right/old/x" 1; put "$left/new/lib/a" 333
+ln -s "$work/elsewhere" "$right/old/lib"
+write_script
+stops_with "$right/old/lib is a link"
+[ ! -e "$right/new" ]
+[ -z "$(ls -A "$work/elsewhere")" ]
+
 # A folder in a step's way is removed, unless it holds anything but empty folders.
 make_empty_folder() {
   rm -rf "$left" "$right"
