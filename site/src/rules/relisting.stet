@@ -16,7 +16,16 @@ pub fn carry_over(saved: Choices, facing: Facing, roots: Sided<Text>) -> Choices
   }
 
   var carried = Choices { ..saved, on_files: Map(), made_on: Map() }
-  for place, before in new_places(saved, facing, roots) {
+  places = new_places(saved, facing, roots)
+  for place, before in places {
+    invariant every done, _ in carried.made_on { carried.on_files.has(done) }
+    invariant every done, choice in carried.on_files {
+      not _rest.has(done)
+        and places.get(done) is some(origin)
+        and saved.on_files.get(origin) == choice
+        and carried.made_on.get(done) == saved.made_on.get(origin)
+    }
+
     carried.on_files[place] = saved.on_files[before]
     if saved.made_on.get(before) is some(basis) { carried.made_on[place] = basis }
   }
