@@ -6,6 +6,7 @@ import ./pairs { File, Pair }
 import ./sides { Place, Side, Sided }
 
 // A file that both folders will have, at `path`. It takes the place of its twin on the other side.
+// `is_older` says that the other file of its pair is known to be newer.
 pub data Kept { side: Side, file: File, twin: File?, is_older: Bool, path: Text }
 
 pub data Dropped { side: Side, file: File }
@@ -112,7 +113,7 @@ spec fn are_the_lone_losers(all: [Dropped], pairs: [Pair], choices: Choices) -> 
 
 // A winner replaces the loser of its own pair. If both are kept, neither replaces anything.
 spec fn Kept.comes_from(self, pair: Pair, choice: Choice) -> Bool {
-  pair.file(@side) == @file and match choice {
+  pair.file(@side) == @file and @is_older == (pair.newer_side() == @side.other()) and match choice {
     :wins(winner) => winner == @side and @twin == pair.file(winner.other())
     :both => @twin is none
   }
