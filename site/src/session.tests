@@ -145,3 +145,11 @@ test "Compare counts the differences that have changed, until their choices are 
   tab.click("Clear the exceptions for 1 file")
   expect tab.is_visible("2 of 2 differences settled") and tab.count(css(".alert")) == 0
 }
+
+test "a choice of a name doesn't become a replacement when dates get compared more exactly" {
+  tab = open_with("new/a 1 2026-12-01 15:00", "old/a 1 2026-12-01")
+  tab.click("Laptop wins new/a")
+  expect steps_shown(tab) == ["Rename a folder on Shared drive old/ → new/ 1 file, 1 B."]
+  relist(tab, "right", "old/a 1 2026-12-01\nb 2 2026-12-01 09:30")
+  expect steps_shown(tab) == [] and changed_names(tab) == ["a", "a"]
+}
