@@ -8,13 +8,28 @@ pub data Version { path: Text, size: Size, modified: Moment }
 pub Version is Json
 
 // The row as it was when she chose for its file on `side`, whose path then started from `root`.
+// `were_alike` says that its two files seemed to have the same contents, so she gave up neither.
 // It's parted while she says that its two files are different ones.
-pub data Basis { side: Side, root: Text, left: Version?, right: Version?, is_parted: Bool = false }
+pub data Basis {
+  side: Side,
+  root: Text,
+  left: Version?,
+  right: Version?,
+  were_alike: Bool,
+  is_parted: Bool = false,
+}
+
 pub Basis is Json
 
 pub fn Basis.new(pair: Pair, side: Side) -> Basis {
   root = pair.listed.at(side)?.root else ""
-  Basis { side, root, left: version(pair, :left), right: version(pair, :right) }
+  Basis {
+    side,
+    root,
+    left: version(pair, :left),
+    right: version(pair, :right),
+    were_alike: pair.is_alike(),
+  }
 }
 
 pub fn Basis.at(self, side: Side) -> read Version? {

@@ -37,6 +37,11 @@ pub fn Ruling.choice(self) -> Choice? {
 pub fn Choices.set_file(edit self, pair: Pair, choice: Choice?) {
   claim every side: Side { pair.file(side) is none or @own_choice(pair, side) == choice }
   claim every side: Side { not @has_lapsed(pair, side) }
+  claim every side: Side {
+    if choice is not none and pair.place(side) is some(place) {
+      @made_on.get(place) == Basis(pair, side)
+    }
+  }
 
   // Every other choice stays as it was.
   claim every place: Place {
@@ -211,8 +216,9 @@ fn Choices.has_lapsed(self, pair: Pair, side: Side) -> Bool {
   basis = @made_on.get(place) else return true
   other = side.other()
   is_kept_alone = basis.is_parted and pair.file(other) is none and choice != :wins(other)
-  basis.at(side) != version(pair, side)
-    or (basis.at(other) != version(pair, other) and not is_kept_alone)
+  has_same_twin =
+    basis.at(other) == version(pair, other) and (pair.is_alike() or not basis.were_alike)
+  basis.at(side) != version(pair, side) or not (has_same_twin or is_kept_alone)
 }
 
 fn Choices.inherited_by(self, pair: Pair, side: Side) -> Ruling {

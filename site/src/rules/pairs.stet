@@ -33,6 +33,7 @@ pub fn Pair.is_in_any(self, folders: [Text]) -> Bool {
 }
 
 pub fn Pair.is_identical(self) -> Bool { @left == @right }
+pub fn Pair.is_alike(self) -> Bool { @left?.stamp == @right?.stamp }
 
 pub fn Pair.kind(self) -> Kind {
   left = @left else return :only(:right)

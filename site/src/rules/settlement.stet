@@ -139,6 +139,7 @@ spec fn was_given_up(loser: Side, file: File, pairs: [Pair], choices: Choices) -
           and choices.made_on.get(place) is some(basis)
           and basis.left == version(pair, :left)
           and basis.right == version(pair, :right)
+          and if basis.were_alike { pair.file(loser.other())?.stamp == file.stamp }
       }
     }
   }
