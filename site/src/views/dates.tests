@@ -5,10 +5,10 @@ import ../visits { open_with, steps_shown }
 with test_tabs
 
 const laptop =
-  "plan.txt 12 2026-12-01 09:30\nedge.txt 3 2026-10-01 09:30\nold.txt 7 2026-11-01 09:30"
+  "plan.txt 12 2026-12-01 09:30\nedge.txt 3 2026-10-01 09:30\n" + "old.txt 7 2026-11-01 09:30"
 
 const drive =
-  "plan.txt 10 2026-12-01 13:00Z\nedge.txt 4 2026-10-02 09:30Z\nold.txt 8 2026-11-02 09:31Z"
+  "plan.txt 10 2026-12-01 13:00Z\nedge.txt 4 2026-10-02 09:30Z\n" + "old.txt 8 2026-11-02 09:31Z"
 
 // Compare and Checklist have to give the same ones.
 fn warnings(tab: BrowserTab) -> List<Text> {
