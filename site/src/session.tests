@@ -153,3 +153,14 @@ test "a choice of a name doesn't become a replacement when dates get compared mo
   relist(tab, "right", "old/a 1 2026-12-01\nb 2 2026-12-01 09:30")
   expect steps_shown(tab) == [] and changed_names(tab) == ["a", "a"]
 }
+
+test "a choice that she cleared doesn't come back with a file that was missing then" {
+  set_time_limit(120s)
+  tab = open_with(laptop, drive)
+  tab.click("Laptop wins plan.txt")
+  relist(tab, "left", notes)
+  if each(false, true) { tab.click(css("[data-path='plan.txt'] .right .entry")) }
+  tab.click(css("button", showing: "Clear the"))
+  relist(tab, "left", laptop)
+  expect steps_shown(tab) == [] and changed_names(tab) == []
+}
