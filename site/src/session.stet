@@ -160,6 +160,7 @@ fn change(make_change: fn(edit Decisions)) {
   if progress.is_locked() { return }
   var decisions = copy @current
   make_change(edit decisions)
+  relisting.drop_leftovers(edit decisions.choices, @chosen, @facing)
   if decisions != @current { @history.record(@current) }
   if decisions != @saved.value { save(decisions) }
 }

@@ -32,6 +32,8 @@ pub fn Basis.new(pair: Pair, side: Side) -> Basis {
   }
 }
 
+pub fn Basis.row(self) -> (Version?, Version?) { (@left, @right) }
+
 pub fn Basis.at(self, side: Side) -> read Version? {
   if side is :left { @left } else { @right }
 }

@@ -1,6 +1,6 @@
 // Keeps each file's choice with its row when the listings change. Otherwise that row would seem
 // never to have had one, and would follow its folder.
-import ./bases { Basis }
+import ./bases { Basis, Version }
 import ./choices { Choices }
 import ./facing { Facing }
 import ./sides { Place, Sided }
@@ -71,4 +71,20 @@ fn stand_ins(basis: Basis, facing: Facing) -> List<Place> {
   }
 
   places
+}
+
+// When she clears or replaces a choice, it goes for a twin that has no row to clear it on, too.
+pub fn drop_leftovers(edit after: Choices, before: Choices, facing: Facing) {
+  var ended = Set<(Version?, Version?)>()
+  for place, basis in before.made_on {
+    if after.made_on.get(place)?.row() != basis.row() { ended.add(basis.row()) }
+  }
+
+  for place, basis in before.made_on {
+    has_row = facing.pair(place.side, place.path)?.is_identical() == false
+    if not has_row and ended.has(basis.row()) {
+      after.on_files.swap_remove(place)
+      after.made_on.swap_remove(place)
+    }
+  }
 }
