@@ -64,6 +64,42 @@ test "a choice that was saved earlier outlasts a change to other files" {
   expect steps_shown(tab) is [step] and step.starts_with(copy_plan)
 }
 
+// The page saved this before it could merge. Laptop wins everything, she has picked the newer side
+// of c, which moved, and the first step is ticked.
+test "a newer side that was picked before there were merges keeps its own path" {
+  (early, late) = ("2026-11-01T10:00:00.000Z", "2026-12-01T10:00:00.000Z")
+  tab = open_with(
+    "new/a 1 {early}\nnew/b 2 {early}\nnew/c 3 {early}",
+    "old/a 1 {early}\nold/b 2 {early}\nold/c 4 {late}\nold/d 5 {late}",
+  )
+
+  left_c = `"left":{"path":"new/c","size":3,"modified":"2026-11-01T10:00:00.000Z"},`
+  right_c = `"right":{"path":"old/c","size":4,"modified":"2026-12-01T10:00:00.000Z"},`
+  right_d = `"right":{"path":"old/d","size":5,"modified":"2026-12-01T10:00:00.000Z"},`
+  flags = `"were_alike":false,"is_parted":false}]`
+  decisions = `{"choices":{"on_files":[[{"side":"left","path":"new/c"},{"wins":"right"}],`
+    + `[{"side":"right","path":"old/c"},{"wins":"right"}],`
+    + `[{"side":"right","path":"old/d"},{"wins":"right"}]],"made_on":[`
+    + `[{"side":"left","path":"new/c"},{"side":"left","root":"",`
+    + left_c
+    + right_c
+    + flags
+    + `,[{"side":"right","path":"old/c"},{"side":"right","root":"",`
+    + left_c
+    + right_c
+    + flags
+    + `,[{"side":"right","path":"old/d"},{"side":"right","root":"",`
+    + right_d
+    + flags
+    + `],"on_folders":{"":{"wins":"left"}}},"rejected":[],"casing":"ignored"}`
+  tab.store(:local, "decisions", decisions)
+  tab.store(:local, "ticks", `{"count":1,"fingerprint":2284164858}`)
+  tab.reload()
+  expect tab.is_visible("1 of 5 steps done")
+  expect tab.texts(css(".route"))
+    == ["new/c → old/c", "old/a → new/a", "old/b → new/b", "old/c", "old/d"]
+}
+
 fn open_with_exception() -> BrowserTab {
   tab = open_with(laptop, drive)
   tab.click("Shared drive wins everything")
