@@ -45,9 +45,9 @@ test "no screen calls a version newer or older if a time zone could reverse that
   expect tab.texts(css(".version .tag")) == ["date differs", "date differs"]
   tab.click("Final tree")
   expect tab.texts(css(".losses li")) == [
-    "old.txt replaced by an older version on Shared drive",
-    "edge.txt replaced on Shared drive",
-    "plan.txt replaced on Shared drive",
+    "old.txt Shared drive's version is replaced by Laptop's older one",
+    "edge.txt Shared drive's version is replaced by Laptop's",
+    "plan.txt Shared drive's version is replaced by Laptop's",
   ]
   tab.click("Checklist")
   expect tab.texts(css(".wording > :not(strong)"))

@@ -64,9 +64,12 @@ test "the newer side can be picked for every edited file that has no choice of i
   tab.click("Pick the newer side for 2 files")
   tab.click("Final tree")
   expect tab.texts(css(".losses li > *")) == [
-    "chapters/02-harbor.md", "replaced by an older version on Laptop",
-    "budget.xlsx", "replaced on Laptop",
-    "photos/pier.jpg", "replaced on Shared drive",
+    "chapters/02-harbor.md",
+    "Laptop's version is replaced by Shared drive's older one",
+    "budget.xlsx",
+    "Laptop's version is replaced by Shared drive's",
+    "photos/pier.jpg",
+    "Shared drive's version is replaced by Laptop's",
   ]
 }
 
@@ -86,10 +89,10 @@ test "picking the newer side leaves an exception further down as it is" {
   tab.click(css("button", showing: "Pick the newer side"))
   tab.click("Final tree")
   expect tab.texts(css(".losses li")) == [
-    "chapters/02-harbor.md replaced by an older version on Laptop",
+    "chapters/02-harbor.md Laptop's version is replaced by Shared drive's older one",
     "chapters/04-ferries.md deleted from Laptop",
-    "budget.xlsx replaced on Laptop",
-    "photos/pier.jpg replaced on Shared drive",
+    "budget.xlsx Laptop's version is replaced by Shared drive's",
+    "photos/pier.jpg Shared drive's version is replaced by Laptop's",
   ]
 }
 

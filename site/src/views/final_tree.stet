@@ -5,7 +5,7 @@ import extra/viewers/trees
 import ../progress
 import ../rules/lookalikes
 import ../rules/paths
-import ../rules/preview { Cause, Entry }
+import ../rules/preview { Entry, Loss }
 import ../session
 import ../sources
 import ../words
@@ -67,10 +67,13 @@ view Origin(entry: Entry) {
   }
 }
 
-table explanation(cause: Cause) -> Str {
-  :replaced_by_older => "replaced by an older version on"
-  :deleted           => "deleted from"
-  :replaced          => "replaced on"
+fn explanation(loss: Loss) -> Text {
+  (loser, winner) = (sources.names.at(loss.side), sources.names.at(loss.side.other()))
+  match loss.cause {
+    :replaced_by_older => "{loser}'s version is replaced by {winner}'s older one"
+    :deleted => "deleted from {loser}"
+    :replaced => "{loser}'s version is replaced by {winner}'s"
+  }
 }
 
 view Losses() {
@@ -83,9 +86,7 @@ view Losses() {
       for i, loss in @losses key i row_height 32 {
         <li>
           <span>{loss.file.path}</span>
-          <small class.danger={loss.cause is :replaced_by_older}>
-            "{explanation(loss.cause)} {sources.names.at(loss.side)}"
-          </small>
+          <small class.danger={loss.cause is :replaced_by_older}>{explanation(loss)}</small>
         </li>
       }
     </ul>

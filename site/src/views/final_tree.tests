@@ -23,9 +23,9 @@ test "the final tree has the winners, and the losers are listed beside it" {
   expect tab.is_visible("Both folders will have 13 files, 16.9 MB")
   expect tab.texts(css(".losses li > *")) == [
     "budget.xlsx",
-    "replaced by an older version on Shared drive",
+    "Shared drive's version is replaced by Laptop's older one",
     "chapters/02-harbor.md",
-    "replaced by an older version on Laptop",
+    "Laptop's version is replaced by Shared drive's older one",
     "Readme.md",
     "deleted from Shared drive",
     "notes/interview.txt",
@@ -35,7 +35,7 @@ test "the final tree has the winners, and the losers are listed beside it" {
     "old-drafts/pitch.md",
     "deleted from Shared drive",
     "photos/pier.jpg",
-    "replaced on Shared drive",
+    "Shared drive's version is replaced by Laptop's",
   ]
 }
 
@@ -91,8 +91,8 @@ fn drawn_tree(tab: BrowserTab) -> Map<Text, Text> {
 
 fn in_words(gone: Gone) -> Text {
   winner = gone.replaced_by else return "deleted from {titles.at(gone.side)}"
-  how = if winner.modified < gone.stamp.modified { " by an older version" } else { "" }
-  "replaced{how} on {titles.at(gone.side)}"
+  how = if winner.modified < gone.stamp.modified { " older one" } else { "" }
+  "{titles.at(gone.side)}'s version is replaced by {titles.at(gone.side.other())}'s{how}"
 }
 
 fn without_number(row: Str) -> Text {
