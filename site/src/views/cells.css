@@ -46,6 +46,7 @@
 
 .twisty.open :global(svg) { rotate: 90deg }
 .name { overflow: hidden; text-overflow: ellipsis }
+.tags { display: contents }
 
 .facts {
   margin-inline-start: auto;
@@ -64,13 +65,30 @@
   .facts { display: none }
 }
 
+/* There's no room beside a name here, so its tags go on a line of their own. */
 @container (width < 42rem) {
   .entry {
     --indent: calc(var(--depth) * 0.5rem);
-    gap: 0.2rem;
+    flex-wrap: wrap;
+    align-content: center;
+    gap: 0 0.2rem;
     padding-inline: calc(var(--indent) + 0.75rem) 0;
     font-size: 0.8125rem;
   }
 
-  .entry .tag:not(.changed), .entry > :global(svg) { display: none }
+  .entry > :global(svg), .tags:not(:has(.tag)) { display: none }
+  .twisty { height: auto }
+  .name { flex: 1 1 0; max-width: max-content }
+
+  /* They stop moving in after two levels, so that a deep file's still fit. */
+  .tags {
+    display: flex;
+    flex: 1 0 100%;
+    gap: 0.15rem;
+    min-width: 0;
+    margin-inline-start: min(0rem, 1rem - var(--indent));
+  }
+
+  .tags .tag { padding-inline: 0.2rem; font-size: 0.66rem }
+  .tags .tag + .tag { flex: 0 1 auto; overflow: hidden; text-overflow: ellipsis }
 }

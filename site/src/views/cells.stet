@@ -36,11 +36,13 @@ view FolderCell(side: Side, row: Row, on.toggle) {
       </span>
       <Icon name={icons.folder}/>
       <Name row={row}/>
-      if session.facing.twin(side, row.id) is not none { <span class="tag">"folder moved"</span> }
-      if row.is_open == false
-          and session.undecided_by_folder.at(side).get(row.id) is some(waiting) {
-        <span class="tag">"{waiting.with_commas()} undecided"</span>
-      }
+      <span class="tags">
+        if session.facing.twin(side, row.id) is not none { <span class="tag">"folder moved"</span> }
+        if row.is_open == false
+            and session.undecided_by_folder.at(side).get(row.id) is some(waiting) {
+          <span class="tag">"{waiting.with_commas()} undecided"</span>
+        }
+      </span>
       <span class="facts">{words.files(count)}</span>
     }
   </div>
@@ -62,13 +64,15 @@ view FileCell(side: Side, row: Row) {
     >
       <Icon name={icons.file}/>
       <Name row={row}/>
-      if not (is_losing and is_only_moved) {
-        <span class="tag">{words.difference(pair, side)}</span>
-      }
-      if ruling is :changed and not pair.is_identical() {
-        <span class="tag changed">"changed since you chose"</span>
-      }
-      if is_losing { <span class="tag fate">{words.loss(pair.kind())}</span> }
+      <span class="tags">
+        if not (is_losing and is_only_moved) {
+          <span class="tag">{words.difference(pair, side)}</span>
+        }
+        if ruling is :changed and not pair.is_identical() {
+          <span class="tag changed">"changed since you chose"</span>
+        }
+        if is_losing { <span class="tag fate">{words.loss(pair.kind())}</span> }
+      </span>
       <span class="facts">
         "{words.size(file.stamp.size)} "
         <span class="date">{words.date(file.stamp.modified)}</span>

@@ -56,3 +56,20 @@ test "each side shows its own counts, sizes and dates" {
   expect tab.texts(css(".left .facts")) == ["4 files", "21.9 kB 2027-01-04 21:18"]
   expect tab.texts(css(".right .facts")) == ["3 files", "17.4 kB 2026-11-08 17:51"]
 }
+
+test "on a phone, a row still says which version is newer, and what's on just one side" {
+  tab = open_tab("/")
+  tab.resize(390, 800)
+  tab.type("Find a file", "chapters")
+  expect tab.texts(css(".left .tag")) == ["newer", "renamed", "only here"]
+  expect tab.texts(css(".right .tag")) == ["older", "renamed"]
+
+  tab.type("Find a file", "pier")
+  tab.click("Laptop wins everything")
+  for side, words in Map.of_pairs([("left", "moved, newer"), ("right", "moved, older")]) {
+    tag = tab.bounding_box(css(".{side} .tag", text: words))
+    entry = tab.bounding_box(css(".{side} .entry", showing: words))
+    expect tag.width > 50.0 and tag.x + tag.width <= entry.x + entry.width
+    expect tag.y + tag.height <= entry.y + entry.height
+  }
+}

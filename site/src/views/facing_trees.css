@@ -65,3 +65,7 @@
 
 .gutter .folder { stroke: color-mix(in srgb, var(--both) 35%, var(--card)); stroke-width: 7 }
 .gutter .selected { stroke: var(--both) }
+
+@container (width < 42rem) {
+  .pair { --row: 2.625rem }
+}
