@@ -40,13 +40,13 @@ live comparison = compare(@rejected)
 pub live facing = Facing(@comparison)
 pub live pairs = @comparison.pairs
 pub live differences = @pairs.filter(pair => not pair.is_identical())
-pub live undecided = @differences.filter(pair => @chosen.ruling(pair).choice() is none)
+pub live undecided = @differences.filter(pair => settlement.decision(pair, @chosen) is none)
 pub live changed = @undecided.filter(pair => @chosen.ruling(pair) is :changed)
 
 pub live undecided_by_folder =
   Sided.by(side => paths.count_by_folder(@undecided.filter_map(pair => pair.file(side)?.path)))
 
-pub live settled = settlement.settle(@pairs, @chosen, @saved.value.casing, sources.tags)
+pub live settled = settlement.settle(@pairs, @comparison.twins, @chosen, @saved.value.casing, sources.tags)
 pub live collisions = lookalikes.groups(sources.files.left.keys() + sources.files.right.keys())
 
 fn compare(without: [Guess]) -> Comparison {

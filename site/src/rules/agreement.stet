@@ -4,6 +4,7 @@ import ./checklist
 import ./choices { Choices }
 import ./listing { AsListed, Files }
 import ./matching { Guess }
+import ./moved_folders { Twins }
 import ./names { Casing }
 import ./pairs { File, Pair }
 import ./preview { Entry, Loss }
@@ -20,7 +21,7 @@ pub proof fn preview_agrees_with_checklist(
   tags: Sided<Text>,
 ) {
   claim if matching.compare(files, as_listed, rejected) returns comparison
-      and settlement.settle(comparison.pairs, chosen, casing, tags) returns settled
+      and settlement.settle(comparison.pairs, comparison.twins, chosen, casing, tags) returns settled
       and checklist.write(files, settled) returns some(_)
       and preview.final_tree(settled) returns tree {
     // That the steps leave exactly this is the first claim of `write`.
@@ -29,13 +30,13 @@ pub proof fn preview_agrees_with_checklist(
   }
 
   if matching.compare(files, as_listed, rejected) returns comparison
-      and settlement.settle(comparison.pairs, chosen, casing, tags) returns settled
+      and settlement.settle(comparison.pairs, comparison.twins, chosen, casing, tags) returns settled
       and checklist.write(files, settled) returns some(_) {
     prove accounts_for(files, settled) by {
       prove every side: Side {
         every file: File { has_one_fate(files, settled, side, file) }
       } by {
-        fate_is_its_pairs(files, comparison.pairs, chosen, settled, side, file)
+        fate_is_its_pairs(files, comparison.pairs, comparison.twins, chosen, settled, side, file)
       }
     }
 
@@ -122,12 +123,13 @@ spec fn spares_untouched_names(settled: Settlement) -> Bool {
 proof fn fate_is_its_pairs(
   files: Sided<Files>,
   all: List<Pair>,
+  twins: Twins,
   chosen: Choices,
   settled: Settlement,
   side: Side,
   file: File,
 ) {
-  require pairs.is_pairing(all, files), settled.follows(all, chosen)
+  require pairs.is_pairing(all, files), settled.follows(all, twins, chosen)
   claim has_one_fate(files, settled, side, file)
 
   if all.first_where(pair => pair.file(side) == file) is some(own) {
@@ -137,7 +139,7 @@ proof fn fate_is_its_pairs(
 
     prove is_listed(files, side, file)
     choice = settlement.decision(own, chosen)
-    has_lost = choice == :wins(side.other())
+    has_lost = choice?.winner(own) == side.other()
     is_lost = has_lost and own.file(side.other())?.stamp != file.stamp
     prove if stays(settled, side, file) { not is_lost }
     prove if goes(settled, side, file) { is_lost }

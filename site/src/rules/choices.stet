@@ -1,13 +1,45 @@
 // What she has chosen, and which of those choices decides each file.
 import json { Json }
 import ./bases { Basis, version }
+import ./moved_folders { Twins }
 import ./pairs { Pair }
 import ./paths
 import ./sides { Place, Side }
 
-// A winning side gives a file its name and its contents, or its absence. `both` keeps everything.
-pub type Choice = wins(Side) | both
+pub type Choice =
+  // A winning side gives a file its name and its contents, or its absence.
+  | wins(Side)
+  | both
+  // For a folder. Each file's newer or only version is kept, where the layout side would have it.
+  | merge(layout: Side)
+
 pub Choice is Json
+
+// The side whose version of a file is kept, or whose lack of one. With none, no version is given
+// up.
+pub fn Choice.winner(self, pair: Pair) -> Side? {
+  match self {
+    :wins(side) => side
+    :both => none
+    :merge(layout) => match pair.kind() {
+      :only(side) => side
+      _ if pair.is_alike() => layout
+      else => pair.newer_side()
+    }
+  }
+}
+
+// A merge leaves two versions undecided if neither is newer.
+pub fn Choice.cannot_tell(self, pair: Pair) -> Bool { self is :merge(_) and @winner(pair) is none }
+
+// The path that this side's file is to have if it's kept, unless another is in the way.
+pub fn Choice.path_for(self, pair: Pair, side: Side, twins: Twins) -> Text? {
+  own = try pair.file(side)?.path
+  match self {
+    :wins(_) | :both => own
+    :merge(layout) => pair.file(layout)?.path else moved_folders.carry(twins.at(side), own) else own
+  }
+}
 
 // A file's choice is kept under each of its two paths, so it's found however they're paired later.
 pub data Choices {
@@ -76,7 +108,7 @@ pub fn Choices.assume_made_on(edit self, pairs: [Pair]) {
 // what only renamed or replaced it would now delete it.
 pub fn Choices.separate(edit self, pair: Pair) {
   :own(choice) = @ruling(pair) else return
-  if choice is :wins(winner) { @set_side(pair, winner.other(), none) }
+  if choice.winner(pair) is some(winner) { @set_side(pair, winner.other(), none) }
   for side in Side.all {
     if edit @made_on.get(pair.place(side) else continue) is some(basis) { basis.is_parted = true }
   }
@@ -215,7 +247,7 @@ fn Choices.has_lapsed(self, pair: Pair, side: Side) -> Bool {
   choice = @on_files.get(place) else return false
   basis = @made_on.get(place) else return true
   other = side.other()
-  is_kept_alone = basis.is_parted and pair.file(other) is none and choice != :wins(other)
+  is_kept_alone = basis.is_parted and pair.file(other) is none and choice.winner(pair) != other
   has_same_twin =
     basis.at(other) == version(pair, other) and (pair.is_alike() or not basis.were_alike)
   basis.at(side) != version(pair, side) or not (has_same_twin or is_kept_alone)

@@ -1,4 +1,4 @@
-import ./helpers { choose, folders, left_wins, right_wins }
+import ./helpers { as_on_left, as_on_right, choose, folders, left_wins, right_wins }
 
 // The ruling on a file that's at these paths.
 fn ruling(left: Str, right: Str, made: [(Str, Choice)]) -> Ruling {
@@ -24,6 +24,12 @@ test "a moved file follows either of its folders, unless they disagree" {
     == right_wins
   expect ruling("a/f", "b/f", [("a/", left_wins), ("b/", left_wins)]).choice() == left_wins
   expect ruling("a/f", "b/f", [("a/", left_wins), ("b/", right_wins)]) == :disputed
+}
+
+test "two merges disagree if their layouts do" {
+  expect ruling("a/f", "b/f", [("a/", as_on_left), ("b/", as_on_left)]).choice() == as_on_left
+  expect ruling("a/f", "b/f", [("a/", as_on_left), ("b/", each(as_on_right, left_wins))])
+    == :disputed
 }
 
 test "two files that she chose to keep aren't settled by being paired later" {

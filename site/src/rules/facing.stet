@@ -1,7 +1,7 @@
 // The comparison as the facing trees need it. They have a row for each path that's on either side.
 import ./choices { Choices }
 import ./matching { Comparison }
-import ./moved_folders
+import ./moved_folders { Twins }
 import ./pairs { Pair }
 import ./paths
 import ./sides { Side, Sided }
@@ -12,7 +12,7 @@ pub type Move = Sided<Text>
 pub type Facing {
   pairs: Sided<Map<Text, Pair>>,
   file_counts: Sided<Map<Text, Int>>,
-  twins: Sided<Map<Text, Text>>,
+  twins: Twins,
   moves: List<Move>,
 }
 

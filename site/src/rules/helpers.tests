@@ -40,6 +40,8 @@ fn listed(exact: Stamp) -> Listed {
 
 pub const left_wins = Choice.wins(:left)
 pub const right_wins = Choice.wins(:right)
+pub const as_on_left = Choice.merge(:left)
+pub const as_on_right = Choice.merge(:right)
 
 // Makes the choices in order. A file is named by its path on the left, or else on the right.
 pub fn choose(pairs: [Pair], made: [(Str, Choice)]) -> Choices {
@@ -65,6 +67,6 @@ pub fn settled(
   made: [(Str, Choice)],
   casing: Casing = :ignored,
 ) -> Settlement {
-  found = compared(files).pairs
-  settlement.settle(found, choose(found, made), casing, tags)
+  found = compared(files)
+  settlement.settle(found.pairs, found.twins, choose(found.pairs, made), casing, tags)
 }

@@ -1,6 +1,6 @@
 // Guesses which files and folders are the same ones under other names.
 import ./listing { AsListed, Files }
-import ./moved_folders
+import ./moved_folders { Twins }
 import ./pairs { Evidence, Links, Pair }
 import ./paths
 import ./sides { Side, Sided }
@@ -9,8 +9,7 @@ import ./stamps { Stamp }
 // A path on the left and one on the right.
 pub type Guess = (Text, Text)
 
-// `twins` gives, for a moved folder on either side, its path on the other.
-pub data Comparison { pairs: List<Pair>, twins: Sided<Map<Text, Text>> }
+pub data Comparison { pairs: List<Pair>, twins: Twins }
 
 // The passes go from the strongest evidence to the weakest. A matching size and date comes before a
 // matching path, or two files that swapped names would look like two edits.

@@ -3,6 +3,9 @@ import ./pairs { Links }
 import ./paths
 import ./sides { Sided }
 
+// For a moved folder on either side, its path on the other.
+pub type Twins = Sided<Map<Text, Text>>
+
 // Returns each moved folder's path on the right, by its path on the left. `sizes` has the number of
 // files in each folder.
 pub fn infer(links: Links, sizes: Sided<Map<Text, Int>>) -> Map<Text, Text> {
@@ -35,7 +38,7 @@ fn ranked_candidates(links: Links) -> List<((Text, Text), Int)> {
   votes.into_list().sorted_by(((candidate, count)) => (-count, candidate))
 }
 
-// Where a path on the left would be on the right, if it went along with its nearest moved folder.
+// Where a path would be on the other side, if it went along with its nearest moved folder.
 pub fn carry(moved: Map<Text, Text>, path: Str) -> Text? {
   above = paths.folders_above(path)
   folder = try above.last_where(it => moved.has(it))

@@ -28,13 +28,20 @@ test "a version that's called newer was saved later, whichever zone is missing" 
 
     both = Sided.by(side => listing.read(texts.at(side)))
     files = listing.to_compare(both)
-    found = matching.compare(files, Sided.by(side => copy both.at(side).as_listed)).pairs
+    compared = matching.compare(files, Sided.by(side => copy both.at(side).as_listed))
+    found = compared.pairs
     for side in Side.all.filter(it => saved.at(it) <= saved.at(it.other())) {
       expect found[0].newer_side() != side
       made = helpers.choose(found, [("a", :wins(side.other()))])
-      settled = settlement.settle(found, made, :ignored, helpers.tags)
+      settled = settlement.settle(found, compared.twins, made, :ignored, helpers.tags)
       expect preview.losses(settled).map(loss => loss.cause) == [:replaced]
       expect checklist.write(files, settled) is some([step]) and instructions.note(step) == ""
+
+      // Nor does a merge give up the version that was really saved later.
+      merged = helpers.choose(found, [("", :merge(side))])
+      lost =
+        preview.losses(settlement.settle(found, compared.twins, merged, :ignored, helpers.tags))
+      expect lost.all(loss => loss.side == side)
     }
   }
 }

@@ -4,6 +4,7 @@ import ./checklist
 import ./choices { Choice, Choices }
 import ./helpers
 import ./listing { Files }
+import ./matching { Comparison }
 import ./model_disk { Disk, Entry }
 import ./names { Casing }
 import ./pairs { Pair }
@@ -48,9 +49,9 @@ pub fn generate(seed: u32, rounds: Int, parts: List<Text> = plain_parts) -> List
 fn sample(edit rng: random.Rng, parts: [Text], disk_casing: Casing, assumed: Casing) -> Sample {
   disks = random_disks(edit rng, parts, disk_casing)
   files = Sided.by(side => disks.at(side).files())
-  all = helpers.compared(files).pairs
+  Comparison { pairs: all, twins } = helpers.compared(files)
   made = random_choices(edit rng, parts, all)
-  settled = settlement.settle(all, made, assumed, helpers.tags)
+  settled = settlement.settle(all, twins, made, assumed, helpers.tags)
   written = checklist.write(files, settled) else panic("the rehearsal failed")
   Sample { disks, files, pairs: all, choices: made, settled, steps: written }
 }

@@ -1,17 +1,19 @@
 // What becomes of every file, given her choices.
 import ./bases { version }
 import ./choices { Choice, Choices }
+import ./moved_folders { Twins }
 import ./names { Casing, Names }
 import ./pairs { File, Pair }
 import ./sides { Place, Side, Sided }
 
 // A file that both folders will have, at `path`. It takes the place of its twin on the other side.
-// `is_older` says that the other file of its pair is known to be newer.
-pub data Kept { side: Side, file: File, twin: File?, is_older: Bool, path: Text }
+// `is_older` says that the other file of its pair is known to be newer. `wanted` is the path that
+// her choice gives it.
+pub data Kept { side: Side, file: File, twin: File?, is_older: Bool, wanted: Text, path: Text }
 
 pub data Dropped { side: Side, file: File }
 
-// The untouched pairs are identical already, or have no choice yet.
+// The untouched pairs are identical already, or are undecided.
 pub data Settlement {
   casing: Casing,
   kept: List<Kept>,
@@ -20,13 +22,19 @@ pub data Settlement {
 }
 
 // Whether it had to give up its name to another file.
-pub fn Kept.is_displaced(self) -> Bool { @path != @file.path }
+pub fn Kept.is_displaced(self) -> Bool { @path != @wanted }
 
 pub fn Kept.needs_copy(self) -> Bool { @twin?.stamp != @file.stamp }
 
 // `tags` go into the names of files that can't keep their own.
-pub fn settle(pairs: [Pair], choices: Choices, casing: Casing, tags: Sided<Text>) -> Settlement {
-  claim result.follows(pairs, choices)
+pub fn settle(
+  pairs: [Pair],
+  twins: Twins,
+  choices: Choices,
+  casing: Casing,
+  tags: Sided<Text>,
+) -> Settlement {
+  claim result.follows(pairs, twins, choices)
 
   // Whatever she chose for its folders, a file that she ticked to keep is never deleted or
   // replaced.
@@ -47,15 +55,15 @@ pub fn settle(pairs: [Pair], choices: Choices, casing: Casing, tags: Sided<Text>
 
   untouched = pairs.filter(pair => decision(pair, choices) is none)
   dropped = lone_losers(pairs, choices)
-  var kept = winners(pairs, choices)
+  var kept = winners(pairs, twins, choices)
   spec unnamed = kept
   give_free_names(edit kept, untouched, casing, tags)
-  proof names_make_no_difference(unnamed, kept, pairs, choices)
+  proof names_make_no_difference(unnamed, kept, pairs, twins, choices)
   Settlement { casing, kept, dropped, untouched }
 }
 
-pub spec fn Settlement.follows(self, pairs: [Pair], choices: Choices) -> Bool {
-  are_the_winners(@kept, pairs, choices)
+pub spec fn Settlement.follows(self, pairs: [Pair], twins: Twins, choices: Choices) -> Bool {
+  are_the_winners(@kept, pairs, twins, choices)
     and are_the_lone_losers(@dropped, pairs, choices)
     and every pair: Pair {
       @untouched.has(pair) == (pairs.has(pair) and decision(pair, choices) is none)
@@ -63,40 +71,46 @@ pub spec fn Settlement.follows(self, pairs: [Pair], choices: Choices) -> Bool {
 }
 
 // Every file on a winning side is kept once, and nothing else is.
-spec fn are_the_winners(all: [Kept], pairs: [Pair], choices: Choices) -> Bool {
-  has_each_winner(all, pairs, choices)
-    and has_only_winners(all, pairs, choices)
+spec fn are_the_winners(all: [Kept], pairs: [Pair], twins: Twins, choices: Choices) -> Bool {
+  has_each_winner(all, pairs, twins, choices)
+    and has_only_winners(all, pairs, twins, choices)
     and all.size == pairs.sum(pair => winners_in(pair, decision(pair, choices)))
 }
 
-spec fn has_each_winner(all: [Kept], pairs: [Pair], choices: Choices) -> Bool {
+spec fn has_each_winner(all: [Kept], pairs: [Pair], twins: Twins, choices: Choices) -> Bool {
   opaque
 
   every pair in pairs {
     every side: Side {
       if pair.file(side) is not none and decision(pair, choices) is some(choice) {
-        choice == :wins(side.other())
-          or any kept in all { kept.side == side and kept.comes_from(pair, choice) }
+        choice.winner(pair) == side.other()
+          or any kept in all { kept.side == side and kept.comes_from(pair, choice, twins) }
       }
     }
   }
 }
 
-spec fn has_only_winners(all: [Kept], pairs: [Pair], choices: Choices) -> Bool {
+spec fn has_only_winners(all: [Kept], pairs: [Pair], twins: Twins, choices: Choices) -> Bool {
   opaque
 
   every kept in all {
     any pair in pairs {
-      decision(pair, choices) is some(choice) and kept.comes_from(pair, choice)
+      decision(pair, choices) is some(choice) and kept.comes_from(pair, choice, twins)
     }
   }
 }
 
-proof fn names_make_no_difference(before: [Kept], after: [Kept], pairs: [Pair], choices: Choices) {
-  require are_the_winners(before, pairs, choices), after.size == before.size
+proof fn names_make_no_difference(
+  before: [Kept],
+  after: [Kept],
+  pairs: [Pair],
+  twins: Twins,
+  choices: Choices,
+) {
+  require are_the_winners(before, pairs, twins, choices), after.size == before.size
   require every i, kept in before { after[i] == Kept { ..kept, path: after[i].path } }
-  claim has_each_winner(after, pairs, choices)
-  claim has_only_winners(after, pairs, choices)
+  claim has_each_winner(after, pairs, twins, choices)
+  claim has_only_winners(after, pairs, twins, choices)
 }
 
 // A file is dropped just if the other side won, and doesn't have it.
@@ -106,23 +120,26 @@ spec fn are_the_lone_losers(all: [Dropped], pairs: [Pair], choices: Choices) -> 
       winner = dropped.side.other()
       pair.file(dropped.side) == dropped.file
         and pair.file(winner) is none
-        and decision(pair, choices) == :wins(winner)
+        and decision(pair, choices)?.winner(pair) == winner
     }
   }
 }
 
 // A winner replaces the loser of its own pair. If both are kept, neither replaces anything.
-spec fn Kept.comes_from(self, pair: Pair, choice: Choice) -> Bool {
-  pair.file(@side) == @file and @is_older == (pair.newer_side() == @side.other()) and match choice {
-    :wins(winner) => winner == @side and @twin == pair.file(winner.other())
-    :both => @twin is none
-  }
+spec fn Kept.comes_from(self, pair: Pair, choice: Choice, twins: Twins) -> Bool {
+  pair.file(@side) == @file
+    and @is_older == (pair.newer_side() == @side.other())
+    and choice.path_for(pair, @side, twins) == @wanted
+    and match choice.winner(pair) {
+      some(winner) => winner == @side and @twin == pair.file(winner.other())
+      none => @twin is none
+    }
 }
 
 spec fn winners_in(pair: Pair, decision: Choice?) -> Int {
   choice = decision else return 0
-  (if pair.left is not none and choice != :wins(:right) { 1 } else { 0 })
-    + (if pair.right is not none and choice != :wins(:left) { 1 } else { 0 })
+  (if pair.left is not none and choice.winner(pair) != :right { 1 } else { 0 })
+    + (if pair.right is not none and choice.winner(pair) != :left { 1 } else { 0 })
 }
 
 spec fn is_ticked(side: Side, file: File, choices: Choices) -> Bool {
@@ -135,7 +152,7 @@ spec fn was_given_up(loser: Side, file: File, pairs: [Pair], choices: Choices) -
   any pair in pairs {
     pair.file(loser) == file and every side: Side {
       if pair.place(side) is some(place) and choices.on_files.get(place) is some(choice) {
-        choice == :wins(loser.other())
+        choice.winner(pair) == loser.other()
           and choices.made_on.get(place) is some(basis)
           and basis.left == version(pair, :left)
           and basis.right == version(pair, :right)
@@ -145,15 +162,16 @@ spec fn was_given_up(loser: Side, file: File, pairs: [Pair], choices: Choices) -
   }
 }
 
-// A file keeps its name, unless one that's untouched or has kept its own is in the way.
+// A file gets the name that it wants, unless one that's untouched or has kept its own is in the
+// way.
 spec fn keep_their_names(all: [Kept], untouched: [Pair], casing: Casing) -> Bool {
   opaque
 
   every kept in all {
-    kept.path == kept.file.path
-      or is_blocked_by_any(untouched, kept.file.path, casing)
+    kept.path == kept.wanted
+      or is_blocked_by_any(untouched, kept.wanted, casing)
       or any other in all {
-        other.path == other.file.path and casing.blocks(other.path, kept.file.path)
+        other.path == other.wanted and casing.blocks(other.path, kept.wanted)
       }
   }
 }
@@ -177,7 +195,8 @@ spec fn is_blocked_by_any(untouched: [Pair], path: Text, casing: Casing) -> Bool
 
 pub fn decision(pair: Pair, choices: Choices) -> Choice? {
   claim match choices.ruling(pair) {
-    :own(choice) | :inherited(choice, _) if pair.left != pair.right => result == choice
+    :own(choice) | :inherited(choice, _) if pair.left != pair.right => result
+      == if choice.cannot_tell(pair) { none } else { choice }
     else => result is none
   }
 
@@ -189,31 +208,34 @@ pub fn decision(pair: Pair, choices: Choices) -> Choice? {
     }
   }
 
-  if pair.is_identical() { none } else { choices.ruling(pair).choice() }
+  if pair.is_identical() { return none }
+  choice = try choices.ruling(pair).choice()
+  if choice.cannot_tell(pair) { none } else { choice }
 }
 
-fn winners(pairs: [Pair], choices: Choices) -> List<Kept> {
-  claim has_each_winner(result, pairs, choices)
-  claim has_only_winners(result, pairs, choices)
+fn winners(pairs: [Pair], twins: Twins, choices: Choices) -> List<Kept> {
+  claim has_each_winner(result, pairs, twins, choices)
+  claim has_only_winners(result, pairs, twins, choices)
   claim result.size == pairs.sum(pair => winners_in(pair, decision(pair, choices)))
-  claim every kept in result { kept.path == kept.file.path }
+  claim every kept in result { kept.path == kept.wanted }
 
-  pairs.flat_map(pair => kept_from(pair, decision(pair, choices)))
+  pairs.flat_map(pair => kept_from(pair, decision(pair, choices), twins))
 }
 
-fn kept_from(pair: Pair, decision: Choice?) -> List<Kept> {
+fn kept_from(pair: Pair, decision: Choice?, twins: Twins) -> List<Kept> {
   claim result.size == winners_in(pair, decision)
 
-  match decision {
-    none => []
-    some(:wins(side)) => keep(pair, side, pair.file(side.other()))
-    some(:both) => keep(pair, :left, none) + keep(pair, :right, none)
+  choice = decision else return []
+  wanted = Sided.by(side => choice.path_for(pair, side, twins))
+  match choice.winner(pair) {
+    some(side) => keep(pair, side, pair.file(side.other()), wanted.at(side))
+    none => keep(pair, :left, none, wanted.left) + keep(pair, :right, none, wanted.right)
   }
 }
 
-fn keep(pair: Pair, side: Side, twin: File?) -> List<Kept> {
-  file = pair.file(side) else return []
-  [Kept { side, file, twin, is_older: pair.newer_side() == side.other(), path: file.path }]
+fn keep(pair: Pair, side: Side, twin: File?, wanted: Text?) -> List<Kept> {
+  (some(file), some(path)) = (pair.file(side), wanted) else return []
+  [Kept { side, file, twin, is_older: pair.newer_side() == side.other(), wanted: path, path }]
 }
 
 fn lone_losers(pairs: [Pair], choices: Choices) -> List<Dropped> {
@@ -223,7 +245,7 @@ fn lone_losers(pairs: [Pair], choices: Choices) -> List<Dropped> {
 }
 
 fn dropped_from(pair: Pair, decision: Choice?) -> Dropped? {
-  some(:wins(winner)) = decision else return none
+  winner = try decision?.winner(pair)
   if pair.file(winner) is not none { return none }
   Dropped { side: winner.other(), file: try pair.file(winner.other()) }
 }
@@ -246,7 +268,7 @@ fn taken_names(untouched: [Pair], casing: Casing) -> Names {
 // If several files want one name, a folder gets it before a file, and the newest file before the
 // rest. Alternatives are made up last, so that they can't take a name that another file has.
 fn give_free_names(edit kept: List<Kept>, untouched: [Pair], casing: Casing, tags: Sided<Text>) {
-  proved require every one in kept { one.path == one.file.path }
+  proved require every one in kept { one.path == one.wanted }
   claim kept.size == old kept.size
   claim every i, before in old kept { kept[i] == Kept { ..before, path: kept[i].path } }
   claim keep_their_names(kept, untouched, casing)
@@ -308,7 +330,7 @@ fn by_priority(kept: [Kept]) -> List<Int> {
   claim every i in result { 0 <= i < kept.size }
   claim every i, _ in kept { result.has(i) }
 
-  List.filled_by(kept.size, i => i).sorted_by(i => priority(kept[i].file))
+  List.filled_by(kept.size, i => i).sorted_by(i => priority(kept[i]))
 }
 
-fn priority(file: File) -> (Int, Int) { (-file.path.count("/"), -file.stamp.modified.ms()) }
+fn priority(kept: Kept) -> (Int, Int) { (-kept.wanted.count("/"), -kept.file.stamp.modified.ms()) }
