@@ -1,6 +1,7 @@
 // Follows generated checklists to the letter on the model disk, taking along all that's in a
 // folder.
 import ./choices { Choices }
+import ./helpers
 import ./model_disk { Disk, Entry }
 import ./pairs { Pair }
 import ./samples { Sample }
@@ -42,11 +43,56 @@ fn wanted_stamps(all: [Pair], made: Choices, side: Side) -> List<Stamp> {
     sources: List<Side> = match made.ruling(pair).choice() {
       some(:wins(winner)) => [winner]
       some(:both) if pair.left != pair.right => [:left, :right]
+      some(:merge(_)) => [merged_version(pair) else side]
       else => [side]
     }
 
     sources.filter_map(source => pair.file(source)?.stamp)
   })
+}
+
+// Every sample's dates have a time zone.
+fn merged_version(pair: Pair) -> Side? {
+  left = pair.left else return :right
+  right = pair.right else return :left
+  if left.stamp == right.stamp or left.stamp.modified > right.stamp.modified { return :left }
+  if right.stamp.modified > left.stamp.modified { :right } else { none }
+}
+
+// Where a merge puts a file, if nothing is in its way.
+fn merged_path(sample: Sample, pair: Pair, layout: Side) -> Text {
+  if pair.file(layout) is some(file) { return file.path }
+  path = pair.paths()[0]
+  moved = sample.twins.at(layout.other())
+  folder = moved.keys().filter(it => path.starts_with(it)).max_by(it => it.size) else return path
+  moved[folder] + path[folder.size..]
+}
+
+// A merged file is at its path on both disks, unless it gave way to another that's left there.
+fn check_merged_paths(sample: Sample, after: Sided<Files>) {
+  assumed = Disk { casing: sample.settled.casing }
+  for pair in sample.pairs.filter(it => it.left != it.right) {
+    some(:merge(layout)) = sample.choices.ruling(pair).choice() else continue
+    version = merged_version(pair) else {
+      for side in Side.all {
+        expect pair.file(side) is some(it) and after.at(side)[it.path] == it.stamp
+      }
+
+      continue
+    }
+
+    stamp = pair.file(version)?.stamp else panic("a version is a file")
+    path = merged_path(sample, pair, layout)
+    if after.left.get(path) == stamp and after.right.get(path) == stamp { continue }
+
+    wanted = assumed.fold("{path}/")
+    others = (after.left.keys() + after.right.keys()).map(it => assumed.fold("{it}/"))
+    expect others.any(it => it.starts_with(wanted) or wanted.starts_with(it))
+    tag = " ({helpers.tags.at(if pair.is_alike() { layout } else { version })}"
+    expect after.left.any(
+      (name, it) => it == stamp and name.contains(tag) and after.right[name] == it
+    )
+  }
 }
 
 fn in_order(all: [Stamp]) -> List<Stamp> { all.sorted_by(it => (it.size, it.modified.ms())) }
@@ -63,6 +109,7 @@ fn try_one(sample: Sample) {
     expect settled.kept.all(kept => found.get(kept.path) == kept.file.stamp)
   }
 
+  check_merged_paths(sample, Sided.by(side => disks.at(side).files()))
   if settled.untouched.all(pair => pair.is_identical()) {
     expect disks.left.files() == disks.right.files()
   }
@@ -85,4 +132,11 @@ test "if the listed names fit on a disk, so does each one that a step makes" (se
     for step in sample.steps { expect step.load.to.split('/').all(name => name.size <= 255) }
     try_one(sample)
   }
+}
+
+test "the samples have each thing that a merge does" {
+  all = samples.generate(1, 100).map(sample => sample.settled)
+  carried = all.flat_map(it => it.kept).filter(kept => kept.wanted != kept.file.path)
+  expect carried.any(kept => kept.twin is none) and carried.any(kept => kept.twin is not none)
+  expect carried.any(kept => kept.is_displaced())
 }

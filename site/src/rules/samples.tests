@@ -6,17 +6,21 @@ import ./helpers
 import ./listing { Files }
 import ./matching { Comparison }
 import ./model_disk { Disk, Entry }
+import ./moved_folders { Twins }
 import ./names { Casing }
 import ./pairs { Pair }
+import ./paths
 import ./preview
 import ./settlement { Settlement }
 import ./sides { Side, Sided }
+import ./stamps { Stamp }
 import ./steps { Step }
 
 pub data Sample {
   disks: Sided<Disk>,
   files: Sided<Files>,
   pairs: List<Pair>,
+  twins: Twins,
   choices: Choices,
   settled: Settlement,
   steps: List<Step>,
@@ -25,7 +29,7 @@ pub data Sample {
 // What the final tree says that one side will have. An undecided file stays on its own side.
 pub fn Sample.promised(self, side: Side) -> Files {
   waiting =
-    @pairs.filter(it => @choices.ruling(it).choice() is none).filter_map(it => it.file(side))
+    @pairs.filter(it => settlement.decision(it, @choices) is none).filter_map(it => it.file(side))
   Map.of_pairs(preview.final_tree(@settled).filter_map((path, entry) => {
     if entry.source() is some(file) { return some((path, file.stamp)) }
     waiting.first_where(it => it.path == path).map(file => (path, file.stamp))
@@ -53,7 +57,7 @@ fn sample(edit rng: random.Rng, parts: [Text], disk_casing: Casing, assumed: Cas
   made = random_choices(edit rng, parts, all)
   settled = settlement.settle(all, twins, made, assumed, helpers.tags)
   written = checklist.write(files, settled) else panic("the rehearsal failed")
-  Sample { disks, files, pairs: all, choices: made, settled, steps: written }
+  Sample { disks, files, pairs: all, twins, choices: made, settled, steps: written }
 }
 
 // So few names make swaps, and clashes of every kind, common.
@@ -64,33 +68,57 @@ fn random_path(edit rng: random.Rng, parts: [Text]) -> Text {
 fn random_disks(edit rng: random.Rng, parts: [Text], casing: Casing) -> Sided<Disk> {
   var disks = Sided.by(_ => Disk { casing })
   new_homes = List.filled_by(2, _ => random_path(edit rng, parts))
+
+  // In these, every file is in a folder that moved, so the moves are easy to recognize.
+  is_tidy = rng.below(3) == 0
   for size in 1..=rng.below(12) {
-    path = random_path(edit rng, parts)
+    path = (if is_tidy { "{parts[rng.below(2)]}/" } else { "" }) + random_path(edit rng, parts)
     carried = match path.cut('/') {
       (first, some(rest)) if first == parts[0] => "{new_homes[0]}/{rest}"
       (first, some(rest)) if first == parts[1] => "{new_homes[1]}/{rest}"
       else => path
     }
 
-    twin = if rng.below(4) == 0 { random_path(edit rng, parts) } else { carried }
-    _ = disks.left.create(Entry { path, stamp: helpers.stamp(size) })
-    _ = disks.right.create(Entry { path: twin, stamp: helpers.stamp(size, day: rng.below(5) / 4) })
+    twin = if not is_tidy and rng.below(4) == 0 { random_path(edit rng, parts) } else { carried }
+    _ = disks.left.create(Entry { path, stamp: usual_stamp(size) })
+    _ = disks.right.create(Entry { path: twin, stamp: twin_stamp(edit rng, size) })
+  }
+
+  // These were added beside another file, whose folder may have moved.
+  for size in 13..13 + rng.below(if is_tidy { 6 } else { 2 }) {
+    edit disk = disks.at(Side.all[rng.below(2)])
+    if disk.entries.is_empty() { continue }
+    folder = paths.parent(disk.entries[rng.below(disk.entries.size)].path)
+    _ = disk.create(Entry { path: folder + parts[rng.below(parts.size)], stamp: usual_stamp(size) })
   }
 
   // These are empty, or look just like another file.
   for _ in 0..rng.below(3) {
-    entry = Entry { path: random_path(edit rng, parts), stamp: helpers.stamp(rng.below(3)) }
+    entry = Entry { path: random_path(edit rng, parts), stamp: usual_stamp(rng.below(3)) }
     _ = disks.at(Side.all[rng.below(2)]).create(entry)
   }
 
   disks
 }
 
+fn usual_stamp(size: Size) -> Stamp { helpers.stamp(size, day: 1) }
+
+// Most are like the left's file. The rest are newer, older, or have its date and another size.
+fn twin_stamp(edit rng: random.Rng, size: Size) -> Stamp {
+  match rng.below(12) {
+    0 | 1 => helpers.stamp(size, day: 2)
+    2 => helpers.stamp(size, day: 0)
+    3 => usual_stamp(size + 20)
+    else => usual_stamp(size)
+  }
+}
+
 fn random_choices(edit rng: random.Rng, parts: [Text], all: [Pair]) -> Choices {
   options: List<Choice?> = [helpers.left_wins, helpers.right_wins, Choice.both, none]
+    + [helpers.as_on_left, helpers.as_on_right]
   var made = Choices {}
-  made.set_folder("", options[rng.below(4)])
-  made.set_folder("{random_path(edit rng, parts)}/", options[rng.below(4)])
+  made.set_folder("", options[rng.below(options.size)])
+  made.set_folder("{random_path(edit rng, parts)}/", options[rng.below(options.size)])
   for pair in all {
     if rng.below(6) == 0 { made.set_file(pair, options[rng.below(3)]) }
   }
