@@ -7,6 +7,7 @@
   --left: light-dark(#0b6f85, #5fc9de);
   --right: light-dark(#a8480f, #f5a468);
   --both: light-dark(#6d45b8, #bba0f2);
+  --merge: light-dark(#1d7044, #74d3a0);
   --lost: light-dark(#b3202c, #ff8f94);
   --paper: light-dark(#f6f4ef, #141312);
   --pane-height: max(24rem, calc(100dvh - 11rem));
@@ -16,6 +17,7 @@
 .left { --side: var(--left) }
 .right { --side: var(--right) }
 .both { --side: var(--both) }
+.merge { --side: var(--merge) }
 
 html, body { background: var(--paper) }
 

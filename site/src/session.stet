@@ -3,7 +3,7 @@ import json { Json }
 import storage
 import extra/undo
 import ./progress
-import ./rules/choices { Choice, Choices, Ruling }
+import ./rules/choices { Choice, Choices, Ruling, plain_choices }
 import ./rules/facing { Facing }
 import ./rules/lookalikes
 import ./rules/matching { Comparison, Guess }
@@ -12,7 +12,7 @@ import ./rules/pairs { Pair }
 import ./rules/paths
 import ./rules/relisting
 import ./rules/settlement
-import ./rules/sides { Sided }
+import ./rules/sides { Side, Sided }
 import ./sources
 
 data Decisions {
@@ -69,6 +69,13 @@ pub fn ruling(subject: Subject) -> Ruling {
   match subject {
     :file(pair) => @chosen.ruling(pair)
     :folder(folder) => @chosen.folder_ruling(folder)
+  }
+}
+
+pub fn choices_for(subject: Subject) -> List<Choice> {
+  match subject {
+    :file(_) => plain_choices
+    :folder(_) => plain_choices + Side.all.map(side => Choice.merge(side))
   }
 }
 

@@ -15,6 +15,8 @@ pub type Choice =
 
 pub Choice is Json
 
+pub const plain_choices: List<Choice> = [:wins(:left), :wins(:right), :both]
+
 // The side whose version of a file is kept, or whose lack of one. With none, no version is given
 // up.
 pub fn Choice.winner(self, pair: Pair) -> Side? {

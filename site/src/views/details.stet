@@ -31,7 +31,7 @@ view FolderDetails(folder: Text) {
   <div class="stack subject">
     if folder == paths.top {
       <p class="muted">
-        "Pick a winner for the whole project. "
+        "Pick a winner for the whole project, or merge it. "
         "Then tick any folder or file in the trees to make an exception."
       </p>
     }
@@ -96,19 +96,18 @@ view Options(subject: Subject) {
   live ruling = session.ruling(subject)
 
   <div class="options" role="group" aria-label="Winner">
-    for i, choice in [Choice.wins(:left), Choice.wins(:right), Choice.both] key i {
+    for i, choice in session.choices_for(subject) key i {
       <button
         class="plain option"
         class.left={choice == :wins(:left)}
         class.right={choice == :wins(:right)}
         class.both={choice is :both}
+        class.merge={choice is :merge(_)}
         class.applies={@ruling.choice() == choice}
         aria-pressed={@ruling == :own(choice)}
         on.click={session.toggle(subject, choice)}
       >
-        <strong>
-          if choice is :wins(side) { "{sources.names.at(side)} wins" } else { "Keep both" }
-        </strong>
+        <strong>{title(choice)}</strong>
         <small>{consequence(subject, choice)}</small>
       </button>
     }
@@ -119,8 +118,24 @@ view Options(subject: Subject) {
   }
 }
 
+fn title(choice: Choice) -> Text {
+  match choice {
+    :wins(side) => "{sources.names.at(side)} wins"
+    :both => "Keep both"
+    :merge(layout) => "Merge, laid out as on {sources.names.at(layout)}"
+  }
+}
+
 fn consequence(subject: Subject, choice: Choice) -> Text {
-  :wins(winner) = choice else return "Each side gets what it lacks."
+  match choice {
+    :wins(winner) => consequence_of_win(subject, winner)
+    :both => "Each side gets what it lacks."
+    :merge(_) => "The newer version of each file is kept. This brings back files that one side "
+      + "deleted, and doesn't combine edits within a file."
+  }
+}
+
+fn consequence_of_win(subject: Subject, winner: Side) -> Text {
   loser = sources.names.at(winner.other())
   :file(pair) = subject else return "{loser} is made to match, deletions included."
   match pair.kind() {

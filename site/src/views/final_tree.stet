@@ -16,7 +16,11 @@ pub view FinalTree() {
   live shared = @entries.filter_map((_, entry) => entry.source())
 
   // A file that had to give up its name counts under the one that it wanted.
-  live collisions = lookalikes.groups(@entries.map((path, entry) => entry.source()?.path else path))
+  live collisions = lookalikes.groups(@entries.map((path, entry) => if entry is :kept(kept) {
+    kept.wanted
+  } else {
+    path
+  }))
 
   <div class="halves">
     <section class="panel stack">

@@ -1,0 +1,194 @@
+// Merging, from the buttons on Compare to the final tree and the checklist.
+import test_tabs { BrowserTab, css }
+import ./visits { open_with, steps_shown }
+
+with test_tabs
+
+// In "a 1, b 2 later", b was saved a month after a.
+fn listing(files: Str) -> Text {
+  files.split_text(", ")
+    .map(file => match file.strip_suffix(" later") {
+      some(rest) => "{rest} 2026-12-01 10:00Z"
+      none => "{file} 2026-11-01 10:00Z"
+    })
+    .join("\n")
+}
+
+const laptop = listing(
+  "chapters/a.md 10, chapters/b.md 20, chapters/c.md 30, chapters/d.md 41 later, "
+    + "chapters/e.md 50, todo.txt 5"
+)
+
+const drive = listing(
+  "drafts/a.md 10, drafts/b.md 20, drafts/c.md 30, drafts/d.md 40, drafts/e.md 51 later, "
+    + "drafts/f.md 60 later"
+)
+
+fn press(tab: BrowserTab, option: Str) { tab.click(css(".option", showing: option)) }
+fn merge(tab: BrowserTab, layout: Str) { press(tab, "Merge, laid out as on {layout}") }
+
+fn select(tab: BrowserTab, side: Str, path: Str) {
+  tab.click(css("[data-path='{path}'] .cell.{side} .name"))
+}
+
+fn open_merged(left: Str = laptop, right: Str = drive) -> BrowserTab {
+  tab = open_with(left, right)
+  merge(tab, "Laptop")
+  tab
+}
+
+// What Final tree shows. The tree's rows have each folder before its files.
+data Preview { total: Text, tree: List<Text>, given_up: List<Text>, new_names: List<Text> }
+
+fn preview(tab: BrowserTab) -> Preview {
+  tab.click("Final tree")
+  shown = Preview {
+    total: tab.texts(css(".halves > section h2"))[0].trim_prefix("Both folders will have "),
+    tree: tab.texts(css(".final .entry")),
+    given_up: tab.texts(css(".losses li")),
+    new_names: tab.texts(css(".new-names li span")),
+  }
+
+  tab.click("Compare")
+  shown
+}
+
+const gives_up_e = "chapters/e.md Laptop's version is replaced by Shared drive's"
+const gives_up_d = "drafts/d.md Shared drive's version is replaced by Laptop's"
+
+fn merged_book(folder: Text, layout: Str) -> Preview {
+  Preview {
+    total: "7 files, 217 B",
+    tree: [
+      folder,
+      "a.md as on {layout}",
+      "b.md as on {layout}",
+      "c.md as on {layout}",
+      "d.md from Laptop",
+      "e.md from Shared drive",
+      "f.md from Shared drive",
+      "todo.txt from Laptop",
+    ],
+    given_up: [gives_up_e, gives_up_d],
+    new_names: [],
+  }
+}
+
+test "a merge gives one folder with the latest of everything, in either layout" {
+  (layout, folder, other, old_name) = each(
+    ("Laptop", "chapters", "Shared drive", "drafts"),
+    ("Shared drive", "drafts", "Laptop", "chapters"),
+  )
+
+  tab = open_with(laptop, drive)
+  merge(tab, layout)
+  expect tab.is_visible("7 of 7 differences settled")
+  expect preview(tab) == merged_book(folder, layout)
+  size = if layout == "Laptop" { "6 files, 211 B" } else { "5 files, 151 B" }
+  expect steps_shown(tab) == [
+    "Rename a folder on {other} {old_name}/ → {folder}/ {size}.",
+    "Copy a file from Shared drive over the one on Laptop {folder}/e.md",
+    "Copy a file from Shared drive to Laptop {folder}/f.md",
+    "Copy a file from Laptop over the one on Shared drive {folder}/d.md",
+    "Copy a file from Laptop to Shared drive todo.txt",
+  ]
+}
+
+test "a merge is offered under her names for the sides, with what to beware of" {
+  tab = open_with(laptop, drive)
+  tab.store(:local, "names", `{"left":"Mac","right":"NAS"}`)
+  expect tab.texts(css(".option.merge strong"))
+    == ["Merge, laid out as on Mac", "Merge, laid out as on NAS"]
+  for warning in tab.texts(css(".option.merge small")) {
+    expect warning.contains("brings back files that one side deleted")
+    expect warning.contains("doesn't combine edits within a file")
+  }
+
+  select(tab, "left", "chapters/d.md")
+  expect tab.count(css(".option.merge")) == 0
+}
+
+test "a merge can be an exception for a moved folder, and is undone, saved and locked" {
+  set_time_limit(120s)
+  tab = open_with(laptop, drive)
+  tab.click("Shared drive wins everything")
+  select(tab, "left", "chapters/")
+  merge(tab, "Laptop")
+  select(tab, "right", "drafts/")
+  expect tab.texts(css(".option[aria-pressed=true] strong")) == ["Merge, laid out as on Laptop"]
+  tab.click("Back to everything")
+  tab.click("Clear the exceptions for 6 files")
+  expect preview(tab).tree[0] == "drafts"
+
+  tab.click("Undo")
+  tab.reload()
+  expect preview(tab).tree == merged_book("chapters", "Laptop").tree[..7]
+  tab.click("Checklist")
+  tab.click(css(".next input"))
+  tab.click("Compare")
+  expect tab.count(css(".option.merge:disabled")) == 2
+}
+
+test "a merge leaves a tie, and what a missing time zone could reverse" {
+  tab = open_with(
+    "plan.txt 12 2026-12-01 09:30\n" + listing("tie.txt 3"),
+    "plan.txt 10 2026-12-01 13:00Z\n" + listing("tie.txt 4, new.txt 7"),
+  )
+
+  merge(tab, each("Laptop", "Shared drive"))
+  expect tab.is_visible("1 of 3 differences settled")
+  expect preview(tab).tree
+    == ["new.txt from Shared drive", "plan.txt undecided", "tie.txt undecided"]
+  expect steps_shown(tab) == ["Copy a file from Shared drive to Laptop new.txt"]
+}
+
+test "a merge keeps both files of a rejected guess, and the older gives way" {
+  tab = open_merged(left: "{laptop}\nchapters/f.md 70 2026-12-02 10:00Z")
+  paired = preview(tab)
+  expect paired.total == "7 files, 227 B" and paired.tree.has("f.md from Laptop")
+  expect paired.given_up
+    == [gives_up_e, gives_up_d, "drafts/f.md Shared drive's version is replaced by Laptop's"]
+
+  select(tab, "left", "chapters/f.md")
+  tab.click("They're different files")
+  apart = preview(tab)
+  expect apart.total == "8 files, 287 B" and apart.given_up == [gives_up_e, gives_up_d]
+  expect apart.tree.has("f.md from Laptop")
+    and apart.tree.has("f (Shared drive).md from Shared drive")
+  expect apart.new_names == ["chapters/f (Shared drive).md"]
+}
+
+test "a merge swaps names through a temporary one, and copies nothing" {
+  tab = open_merged(
+    left: listing("front.jpg 1, back.jpg 2"),
+    right: listing("front.jpg 2, back.jpg 1"),
+  )
+  expect preview(tab).given_up == []
+  expect steps_shown(tab) == [
+    "Move a file to a temporary name on Shared drive back.jpg → temp-1-back.jpg",
+    "Rename a file on Shared drive front.jpg → back.jpg",
+    "Move a file to its final name on Shared drive temp-1-back.jpg → front.jpg",
+  ]
+}
+
+const new_layout = listing("book/a 10, book/b 20, book/c 30, art/p 40, art/q 50")
+
+const old_layout =
+  listing("old/a 10, old/b 20, old/c 30, old/img/p 40, old/img/q 50, old/img/raw/r 60")
+
+test "a lone file goes along with the innermost folder that moved" {
+  tab = open_merged(left: new_layout, right: old_layout)
+  shown = preview(tab)
+  expect shown.tree.map(row => "{row.cut(' ').0}")
+    == ["art", "raw", "r", "p", "q", "book", "a", "b", "c"]
+  expect shown.given_up == [] and shown.new_names == []
+  expect steps_shown(tab).filter(step => step.starts_with("Copy"))
+    == ["Copy a file from Shared drive to Laptop art/raw/r"]
+}
+
+test "capitals are flagged on the path that a merge gives a file" {
+  tab = open_merged(left: "{laptop}\n{listing("chapters/F.md 70")}")
+  expect preview(tab).new_names == ["chapters/F (Laptop).md"]
+  tab.click("Final tree")
+  expect tab.texts(css(".collisions li")) == ["chapters/F.md and chapters/f.md"]
+}
