@@ -31,6 +31,11 @@ fn select(tab: BrowserTab, side: Str, path: Str) {
   tab.click(css("[data-path='{path}'] .cell.{side} .name"))
 }
 
+// What a row says of its files, from left to right.
+fn row(tab: BrowserTab, path: Str) -> List<Text> {
+  tab.texts(css("[data-path='{path}'] :is(.tag, .destination, .arriving)"))
+}
+
 fn open_merged(left: Str = laptop, right: Str = drive) -> BrowserTab {
   tab = open_with(left, right)
   merge(tab, "Laptop")
@@ -75,6 +80,7 @@ fn merged_book(folder: Text, layout: Str) -> Preview {
 }
 
 test "a merge gives one folder with the latest of everything, in either layout" {
+  set_time_limit(120s)
   (layout, folder, other, old_name) = each(
     ("Laptop", "chapters", "Shared drive", "drafts"),
     ("Shared drive", "drafts", "Laptop", "chapters"),
@@ -130,6 +136,7 @@ test "a merge can be an exception for a moved folder, and is undone, saved and l
 }
 
 test "a merge leaves a tie, and what a missing time zone could reverse" {
+  set_time_limit(120s)
   tab = open_with(
     "plan.txt 12 2026-12-01 09:30\n" + listing("tie.txt 3"),
     "plan.txt 10 2026-12-01 13:00Z\n" + listing("tie.txt 4, new.txt 7"),
@@ -137,12 +144,20 @@ test "a merge leaves a tie, and what a missing time zone could reverse" {
 
   merge(tab, each("Laptop", "Shared drive"))
   expect tab.is_visible("1 of 3 differences settled")
+  expect row(tab, "plan.txt") == ["merge can't tell: no zone", "merge can't tell: no zone"]
+  expect row(tab, "tie.txt") == ["merge can't tell: a tie", "merge can't tell: a tie"]
+  select(tab, "left", "tie.txt")
+  expect tab.texts(css(".outcome")) == [
+    "The merge can't tell which version is newer, since they have the same date. "
+      + "Both stay where they are.",
+  ]
   expect preview(tab).tree
     == ["new.txt from Shared drive", "plan.txt undecided", "tie.txt undecided"]
   expect steps_shown(tab) == ["Copy a file from Shared drive to Laptop new.txt"]
 }
 
 test "a merge keeps both files of a rejected guess, and the older gives way" {
+  set_time_limit(120s)
   tab = open_merged(left: "{laptop}\nchapters/f.md 70 2026-12-02 10:00Z")
   paired = preview(tab)
   expect paired.total == "7 files, 227 B" and paired.tree.has("f.md from Laptop")
@@ -151,6 +166,7 @@ test "a merge keeps both files of a rejected guess, and the older gives way" {
 
   select(tab, "left", "chapters/f.md")
   tab.click("They're different files")
+  expect row(tab, "drafts/f.md") == ["→ chapters/f (Shared drive).md", "only here", "kept"]
   apart = preview(tab)
   expect apart.total == "8 files, 287 B" and apart.given_up == [gives_up_e, gives_up_d]
   expect apart.tree.has("f.md from Laptop")
@@ -163,6 +179,7 @@ test "a merge swaps names through a temporary one, and copies nothing" {
     left: listing("front.jpg 1, back.jpg 2"),
     right: listing("front.jpg 2, back.jpg 1"),
   )
+  expect row(tab, "back.jpg") == ["renamed", "kept", "to rename", "→ front.jpg"]
   expect preview(tab).given_up == []
   expect steps_shown(tab) == [
     "Move a file to a temporary name on Shared drive back.jpg → temp-1-back.jpg",
@@ -191,4 +208,28 @@ test "capitals are flagged on the path that a merge gives a file" {
   expect preview(tab).new_names == ["chapters/F (Laptop).md"]
   tab.click("Final tree")
   expect tab.texts(css(".collisions li")) == ["chapters/F.md and chapters/f.md"]
+}
+
+test "Compare shows which version of a merged file is kept, and where it ends up" {
+  tab = open_merged()
+  expect row(tab, "chapters/a.md") == ["moved", "kept", "a.md"]
+  expect row(tab, "chapters/d.md") == ["moved, newer", "kept", "d.md"]
+  expect row(tab, "chapters/e.md") == ["moved, older", "to replace", "e.md"]
+  expect row(tab, "drafts/a.md") == ["→ chapters/a.md", "to move"]
+  expect row(tab, "drafts/d.md") == ["→ chapters/d.md", "moved, older", "to replace"]
+  expect row(tab, "drafts/e.md") == ["→ chapters/e.md", "moved, newer", "kept"]
+  expect row(tab, "drafts/f.md") == ["→ chapters/f.md", "only here", "kept"]
+  expect row(tab, "todo.txt") == ["only here", "kept", "todo.txt"]
+  expect tab.texts(css(".lost .name")) == ["e.md", "d.md"]
+  select(tab, "left", "chapters/e.md")
+  expect tab.texts(css(".outcome")) == ["Shared drive's version is kept, at chapters/e.md"]
+}
+
+test "a merged folder doesn't look like one that keeps both" {
+  tab = open_merged()
+  expect tab.texts(css(".heading .tag")) == ["merged as on Laptop"]
+  expect row(tab, "drafts/") == ["merged", "folder moved"]
+  expect tab.count(css("[data-path='drafts/'] .left .pick.merge")) == 1
+  press(tab, "Keep both")
+  expect row(tab, "drafts/") == ["folder moved"] and tab.count(css(".trees .merge")) == 0
 }

@@ -11,8 +11,8 @@ import ./rules/names { Casing }
 import ./rules/pairs { Pair }
 import ./rules/paths
 import ./rules/relisting
-import ./rules/settlement
-import ./rules/sides { Side, Sided }
+import ./rules/settlement { Kept }
+import ./rules/sides { Place, Side, Sided }
 import ./sources
 
 data Decisions {
@@ -40,13 +40,18 @@ live comparison = compare(@rejected)
 pub live facing = Facing(@comparison)
 pub live pairs = @comparison.pairs
 pub live differences = @pairs.filter(pair => not pair.is_identical())
-pub live undecided = @differences.filter(pair => settlement.decision(pair, @chosen) is none)
+pub live undecided = @differences.filter(pair => decision(pair) is none)
 pub live changed = @undecided.filter(pair => @chosen.ruling(pair) is :changed)
 
 pub live undecided_by_folder =
   Sided.by(side => paths.count_by_folder(@undecided.filter_map(pair => pair.file(side)?.path)))
 
-pub live settled = settlement.settle(@pairs, @comparison.twins, @chosen, @saved.value.casing, sources.tags)
+pub live settled =
+  settlement.settle(@pairs, @comparison.twins, @chosen, @saved.value.casing, sources.tags)
+
+live kept_by_place =
+  Map.of(@settled.kept, kept => (Place { side: kept.side, path: kept.file.path }, kept))
+
 pub live collisions = lookalikes.groups(sources.files.left.keys() + sources.files.right.keys())
 
 fn compare(without: [Guess]) -> Comparison {
@@ -70,6 +75,13 @@ pub fn ruling(subject: Subject) -> Ruling {
     :file(pair) => @chosen.ruling(pair)
     :folder(folder) => @chosen.folder_ruling(folder)
   }
+}
+
+pub fn decision(pair: Pair) -> Choice? { settlement.decision(pair, @chosen) }
+
+// The versions of a file that are kept, and where each ends up.
+pub fn kept_of(pair: Pair) -> List<Kept> {
+  Side.all.filter_map(side => pair.place(side)).filter_map(place => @kept_by_place.get(place))
 }
 
 pub fn choices_for(subject: Subject) -> List<Choice> {

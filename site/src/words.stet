@@ -52,6 +52,16 @@ pub table loss(kind: Kind) -> Str {
   :only(_)                     => "to delete"
 }
 
+// Why a merge leaves a file undecided, for its row and at more length.
+pub table Doubt | brief: Str | reason: Str {
+  tie | "a tie" | "they have the same date"
+  zone | "no zone" | "only one of their dates has a time zone"
+}
+
+pub fn doubt(pair: Pair) -> Doubt {
+  if pair.date(:left)?.has_zone == pair.date(:right)?.has_zone { :tie } else { :zone }
+}
+
 pub fn undecided(count: Int) -> Text {
   "{count.with_noun("difference has", "differences have")} no winner yet, and will be left alone."
 }

@@ -23,7 +23,10 @@
 .lost .name { color: var(--muted-foreground); text-decoration: line-through var(--lost) }
 .arriving { color: var(--side); background: color-mix(in srgb, var(--side) 6%, transparent) }
 
-.entry .changed {
+.destination { min-width: 0; overflow: hidden; color: var(--side); text-overflow: ellipsis }
+.tags .destination { flex: 1 0 3rem; max-width: max-content }
+
+.entry :is(.changed, .unclear) {
   flex: 1 0 4.5rem;
   max-width: max-content;
   overflow: hidden;
@@ -76,7 +79,8 @@
     font-size: 0.8125rem;
   }
 
-  .entry > :global(svg), .tags:not(:has(.tag)) { display: none }
+  .entry > :global(svg), .lost .fate, .tags:not(:has(.tag)) { display: none }
+  .entry > .destination { max-height: 100%; line-height: 1.3rem; white-space: normal; overflow-wrap: anywhere }
   .twisty { height: auto }
   .name { flex: 1 1 0; max-width: max-content }
 
@@ -89,6 +93,7 @@
     margin-inline-start: min(0rem, 1rem - var(--indent));
   }
 
+  .folder .tags { padding-inline-start: 0.75rem }
   .tags .tag { padding-inline: 0.2rem; font-size: 0.66rem }
   .tags .tag + .tag { flex: 0 1 auto; overflow: hidden; text-overflow: ellipsis }
 }

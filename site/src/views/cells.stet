@@ -1,7 +1,7 @@
 // One side's half of a row in the facing trees.
 import icons { Icon }
 import extra/tree_view { Row }
-import ../rules/choices { Choice }
+import ../rules/choices { plain_choices }
 import ../rules/paths
 import ../rules/sides { Side }
 import ../session
@@ -37,6 +37,9 @@ view FolderCell(side: Side, row: Row, on.toggle) {
       <Icon name={icons.folder}/>
       <Name row={row}/>
       <span class="tags">
+        if session.ruling(:folder(row.id)).choice() is some(:merge(_)) {
+          <span class="tag sided merge">"merged"</span>
+        }
         if session.facing.twin(side, row.id) is not none { <span class="tag">"folder moved"</span> }
         if row.is_open == false
             and session.undecided_by_folder.at(side).get(row.id) is some(waiting) {
@@ -51,12 +54,16 @@ view FolderCell(side: Side, row: Row, on.toggle) {
 
 view FileCell(side: Side, row: Row) {
   pair = session.facing.pair_in_row(side, row.id) else return
-  ruling = session.chosen.ruling(pair)
-  choice = ruling.choice()
+  choice = session.decision(pair)
+
+  // With a plain choice, the ticks and the ribbons already show what's kept, and where.
+  kept = if choice is some(it) and not plain_choices.has(it) { session.kept_of(pair).first() } else { none }
 
   if pair.file(side) is some(file) and file.path == row.id {
-    is_losing = choice == Choice.wins(side.other()) and not pair.is_identical()
+    is_losing = choice?.winner(pair) == side.other()
     is_only_moved = pair.kind() is :renamed | :moved
+    ruling = session.chosen.ruling(pair)
+    is_unclear = ruling.choice()?.cannot_tell(pair) == true
     <div
       class="entry"
       class.identical={pair.is_identical()}
@@ -65,23 +72,37 @@ view FileCell(side: Side, row: Row) {
       <Icon name={icons.file}/>
       <Name row={row}/>
       <span class="tags">
-        if not (is_losing and is_only_moved) {
+        if is_unclear {
+          <span class="tag unclear">"merge can't tell: {words.doubt(pair).brief}"</span>
+        } else if not (is_losing and is_only_moved) {
           <span class="tag">{words.difference(pair, side)}</span>
         }
         if ruling is :changed and not pair.is_identical() {
           <span class="tag changed">"changed since you chose"</span>
         }
         if is_losing { <span class="tag fate">{words.loss(pair.kind())}</span> }
+        if kept is some(it) {
+          if it.side == side { <span class="tag sided merge">"kept"</span> }
+
+          // The other half of the row has no room to say this.
+          if it.path != row.id and session.facing.pair(side.other(), row.id) is not none {
+            <span class="tag sided merge destination">"→ " <bdi>{it.path}</bdi></span>
+          }
+        }
       </span>
       <span class="facts">
         "{words.size(file.stamp.size)} "
         <span class="date">{words.date(file.stamp.modified)}</span>
       </span>
     </div>
+  } else if kept is some(it) {
+    if it.path == row.id {
+      <Arriving from={it.side} row={row}/>
+    } else {
+      <div class="entry merge"><span class="destination">"→ " <bdi>{it.path}</bdi></span></div>
+    }
   } else if choice is some(chosen) and chosen != :wins(side) {
-    <div class="entry arriving {side.other().name}">
-      <Icon name={icons.plus}/><i>{row.label}</i>
-    </div>
+    <Arriving from={side.other()} row={row}/>
   } else {
     <div class="entry absent"></div>
   }
@@ -89,6 +110,10 @@ view FileCell(side: Side, row: Row) {
   if not pair.is_identical() {
     <Pick side={side} subject={:file(pair)} name={row.id} tabindex="-1"/>
   }
+}
+
+view Arriving(from: Side, row: Row) {
+  <div class="entry arriving {from.name}"><Icon name={icons.plus}/><i>{row.label}</i></div>
 }
 
 view Name(row: Row) {

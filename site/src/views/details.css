@@ -5,6 +5,8 @@
 .version strong { margin-inline-end: 0.5rem; color: var(--side) }
 .version p { margin: 0 }
 
+.outcome { margin: 0; font-weight: 600 }
+
 .options { display: grid; gap: 0.375rem }
 
 .option {

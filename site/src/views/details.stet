@@ -81,8 +81,24 @@ view FileDetails(pair: Pair) {
         <button class="link" on.click={session.reject(pair)}>"They're different files"</button>
       </p>
     }
-    if not pair.is_identical() { <Options subject={:file(pair)}/> }
+    if not pair.is_identical() {
+      <Outcome pair={pair}/>
+      <Options subject={:file(pair)}/>
+    }
   </div>
+}
+
+view Outcome(pair: Pair) {
+  if session.decision(pair) is not none {
+    for kept in session.kept_of(pair) key kept.path {
+      <p class="outcome">"{sources.names.at(kept.side)}'s version is kept, at {kept.path}"</p>
+    }
+  } else if session.chosen.ruling(pair).choice() is some(:merge(_)) {
+    <p class="outcome">
+      "The merge can't tell which version is newer, since {words.doubt(pair).reason}. "
+      "Both stay where they are."
+    </p>
+  }
 }
 
 table reason_for_guess(evidence: Evidence) -> Str? {

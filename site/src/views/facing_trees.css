@@ -42,7 +42,7 @@
 .left .everything { margin-inline-start: auto }
 .right .everything { order: -1; flex-direction: row-reverse }
 .side h2 { margin: 0; font-size: 1.15rem; color: var(--side); overflow-wrap: anywhere }
-.top:has(:global(select)) { padding-bottom: 0.5rem }
+.top:has(:global(select), :global(.tag)) { padding-bottom: 0.5rem }
 .top.left { padding-inline-start: 0.75rem }
 .top.right { grid-column: 3 }
 

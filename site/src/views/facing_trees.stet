@@ -30,7 +30,12 @@ pub view FacingTrees(files: List<Text>, selected: Text, on.select: Text) {
       <div></div>
       <Heading side={:right}/>
       for side in Side.all {
-        <div class="top {side.name}"><RootPicker side={side}/></div>
+        <div class="top {side.name}">
+          <RootPicker side={side}/>
+          if session.ruling(:folder(paths.top)).choice() == :merge(side) {
+            <span class="tag sided merge">"merged as on {sources.names.at(side)}"</span>
+          }
+        </div>
       }
     </div>
     <tree_view.Rows tree={@tree} label="Both folders" class="rows">

@@ -25,10 +25,11 @@
 
 .pick:hover :global(svg) { box-shadow: 0 0 0 3px color-mix(in srgb, var(--side) 22%, transparent) }
 
-.pick[aria-pressed="true"] :global(svg) {
+.pick:is([aria-pressed="true"], .merge) :global(svg) {
   color: var(--side);
   background: color-mix(in srgb, var(--side) 18%, var(--card));
   border-color: transparent;
 }
 
-.pick.own[aria-pressed="true"] :global(svg) { color: var(--card); background: var(--side) }
+.pick.own:is([aria-pressed="true"], .merge) :global(svg) { color: var(--card); background: var(--side) }
+.pick.merge :global(svg) { stroke-width: 3 }
