@@ -1,6 +1,6 @@
 // Merging, from the buttons on Compare to the final tree and the checklist.
 import test_tabs { BrowserTab, css }
-import ./visits { open_with, steps_shown }
+import ./visits { open_with, relist, steps_shown }
 
 with test_tabs
 
@@ -111,7 +111,7 @@ test "a merge is offered under her names for the sides, with what to beware of" 
   }
 
   select(tab, "left", "chapters/d.md")
-  expect tab.count(css(".option.merge")) == 0
+  expect not tab.has_text(css(".options"), "Merge")
 }
 
 test "a merge can be an exception for a moved folder, and is undone, saved and locked" {
@@ -232,4 +232,95 @@ test "a merged folder doesn't look like one that keeps both" {
   expect tab.count(css("[data-path='drafts/'] .left .pick.merge")) == 1
   press(tab, "Keep both")
   expect row(tab, "drafts/") == ["folder moved"] and tab.count(css(".trees .merge")) == 0
+}
+
+const drives_at_laptops = "Shared drive's version, at Laptop's path"
+
+fn offers(tab: BrowserTab, side: Str, path: Str) -> List<Text> {
+  select(tab, side, path)
+  tab.texts(css(".option strong"))[3..]
+}
+
+test "only a file that moved and changed, or is alone in a moved folder, has more choices" {
+  tab = open_with(laptop, drive)
+  expect offers(tab, "left", "chapters/d.md")
+    == ["Laptop's version, at Shared drive's path", drives_at_laptops]
+  expect tab.texts(css(".option small"))[3..]
+    == ["Both sides get it as drafts/d.md", "Both sides get it as chapters/d.md"]
+  expect offers(tab, "right", "drafts/f.md") == ["Keep it under chapters/"]
+  expect offers(tab, "left", "chapters/a.md") == [] and offers(tab, "left", "todo.txt") == []
+}
+
+test "a file's own choice beats a merge, and a plain winner gives both name and contents" {
+  set_time_limit(120s)
+  tab = open_merged()
+  tab.click("Shared drive wins todo.txt")
+  select(tab, "left", "chapters/d.md")
+  press(tab, drives_at_laptops)
+  var book = merged_book("chapters", "Laptop").tree[..7].list()
+  book[4] = "d.md from Shared drive"
+  crossed = preview(tab)
+  expect crossed.total == "6 files, 211 B" and crossed.tree == book
+  expect crossed.given_up == [
+    "chapters/d.md Laptop's version is replaced by Shared drive's older one",
+    "todo.txt deleted from Laptop",
+    gives_up_e,
+  ]
+
+  tab.click("Shared drive wins drafts/d.md")
+  moved = book.remove(4)
+  expect preview(tab) == Preview { ..crossed, tree: book + ["drafts", moved] }
+}
+
+test "a new listing suspends a file's choice, while the merge goes by the new dates" {
+  set_time_limit(120s)
+  tab = open_merged()
+  select(tab, "left", "chapters/d.md")
+  press(tab, drives_at_laptops)
+  relist(tab, "right", drive.replace("d.md 40", "d.md 42"))
+  relist(tab, "left", laptop.replace("e.md 50 2026-11-01", "e.md 52 2026-12-02"))
+  if each(false, true) { tab.reload() }
+  expect tab.texts(css(".entry:has(.changed) .name")) == ["d.md", "d.md"]
+  shown = preview(tab)
+  expect shown.total == "6 files, 177 B"
+  expect shown.tree[4..9]
+    == ["d.md undecided", "e.md from Laptop", "f.md from Shared drive", "drafts", "d.md undecided"]
+  expect shown.given_up == ["drafts/e.md Shared drive's version is replaced by Laptop's"]
+}
+
+test "a version that she sent to the other path stays where it is once the guess is rejected" {
+  set_time_limit(120s)
+  tab = open_merged()
+  select(tab, "right", "drafts/d.md")
+  press(tab, drives_at_laptops)
+  tab.click("They're different files")
+  expect tab.texts(css(".outcome")) == ["Shared drive's version is kept, at drafts/d.md"]
+  expect tab.texts(css(".option[aria-pressed=true] strong")) == ["Keep it where it is"]
+  expect preview(tab).given_up == [gives_up_e]
+  tab.click("Restore 1 rejected guess")
+  expect row(tab, "drafts/d.md") == ["→ chapters/d.md", "moved, older", "kept"]
+}
+
+test "a lone file is kept where it is once its folder stops seeming moved, though an outer one has" {
+  set_time_limit(120s)
+  tab = open_with(new_layout, old_layout)
+  tab.click("Laptop wins everything")
+  select(tab, "right", "old/img/raw/r")
+  press(tab, "Keep it under art/")
+  expect tab.texts(css(".outcome")) == ["Shared drive's version is kept, at art/raw/r"]
+
+  select(tab, "left", "art/p")
+  tab.click("They're different files")
+  expect offers(tab, "right", "old/img/raw/r") == ["Keep it under book/", "Keep it where it is"]
+  expect tab.texts(css(".outcome")) == ["Shared drive's version is kept, at old/img/raw/r"]
+  press(tab, "Keep it where it is")
+  expect row(tab, "old/img/raw/r") == ["only here", "to delete"]
+}
+
+test "a lone file's choice lapses when its row changes" {
+  tab = open_merged()
+  select(tab, "right", "drafts/f.md")
+  press(tab, "Keep it under chapters/")
+  relist(tab, "right", drive.replace("f.md 60", "f.md 61"))
+  expect row(tab, "drafts/f.md") == ["only here", "changed since you chose"]
 }

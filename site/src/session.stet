@@ -39,6 +39,7 @@ pub live can_redo = @history.can_redo()
 live comparison = compare(@rejected)
 pub live facing = Facing(@comparison)
 pub live pairs = @comparison.pairs
+pub live twins = @comparison.twins
 pub live differences = @pairs.filter(pair => not pair.is_identical())
 pub live undecided = @differences.filter(pair => decision(pair) is none)
 pub live changed = @undecided.filter(pair => @chosen.ruling(pair) is :changed)
@@ -47,7 +48,7 @@ pub live undecided_by_folder =
   Sided.by(side => paths.count_by_folder(@undecided.filter_map(pair => pair.file(side)?.path)))
 
 pub live settled =
-  settlement.settle(@pairs, @comparison.twins, @chosen, @saved.value.casing, sources.tags)
+  settlement.settle(@pairs, @twins, @chosen, @saved.value.casing, sources.tags)
 
 live kept_by_place =
   Map.of(@settled.kept, kept => (Place { side: kept.side, path: kept.file.path }, kept))
@@ -85,10 +86,11 @@ pub fn kept_of(pair: Pair) -> List<Kept> {
 }
 
 pub fn choices_for(subject: Subject) -> List<Choice> {
-  match subject {
-    :file(_) => plain_choices
-    :folder(_) => plain_choices + Side.all.map(side => Choice.merge(side))
-  }
+  :file(pair) = subject else return plain_choices + Side.all.map(side => Choice.merge(side))
+  offered = choices.offered_for(pair, @twins)
+
+  // A choice can outlast the guess that it was offered for, and she has to be able to take it back.
+  if @chosen.ruling(pair) is :own(made) and not offered.has(made) { offered + [made] } else { offered }
 }
 
 // How many files in a folder go another way, or are held up, because of choices further down.

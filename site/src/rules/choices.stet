@@ -12,6 +12,10 @@ pub type Choice =
   | both
   // For a folder. Each file's newer or only version is kept, where the layout side would have it.
   | merge(layout: Side)
+  // For a file that moved and changed. This side's version is kept, at the other side's path.
+  | crossed(version: Side)
+  // For a lone file. It's kept under this folder's other path, for as long as the folder has one.
+  | carried(folder: Text)
 
 pub Choice is Json
 
@@ -21,13 +25,24 @@ pub const plain_choices: List<Choice> = [:wins(:left), :wins(:right), :both]
 // up.
 pub fn Choice.winner(self, pair: Pair) -> Side? {
   match self {
-    :wins(side) => side
+    :wins(side) | :crossed(side) => side
     :both => none
+    :carried(_) => if pair.kind() is :only(side) { side } else { none }
     :merge(layout) => match pair.kind() {
       :only(side) => side
       _ if pair.is_alike() => layout
       else => pair.newer_side()
     }
+  }
+}
+
+// What she may choose for a file that differs.
+pub fn offered_for(pair: Pair, twins: Twins) -> List<Choice> {
+  match pair.kind() {
+    :moved_and_edited => plain_choices + Side.all.map(side => Choice.crossed(side))
+    :only(side) if pair.file(side) is some(file) and moved_folders.innermost(twins.at(side), file.path) is some(folder) =>
+      plain_choices + [Choice.carried(folder)]
+    else => plain_choices
   }
 }
 
@@ -39,6 +54,8 @@ pub fn Choice.path_for(self, pair: Pair, side: Side, twins: Twins) -> Text? {
   own = try pair.file(side)?.path
   match self {
     :wins(_) | :both => own
+    :crossed(_) => pair.file(side.other())?.path else own
+    :carried(folder) => moved_folders.carry_with(twins.at(side), folder, own) else own
     :merge(layout) => pair.file(layout)?.path else moved_folders.carry(twins.at(side), own) else own
   }
 }

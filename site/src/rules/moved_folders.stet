@@ -40,7 +40,16 @@ fn ranked_candidates(links: Links) -> List<((Text, Text), Int)> {
 
 // Where a path would be on the other side, if it went along with its nearest moved folder.
 pub fn carry(moved: Map<Text, Text>, path: Str) -> Text? {
+  carry_with(moved, try innermost(moved, path), path)
+}
+
+// The nearest moved folder that holds the path.
+pub fn innermost(moved: Map<Text, Text>, path: Str) -> Text? {
   above = paths.folders_above(path)
-  folder = try above.last_where(it => moved.has(it))
-  moved[folder] + path.trim_prefix(folder)
+  try above.last_where(it => moved.has(it))
+}
+
+// Returns none unless the folder has moved, and holds the path.
+pub fn carry_with(moved: Map<Text, Text>, folder: Str, path: Str) -> Text? {
+  (try moved.get(folder)) + (try path.strip_prefix(folder))
 }

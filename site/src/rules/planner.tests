@@ -41,8 +41,8 @@ fn follow(edit disks: Sided<Disk>, step: Step) {
 fn wanted_stamps(all: [Pair], made: Choices, side: Side) -> List<Stamp> {
   all.flat_map(pair => {
     sources: List<Side> = match made.ruling(pair).choice() {
-      some(:wins(winner)) => [winner]
-      some(:both) if pair.left != pair.right => [:left, :right]
+      some(:wins(winner) | :crossed(winner)) => [winner]
+      some(:both | :carried(_)) if pair.left != pair.right => [:left, :right]
       some(:merge(_)) => [merged_version(pair) else side]
       else => [side]
     }
@@ -69,11 +69,18 @@ fn merged_path(sample: Sample, pair: Pair, layout: Side) -> Text {
 }
 
 // A merged file is at its path on both disks, unless it gave way to another that's left there.
+// So is one that she sent to the other side's path by itself.
 fn check_merged_paths(sample: Sample, after: Sided<Files>) {
   assumed = Disk { casing: sample.settled.casing }
   for pair in sample.pairs.filter(it => it.left != it.right) {
-    some(:merge(layout)) = sample.choices.ruling(pair).choice() else continue
-    version = merged_version(pair) else {
+    (layout, wanted_version) = match sample.choices.ruling(pair).choice() {
+      some(:merge(side)) => (side, merged_version(pair))
+      some(:crossed(side)) => (side.other(), some(side))
+      some(:carried(_)) if pair.kind() is :only(side) => (side.other(), some(side))
+      else => continue
+    }
+
+    version = wanted_version else {
       for side in Side.all {
         expect pair.file(side) is some(it) and after.at(side)[it.path] == it.stamp
       }

@@ -54,7 +54,7 @@ fn sample(edit rng: random.Rng, parts: [Text], disk_casing: Casing, assumed: Cas
   disks = random_disks(edit rng, parts, disk_casing)
   files = Sided.by(side => disks.at(side).files())
   Comparison { pairs: all, twins } = helpers.compared(files)
-  made = random_choices(edit rng, parts, all)
+  made = random_choices(edit rng, parts, all, twins)
   settled = settlement.settle(all, twins, made, assumed, helpers.tags)
   written = checklist.write(files, settled) else panic("the rehearsal failed")
   Sample { disks, files, pairs: all, twins, choices: made, settled, steps: written }
@@ -113,14 +113,16 @@ fn twin_stamp(edit rng: random.Rng, size: Size) -> Stamp {
   }
 }
 
-fn random_choices(edit rng: random.Rng, parts: [Text], all: [Pair]) -> Choices {
+fn random_choices(edit rng: random.Rng, parts: [Text], all: [Pair], twins: Twins) -> Choices {
   options: List<Choice?> = [helpers.left_wins, helpers.right_wins, Choice.both, none]
     + [helpers.as_on_left, helpers.as_on_right]
   var made = Choices {}
   made.set_folder("", options[rng.below(options.size)])
   made.set_folder("{random_path(edit rng, parts)}/", options[rng.below(options.size)])
   for pair in all {
-    if rng.below(6) == 0 { made.set_file(pair, options[rng.below(3)]) }
+    offered = choices.offered_for(pair, twins)
+    odds = if offered.size > 3 { 3 } else { 6 }
+    if rng.below(odds) == 0 { made.set_file(pair, offered[rng.below(offered.size)]) }
   }
 
   made

@@ -144,7 +144,7 @@ spec fn winners_in(pair: Pair, decision: Choice?) -> Int {
 
 spec fn is_ticked(side: Side, file: File, choices: Choices) -> Bool {
   choices.on_files.get(Place { side, path: file.path }) is some(choice)
-    and (choice == :wins(side) or choice == :both)
+    and (choice == :wins(side) or choice == :crossed(side) or choice is :both | :carried(_))
 }
 
 // Any choice on the file or its twin is for the other side, and was made on these very versions.

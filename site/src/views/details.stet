@@ -1,5 +1,5 @@
 // The panel beside the trees, which explains the selected row and offers every choice for it.
-import ../rules/choices { Choice, Ruling }
+import ../rules/choices { Choice, Ruling, plain_choices }
 import ../rules/pairs { Evidence, Pair }
 import ../rules/paths
 import ../rules/sides { Side }
@@ -118,12 +118,12 @@ view Options(subject: Subject) {
         class.left={choice == :wins(:left)}
         class.right={choice == :wins(:right)}
         class.both={choice is :both}
-        class.merge={choice is :merge(_)}
+        class.merge={not plain_choices.has(choice)}
         class.applies={@ruling.choice() == choice}
         aria-pressed={@ruling == :own(choice)}
         on.click={session.toggle(subject, choice)}
       >
-        <strong>{title(choice)}</strong>
+        <strong>{title(subject, choice)}</strong>
         <small>{consequence(subject, choice)}</small>
       </button>
     }
@@ -134,21 +134,33 @@ view Options(subject: Subject) {
   }
 }
 
-fn title(choice: Choice) -> Text {
+fn title(subject: Subject, choice: Choice) -> Text {
   match choice {
     :wins(side) => "{sources.names.at(side)} wins"
     :both => "Keep both"
     :merge(layout) => "Merge, laid out as on {sources.names.at(layout)}"
+    :crossed(side) if subject is :file(pair) and pair.kind() is not :only(_) =>
+      "{sources.names.at(side)}'s version, at {sources.names.at(side.other())}'s path"
+    :carried(folder) if subject is :file(pair) and pair.kind() is :only(side) and session.facing.twin(side, folder) is some(twin) =>
+      "Keep it under {twin}"
+    :crossed(_) | :carried(_) => "Keep it where it is"
   }
 }
 
 fn consequence(subject: Subject, choice: Choice) -> Text {
   match choice {
     :wins(winner) => consequence_of_win(subject, winner)
-    :both => "Each side gets what it lacks."
     :merge(_) => "The newer version of each file is kept. This brings back files that one side "
       + "deleted, and doesn't combine edits within a file."
+    :crossed(_) | :carried(_) if wanted_path(subject, choice) is some(path) =>
+      "Both sides get it as {path}"
+    else => "Each side gets what it lacks."
   }
+}
+
+fn wanted_path(subject: Subject, choice: Choice) -> Text? {
+  :file(pair) = subject else return none
+  choice.path_for(pair, try choice.winner(pair), session.twins)
 }
 
 fn consequence_of_win(subject: Subject, winner: Side) -> Text {
