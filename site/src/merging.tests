@@ -324,3 +324,40 @@ test "a lone file's choice lapses when its row changes" {
   relist(tab, "right", drive.replace("f.md 60", "f.md 61"))
   expect row(tab, "drafts/f.md") == ["only here", "changed since you chose"]
 }
+
+test "the newer side is picked at the path of the folder that won" {
+  set_time_limit(120s)
+  tab = open_with(laptop, drive)
+  tab.click("Laptop wins everything")
+  tab.click("Pick the newer side for 2 files")
+  picked = preview(tab)
+  expect picked.total == "6 files, 157 B"
+  expect picked.tree
+    == merged_book("chapters", "Laptop").tree.filter(it => not it.starts_with("f.md"))
+  expect picked.given_up == ["drafts/f.md deleted from Shared drive", gives_up_e, gives_up_d]
+
+  select(tab, "right", "drafts/f.md")
+  press(tab, "Keep it under chapters/")
+  expect preview(tab) == merged_book("chapters", "Laptop")
+}
+
+test "with no winning folder, the newer side still gives its own path" {
+  tab = open_with(laptop, drive)
+  if each(false, true) { press(tab, "Keep both") }
+  tab.click("Pick the newer side for 2 files")
+  expect offers(tab, "right", "drafts/e.md").size == 2
+  expect tab.texts(css(".outcome")) == ["Shared drive's version is kept, at drafts/e.md"]
+}
+
+test "picking the newer side skips the files that follow a merge" {
+  tab = open_merged(left: "{laptop}\n{listing("x 1")}", right: "{drive}\n{listing("x 2 later")}")
+  expect not tab.has_text(css("aside"), "Pick the newer side")
+  merge(tab, "Laptop")
+  expect tab.is_visible("Pick the newer side for 3 files")
+
+  select(tab, "left", "chapters/")
+  merge(tab, "Laptop")
+  expect not tab.has_text(css("aside"), "Pick the newer side")
+  tab.click("Back to everything")
+  expect tab.is_visible("Pick the newer side for 1 file")
+}

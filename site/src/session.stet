@@ -105,7 +105,7 @@ pub fn exceptions_in(folder: Text) -> Int {
 
 // The files that "Pick the newer side" would settle.
 pub fn edited_in(folder: Text) -> List<Pair> {
-  edited = @differences.filter(pair => pair.newer_side() is not none)
+  edited = @differences.filter(pair => @chosen.newer_pick(pair) is not none)
   @chosen.governed_by(@facing.names_of(folder), edited)
 }
 
@@ -129,7 +129,7 @@ pub fn toggle(subject: Subject, choice: Choice) {
 pub fn choose_newer(folder: Text) {
   change(
     it => for pair in edited_in(folder) {
-      it.choices.set_file(pair, pair.newer_side().map(side => Choice.wins(side)))
+      it.choices.set_file(pair, @chosen.newer_pick(pair))
     }
   )
 }

@@ -193,6 +193,16 @@ pub fn Choices.governed_by(self, names: [Text], pairs: [Pair]) -> List<Pair> {
   })
 }
 
+// What "Pick the newer side" chooses for a file that it governs. With none, it skips the file.
+pub fn Choices.newer_pick(self, pair: Pair) -> Choice? {
+  newer = try pair.newer_side()
+  match @ruling(pair).choice() {
+    some(:merge(_)) => none
+    some(:wins(winner)) if winner != newer and pair.kind() is :moved_and_edited => :crossed(newer)
+    else => :wins(newer)
+  }
+}
+
 fn Choices.defers_to(self, names: [Text], pair: Pair, side: Side) -> Bool {
   if @own_choice(pair, side) is not none { return false }
   :inherited(_, folder) = @inherited_by(pair, side) else return true

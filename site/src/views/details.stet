@@ -141,8 +141,10 @@ fn title(subject: Subject, choice: Choice) -> Text {
     :merge(layout) => "Merge, laid out as on {sources.names.at(layout)}"
     :crossed(side) if subject is :file(pair) and pair.kind() is not :only(_) =>
       "{sources.names.at(side)}'s version, at {sources.names.at(side.other())}'s path"
-    :carried(folder) if subject is :file(pair) and pair.kind() is :only(side) and session.facing.twin(side, folder) is some(twin) =>
-      "Keep it under {twin}"
+    :carried(folder)
+      if subject is :file(pair)
+        and pair.kind() is :only(side)
+        and session.facing.twin(side, folder) is some(twin) => "Keep it under {twin}"
     :crossed(_) | :carried(_) => "Keep it where it is"
   }
 }
