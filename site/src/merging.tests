@@ -204,7 +204,12 @@ test "a lone file goes along with the innermost folder that moved" {
 }
 
 test "capitals are flagged on the path that a merge gives a file" {
-  tab = open_merged(left: "{laptop}\n{listing("chapters/F.md 70")}")
+  tab = open_with("{laptop}\n{listing("chapters/F.md 70")}", drive)
+  expect tab.count(css(".flag")) == 0
+  merge(tab, "Laptop")
+  expect tab.texts(css(".entry:has(.flag) .name")) == ["F.md", "f.md"]
+  select(tab, "right", "drafts/f.md")
+  expect tab.has_text(css("aside"), "This may collide with chapters/F.md, which differs only")
   expect preview(tab).new_names == ["chapters/F (Laptop).md"]
   tab.click("Final tree")
   expect tab.texts(css(".collisions li")) == ["chapters/F.md and chapters/f.md"]

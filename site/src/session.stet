@@ -53,7 +53,19 @@ pub live settled =
 live kept_by_place =
   Map.of(@settled.kept, kept => (Place { side: kept.side, path: kept.file.path }, kept))
 
-pub live collisions = lookalikes.groups(sources.files.left.keys() + sources.files.right.keys())
+// The lone files that go along with a moved folder, with the path that each is to have. Any other
+// file is to have a path that's listed.
+live carried = Map.of_pairs(@differences.filter_map(pair => route_of(pair)))
+
+live collisions =
+  lookalikes.groups(sources.files.left.keys() + sources.files.right.keys() + @carried.values())
+
+fn route_of(pair: Pair) -> (Text, Text)? {
+  :only(side) = pair.kind() else return none
+  from = try pair.file(side)?.path
+  to = try decision(pair)?.path_for(pair, side, @twins)
+  if to == from { none } else { (from, to) }
+}
 
 fn compare(without: [Guess]) -> Comparison {
   matching.compare(sources.files, sources.as_listed, rejected: without)
@@ -109,9 +121,11 @@ pub fn edited_in(folder: Text) -> List<Pair> {
   @chosen.governed_by(@facing.names_of(folder), edited)
 }
 
-// The other paths that differ from this one only in capitals.
-pub fn lookalikes_of(path: Str) -> List<Text> {
-  (@collisions.get(lookalikes.key(path)) else []).filter(other => other != path)
+// The other paths that differ only in capitals from this one, or from the one that it's going to.
+pub fn lookalikes_of(path: Text) -> List<Text> {
+  own: List<Text> = if @carried.get(path) is some(to) { [path, to] } else { [path] }
+  groups = own.flat_map(it => @collisions.get(lookalikes.key(it)) else [])
+  Set.of(groups).keys().filter(other => not own.has(other))
 }
 
 pub fn choose(subject: Subject, choice: Choice?) {
