@@ -31,9 +31,10 @@ list() { (cd "$1" && TZ=UTC find . -type f -printf '%p\t%s\t%T+Z\n'); }
 # The texts go to Stet and back in hex, which needs no quoting.
 as_stet() { echo "(codec.from_hex(\"$(list "$1" | basenc --base16 -w0)\") else []).utf8_lossy()"; }
 
+# [CHOICE FOR EVERYTHING]
 write_script() {
   stet eval site/src/rules/script.stet -v \
-    "codec.hex(script_for($(as_stet "$left"), $(as_stet "$right")).bytes)" |
+    "codec.hex(script_for($(as_stet "$left"), $(as_stet "$right"), everything: ${1:-:wins(:left)}).bytes)" |
     sed -n 's/.*=> "\([0-9a-f]*\)"$/\1/p' | tr a-f A-F | basenc --base16 -d > "$work/settle.sh"
 }
 
@@ -107,6 +108,27 @@ make_empty_folder
 put "$right/out/tmp/.unlisted" precious
 stops_with "$right/out is in the way"
 [ "$(cat "$right/out/tmp/.unlisted")" = precious ]
+
+# A merge leaves the latest of every chapter in one folder, in either side's layout.
+# FILE SIZE [MONTH]
+put_sized() { put "$1" "$(printf "%0$2d" "$2")" "2026-${3:-11}-01 10:00Z"; }
+
+for layout in left/chapters right/drafts; do
+  rm -rf "$left" "$right" "$work/expected"
+  book="$work/expected/${layout#*/}"
+  for folder in "$left/chapters" "$right/drafts" "$book"; do
+    put_sized "$folder/a.md" 10; put_sized "$folder/b.md" 20; put_sized "$folder/c.md" 30
+  done
+  put_sized "$left/chapters/d.md" 41 12; put_sized "$right/drafts/d.md" 40
+  put_sized "$left/chapters/e.md" 50;    put_sized "$right/drafts/e.md" 51 12
+  put_sized "$left/todo.txt" 5;          put_sized "$right/drafts/f.md" 60 12
+  put_sized "$book/d.md" 41; put_sized "$book/e.md" 51; put_sized "$book/f.md" 60
+  put_sized "$work/expected/todo.txt" 5
+  write_script ":merge(:${layout%/*})"
+  sh "$work/settle.sh" "$left" "$right"
+  diff -r "$work/expected" "$left"
+  diff -r "$work/expected" "$right"
+done
 
 # A date that's in local time, or has no seconds or no time, doesn't stop it.
 export TZ=JST-9

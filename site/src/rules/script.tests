@@ -2,14 +2,15 @@ import time
 import ../by_hand
 import ../instructions
 import ./checklist
+import ./choices { Choice }
 import ./helpers
 import ./listing { Files }
 import ./samples
 
 // test/real_folders.sh calls this too, with listings of real folders.
-fn script_for(left: Str, right: Str) -> Text {
+fn script_for(left: Str, right: Str, everything: Choice = helpers.left_wins) -> Text {
   files = Sided { left: listing.read(left).files, right: listing.read(right).files }
-  made = [("", helpers.left_wins), ("theirs/", helpers.right_wins)]
+  made = [("", everything), ("theirs/", helpers.right_wins)]
   all = checklist.write(files, helpers.settled(files, made)) else panic("the rehearsal failed")
   write(all, helpers.tags)
 }
