@@ -350,8 +350,9 @@ test "with no winning folder, the newer side still gives its own path" {
   tab = open_with(laptop, drive)
   if each(false, true) { press(tab, "Keep both") }
   tab.click("Pick the newer side for 2 files")
-  expect offers(tab, "right", "drafts/e.md").size == 2
-  expect tab.texts(css(".outcome")) == ["Shared drive's version is kept, at drafts/e.md"]
+  select(tab, "right", "drafts/e.md")
+  expect tab.texts(css(".option[aria-pressed=true] strong")) == ["Shared drive wins"]
+  expect row(tab, "drafts/e.md") == ["e.md", "moved, newer"]
 }
 
 test "picking the newer side skips the files that follow a merge" {

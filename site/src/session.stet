@@ -92,9 +92,12 @@ pub fn ruling(subject: Subject) -> Ruling {
 
 pub fn decision(pair: Pair) -> Choice? { settlement.decision(pair, @chosen) }
 
-// The versions of a file that are kept, and where each ends up.
-pub fn kept_of(pair: Pair) -> List<Kept> {
-  Side.all.filter_map(side => pair.place(side)).filter_map(place => @kept_by_place.get(place))
+// The version of a file that's kept, and where it ends up. It's none for a plain choice, which its
+// ticks and ribbons show, so that Compare needn't settle every file after each of those.
+pub fn merged(pair: Pair) -> Kept? {
+  choice = try decision(pair)
+  if plain_choices.has(choice) { return none }
+  @kept_by_place.get(try pair.place(try choice.winner(pair)))
 }
 
 pub fn choices_for(subject: Subject) -> List<Choice> {

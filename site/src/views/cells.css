@@ -80,7 +80,7 @@
   }
 
   .entry > :global(svg), .lost .fate, .tags:not(:has(.tag)) { display: none }
-  .entry > .destination { max-height: 100%; line-height: 1.3rem; white-space: normal; overflow-wrap: anywhere }
+  .entry > .destination { max-height: 100%; line-height: 1.3rem; white-space: normal; word-break: break-all }
   .twisty { height: auto }
   .name { flex: 1 1 0; max-width: max-content }
 

@@ -1,7 +1,6 @@
 // One side's half of a row in the facing trees.
 import icons { Icon }
 import extra/tree_view { Row }
-import ../rules/choices { plain_choices }
 import ../rules/paths
 import ../rules/sides { Side }
 import ../session
@@ -55,9 +54,7 @@ view FolderCell(side: Side, row: Row, on.toggle) {
 view FileCell(side: Side, row: Row) {
   pair = session.facing.pair_in_row(side, row.id) else return
   choice = session.decision(pair)
-
-  // With a plain choice, the ticks and the ribbons already show what's kept, and where.
-  kept = if choice is some(it) and not plain_choices.has(it) { session.kept_of(pair).first() } else { none }
+  kept = session.merged(pair)
 
   if pair.file(side) is some(file) and file.path == row.id {
     is_losing = choice?.winner(pair) == side.other()

@@ -89,11 +89,9 @@ view FileDetails(pair: Pair) {
 }
 
 view Outcome(pair: Pair) {
-  if session.decision(pair) is not none {
-    for kept in session.kept_of(pair) key kept.path {
-      <p class="outcome">"{sources.names.at(kept.side)}'s version is kept, at {kept.path}"</p>
-    }
-  } else if session.chosen.ruling(pair).choice() is some(:merge(_)) {
+  if session.merged(pair) is some(kept) {
+    <p class="outcome">"{sources.names.at(kept.side)}'s version is kept, at {kept.path}"</p>
+  } else if session.chosen.ruling(pair).choice()?.cannot_tell(pair) == true {
     <p class="outcome">
       "The merge can't tell which version is newer, since {words.doubt(pair).reason}. "
       "Both stay where they are."

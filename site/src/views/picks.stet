@@ -1,6 +1,6 @@
 // The round button by which a side is made the winner.
 import icons { Icon }
-import ../rules/choices { Choice, plain_choices }
+import ../rules/choices { Choice }
 import ../rules/sides { Side }
 import ../session { Subject }
 import ../sources
@@ -34,6 +34,6 @@ pub view Pick(side: Side, subject: Subject, name: Text, ...button) {
 fn is_merged_from(side: Side, subject: Subject, choice: Choice?) -> Bool {
   match subject {
     :folder(_) => choice == :merge(side)
-    :file(pair) => choice is some(it) and not plain_choices.has(it) and it.winner(pair) == side
+    :file(pair) => session.merged(pair)?.side == side
   }
 }
