@@ -47,8 +47,7 @@ pub live changed = @undecided.filter(pair => @chosen.ruling(pair) is :changed)
 pub live undecided_by_folder =
   Sided.by(side => paths.count_by_folder(@undecided.filter_map(pair => pair.file(side)?.path)))
 
-pub live settled =
-  settlement.settle(@pairs, @twins, @chosen, @saved.value.casing, sources.tags)
+pub live settled = settlement.settle(@pairs, @twins, @chosen, @saved.value.casing, sources.tags)
 
 live kept_by_place =
   Map.of(@settled.kept, kept => (Place { side: kept.side, path: kept.file.path }, kept))
@@ -105,7 +104,11 @@ pub fn choices_for(subject: Subject) -> List<Choice> {
   offered = choices.offered_for(pair, @twins)
 
   // A choice can outlast the guess that it was offered for, and she has to be able to take it back.
-  if @chosen.ruling(pair) is :own(made) and not offered.has(made) { offered + [made] } else { offered }
+  if @chosen.ruling(pair) is :own(made) and not offered.has(made) {
+    offered + [made]
+  } else {
+    offered
+  }
 }
 
 // How many files in a folder go another way, or are held up, because of choices further down.
@@ -145,9 +148,7 @@ pub fn toggle(subject: Subject, choice: Choice) {
 
 pub fn choose_newer(folder: Text) {
   change(
-    it => for pair in edited_in(folder) {
-      it.choices.set_file(pair, @chosen.newer_pick(pair))
-    }
+    it => for pair in edited_in(folder) { it.choices.set_file(pair, @chosen.newer_pick(pair)) }
   )
 }
 

@@ -54,8 +54,8 @@ pub table loss(kind: Kind) -> Str {
 
 // Why a merge leaves a file undecided, for its row and at more length.
 pub table Doubt | brief: Str | reason: Str {
-  tie | "a tie" | "they have the same date"
-  zone | "no zone" | "only one of their dates has a time zone"
+  tie           | "a tie"    | "they have the same date"
+  zone          | "no zone"  | "only one of their dates has a time zone"
 }
 
 pub fn doubt(pair: Pair) -> Doubt {

@@ -21,7 +21,9 @@ pub proof fn preview_agrees_with_checklist(
   tags: Sided<Text>,
 ) {
   claim if matching.compare(files, as_listed, rejected) returns comparison
-      and settlement.settle(comparison.pairs, comparison.twins, chosen, casing, tags) returns settled
+      and settlement.settle(
+        comparison.pairs, comparison.twins, chosen, casing, tags,
+      ) returns settled
       and checklist.write(files, settled) returns some(_)
       and preview.final_tree(settled) returns tree {
     // That the steps leave exactly this is the first claim of `write`.
@@ -30,7 +32,9 @@ pub proof fn preview_agrees_with_checklist(
   }
 
   if matching.compare(files, as_listed, rejected) returns comparison
-      and settlement.settle(comparison.pairs, comparison.twins, chosen, casing, tags) returns settled
+      and settlement.settle(
+        comparison.pairs, comparison.twins, chosen, casing, tags,
+      ) returns settled
       and checklist.write(files, settled) returns some(_) {
     prove accounts_for(files, settled) by {
       prove every side: Side {
@@ -44,6 +48,78 @@ pub proof fn preview_agrees_with_checklist(
     tree_is_outcome(files, settled, checklist.goal(files, settled).finish)
     losses_are_the_rest(files, settled, checklist.goal(files, settled).finish)
   }
+}
+
+// The two rules of a merge, as they show on the disks once the steps are done.
+pub proof fn merge_keeps_each_file_once(
+  files: Sided<Files>,
+  as_listed: Sided<AsListed>,
+  rejected: List<Guess>,
+  chosen: Choices,
+  casing: Casing,
+  tags: Sided<Text>,
+) {
+  claim if matching.compare(files, as_listed, rejected) returns comparison
+      and settlement.settle(
+        comparison.pairs, comparison.twins, chosen, casing, tags,
+      ) returns settled
+      and checklist.write(files, settled) returns some(_) {
+    disks = checklist.goal(files, settled).finish
+    every pair in comparison.pairs {
+      if chosen.ruling(pair).choice() is some(:merge(_)) {
+        loses_only_an_older_version(pair, disks)
+          and if settlement.decision(pair, chosen) is not none { is_once_in_each(pair, disks) }
+      }
+    }
+  }
+
+  if matching.compare(files, as_listed, rejected) returns comparison
+      and settlement.settle(
+        comparison.pairs, comparison.twins, chosen, casing, tags,
+      ) returns settled
+      and checklist.write(files, settled) returns some(_) {
+    disks = checklist.goal(files, settled).finish
+    prove every pair in comparison.pairs {
+      if chosen.ruling(pair).choice() is some(:merge(_)) {
+        loses_only_an_older_version(pair, disks)
+          and if settlement.decision(pair, chosen) is not none { is_once_in_each(pair, disks) }
+      }
+    } by {
+      if chosen.ruling(pair).choice() is some(:merge(_)) {
+        merge_spares(comparison.pairs, comparison.twins, chosen, settled, disks, pair)
+        if settlement.decision(pair, chosen) is not none {
+          merged_once(files, comparison.pairs, comparison.twins, chosen, settled, disks, pair)
+        }
+      }
+    }
+  }
+}
+
+spec fn loses_only_an_older_version(pair: Pair, disks: Disks) -> Bool {
+  opaque
+
+  every side: Side {
+    if pair.place(side) is some(place) and not is_on(disks, place) {
+      pair.newer_side() == side.other()
+        and pair.place(side.other()) is some(newer)
+        and is_on(disks, newer)
+    }
+  }
+}
+
+// There's one path at which both folders have a version of the file, and neither has one elsewhere.
+spec fn is_once_in_each(pair: Pair, disks: Disks) -> Bool {
+  opaque
+
+  any place, _ in disks { is_only_at(pair, disks, place.path) }
+}
+
+spec fn is_only_at(pair: Pair, disks: Disks, path: Text) -> Bool {
+  every place: Place { has_version(disks, place, pair) == (place.path == path) }
+}
+
+spec fn has_version(disks: Disks, place: Place, pair: Pair) -> Bool {
+  disks.get(place) is some(origin) and pair.file(origin.side)?.path == origin.path
 }
 
 // The tree has just the paths that are on the disks. Both have the version that it names, and what
@@ -183,4 +259,60 @@ proof fn tree_is_outcome(files: Sided<Files>, settled: Settlement, disks: Disks)
 proof fn losses_are_the_rest(files: Sided<Files>, settled: Settlement, disks: Disks) {
   require accounts_for(files, settled), checklist.is_outcome(disks, settled)
   claim are_lost(preview.losses(settled), disks, files)
+}
+
+proof fn merge_spares(
+  all: List<Pair>,
+  twins: Twins,
+  chosen: Choices,
+  settled: Settlement,
+  disks: Disks,
+  pair: Pair,
+) {
+  require settled.follows(all, twins, chosen), checklist.is_outcome(disks, settled)
+  require all.has(pair), chosen.ruling(pair).choice() is some(:merge(_))
+  claim loses_only_an_older_version(pair, disks)
+}
+
+proof fn merged_once(
+  files: Sided<Files>,
+  all: List<Pair>,
+  twins: Twins,
+  chosen: Choices,
+  settled: Settlement,
+  disks: Disks,
+  pair: Pair,
+) {
+  require pairs.is_pairing(all, files), settled.follows(all, twins, chosen)
+  require checklist.is_outcome(disks, settled)
+  require all.has(pair), settlement.decision(pair, chosen) is some(:merge(_))
+  claim is_once_in_each(pair, disks)
+
+  prove settlement.share_no_file(all)
+
+  winner = settlement.decision(pair, chosen)?.winner(pair) else return
+  prove any kept in settled.kept { kept.side == winner and pair.file(winner) == kept.file }
+  own = settled.kept.first_where(kept => kept.side == winner and pair.file(winner) == kept.file)
+    else return
+  prove every other in all {
+    every side: Side {
+      if pair.file(side) is some(file) and other.file(side)?.path == file.path { other == pair }
+    }
+  }
+
+  prove own.twin == pair.file(winner.other())
+  prove every kept in settled.kept {
+    if pair.file(kept.side)?.path == kept.file.path { kept == own }
+  }
+
+  prove every kept in settled.kept {
+    if kept.twin is some(twin) and pair.file(kept.side.other())?.path == twin.path { kept == own }
+  }
+
+  prove every side: Side { has_version(disks, Place { side, path: own.path }, pair) }
+  prove every place, _ in disks {
+    if has_version(disks, place, pair) { place.path == own.path }
+  }
+
+  prove is_only_at(pair, disks, own.path)
 }

@@ -24,6 +24,17 @@ pub const plain_choices: List<Choice> = [:wins(:left), :wins(:right), :both]
 // The side whose version of a file is kept, or whose lack of one. With none, no version is given
 // up.
 pub fn Choice.winner(self, pair: Pair) -> Side? {
+  claim if self is :wins(side) | :crossed(side) { result == side }
+  claim if self is :both { result is none }
+  claim if self is :merge(layout) {
+    match (pair.left, pair.right) {
+      (some(left), some(right)) => result
+        == if left.stamp == right.stamp { layout } else { pair.newer_side() }
+      (some(_), none) => result == :left
+      (none, _) => result == :right
+    }
+  }
+
   match self {
     :wins(side) | :crossed(side) => side
     :both => none
@@ -40,8 +51,10 @@ pub fn Choice.winner(self, pair: Pair) -> Side? {
 pub fn offered_for(pair: Pair, twins: Twins) -> List<Choice> {
   match pair.kind() {
     :moved_and_edited => plain_choices + Side.all.map(side => Choice.crossed(side))
-    :only(side) if pair.file(side) is some(file) and moved_folders.innermost(twins.at(side), file.path) is some(folder) =>
-      plain_choices + [Choice.carried(folder)]
+    :only(side)
+      if pair.file(side) is some(file)
+        and moved_folders.innermost(twins.at(side), file.path) is some(folder) =>
+          plain_choices + [Choice.carried(folder)]
     else => plain_choices
   }
 }
@@ -51,6 +64,22 @@ pub fn Choice.cannot_tell(self, pair: Pair) -> Bool { self is :merge(_) and @win
 
 // The path that this side's file is to have if it's kept, unless another is in the way.
 pub fn Choice.path_for(self, pair: Pair, side: Side, twins: Twins) -> Text? {
+  claim (result is none) == (pair.file(side) is none)
+  claim if pair.file(side) is some(file) {
+    twin = pair.file(side.other())
+    match self {
+      :wins(_) | :both => result == file.path
+      :crossed(_) => result == (twin?.path else file.path)
+      :carried(folder) => twins.at(side).has(folder) or result == file.path
+      :merge(layout) if layout == side => result == file.path
+      :merge(_) if twin is some(other) => result == other.path
+      :merge(_) => match moved_folders.innermost(twins.at(side), file.path) {
+        some(folder) => result == twins.at(side)[folder] + file.path.trim_prefix(folder)
+        none => result == file.path
+      }
+    }
+  }
+
   own = try pair.file(side)?.path
   match self {
     :wins(_) | :both => own
@@ -195,6 +224,10 @@ pub fn Choices.governed_by(self, names: [Text], pairs: [Pair]) -> List<Pair> {
 
 // What "Pick the newer side" chooses for a file that it governs. With none, it skips the file.
 pub fn Choices.newer_pick(self, pair: Pair) -> Choice? {
+  spec followed = @ruling(pair).choice()
+  claim (result is none) == (pair.newer_side() is none or followed is some(:merge(_)))
+  claim if result is some(pick) { pick.winner(pair) == pair.newer_side() }
+
   newer = try pair.newer_side()
   match @ruling(pair).choice() {
     some(:merge(_)) => none

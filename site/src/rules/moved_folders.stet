@@ -45,6 +45,13 @@ pub fn carry(moved: Map<Text, Text>, path: Str) -> Text? {
 
 // The nearest moved folder that holds the path.
 pub fn innermost(moved: Map<Text, Text>, path: Str) -> Text? {
+  claim if result is some(folder) { moved.has(folder) and paths.holds(folder, path) }
+  claim every other, _ in moved {
+    if other != paths.top and paths.holds(other, path) {
+      result is some(folder) and other.size <= folder.size
+    }
+  }
+
   above = paths.folders_above(path)
   try above.last_where(it => moved.has(it))
 }

@@ -74,6 +74,7 @@ pub spec fn Settlement.follows(self, pairs: [Pair], twins: Twins, choices: Choic
 spec fn are_the_winners(all: [Kept], pairs: [Pair], twins: Twins, choices: Choices) -> Bool {
   has_each_winner(all, pairs, twins, choices)
     and has_only_winners(all, pairs, twins, choices)
+    and has_no_repeats(all, pairs)
     and all.size == pairs.sum(pair => winners_in(pair, decision(pair, choices)))
 }
 
@@ -100,6 +101,29 @@ spec fn has_only_winners(all: [Kept], pairs: [Pair], twins: Twins, choices: Choi
   }
 }
 
+// No file is kept twice, unless two pairs have it.
+spec fn has_no_repeats(all: [Kept], pairs: [Pair]) -> Bool {
+  opaque
+
+  if share_no_file(pairs) {
+    every at, kept in all {
+      every earlier in 0..at {
+        all[earlier].side != kept.side or all[earlier].file != kept.file
+      }
+    }
+  }
+}
+
+pub spec fn share_no_file(pairs: [Pair]) -> Bool {
+  every at, pair in pairs {
+    every earlier in 0..at {
+      every side: Side {
+        pair.file(side) is none or pair.file(side) != pairs[earlier].file(side)
+      }
+    }
+  }
+}
+
 proof fn names_make_no_difference(
   before: [Kept],
   after: [Kept],
@@ -111,6 +135,7 @@ proof fn names_make_no_difference(
   require every i, kept in before { after[i] == Kept { ..kept, path: after[i].path } }
   claim has_each_winner(after, pairs, twins, choices)
   claim has_only_winners(after, pairs, twins, choices)
+  claim has_no_repeats(after, pairs)
 }
 
 // A file is dropped just if the other side won, and doesn't have it.
@@ -216,14 +241,38 @@ pub fn decision(pair: Pair, choices: Choices) -> Choice? {
 fn winners(pairs: [Pair], twins: Twins, choices: Choices) -> List<Kept> {
   claim has_each_winner(result, pairs, twins, choices)
   claim has_only_winners(result, pairs, twins, choices)
+  claim has_no_repeats(result, pairs)
   claim result.size == pairs.sum(pair => winners_in(pair, decision(pair, choices)))
   claim every kept in result { kept.path == kept.wanted }
 
-  pairs.flat_map(pair => kept_from(pair, decision(pair, choices), twins))
+  var all = List<Kept>()
+  for at, pair in pairs {
+    invariant has_each_winner(all, pairs[..at], twins, choices)
+    invariant has_only_winners(all, pairs[..at], twins, choices)
+    invariant has_no_repeats(all, pairs)
+    invariant all.size == pairs[..at].sum(it => winners_in(it, decision(it, choices)))
+    invariant every kept in all { kept.path == kept.wanted }
+
+    all += kept_from(pair, decision(pair, choices), twins)
+  }
+
+  all
 }
 
 fn kept_from(pair: Pair, decision: Choice?, twins: Twins) -> List<Kept> {
   claim result.size == winners_in(pair, decision)
+  claim every side: Side {
+    if pair.file(side) is not none and decision is some(choice) {
+      choice.winner(pair) == side.other()
+        or any kept in result { kept.side == side and kept.comes_from(pair, choice, twins) }
+    }
+  }
+
+  claim every kept in result {
+    kept.path == kept.wanted and decision is some(choice) and kept.comes_from(pair, choice, twins)
+  }
+
+  claim result.size <= 1 or (result.size == 2 and result[0].side != result[1].side)
 
   choice = decision else return []
   wanted = Sided.by(side => choice.path_for(pair, side, twins))
