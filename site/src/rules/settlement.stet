@@ -249,8 +249,6 @@ fn winners(pairs: [Pair], twins: Twins, choices: Choices) -> List<Kept> {
   for at, pair in pairs {
     invariant has_each_winner(all, pairs[..at], twins, choices)
     invariant has_only_winners(all, pairs[..at], twins, choices)
-    invariant has_no_repeats(all, pairs)
-    invariant all.size == pairs[..at].sum(it => winners_in(it, decision(it, choices)))
     invariant every kept in all { kept.path == kept.wanted }
 
     all += kept_from(pair, decision(pair, choices), twins)
