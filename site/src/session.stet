@@ -128,10 +128,14 @@ pub fn edited_in(folder: Text) -> List<Pair> {
 }
 
 // The other paths that differ only in capitals from this one, or from the one that it's going to.
-pub fn lookalikes_of(path: Text) -> List<Text> {
-  own: List<Text> = if @carried.get(path) is some(to) { [path, to] } else { [path] }
-  groups = own.flat_map(it => @collisions.get(lookalikes.key(it)) else [])
-  Set.of(groups).keys().filter(other => not own.has(other))
+pub fn lookalikes_of(path: Str) -> List<Text> {
+  here = spelled_like(path)
+  to = @carried.get(path) else return here
+  here + spelled_like(to).filter(other => other != path and not here.has(other))
+}
+
+fn spelled_like(path: Str) -> List<Text> {
+  (@collisions.get(lookalikes.key(path)) else []).filter(other => other != path)
 }
 
 pub fn choose(subject: Subject, choice: Choice?) {
