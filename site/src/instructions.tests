@@ -1,9 +1,11 @@
 // The proofs are about what the steps do. These tests are about what they say.
+import crc
 import ./by_hand { Gone, titles }
 import ./rules/checklist
 import ./rules/helpers
 import ./rules/preview { Cause }
 import ./rules/samples
+import ./rules/script
 import ./rules/sides { Side }
 
 test "following the words leaves the final tree" (seed: u32) {
@@ -40,4 +42,12 @@ test "the arrow of a move reads from left to right, in any alphabet" {
   files = helpers.folders("{after}=1", "{before}=1")
   all = checklist.write(files, helpers.settled(files, [("", helpers.left_wins)])) else []
   expect all.map(step => route(step)) == ["{before} \u{200e}→ {after}"]
+}
+
+// The page gave this sum before it could leave names out. Saved ticks rely on the same words.
+test "with nothing left out, checklists and their scripts are as they were" {
+  set_time_limit(120s)
+  texts =
+    samples.generate(1, 200).map(it => as_text(it.steps, titles) + script.write(it.steps, titles))
+  expect crc.crc32(0, texts.join("")) == 1078161791
 }
