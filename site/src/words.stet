@@ -55,10 +55,12 @@ pub table loss(kind: Kind) -> Str {
 // Why a merge leaves a file undecided, for its row and at more length.
 pub table Doubt | brief: Str | reason: Str {
   tie           | "a tie"    | "they have the same date"
+  time          | "no time"  | "they're from the same day, and one of their dates has no time"
   zone          | "no zone"  | "only one of their dates has a time zone"
 }
 
 pub fn doubt(pair: Pair) -> Doubt {
+  if pair.lacks_a_time() { return :time }
   if pair.date(:left)?.has_zone == pair.date(:right)?.has_zone { :tie } else { :zone }
 }
 

@@ -51,9 +51,13 @@ pub fn Pair.newer_side(self) -> Side? {
         and @date(side) is some(own)
         and @date(side.other()) is some(other) {
       gap = own.moment.ms() - other.moment.ms()
+      is_same_day = (other.precision is :day
+          and own.precision is not :day
+          and 0 <= gap < 86_400_000)
+        or (own.precision is :day and other.precision is not :day and 0 <= -gap < 86_400_000)
       (result == side)
         == if own.has_zone == other.has_zone {
-          file.stamp.modified > twin.stamp.modified
+          file.stamp.modified > twin.stamp.modified and not is_same_day
         } else {
           gap >= 86_400_000 + other.precision.ms
         }
@@ -70,7 +74,22 @@ pub fn Pair.newer_side(self) -> Side? {
       }
   }
 
+  // A date with no time is neither newer nor older than a time on that same day.
+  claim every side: Side {
+    if @date(side) is some(bare) and @date(side.other()) is some(timed) {
+      is_that_day = 0 <= timed.moment.ms() - bare.moment.ms() < 86_400_000
+      if bare.precision is :day and timed.precision is not :day and is_that_day { result is none }
+    }
+  }
+
+  if @lacks_a_time() { return none }
   if @is_newer(:left) { :left } else if @is_newer(:right) { :right } else { none }
+}
+
+// Whether one of its dates has no time, and the other is a time on that day.
+pub fn Pair.lacks_a_time(self) -> Bool {
+  (some(left), some(right)) = (@date(:left), @date(:right)) else return false
+  left.is_day_of(right) or right.is_day_of(left)
 }
 
 fn Pair.is_newer(self, side: Side) -> Bool {

@@ -45,3 +45,21 @@ test "a version that's called newer was saved later, whichever zone is missing" 
     }
   }
 }
+
+test "a date with no time is only older than later days, and newer than earlier ones" {
+  (time, newer, lacks_a_time) = each<(Text, Side?, Bool)>(
+    ("2026-11-30 23:59:59", some(Side.left), false),
+    ("2026-12-01 00:00", none, true),
+    ("2026-12-01 23:59:59", none, true),
+    ("2026-12-01 09:30Z", none, true),
+    ("2026-12-01", none, false),
+    ("2026-12-02 00:00", some(Side.right), false),
+  )
+
+  // Without this line, the other listing's dates are rounded to the day.
+  exact = each("", "\nexact 9 2026-01-01T00:00:00")
+  both = Sided { left: listing.read("a 1 2026-12-01{exact}"), right: listing.read("a 2 {time}") }
+  as_listed = Sided.by(side => copy both.at(side).as_listed)
+  pair = matching.compare(listing.to_compare(both), as_listed).pairs[0]
+  expect pair.newer_side() == newer and pair.lacks_a_time() == lacks_a_time
+}

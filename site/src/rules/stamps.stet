@@ -25,6 +25,13 @@ pub fn read_size(text: Str) -> Size? {
 // One with no time zone is read as if it were in UTC.
 pub data Date { moment: Moment, precision: Precision, has_zone: Bool }
 
+// Whether this has no time, and the other is a time on its day.
+pub fn Date.is_day_of(self, other: Date) -> Bool {
+  @precision is :day
+    and other.precision is not :day
+    and 0 <= other.moment.ms() - @moment.ms() < @precision.ms
+}
+
 // Reads a date that has its year first, with or without a time and an offset from UTC. Other orders
 // are refused, since 03/04/2026 could be in March or in April.
 pub fn read_date(text: Str) -> Date? {

@@ -62,6 +62,25 @@ test "a date with no time may stand for the end of its day" {
   expect tab.texts(css(".right .tag")) == ["size differs", "newer"]
 }
 
+test "a date with no time is neither newer nor older than a time on that day" {
+  set_time_limit(120s)
+  both = "n 1 2026-11-01 08:00"
+  tab = open_with(
+    "{both}\nplan.txt 12 2026-12-01\nold.txt 3 2026-11-30",
+    "{both}\nplan.txt 10 2026-12-01 09:30\nold.txt 4 2026-12-01 00:05",
+  )
+
+  expect tab.texts(css(".right .tag")) == ["newer", "size differs"]
+  expect tab.is_visible("Pick the newer side for 1 file")
+  tab.click(css(".option", showing: "Merge, laid out as on {each("Laptop", "Shared drive")}"))
+  expect tab.is_visible("1 of 2 differences settled")
+  expect tab.texts(css("[data-path='plan.txt'] .tag"))
+    == ["merge can't tell: no time", "merge can't tell: no time"]
+  tab.click(css("[data-path='plan.txt'] .left .entry"))
+  expect tab.has_text(css(".outcome"), "from the same day, and one of their dates has no time.")
+  expect steps_shown(tab) == ["Copy a file from Shared drive over the one on Laptop old.txt"]
+}
+
 test "the warning names each listing that lacks time zones, if other dates have them" {
   set_time_limit(120s)
   partly = "{drive}\nnew.txt 1 2026-12-01 09:30"
