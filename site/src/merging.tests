@@ -236,7 +236,35 @@ test "a merged folder doesn't look like one that keeps both" {
   expect row(tab, "drafts/") == ["merged", "folder moved"]
   expect tab.count(css("[data-path='drafts/'] .left .pick.merge")) == 1
   press(tab, "Keep both")
-  expect row(tab, "drafts/") == ["folder moved"] and tab.count(css(".trees .merge")) == 0
+  expect row(tab, "drafts/") == ["drafts", "folder moved"] and tab.count(css(".trees .merge")) == 0
+}
+
+// The folders that are shown arriving on a side.
+fn arriving(tab: BrowserTab, side: Str) -> List<Text> {
+  tab.texts(css("[data-path$='/'] .cell.{side} .arriving"))
+}
+
+test "a folder arrives with its files, on the side that lacks it" {
+  set_time_limit(120s)
+  tab = open_with(laptop, drive)
+  expect arriving(tab, "left") == [] and arriving(tab, "right") == []
+  merge(tab, "Laptop")
+  expect arriving(tab, "left") == [] and arriving(tab, "right") == ["chapters"]
+  merge(tab, "Shared drive")
+  expect arriving(tab, "left") == ["drafts"] and arriving(tab, "right") == []
+  tab.click("Laptop wins everything")
+  expect arriving(tab, "left") == [] and arriving(tab, "right") == ["chapters"]
+}
+
+test "one file brings each folder above it, and a deleted one brings none" {
+  tab = open_with(new_layout, old_layout)
+  tab.click("Laptop wins old/img/raw/r")
+  expect arriving(tab, "left") == [] and arriving(tab, "right") == []
+  tab.click("Shared drive wins old/img/raw/r")
+  expect arriving(tab, "left") == ["old", "img", "raw"] and arriving(tab, "right") == []
+  select(tab, "right", "old/img/raw/r")
+  press(tab, "Keep it under art/")
+  expect arriving(tab, "left") == [] and arriving(tab, "right") == ["art"]
 }
 
 const drives_at_laptops = "Shared drive's version, at Laptop's path"

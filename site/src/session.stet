@@ -59,6 +59,17 @@ live carried = Map.of_pairs(@differences.filter_map(pair => route_of(pair)))
 live collisions =
   lookalikes.groups(sources.files.left.keys() + sources.files.right.keys() + @carried.values())
 
+// The folders that her choices put a file in. Both sides will have them.
+pub live filled_folders = paths.count_by_folder(@differences.flat_map(pair => destinations(pair)))
+
+// Where Compare shows a pair's files ending up.
+fn destinations(pair: Pair) -> List<Text> {
+  choice = decision(pair) else return []
+  if merged(pair) is some(kept) { return [kept.path] }
+  winner = choice.winner(pair) else return pair.paths()
+  [pair.file(winner)?.path else return []]
+}
+
 fn route_of(pair: Pair) -> (Text, Text)? {
   :only(side) = pair.kind() else return none
   from = try pair.file(side)?.path

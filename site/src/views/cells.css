@@ -16,7 +16,7 @@
 
 .entry > :global(svg) { flex: none; color: var(--side) }
 .entry.folder { padding-inline-start: var(--indent) }
-.folder .name { font-weight: 650 }
+.folder .name, .arriving .folder { font-weight: 650 }
 .identical { color: var(--muted-foreground) }
 .entry .fate { color: var(--both) }
 .lost .fate { color: var(--lost) }

@@ -20,8 +20,8 @@ pub view Cell(side: Side, row: Row, on.toggle) {
 view FolderCell(side: Side, row: Row, on.toggle) {
   count = session.facing.files_in(side, row.id)
 
-  <div class="entry folder" class.absent={count == 0}>
-    if count > 0 {
+  if count > 0 {
+    <div class="entry folder">
       <span
         class="twisty"
         class.open={row.is_open == true}
@@ -46,8 +46,12 @@ view FolderCell(side: Side, row: Row, on.toggle) {
         }
       </span>
       <span class="facts">{words.files(count)}</span>
-    }
-  </div>
+    </div>
+  } else if session.filled_folders.has(row.id) {
+    <Arriving from={side.other()} row={row}/>
+  } else {
+    <div class="entry absent"></div>
+  }
   <Pick side={side} subject={:folder(row.id)} name={row.id} tabindex="-1"/>
 }
 
@@ -110,7 +114,12 @@ view FileCell(side: Side, row: Row) {
 }
 
 view Arriving(from: Side, row: Row) {
-  <div class="entry arriving {from.name}"><Icon name={icons.plus}/><i>{row.label}</i></div>
+  is_folder = paths.is_folder(row.id)
+
+  <div class="entry arriving {from.name}">
+    <Icon name={if is_folder { icons.folder_plus } else { icons.plus }}/>
+    <i class.folder={is_folder}>{row.label}</i>
+  </div>
 }
 
 view Name(row: Row) {
