@@ -1,10 +1,13 @@
 // The "Leave out" list, and the files that it leaves out.
+import ./sides { Sided }
 
 // `unusable` has the numbers of the lines that match nothing, because of a slash.
 pub data Exclusions { patterns: List<Text>, unusable: List<Size> }
 
 // The path of each file that's left out, with the pattern that it's left out by.
 pub type LeftOut = Map<Text, Text>
+
+pub const nothing = Sided { left: LeftOut(), right: LeftOut() }
 
 pub fn read(text: Str) -> Exclusions {
   claim if text == "" { result.patterns.is_empty() }

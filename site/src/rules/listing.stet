@@ -1,5 +1,6 @@
 // Reads a pasted listing. A line that can't be read is never skipped in silence, because its file
 // would then seem to be missing, and could be overwritten or have its twin deleted.
+import ./exclusions { LeftOut }
 import ./lines { Layout, Line }
 import ./paths
 import ./sides { Sided }
@@ -29,7 +30,6 @@ pub data Listing {
   files: Files,
   as_listed: AsListed,
   problems: List<Problem>,
-  precision: Precision,
   root: Text,
   roots: List<Text>,
 }
@@ -54,7 +54,6 @@ pub fn read(text: Str, picked: Text = "") -> Listing {
   root = if roots.has(picked) { picked } else { roots.last() else "" }
   found = rows.map(row => row.path(root))
   folders = paths.count_by_folder(found.filter_map(path => path))
-  precision = entries.min_by(line => line.date.precision.ms)?.date.precision else :second
 
   var files = Files(), as_listed = AsListed(), problems = List<Problem>()
   for index, row in rows {
@@ -77,7 +76,7 @@ pub fn read(text: Str, picked: Text = "") -> Listing {
     }
   }
 
-  Listing { files, as_listed, problems, precision, root, roots }
+  Listing { files, as_listed, problems, root, roots }
 }
 
 spec fn is_accounted_for(
@@ -93,17 +92,44 @@ spec fn is_accounted_for(
 }
 
 // The files to compare. While a line can't be read there are none, so there are no steps either.
-pub fn to_compare(both: Sided<Listing>) -> Sided<Files> {
+pub fn to_compare(
+  both: Sided<Listing>,
+  left_out: Sided<LeftOut> = exclusions.nothing,
+) -> Sided<Files> {
   claim if both.left.problems.size + both.right.problems.size > 0 {
     result.left.is_empty() and result.right.is_empty()
   }
 
   claim if both.left.is_ready() and both.right.is_ready() {
-    has_same_sizes(result.left, both.left.files) and has_same_sizes(result.right, both.right.files)
+    is_the_rest(result.left, both.left.files, left_out.left)
+      and is_the_rest(result.right, both.right.files, left_out.right)
   }
 
   if not (both.left.is_ready() and both.right.is_ready()) { return Sided.by(_ => Files()) }
-  Sided.by(side => both.at(side).comparable_with(both.at(side.other())))
+  rest = Sided.by(side => both.at(side).without(left_out.at(side)))
+  Sided.by(side => rest.at(side).comparable_with(rest.at(side.other())))
+}
+
+spec fn is_the_rest(rest: Files, all: Files, left_out: LeftOut) -> Bool {
+  every path: Text {
+    rest.get(path)?.size == if left_out.has(path) { none } else { all.get(path)?.size }
+  }
+}
+
+// It's as though those files weren't listed, except that the root stays.
+fn Listing.without(self, left_out: LeftOut) -> Listing {
+  claim if left_out.is_empty() { result == self }
+
+  Listing {
+    ..self,
+    files: @files.filter((path, _) => not left_out.has(path)),
+    as_listed: @as_listed.filter((path, _) => not left_out.has(path)),
+  }
+}
+
+// That of its most exact date.
+fn Listing.precision(self) -> Precision {
+  @as_listed.map((_, line) => line.date.precision).min_by(it => it.ms) else :second
 }
 
 spec fn has_same_sizes(one: Files, other: Files) -> Bool {
@@ -114,8 +140,9 @@ spec fn has_same_sizes(one: Files, other: Files) -> Bool {
 fn Listing.comparable_with(self, other: Listing) -> Files {
   claim has_same_sizes(result, @files)
 
+  precision = other.precision()
   var files = @files
-  for _, edit stamp in files { stamp = stamp.rounded_down(other.precision) }
+  for _, edit stamp in files { stamp = stamp.rounded_down(precision) }
   files
 }
 
