@@ -2,6 +2,7 @@
 // this proves that they agree, whatever the listings and the choices are.
 import ./checklist
 import ./choices { Choices }
+import ./exclusions { LeftOut }
 import ./listing { AsListed, Files }
 import ./matching { Guess }
 import ./moved_folders { Twins }
@@ -19,10 +20,11 @@ pub proof fn preview_agrees_with_checklist(
   chosen: Choices,
   casing: Casing,
   tags: Sided<Text>,
+  left_out: Sided<LeftOut>,
 ) {
   claim if matching.compare(files, as_listed, rejected) returns comparison
       and settlement.settle(
-        comparison.pairs, comparison.twins, chosen, casing, tags,
+        comparison.pairs, comparison.twins, chosen, casing, tags, left_out,
       ) returns settled
       and checklist.write(files, settled) returns some(_)
       and preview.final_tree(settled) returns tree {
@@ -33,7 +35,7 @@ pub proof fn preview_agrees_with_checklist(
 
   if matching.compare(files, as_listed, rejected) returns comparison
       and settlement.settle(
-        comparison.pairs, comparison.twins, chosen, casing, tags,
+        comparison.pairs, comparison.twins, chosen, casing, tags, left_out,
       ) returns settled
       and checklist.write(files, settled) returns some(_) {
     prove accounts_for(files, settled) by {
@@ -58,10 +60,11 @@ pub proof fn merge_keeps_each_file_once(
   chosen: Choices,
   casing: Casing,
   tags: Sided<Text>,
+  left_out: Sided<LeftOut>,
 ) {
   claim if matching.compare(files, as_listed, rejected) returns comparison
       and settlement.settle(
-        comparison.pairs, comparison.twins, chosen, casing, tags,
+        comparison.pairs, comparison.twins, chosen, casing, tags, left_out,
       ) returns settled
       and checklist.write(files, settled) returns some(_) {
     disks = checklist.goal(files, settled).finish
@@ -75,7 +78,7 @@ pub proof fn merge_keeps_each_file_once(
 
   if matching.compare(files, as_listed, rejected) returns comparison
       and settlement.settle(
-        comparison.pairs, comparison.twins, chosen, casing, tags,
+        comparison.pairs, comparison.twins, chosen, casing, tags, left_out,
       ) returns settled
       and checklist.write(files, settled) returns some(_) {
     disks = checklist.goal(files, settled).finish
@@ -235,7 +238,7 @@ proof fn fate_is_its_pairs(
 }
 
 proof fn kept_names_are_new(settled: Settlement) {
-  require settlement.have_free_names(settled.kept, settled.untouched, settled.casing)
+  require settlement.have_free_names(settled.kept, settled.untouched, settled.left_out, settled.casing)
   claim spares_untouched_names(settled)
 }
 

@@ -65,15 +65,19 @@ fn actions(all: [Step]) -> List<Action> { all.flat_map(step => step.actions()) }
 pub fn goal(files: Sided<Files>, settled: Settlement) -> Goal {
   claim result.casing == settled.casing
   claim every place: Place {
-    result.start.get(place) == if files.at(place.side).has(place.path) { place } else { none }
+    is_left_out = settled.left_out.at(place.side).has(place.path)
+    is_listed = is_left_out or files.at(place.side).has(place.path)
+    result.left_out.has(place) == is_left_out
+      and result.start.get(place) == if is_listed { place } else { none }
   }
 
-  listed = places(:left, files.left) + places(:right, files.right)
+  left_out = places(:left, settled.left_out.left) + places(:right, settled.left_out.right)
+  listed = places(:left, files.left) + places(:right, files.right) + left_out
   start = Map.of(listed, place => (place, place))
-  Goal { start, finish: finish(settled), casing: settled.casing }
+  Goal { start, finish: finish(settled), casing: settled.casing, left_out }
 }
 
-fn places(side: Side, files: Files) -> List<Place> {
+fn places<V>(side: Side, files: Map<Text, V>) -> List<Place> {
   claim every place: Place {
     result.has(place) == (place.side == side and files.has(place.path))
   }

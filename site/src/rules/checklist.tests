@@ -1,13 +1,20 @@
 import ./choices { Choice }
 import ./helpers { folders, left_wins, right_wins, settled }
 
-fn written(left: Str, right: Str, made: [(Str, Choice)] = [("", left_wins)]) -> List<Text> {
-  files = folders(left, right)
-  (write(files, settled(files, made)) else panic("the rehearsal failed")).map(step => {
-    load = step.load
-    route = if load.from == load.to { load.to } else { "{load.from} {load.to}" }
-    "{step.side.name}: {word(step.verb)} {route}{step.emptied.map(it => " -{it}").join("")}"
-  })
+fn written(
+  left: Str,
+  right: Str,
+  made: [(Str, Choice)] = [("", left_wins)],
+  list: Str = "",
+) -> List<Text> {
+  (files, left_out) = helpers.leaving_out(list, folders(left, right))
+  (write(files, settled(files, made, left_out: left_out)) else panic("the rehearsal failed")).map(
+    step => {
+      load = step.load
+      route = if load.from == load.to { load.to } else { "{load.from} {load.to}" }
+      "{step.side.name}: {word(step.verb)} {route}{step.emptied.map(it => " -{it}").join("")}"
+    }
+  )
 }
 
 table word(verb: steps.Verb) -> Str {
@@ -112,4 +119,11 @@ test "a goal is refused if the other side doesn't get a kept file" {
 test "a temporary name isn't too long for a disk" {
   (a, b) = ("あ".repeat(85), "い".repeat(85))
   expect written("{a}=1 {b}=2", "{a}=2 {b}=1")[0] == "right: park {a} temp-1-{"あ".repeat(82)}"
+}
+
+test "a kept file gives way to a left-out one, and to a folder that holds one" {
+  expect written("Y.TMP=1", "y.tmp=2", list: "*.tmp")
+    == ["left: move Y.TMP Y (L).TMP", "right: add Y (L).TMP"]
+  expect written("out=1", "out/x.tmp=2", list: "*.tmp")
+    == ["left: move out out (L)", "right: add out (L)"]
 }

@@ -9,6 +9,8 @@ pub type LeftOut = Map<Text, Text>
 
 pub const nothing = Sided { left: LeftOut(), right: LeftOut() }
 
+pub fn paths_in(both: Sided<LeftOut>) -> List<Text> { both.left.keys() + both.right.keys() }
+
 pub fn read(text: Str) -> Exclusions {
   claim if text == "" { result.patterns.is_empty() }
 

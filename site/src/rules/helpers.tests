@@ -1,4 +1,5 @@
 import ./choices { Choice, Choices }
+import ./exclusions { LeftOut }
 import ./listing { Files, Listed }
 import ./matching { Comparison, Guess }
 import ./names { Casing }
@@ -66,7 +67,14 @@ pub fn settled(
   files: Sided<Files>,
   made: [(Str, Choice)],
   casing: Casing = :ignored,
+  left_out: Sided<LeftOut> = exclusions.nothing,
 ) -> Settlement {
   found = compared(files)
-  settlement.settle(found.pairs, found.twins, choose(found.pairs, made), casing, tags)
+  settlement.settle(found.pairs, found.twins, choose(found.pairs, made), casing, tags, left_out)
+}
+
+// The files that remain, and those that the list leaves out.
+pub fn leaving_out(list: Str, all: Sided<Files>) -> (Sided<Files>, Sided<LeftOut>) {
+  left_out = Sided.by(side => exclusions.read(list).among(all.at(side).keys()))
+  (Sided.by(side => all.at(side).filter((path, _) => not left_out.at(side).has(path))), left_out)
 }

@@ -12,25 +12,33 @@ pub type Action =
 pub type Contents = Place
 pub type Disks = Map<Place, Contents>
 
-// The contents that she has chosen to keep are those that are anywhere in `finish`.
-pub data Goal { start: Disks, finish: Disks, casing: Casing }
+// The contents that she has chosen to keep are those that are anywhere in `finish`. Those that are
+// left out aren't in it, since they may go along with a folder, but they're spared just the same.
+pub data Goal { start: Disks, finish: Disks, casing: Casing, left_out: List<Contents> = [] }
 
 pub spec fn is_safe(goal: Goal, actions: [Action]) -> Bool {
   (every step in 0..actions.size { spares_kept_files(goal, actions, step) })
     and every place: Place {
-      held(goal.start, actions, actions.size, place) == goal.finish.get(place)
+      found = held(goal.start, actions, actions.size, place)
+      goal.finish.get(place) == if is_left_out(goal, found) { none } else { found }
     }
 }
 
-// Wherever a kept file is, this step doesn't write there, under any spelling. Afterward the file is
-// still there, or is where the step moved it.
+spec fn is_left_out(goal: Goal, found: Contents?) -> Bool {
+  found is some(contents) and goal.left_out.has(contents)
+}
+
+// Wherever a kept or left-out file is, this step doesn't write there, under any spelling. Afterward
+// the file is still there, or is where the step moved it. A left-out file isn't copied either.
 spec fn spares_kept_files(goal: Goal, actions: [Action], step: Int) -> Bool {
   require 0 <= step < actions.size
 
   action = actions[step]
-  every place: Place {
+  is_copying_left_out =
+    action is :copy_file(source, _) and is_left_out(goal, held(goal.start, actions, step, source))
+  not is_copying_left_out and every place: Place {
     if held(goal.start, actions, step, place) is some(contents)
-        and goal.finish.values().has(contents) {
+        and (goal.finish.values().has(contents) or goal.left_out.has(contents)) {
       next_place = if action is :move_file(from, to) and from == place { to } else { place }
       held(goal.start, actions, step + 1, next_place) == contents
         and if action.target() is some(to) { slot(to, goal.casing) != slot(place, goal.casing) }
@@ -71,7 +79,8 @@ fn slot(place: Place, casing: Casing) -> Place { Place { ..place, path: casing.k
 pub fn passes(goal: Goal, actions: [Action]) -> Bool {
   claim if result { is_safe(goal, actions) }
 
-  kept = Set.of(goal.finish.values())
+  kept = Set.of(goal.finish.values() + goal.left_out)
+  left_out = Set.of(goal.left_out)
   spellings = places_by_slot(goal, actions)
   var disks = goal.start
   for step, action in actions {
@@ -81,6 +90,7 @@ pub fn passes(goal: Goal, actions: [Action]) -> Bool {
 
     from = action.source()
     contents = copy disks.get(from) else return false
+    if action is :copy_file(..) and left_out.has(contents) { return false }
     if action.target() is some(to) {
       if spellings[slot(to, goal.casing)].any(place => holds_any(disks, place, kept)) {
         return false
@@ -94,6 +104,7 @@ pub fn passes(goal: Goal, actions: [Action]) -> Bool {
     }
   }
 
+  disks.retain((_, contents) => not left_out.has(contents))
   disks == goal.finish
 }
 

@@ -34,3 +34,12 @@ test "a checklist that stops short, or names a missing file, doesn't pass" {
   expect not passes(goal([("a", "a")]), [])
   expect not passes(goal([("a", "a"), ("b", "b")]), [:delete_file(at("c"))])
 }
+
+test "a left-out file may be moved, but not deleted, replaced or copied" {
+  only_a = Goal { ..goal([("a", "a")]), left_out: [at("b")] }
+  expect passes(only_a, []) and passes(only_a, [moving("b", "c")])
+  expect not passes(only_a, [:delete_file(at("b"))])
+  expect not passes(only_a, [:copy_file(at("b"), at("c"))])
+  name = each("b", "B")
+  expect not passes(Goal { ..goal([(name, "a")]), left_out: [at("b")] }, [moving("a", name)])
+}

@@ -1,6 +1,7 @@
 // What becomes of every file, given her choices.
 import ./bases { version }
 import ./choices { Choice, Choices }
+import ./exclusions { LeftOut }
 import ./moved_folders { Twins }
 import ./names { Casing, Names }
 import ./pairs { File, Pair }
@@ -13,12 +14,14 @@ pub data Kept { side: Side, file: File, twin: File?, is_older: Bool, wanted: Tex
 
 pub data Dropped { side: Side, file: File }
 
-// The untouched pairs are identical already, or are undecided.
+// The untouched pairs are identical already, or are undecided. The left-out files are in no pair,
+// but they're on the disks too.
 pub data Settlement {
   casing: Casing,
   kept: List<Kept>,
   dropped: List<Dropped>,
   untouched: List<Pair>,
+  left_out: Sided<LeftOut>,
 }
 
 // Whether it had to give up its name to another file.
@@ -33,6 +36,7 @@ pub fn settle(
   choices: Choices,
   casing: Casing,
   tags: Sided<Text>,
+  left_out: Sided<LeftOut> = exclusions.nothing,
 ) -> Settlement {
   claim result.follows(pairs, twins, choices)
 
@@ -49,17 +53,17 @@ pub fn settle(
     if kept.twin is some(twin) { was_given_up(kept.side.other(), twin, pairs, choices) }
   }
 
-  claim keep_their_names(result.kept, result.untouched, casing)
-  claim have_free_names(result.kept, result.untouched, casing)
-  claim result.casing == casing
+  claim keep_their_names(result.kept, result.untouched, left_out, casing)
+  claim have_free_names(result.kept, result.untouched, left_out, casing)
+  claim result.casing == casing and result.left_out == left_out
 
   untouched = pairs.filter(pair => decision(pair, choices) is none)
   dropped = lone_losers(pairs, choices)
   var kept = winners(pairs, twins, choices)
   spec unnamed = kept
-  give_free_names(edit kept, untouched, casing, tags)
+  give_free_names(edit kept, untouched, left_out, casing, tags)
   proof names_make_no_difference(unnamed, kept, pairs, twins, choices)
-  Settlement { casing, kept, dropped, untouched }
+  Settlement { casing, kept, dropped, untouched, left_out }
 }
 
 pub spec fn Settlement.follows(self, pairs: [Pair], twins: Twins, choices: Choices) -> Bool {
@@ -187,14 +191,19 @@ spec fn was_given_up(loser: Side, file: File, pairs: [Pair], choices: Choices) -
   }
 }
 
-// A file gets the name that it wants, unless one that's untouched or has kept its own is in the
-// way.
-spec fn keep_their_names(all: [Kept], untouched: [Pair], casing: Casing) -> Bool {
+// A file gets the name that it wants, unless one that's untouched, is left out or has kept its own
+// is in the way.
+spec fn keep_their_names(
+  all: [Kept],
+  untouched: [Pair],
+  left_out: Sided<LeftOut>,
+  casing: Casing,
+) -> Bool {
   opaque
 
   every kept in all {
     kept.path == kept.wanted
-      or is_blocked_by_any(untouched, kept.wanted, casing)
+      or is_blocked_by_any(untouched, left_out, kept.wanted, casing)
       or any other in all {
         other.path == other.wanted and casing.blocks(other.path, kept.wanted)
       }
@@ -202,20 +211,31 @@ spec fn keep_their_names(all: [Kept], untouched: [Pair], casing: Casing) -> Bool
 }
 
 // No kept file gets a name that another file will have.
-pub spec fn have_free_names(all: [Kept], untouched: [Pair], casing: Casing) -> Bool {
+pub spec fn have_free_names(
+  all: [Kept],
+  untouched: [Pair],
+  left_out: Sided<LeftOut>,
+  casing: Casing,
+) -> Bool {
   opaque
 
   every at, kept in all {
-    not is_blocked_by_any(untouched, kept.path, casing)
+    not is_blocked_by_any(untouched, left_out, kept.path, casing)
       and every earlier in 0..at { casing.key(all[earlier].path) != casing.key(kept.path) }
   }
 }
 
-spec fn is_blocked_by_any(untouched: [Pair], path: Text, casing: Casing) -> Bool {
-  any pair in untouched {
-    (pair.left is some(left) and casing.blocks(left.path, path))
-      or (pair.right is some(right) and casing.blocks(right.path, path))
-  }
+spec fn is_blocked_by_any(
+  untouched: [Pair],
+  left_out: Sided<LeftOut>,
+  path: Text,
+  casing: Casing,
+) -> Bool {
+  (any file in exclusions.paths_in(left_out) { casing.blocks(file, path) })
+    or any pair in untouched {
+      (pair.left is some(left) and casing.blocks(left.path, path))
+        or (pair.right is some(right) and casing.blocks(right.path, path))
+    }
 }
 
 pub fn decision(pair: Pair, choices: Choices) -> Choice? {
@@ -297,13 +317,13 @@ fn dropped_from(pair: Pair, decision: Choice?) -> Dropped? {
   Dropped { side: winner.other(), file: try pair.file(winner.other()) }
 }
 
-fn taken_names(untouched: [Pair], casing: Casing) -> Names {
+fn taken_names(untouched: [Pair], left_out: Sided<LeftOut>, casing: Casing) -> Names {
   claim result.casing == casing and result.is_sound()
   claim every path: Text {
-    result.is_taken(path) == is_blocked_by_any(untouched, path, casing)
+    result.is_taken(path) == is_blocked_by_any(untouched, left_out, path, casing)
   }
 
-  var names = Names(casing, [])
+  var names = Names(casing, exclusions.paths_in(left_out))
   for pair in untouched {
     if pair.left is some(file) { names.add(file.path) }
     if pair.right is some(file) and not pair.is_identical() { names.add(file.path) }
@@ -314,15 +334,21 @@ fn taken_names(untouched: [Pair], casing: Casing) -> Names {
 
 // If several files want one name, a folder gets it before a file, and the newest file before the
 // rest. Alternatives are made up last, so that they can't take a name that another file has.
-fn give_free_names(edit kept: List<Kept>, untouched: [Pair], casing: Casing, tags: Sided<Text>) {
+fn give_free_names(
+  edit kept: List<Kept>,
+  untouched: [Pair],
+  left_out: Sided<LeftOut>,
+  casing: Casing,
+  tags: Sided<Text>,
+) {
   proved require every one in kept { one.path == one.wanted }
   claim kept.size == old kept.size
   claim every i, before in old kept { kept[i] == Kept { ..before, path: kept[i].path } }
-  claim keep_their_names(kept, untouched, casing)
-  claim have_free_names(kept, untouched, casing)
+  claim keep_their_names(kept, untouched, left_out, casing)
+  claim have_free_names(kept, untouched, left_out, casing)
 
   order = by_priority(kept)
-  var names = taken_names(untouched, casing)
+  var names = taken_names(untouched, left_out, casing)
   spec at_first = names
   var is_named = List.filled(kept.size, false)
   for done, i in order {
