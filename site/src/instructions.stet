@@ -16,13 +16,16 @@ pub fn command(step: Step, names: Sided<Text>) -> Text {
   there = names.at(step.side.other())
   thing = if step.load.is_folder() { "folder" } else { "file" }
   is_rename = paths.parent(step.load.from) == paths.parent(step.load.to)
+  has_left_out = not step.load.left_out.is_empty()
   match step.verb {
     :move if is_rename => "Rename a {thing} on {here}"
     :move => "Move a {thing} on {here}"
     :park => "Move a {thing} to a temporary name on {here}"
     :unpark => "Move a {thing} to its final name on {here}"
+    :add if has_left_out => "Copy all but the left-out files in a folder from {there} to {here}"
     :add => "Copy a {thing} from {there} to {here}"
     :replace(_) => "Copy a {thing} from {there} over the one on {here}"
+    :delete if has_left_out => "Delete all but the left-out files in a folder on {here}"
     :delete if step.load.is_folder() => "Delete the listed files in a folder on {here}"
     :delete => "Delete a file on {here}"
   }
@@ -48,6 +51,8 @@ pub fn note(step: Step) -> Text {
     sentences.push("{words.files(files.size)}, {words.total_size(files)}.")
   }
 
+  if not step.load.left_out.is_empty() { sentences.push(about_left_out(step)) }
+
   if step.phase is :clearing {
     sentences.push("This goes first, as it's in a later step's way.")
   }
@@ -63,6 +68,13 @@ pub fn note(step: Step) -> Text {
   }
 
   sentences.join(" ")
+}
+
+// It has the patterns, since a printed checklist is followed without the list.
+fn about_left_out(step: Step) -> Text {
+  patterns = Set.of(step.load.left_out.values()).keys().map(it => "“{it}”").join(" or ")
+  files = "{words.files(step.load.left_out.size)} left out by {patterns}"
+  if step.verb.is_move() { "It takes along {files}." } else { "Skip {files}." }
 }
 
 pub fn as_text(all: [Step], names: Sided<Text>) -> Text {

@@ -51,3 +51,24 @@ test "with nothing left out, checklists and their scripts are as they were" {
     samples.generate(1, 200).map(it => as_text(it.steps, titles) + script.write(it.steps, titles))
   expect crc.crc32(0, texts.join("")) == 1078161791
 }
+
+test "a step for a folder says what becomes of the left-out files in it" {
+  (files, left_out) = helpers.leaving_out(
+    ".git\n*.tmp",
+    helpers.folders(
+      "new/a=1 new/b=2 n/a=3 n/b=4 n/.git/c=7 n/.git/d=7 n/e.tmp=7",
+      "old/a=1 old/b=2 old/.git/c=8 d/e=5 d/f=6 d/g.tmp=9",
+    ),
+  )
+
+  settled = helpers.settled(files, [("", helpers.left_wins)], left_out: left_out)
+  expect (checklist.write(files, settled) else []).flat_map(it => [command(it, titles), note(it)])
+    == [
+      "Rename a folder on Shared drive",
+      "2 files, 3 B. It takes along 1 file left out by “.git”.",
+      "Copy all but the left-out files in a folder from Laptop to Shared drive",
+      "2 files, 7 B. Skip 3 files left out by “.git” or “*.tmp”.",
+      "Delete all but the left-out files in a folder on Shared drive",
+      "2 files, 11 B. Skip 1 file left out by “*.tmp”.",
+    ]
+}

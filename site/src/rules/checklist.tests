@@ -127,3 +127,37 @@ test "a kept file gives way to a left-out one, and to a folder that holds one" {
   expect written("out=1", "out/x.tmp=2", list: "*.tmp")
     == ["left: move out out (L)", "right: add out (L)"]
 }
+
+test "a folder that holds left-out files is still one step, and is never called empty" {
+  expect written(
+    "new/a=1 new/b=2 n/a=3 n/b=4 n/x=7",
+    "old/a=1 old/b=2 old/x=8 d/e=5 d/s/f=6 d/x=9",
+    list: "x",
+  ) == ["right: move old/ new/", "right: add n/", "right: delete d/ -d/s/"]
+  expect written("a=1", "d/a=1 d/x=2", list: "x") == ["right: move d/a a"]
+}
+
+test "a folder with left-out files can change its capitals, or move into or out of itself" {
+  (from, to) = each(("d/", "D/"), ("d/", "d/e/"), ("d/e/", "d/"))
+  expect written("{to}a=1", "{from}a=1 {from}x=2", list: "x") is [first, last]
+    and first.starts_with("right: park {from} ")
+    and last.ends_with("/ {to}")
+}
+
+test "files go one by one into a folder that has left-out files" {
+  expect written("new/a=1 new/b=2 n/a=3 n/b=4", "old/a=1 old/b=2 new/x=5 n/x=6", list: "x") == [
+    "right: move old/a new/a",
+    "right: move old/b new/b -old/",
+    "right: add n/a",
+    "right: add n/b",
+  ]
+}
+
+test "a left-out file doesn't go along to a name that a kept file is to have" {
+  expect written("new/a=1 new/b=2 new/X=3", "old/a=1 old/b=2 old/x=4", list: "x")
+    == ["right: move old/a new/a", "right: move old/b new/b", "right: add new/X"]
+}
+
+test "a temporary name isn't that of a left-out file" {
+  expect written("a=1 b=2", "a=2 b=1 temp-1-a=3", list: "temp*")[0] == "right: park a temp-2-a"
+}

@@ -1,5 +1,4 @@
 // The steps so far, and what each disk will have on it once they're done.
-import ./listing { Files }
 import ./names { Casing, Names }
 import ./paths
 import ./sides { Side, Sided }
@@ -7,17 +6,17 @@ import ./steps { Step }
 
 pub type Draft { disks: Sided<Disk>, pub readonly steps: List<Step> }
 
-pub fn Draft.new(files: Sided<Files>, casing: Casing) -> Draft {
-  Draft { disks: Sided.by(side => Disk(files.at(side).keys(), casing)), steps: [] }
+pub fn Draft.new(files: Sided<List<Text>>, casing: Casing) -> Draft {
+  Draft { disks: Sided.by(side => Disk(files.at(side), casing)), steps: [] }
 }
 
 pub fn Draft.files_in(self, side: Side, folder: Str) -> Int { @disks.at(side).names.count(folder) }
 
 pub fn Draft.add(edit self, take step: Step) {
   edit disk = @disks.at(step.side)
-  for file in step.load.files {
-    if not step.verb.is_copy() { disk.remove(step.load.from + file.path) }
-    if step.verb.is_move() or step.verb is :add { disk.add(step.load.to + file.path) }
+  for rest in step.paths() {
+    if not step.verb.is_copy() { disk.remove(step.load.from + rest) }
+    if step.verb.is_move() or step.verb is :add { disk.add(step.load.to + rest) }
   }
 
   step.emptied = disk.take_empty(folders_left(step))

@@ -1,4 +1,5 @@
 // The steps of a checklist.
+import ./exclusions { LeftOut }
 import ./pairs { File }
 import ./paths
 import ./rehearsal { Action }
@@ -14,8 +15,9 @@ pub fn Verb.is_move(self) -> Bool { self is :move | :park | :unpark }
 pub fn Verb.is_copy(self) -> Bool { self is :add | :replace(_) }
 
 // A file or a whole folder, and where it's going. The paths of `files` go on from `from` and `to`,
-// so a lone file's is empty.
-pub data Load { from: Text, to: Text, files: List<File> }
+// so a lone file's is empty. So do those of a folder's left-out files, which go along if it moves,
+// and are skipped if it's copied or deleted.
+pub data Load { from: Text, to: Text, files: List<File>, left_out: LeftOut = LeftOut() }
 
 pub fn Load.of_file(file: File, to: Str) -> Load {
   Load { from: file.path, to, files: [File { path: "", stamp: file.stamp }] }
@@ -42,7 +44,12 @@ pub fn Step.source_side(self) -> Side {
   if @verb.is_copy() { @side.other() } else { @side }
 }
 
-pub fn Step.actions(self) -> List<Action> { @load.files.map(file => @action_on(file.path)) }
+// The files that it acts on, by their paths within its load.
+pub fn Step.paths(self) -> List<Text> {
+  @load.files.map(file => file.path) + if @verb.is_move() { @load.left_out.keys() } else { [] }
+}
+
+pub fn Step.actions(self) -> List<Action> { @paths().map(rest => @action_on(rest)) }
 
 fn Step.action_on(self, rest: Str) -> Action {
   from = Place { side: @source_side(), path: @load.from + rest }
