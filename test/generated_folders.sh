@@ -4,7 +4,7 @@
 # stop, but mustn't lose work. `trials` in script.tests writes calls of these functions.
 set -eu
 
-seed=${1:-1} rounds=100
+seed=${1:-1} rounds=${2:-100} leave_out=${3:-}
 work=$(mktemp -d)
 trap 'rm -rf "$work"' EXIT
 
@@ -127,7 +127,7 @@ settle() {
 }
 
 # The text comes back in hex, which needs no quoting.
-stet eval site/src/rules/script.stet -v "codec.hex(trials($seed, $rounds).bytes)" |
+stet eval site/src/rules/script.stet -v "codec.hex(trials($seed, $rounds, list: \"$leave_out\").bytes)" |
   sed -n 's/.*=> "\([0-9a-f]*\)"$/\1/p' | tr a-f A-F | basenc --base16 -d > "$work/trials.sh"
 
 passed=0

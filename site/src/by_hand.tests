@@ -1,4 +1,5 @@
 // Follows a checklist as she would, knowing nothing but its text.
+import ./rules/exclusions
 import ./rules/model_disk { Disk, Entry }
 import ./rules/sides { Side, Sided }
 import ./rules/stamps { Stamp }
@@ -39,9 +40,11 @@ fn understand(command: Str) -> Order {
       ("Move a folder to its final name on {here}", :move),
       ("Copy a file from {there} to {here}", :add),
       ("Copy a folder from {there} to {here}", :add),
+      ("Copy all but the left-out files in a folder from {there} to {here}", :add),
       ("Copy a file from {there} over the one on {here}", :replace),
       ("Delete a file on {here}", :delete),
       ("Delete the listed files in a folder on {here}", :delete),
+      ("Delete all but the left-out files in a folder on {here}", :delete),
     ]
 
     for (wording, deed) in meanings {
@@ -63,8 +66,11 @@ fn carry_out(edit disks: Sided<Disk>, order: Order, route: Str, note: Str) -> Li
 
   source = if order.deed is :add | :replace { order.side.other() } else { order.side }
   named = copy disks.at(source).find(from) else panic("there's no {from}")
-  carried = disks.at(source).branch(from)
-  files = carried.filter_map(it => it.stamp)
+  whole = disks.at(source).branch(from)
+  left_out = left_out_of(whole, from, note, if is_move { "It takes along" } else { "Skip" })
+  rest = whole.filter(it => it.stamp is not none and not left_out.has(it))
+  carried = if is_move or left_out.is_empty() { whole } else { rest }
+  files = rest.filter_map(it => it.stamp)
   expect order.is_folder == (named.stamp is none)
   total = "    {files.size.with_noun("file", "files")}, {files.sum(it => it.size)} B."
   expect order.is_folder == note.starts_with(total)
@@ -94,6 +100,19 @@ fn carry_out(edit disks: Sided<Disk>, order: Order, route: Str, note: Str) -> Li
   }
 
   gone
+}
+
+// The files in a folder that its note calls left out. It has to say how many there are.
+fn left_out_of(branch: [Entry], folder: Str, note: Str, verb: Str) -> List<Entry> {
+  quoted = note.split_text("“")
+  list = exclusions.read(quoted[1..].map(it => it.cut_text("”").0).join("\n"))
+  found = branch.filter(it => {
+    it.stamp is not none and not list.among(["{it.path[folder.size..]}"]).is_empty()
+  })
+
+  expect (quoted.size > 1)
+    == note.contains("{verb} {found.size.with_noun("file", "files")} left out by")
+  found
 }
 
 fn folder_of(path: Str) -> Str {

@@ -72,3 +72,28 @@ test "a step for a folder says what becomes of the left-out files in it" {
       "2 files, 11 B. Skip 1 file left out by “*.tmp”.",
     ]
 }
+
+// Some of these differ from other names only in capitals, or are names that the page makes up.
+const parts: List<Text> = ["a", "b", "x", "X", "temp-1-a", "a (L)"]
+const list = "x\ntemp-1-a\na (L)"
+
+test "following the words spares every left-out file, and copies none" (seed: u32) {
+  set_time_limit(120s)
+  for sample in samples.generate(seed, 3, parts: parts, list: list)
+      + samples.generate(seed, 3, list: "A") {
+    var disks = copy sample.disks
+    _ = by_hand.follow(edit disks, as_text(sample.steps, titles))
+    for side in Side.all {
+      after = disks.at(side).files()
+      expect after == sample.outcome(side)
+      expect after.size == sample.promised(side).size + sample.settled.left_out.at(side).size
+    }
+  }
+}
+
+test "the samples have each kind of step for a folder with left-out files" {
+  set_time_limit(120s)
+  all = samples.generate(1, 300, list: "A").flat_map(it => it.steps)
+  verbs = all.filter(it => not it.load.left_out.is_empty()).map(it => it.verb)
+  expect verbs.has(:move) and verbs.has(:park) and verbs.has(:add) and verbs.has(:delete)
+}

@@ -161,3 +161,8 @@ test "a left-out file doesn't go along to a name that a kept file is to have" {
 test "a temporary name isn't that of a left-out file" {
   expect written("a=1 b=2", "a=2 b=1 temp-1-a=3", list: "temp*")[0] == "right: park a temp-2-a"
 }
+
+test "a file whose new name matches the list isn't copied by a step that skips such names" {
+  expect written("n/a=1@1 n/A=2 n/b(1)=3", "", list: "*(*)")
+    == ["left: move n/A n/A (L)", "right: add n/A (L)", "right: add n/a"]
+}

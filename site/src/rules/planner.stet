@@ -7,6 +7,7 @@ import ./listing { Files }
 import ./moves
 import ./names { Names }
 import ./pairs { File }
+import ./paths
 import ./settlement { Kept, Settlement }
 import ./sides { Side, Sided }
 import ./steps { Load, Phase, Step }
@@ -112,9 +113,12 @@ fn copy_to(edit draft: Draft, side: Side, all_kept: [Kept], at_source: Bystander
     }
   }
 
+  // A made-up name may match the list, and she'd then skip that file with the left-out ones.
+  renamed = paths.count_by_folder(all_kept.filter(it => it.is_displaced()).map(it => it.path))
   loads = bundle(new_files, it => {
     is_new = draft.files_in(side, it.to) == 0
-    is_new and is_whole(it, draft.files_in(side.other(), it.from), at_source)
+    is_clear = not renamed.has(it.from) or at_source.inside(it.from).is_empty()
+    is_new and is_clear and is_whole(it, draft.files_in(side.other(), it.from), at_source)
   })
 
   for load in loads {

@@ -36,26 +36,57 @@ pub fn Sample.promised(self, side: Side) -> Files {
   }))
 }
 
+// Where one side's left-out files should end up: where they were, unless a folder above them moves.
+pub fn Sample.left_out_after(self, side: Side) -> Files {
+  moves = @steps.filter(it => it.side == side and it.verb.is_move() and it.load.is_folder())
+  left_out = @disks.at(side).files().filter((path, _) => not @files.at(side).has(path))
+  Map.of_pairs(left_out.map((listed, stamp) => {
+    var path = copy listed
+    for step in moves {
+      if path.starts_with(step.load.from) { path = step.load.to + path[step.load.from.size..] }
+    }
+
+    (path, stamp)
+  }))
+}
+
+// All that one side should have in the end.
+pub fn Sample.outcome(self, side: Side) -> Files {
+  Map.of_pairs(@promised(side).into_list() + @left_out_after(side).into_list())
+}
+
 const plain_parts: List<Text> = ["a", "b", "c", "A"]
 
 // Each round has a sample for each kind of disk, and each thing that she may safely say of it.
-pub fn generate(seed: u32, rounds: Int, parts: List<Text> = plain_parts) -> List<Sample> {
+// `list` is what she leaves out.
+pub fn generate(
+  seed: u32,
+  rounds: Int,
+  parts: List<Text> = plain_parts,
+  list: Str = "",
+) -> List<Sample> {
   var rng = random.new(seed), all = List<Sample>()
   for _ in 0..rounds {
-    all.push(sample(edit rng, parts, :ignored, :ignored))
-    all.push(sample(edit rng, parts, :respected, :ignored))
-    all.push(sample(edit rng, parts, :respected, :respected))
+    all.push(sample(edit rng, parts, list, :ignored, :ignored))
+    all.push(sample(edit rng, parts, list, :respected, :ignored))
+    all.push(sample(edit rng, parts, list, :respected, :respected))
   }
 
   all
 }
 
-fn sample(edit rng: random.Rng, parts: [Text], disk_casing: Casing, assumed: Casing) -> Sample {
+fn sample(
+  edit rng: random.Rng,
+  parts: [Text],
+  list: Str,
+  disk_casing: Casing,
+  assumed: Casing,
+) -> Sample {
   disks = random_disks(edit rng, parts, disk_casing)
-  files = Sided.by(side => disks.at(side).files())
+  (files, left_out) = helpers.leaving_out(list, Sided.by(side => disks.at(side).files()))
   Comparison { pairs: all, twins } = helpers.compared(files)
   made = random_choices(edit rng, parts, all, twins)
-  settled = settlement.settle(all, twins, made, assumed, helpers.tags)
+  settled = settlement.settle(all, twins, made, assumed, helpers.tags, left_out)
   written = checklist.write(files, settled) else panic("the rehearsal failed")
   Sample { disks, files, pairs: all, twins, choices: made, settled, steps: written }
 }

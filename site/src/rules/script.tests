@@ -40,9 +40,9 @@ fn commands_to_make(folder: Str, files: Files) -> List<Text> {
 
 // For test/generated_folders.sh. Each trial makes two folders, and the two that the final tree
 // promises, and has the script that should turn the former into the latter.
-fn trials(seed: u32, rounds: Int) -> Text {
+fn trials(seed: u32, rounds: Int, list: Str = "") -> Text {
   var lines = List<Text>()
-  for number, sample in samples.generate(seed, rounds, parts: awkward_parts) {
+  for number, sample in samples.generate(seed, rounds, parts: awkward_parts, list: list) {
     // In every other trial, she has done half of the steps by hand.
     done = number % 2 * sample.steps.size / 2
     var disks = copy sample.disks
@@ -51,7 +51,7 @@ fn trials(seed: u32, rounds: Int) -> Text {
     lines.push("begin {number} {sample.settled.casing.name}")
     for side in Side.all {
       lines += commands_to_make(side.name, disks.at(side).files())
-      lines += commands_to_make("promised-{side.name}", sample.promised(side))
+      lines += commands_to_make("promised-{side.name}", sample.outcome(side))
     }
 
     lines.push("settle {in_quotes(write(sample.steps, by_hand.titles, done: done))}")
