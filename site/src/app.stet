@@ -12,7 +12,8 @@ import ./views/listings { Listings }
 import ./views/notices { Notice, StartOver }
 import ./views/step_list { Checklist }
 
-// Once a step is ticked, no handler changes the listings, their names or roots, or the choices.
+// Once a step is ticked, no handler changes the listings, their names or roots, what's left out of
+// them, or the choices.
 claim before sources.save(_) { progress.is_locked returned false }
 claim before session.save(_) { progress.is_locked returned false }
 

@@ -1,18 +1,8 @@
 // Merging, from the buttons on Compare to the final tree and the checklist.
 import test_tabs { BrowserTab, css }
-import ./visits { open_with, relist, steps_shown }
+import ./visits { listing, open_with, relist, steps_shown }
 
 with test_tabs
-
-// In "a 1, b 2 later", b was saved a month after a.
-fn listing(files: Str) -> Text {
-  files.split_text(", ")
-    .map(file => match file.strip_suffix(" later") {
-      some(rest) => "{rest} 2026-12-01 10:00Z"
-      none => "{file} 2026-11-01 10:00Z"
-    })
-    .join("\n")
-}
 
 const laptop = listing(
   "chapters/a.md 10, chapters/b.md 20, chapters/c.md 30, chapters/d.md 41 later, "

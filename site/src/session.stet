@@ -47,7 +47,7 @@ pub live changed = @undecided.filter(pair => @chosen.ruling(pair) is :changed)
 pub live undecided_by_folder =
   Sided.by(side => paths.count_by_folder(@undecided.filter_map(pair => pair.file(side)?.path)))
 
-pub live settled = settlement.settle(@pairs, @twins, @chosen, @saved.value.casing, sources.tags)
+pub live settled = settlement.settle(@pairs, @twins, @chosen, @saved.value.casing, sources.tags, sources.left_out)
 
 live kept_by_place =
   Map.of(@settled.kept, kept => (Place { side: kept.side, path: kept.file.path }, kept))

@@ -1,8 +1,9 @@
-// The two listings, and what she calls the folders that they came from.
+// The two listings, what she leaves out of them, and what she calls the folders that they came from.
 import json { Json }
 import storage
 import ./example
 import ./progress
+import ./rules/exclusions
 import ./rules/listing
 import ./rules/names { as_tag }
 import ./rules/sides { Side, Sided }
@@ -21,13 +22,14 @@ data Pasted {
   left: Text,
   right: Text,
   roots: Texts = Texts { left: "", right: "" },
+  leave_out: Text = "",
   predate_bases: Bool = true,
 }
 
 Pasted is Json
 
-fn Pasted.new(both: Texts) -> Pasted {
-  Pasted { left: both.left, right: both.right, predate_bases: false }
+fn Pasted.new(both: Texts, leave_out: Text) -> Pasted {
+  Pasted { left: both.left, right: both.right, leave_out, predate_bases: false }
 }
 
 fn Pasted.at(self, side: Side) -> edit Text {
@@ -47,22 +49,26 @@ pub live tags = Sided.by(side => as_tag(@names.at(side)))
 pub live are_blank = @texts.left.is_blank() and @texts.right.is_blank()
 pub live is_example = @texts.left == examples.left and @texts.right == examples.right
 pub live predate_bases = @saved_texts.value.predate_bases
+pub live leave_out = @saved_texts.value.leave_out
 
-pub live listings =
-  Sided.by(side => listing.read(@texts.at(side), picked: @saved_texts.value.roots.at(side)))
+live picked_roots = @saved_texts.value.roots
+pub live listings = Sided.by(side => listing.read(@texts.at(side), picked: @picked_roots.at(side)))
+pub live excluded = exclusions.read(@leave_out)
+pub live left_out = Sided.by(side => @excluded.among(@listings.at(side).files.keys()))
 
 pub live are_ready = @listings.left.is_ready() and @listings.right.is_ready()
-pub live files = listing.to_compare(@listings)
+pub live files = listing.to_compare(@listings, @left_out)
 pub live roots = Sided.by(side => copy @listings.at(side).root)
 pub live as_listed = Sided.by(side => copy @listings.at(side).as_listed)
 
 pub fn set_text(side: Side, text: Text) { change(:text(side, text)) }
 pub fn set_root(side: Side, root: Text) { change(:root(side, root)) }
 pub fn set_name(side: Side, name: Text) { change(:name(side, name)) }
+pub fn set_leave_out(text: Text) { change(:leave_out(text)) }
 pub fn clear() { change(:both_texts(Texts { left: "", right: "" })) }
 pub fn show_example() { change(:both_texts(examples)) }
 
-type Change = text(Side, Text) | root(Side, Text) | name(Side, Text) | both_texts(Texts)
+type Change = text(Side, Text) | root(Side, Text) | name(Side, Text) | leave_out(Text) | both_texts(Texts)
 
 fn change(wanted: Change) {
   if progress.is_locked() { return }
@@ -81,7 +87,11 @@ fn save(wanted: Change) {
       it.predate_bases = false
     })
     :name(side, name) => @saved_names.change(it => it.at(side) = copy name)
-    :both_texts(both) => @saved_texts.set(Pasted(both))
+    :leave_out(text) => @saved_texts.change(it => {
+      it.leave_out = copy text
+      it.predate_bases = false
+    })
+    :both_texts(both) => @saved_texts.set(Pasted(both, @leave_out))
   }
 }
 

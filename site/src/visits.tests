@@ -2,6 +2,16 @@
 import json
 import test_tabs { BrowserTab, css, open_blank_tab }
 
+// In "a 1, b 2 later", b was saved a month after a.
+pub fn listing(files: Str) -> Text {
+  files.split_text(", ")
+    .map(file => match file.strip_suffix(" later") {
+      some(rest) => "{rest} 2026-12-01 10:00Z"
+      none => "{file} 2026-11-01 10:00Z"
+    })
+    .join("\n")
+}
+
 pub fn open_with(left: Str, right: Str) -> BrowserTab {
   tab = open_blank_tab()
   tab.resize(1400, 900)

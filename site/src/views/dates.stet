@@ -22,9 +22,11 @@ pub view DateWarnings() {
   }
 }
 
-// The names of the listings that have such a date.
+// The names of the listings that have such a date, on a file that isn't left out.
 fn listings_with(is_such: fn(Date) -> Bool) -> List<Text> {
   Side.all
-    .filter(side => sources.as_listed.at(side).any((_, line) => is_such(line.date)))
+    .filter(side => sources.as_listed.at(side).any((path, line) => {
+      is_such(line.date) and not sources.left_out.at(side).has(path)
+    }))
     .map(side => copy sources.names.at(side))
 }

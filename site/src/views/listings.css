@@ -10,6 +10,8 @@
 .side-name { width: 12rem; font-weight: 650; color: var(--side) }
 label.button { margin: 0; align-self: center }
 label.button:focus-within { outline: 2px solid var(--ring) }
+.leave-out { --code-min-height: 5.5rem; --code-max-height: 14rem }
+.leave-out p { margin: 0 }
 .problems { display: block }
 .problems ul { margin: 0.25rem 0 0 }
 .help p { max-width: 48rem }

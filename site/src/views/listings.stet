@@ -16,6 +16,7 @@ pub view Listings() {
   <div class="listings">
     for side in Side.all { <Source side={side}/> }
   </div>
+  <LeaveOut/>
   if sources.are_blank {
     <div><button on.click={sources.show_example()}>"Show the example"</button></div>
   }
@@ -25,7 +26,7 @@ pub view Listings() {
 view Source(side: Side) {
   var notice = ""
   live found = sources.listings.at(side)
-  live marks = marked_lines(sources.texts.at(side), @found)
+  live marks = marked_lines(sources.texts.at(side), @found.problems.map(it => it.line))
 
   fn set_text(text: Text) {
     // What she tried out on the example mustn't decide the fate of her own files.
@@ -60,8 +61,9 @@ view Source(side: Side) {
       <FolderButton side={side} on.listed={set_text(value)}/>
     </div>
     <uploads.DropZone on.files={open(value)}>
-      <ListingField
-        side={side}
+      <SavedField
+        aria-label="Listing of the {side.name} folder"
+        placeholder="notes/plan.txt  1204  2026-12-31 09:30"
         text={sources.texts.at(side)}
         marks={@marks}
         on.typed={set_text(value)}
@@ -72,8 +74,33 @@ view Source(side: Side) {
   </section>
 }
 
+view LeaveOut() {
+  live unusable = sources.excluded.unusable
+
+  <section class="leave-out panel stack">
+    <h2>"Leave out"</h2>
+    <p class="muted">
+      "Put the name of a file or a folder on each line, such as .git or .DS_Store, and it's left out "
+      "on both sides. Capitals count, and a star stands for any characters, as in *.tmp."
+    </p>
+    <SavedField
+      aria-label="Leave out"
+      text={sources.leave_out}
+      marks={marked_lines(sources.leave_out, @unusable)}
+      on.typed={sources.set_leave_out(value)}
+    />
+    <div class="unusable" role="status">
+      for line in @unusable {
+        <p class="danger">
+          "Line {line} is unusable, and matches nothing. A name can't have a slash in it."
+        </p>
+      }
+    </div>
+  </section>
+}
+
 // A CodeField edits a var, so this keeps one in step with the saved text.
-view ListingField(side: Side, text: Text, marks: List<code_view.Mark>, on.typed: Text) {
+view SavedField(text: Text, marks: List<code_view.Mark>, on.typed: Text, ...textarea) {
   var typed = text
 
   task follow_saved_text {
@@ -82,19 +109,12 @@ view ListingField(side: Side, text: Text, marks: List<code_view.Mark>, on.typed:
     @typed = text
   }
 
-  <code_view.CodeField
-    aria-label="Listing of the {side.name} folder"
-    placeholder="notes/plan.txt  1204  2026-12-31 09:30"
-    value={edit @typed}
-    marks={marks}
-    on.input={on.typed(value)}
-  />
+  <code_view.CodeField value={edit @typed} marks={marks} on.input={on.typed(value)} .../>
 }
 
-fn marked_lines(text: Str, found: Listing) -> List<code_view.Mark> {
+fn marked_lines(text: Str, numbers: [Size]) -> List<code_view.Mark> {
   lines = text.lines()
-  found.problems.first_items(100)
-    .map(it => code_view.Mark { line: it.line, start: 0, end: lines[it.line - 1].size })
+  numbers.first_items(100).map(line => code_view.Mark { line, start: 0, end: lines[line - 1].size })
 }
 
 // The browser gives the files' paths, sizes and dates. Their contents are never read.

@@ -35,7 +35,7 @@ pub view StartOver(on.started_over) {
   action ask() {
     skip if running
 
-    detail = "This clears both listings, your choices and your ticks."
+    detail = "This clears both listings, the names to leave out, your choices and your ticks."
     if await dialog.confirm(
       "Start over?",
       detail: detail,
@@ -43,6 +43,7 @@ pub view StartOver(on.started_over) {
       is_destructive: true,
     ) {
       forget_everything()
+      sources.set_leave_out("")
       await on.started_over()
     }
   }

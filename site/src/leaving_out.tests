@@ -1,0 +1,153 @@
+// Leaving names out, from the field on Listings to the checklist.
+import test_tabs { BrowserTab, css, open_tab }
+import ./visits { listing, open_with, steps_shown }
+
+with test_tabs
+
+const laptop = listing(
+  "a.md 10, b.md 21 later, .DS_Store 6, .git/index 31 later, .git/refs/main 41, .gitignore 7, img/p.png 50"
+)
+
+const drive =
+  listing("a.md 10, b.md 20, .git/index 30, .git/refs/main 41 later, img/p.png 50, img/Thumbs.db 8")
+
+// Replaces the list, and comes back to Compare.
+fn leave_out(tab: BrowserTab, list: Str) {
+  tab.click("Listings")
+  tab.type("Leave out", "")
+  if list != "" { tab.paste("Leave out", list) }
+  tab.click("Compare")
+}
+
+fn merge(tab: BrowserTab) {
+  tab.click(css(".option", showing: "Merge, laid out as on Laptop"))
+}
+
+fn names(tab: BrowserTab, side: Str) -> List<Text> { tab.texts(css(".cell.{side} .name")) }
+
+test "what's left out has no rows and no steps, even after a reload" {
+  set_time_limit(120s)
+  tab = open_with(laptop, drive)
+  expect tab.is_visible("0 of 6 differences settled")
+  leave_out(tab, ".git\n.DS_Store\nThumbs.db")
+  merge(tab)
+  if each(false, true) { tab.reload() }
+  expect tab.is_visible("2 of 2 differences settled")
+  tab.click("Show identical files")
+  expect names(tab, "left") == ["img", "p.png", ".gitignore", "a.md", "b.md"]
+  expect names(tab, "right") == ["img", "p.png", "a.md", "b.md"]
+  expect steps_shown(tab) == [
+    "Copy a file from Laptop over the one on Shared drive b.md",
+    "Copy a file from Laptop to Shared drive .gitignore",
+  ]
+  tab.click("Final tree")
+  expect tab.texts(css(".final .name")) == ["img", "p.png", ".gitignore", "a.md", "b.md"]
+  expect tab.texts(css(".losses li")) == ["b.md Shared drive's version is replaced by Laptop's"]
+}
+
+test "stars, blank lines, spaces and a final slash" {
+  both = "keep.txt 1, src/main.js 8"
+  more = "x.tmp 2, .tmp 3, x.tmp.txt 4, ~$plan.docx 5, Y.TMP 6, src/node_modules/m/i.js 7"
+  tab = open_with(listing("{both}, {more}"), listing(both))
+  leave_out(tab, "*.tmp\n\n ~$* \nnode_modules/")
+  tab.click("Laptop wins everything")
+  expect steps_shown(tab)
+    == ["Y.TMP", "x.tmp.txt"].map(it => "Copy a file from Laptop to Shared drive {it}")
+}
+
+test "a line with a slash is marked as unusable, and a question mark isn't special" {
+  tab = open_with(laptop, drive)
+  leave_out(tab, "img/Thumbs.db\nb.m?")
+  expect tab.is_visible("0 of 6 differences settled")
+  tab.click("Listings")
+  expect tab.texts(css(".unusable p"))
+    == ["Line 1 is unusable, and matches nothing. A name can't have a slash in it."]
+}
+
+fn open_renamed() -> BrowserTab {
+  open_with(listing("k 1, plan.bak 10"), listing("k 1, plan.txt 10"))
+}
+
+test "a left-out file isn't paired" {
+  tab = open_renamed()
+  expect tab.texts(css(".entry .tag")) == ["renamed", "renamed"]
+  leave_out(tab, "*.bak")
+  expect tab.texts(css(".entry .tag")) == ["only here"] and names(tab, "right") == ["plan.txt"]
+  merge(tab)
+  expect steps_shown(tab) == ["Copy a file from Shared drive to Laptop plan.txt"]
+}
+
+test "left-out files don't hide that their folder moved, and go along with it" {
+  tab = open_with(
+    listing("new/a 10, new/b 20, new/cache/x 1, new/cache/y 2, new/cache/z 3"),
+    listing("old/a 10, old/b 20"),
+  )
+
+  expect tab.texts(css(".folder .tag")) == []
+  leave_out(tab, "cache")
+  expect tab.texts(css(".folder .tag")) == ["folder moved", "folder moved"]
+  tab.click("Shared drive wins everything")
+  expect steps_shown(tab) == [
+    "Rename a folder on Laptop new/ → old/ 2 files, 30 B. It takes along 3 files left out by “cache”.",
+  ]
+}
+
+test "the top folder is found from every line, and only names below it match" {
+  tab = open_with(
+    listing("/home/build/p/a 10, /home/build/p/build/o 20"),
+    listing("/mnt/p/a 10, /mnt/p/b 30"),
+  )
+
+  leave_out(tab, "build")
+  expect tab.value("Top folder on Laptop") == "/home/build/p/"
+  expect tab.is_visible("0 of 1 difference settled") and names(tab, "right") == ["b"]
+}
+
+test "a file comes back with its choice, a tick locks the list, and Start over clears it" {
+  set_time_limit(120s)
+  tab = open_with(laptop, drive)
+  tab.click("Shared drive wins .DS_Store")
+  leave_out(tab, ".DS_Store")
+  expect steps_shown(tab) == []
+  tab.reload()
+  leave_out(tab, "Thumbs.db")
+  expect steps_shown(tab) == ["Delete a file on Laptop .DS_Store"]
+
+  tab.click("Checklist")
+  tab.click(css(".next input"))
+  tab.click("Listings")
+  expect tab.is_disabled("Leave out") and tab.value("Leave out") == "Thumbs.db"
+  tab.click("Start over")
+  tab.click("Clear it all")
+  expect tab.value("Leave out") == "" and not tab.is_disabled("Leave out")
+}
+
+test "the list starts empty, and outlasts the example" {
+  tab = open_tab("/")
+  tab.click("Listings")
+  expect tab.value("Leave out") == ""
+  tab.type("Leave out", "*.jpg")
+  tab.click("Paste your own listings")
+  tab.click("Show the example")
+  expect tab.value("Leave out") == "*.jpg"
+}
+
+test "a list that's changed in one tab counts in another, whose tick locks it" {
+  set_time_limit(120s)
+  first = open_with(laptop, drive)
+  merge(first)
+  second = open_tab("/")
+  leave_out(second, ".*\nThumbs.db")
+  second.click("Listings")
+  expect steps_shown(first) == ["Copy a file from Laptop over the one on Shared drive b.md"]
+  first.click("Checklist")
+  first.click(css(".next input"))
+  expect second.is_disabled("Leave out")
+}
+
+test "a left-out file's date gives no warning" {
+  tab = open_with("{laptop}\nx 1 2026-11-01", drive)
+  expect tab.count(css(".alert")) == 2
+  leave_out(tab, "x")
+  expect tab.count(css(".alert")) == 0
+}
