@@ -25,14 +25,32 @@ fn merge(tab: BrowserTab) {
 
 fn names(tab: BrowserTab, side: Str) -> List<Text> { tab.texts(css(".cell.{side} .name")) }
 
+// How many files are left out, and which on each side. Compare and Final tree have to agree.
+fn left_out(tab: BrowserTab) -> List<Text> {
+  shown = ["Final tree", "Compare"].map(screen => {
+    tab.click(screen)
+    tab.click(css(".left-out summary"))
+    tab.texts(css(".left-out summary"))
+      + ["left", "right"].map(side => tab.texts(css(".left-out .{side} li")).join(" "))
+  })
+
+  expect shown[0] == shown[1]
+  shown[0]
+}
+
 test "what's left out has no rows and no steps, even after a reload" {
   set_time_limit(120s)
   tab = open_with(laptop, drive)
-  expect tab.is_visible("0 of 6 differences settled")
+  expect tab.is_visible("0 of 6 differences settled") and tab.count(css(".left-out")) == 0
   leave_out(tab, ".git\n.DS_Store\nThumbs.db")
   merge(tab)
   if each(false, true) { tab.reload() }
   expect tab.is_visible("2 of 2 differences settled")
+  expect left_out(tab) == [
+    "Left out: 3 files on Laptop, and 3 files on Shared drive",
+    ".DS_Store .git/index .git/refs/main",
+    ".git/index .git/refs/main img/Thumbs.db",
+  ]
   tab.click("Show identical files")
   expect names(tab, "left") == ["img", "p.png", ".gitignore", "a.md", "b.md"]
   expect names(tab, "right") == ["img", "p.png", "a.md", "b.md"]
@@ -50,6 +68,11 @@ test "stars, blank lines, spaces and a final slash" {
   more = "x.tmp 2, .tmp 3, x.tmp.txt 4, ~$plan.docx 5, Y.TMP 6, src/node_modules/m/i.js 7"
   tab = open_with(listing("{both}, {more}"), listing(both))
   leave_out(tab, "*.tmp\n\n ~$* \nnode_modules/")
+  expect left_out(tab) == [
+    "Left out: 4 files on Laptop, and 0 files on Shared drive",
+    ".tmp src/node_modules/m/i.js x.tmp ~$plan.docx",
+    "",
+  ]
   tab.click("Laptop wins everything")
   expect steps_shown(tab)
     == ["Y.TMP", "x.tmp.txt"].map(it => "Copy a file from Laptop to Shared drive {it}")
@@ -58,6 +81,7 @@ test "stars, blank lines, spaces and a final slash" {
 test "a line with a slash is marked as unusable, and a question mark isn't special" {
   tab = open_with(laptop, drive)
   leave_out(tab, "img/Thumbs.db\nb.m?")
+  expect left_out(tab) == ["Left out: 0 files on Laptop, and 0 files on Shared drive", "", ""]
   expect tab.is_visible("0 of 6 differences settled")
   tab.click("Listings")
   expect tab.texts(css(".unusable p"))
@@ -99,6 +123,7 @@ test "the top folder is found from every line, and only names below it match" {
   )
 
   leave_out(tab, "build")
+  expect left_out(tab)[1..] == ["build/o", ""]
   expect tab.value("Top folder on Laptop") == "/home/build/p/"
   expect tab.is_visible("0 of 1 difference settled") and names(tab, "right") == ["b"]
 }
@@ -115,6 +140,7 @@ test "a file comes back with its choice, a tick locks the list, and Start over c
 
   tab.click("Checklist")
   tab.click(css(".next input"))
+  expect left_out(tab)[1..] == ["", "img/Thumbs.db"]
   tab.click("Listings")
   expect tab.is_disabled("Leave out") and tab.value("Leave out") == "Thumbs.db"
   tab.click("Start over")
@@ -150,4 +176,26 @@ test "a left-out file's date gives no warning" {
   expect tab.count(css(".alert")) == 2
   leave_out(tab, "x")
   expect tab.count(css(".alert")) == 0
+}
+
+test "every screen still works once all of one side's files, or both sides', are left out" {
+  set_time_limit(120s)
+  tab = open_with(listing("x 1"), listing("x 2, a 3"))
+  leave_out(tab, "x")
+  merge(tab)
+  expect steps_shown(tab) == ["Copy a file from Shared drive to Laptop a"]
+  leave_out(tab, "*")
+  expect tab.has_text(css(".empty"), "sizes and dates, apart from what's left out.")
+  expect left_out(tab)[1..] == ["x", "a x"] and steps_shown(tab) == []
+  tab.click("Final tree")
+  expect tab.is_visible("Both folders will have 0 files, 0 B")
+}
+
+test "the last of many left-out files can be scrolled to" {
+  many = List.filled_by(2000, i => ".git/{i.zero_pad(4)} 1").join(", ")
+  tab = open_with(listing(many), drive)
+  leave_out(tab, ".git")
+  tab.click("Left out: 2,000 files on Laptop, and 2 files on Shared drive")
+  tab.scroll_by(css(".left-out .left ul"), 0.0, 100_000.0)
+  expect tab.is_visible(".git/1999")
 }

@@ -55,6 +55,7 @@ live picked_roots = @saved_texts.value.roots
 pub live listings = Sided.by(side => listing.read(@texts.at(side), picked: @picked_roots.at(side)))
 pub live excluded = exclusions.read(@leave_out)
 pub live left_out = Sided.by(side => @excluded.among(@listings.at(side).files.keys()))
+pub live leaves_any_out = not (@left_out.left.is_empty() and @left_out.right.is_empty())
 
 pub live are_ready = @listings.left.is_ready() and @listings.right.is_ready()
 pub live files = listing.to_compare(@listings, @left_out)

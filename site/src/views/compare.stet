@@ -10,6 +10,7 @@ import ../words
 import ./dates { DateWarnings }
 import ./details { Details }
 import ./facing_trees { FacingTrees, starts_open }
+import ./left_out { LeftOutFiles }
 import ./roots { RootPicker }
 
 pub view Compare() {
@@ -29,6 +30,7 @@ pub view Compare() {
   if not session.changed.is_empty() {
     <p class="alert warning">{words.changed(session.changed.size)}</p>
   }
+  <LeftOutFiles/>
   <div class="row toolbar">
     <input type="search" aria-label="Find a file" placeholder="Find a file" value={edit @search}/>
     <label>
@@ -76,7 +78,10 @@ pub view Compare() {
         <RootPicker side={side}/>
       }
     </div>
-    <p class="empty">"The two folders are the same, going by their paths, sizes and dates."</p>
+    <p class="empty">
+      "The two folders are the same, going by their paths, sizes and dates"
+      if sources.leaves_any_out { ", apart from what's left out." } else { "." }
+    </p>
   } else {
     <p class="empty">"No file that's shown has “{@search}” in its path."</p>
   }

@@ -10,6 +10,7 @@ import ../session
 import ../sources
 import ../words
 import ./facing_trees { starts_open }
+import ./left_out { LeftOutFiles }
 
 pub view FinalTree() {
   live entries = preview.final_tree(session.settled)
@@ -22,6 +23,7 @@ pub view FinalTree() {
     path
   }))
 
+  <LeftOutFiles/>
   <div class="halves">
     <section class="panel stack">
       <h2>"Both folders will have {words.files(@shared.size)}, {words.total_size(@shared)}"</h2>
