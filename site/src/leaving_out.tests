@@ -199,3 +199,16 @@ test "the last of many left-out files can be scrolled to" {
   tab.scroll_by(css(".left-out .left ul"), 0.0, 100_000.0)
   expect tab.is_visible(".git/1999")
 }
+
+test "capitals are flagged between a left-out file and a kept one, which doesn't replace it" {
+  set_time_limit(120s)
+  tab = open_with(listing("Y.TMP 6, .git/A 1"), listing("y.tmp 7, .git/a 2"))
+  leave_out(tab, "*.tmp\n.git")
+  expect tab.texts(css(".entry:has(.flag) .name")) == ["Y.TMP"]
+  tab.click("Laptop wins everything")
+  tab.click("Final tree")
+  expect tab.texts(css(".collisions li")) == ["Y.TMP and y.tmp"]
+  expect tab.texts(css(".new-names li span")) == ["Y (Laptop).TMP"]
+  tab.click("Both of my disks tell capitals apart")
+  expect steps_shown(tab) == ["Copy a file from Laptop to Shared drive Y.TMP"]
+}

@@ -56,8 +56,10 @@ live kept_by_place =
 // file is to have a path that's listed.
 live carried = Map.of_pairs(@differences.filter_map(pair => route_of(pair)))
 
-live collisions =
-  lookalikes.groups(sources.files.left.keys() + sources.files.right.keys() + @carried.values())
+// A left-out file has no row, but the disk would still confuse its name with one that has.
+live collisions = lookalikes.groups(
+  sources.listings.left.files.keys() + sources.listings.right.files.keys() + @carried.values()
+)
 
 // The folders that her choices put a file in. Both sides will have them.
 pub live filled_folders = paths.count_by_folder(@differences.flat_map(pair => destinations(pair)))

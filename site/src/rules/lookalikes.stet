@@ -21,6 +21,14 @@ pub fn groups(files: [Text]) -> Map<Text, List<Text>> {
   by_key(lookalikes(files).sorted())
 }
 
+// The same among both lists, without the groups that only the left-out files have a part in.
+pub fn groups_touching(files: [Text], left_out: [Text]) -> Map<Text, List<Text>> {
+  all = groups(files + left_out)
+  if all.is_empty() or left_out.is_empty() { return all }
+  shown = Set.of(paths.count_by_folder(files).keys() + files)
+  all.filter((_, group) => group.any(path => shown.has(path)))
+}
+
 fn by_key(all: [Text]) -> Map<Text, List<Text>> {
   claim every path in all { result.get(key(path)) is some(group) and group.has(path) }
   claim every shared, group in result {

@@ -3,6 +3,7 @@ import icons { Icon }
 import extra/tree_view
 import extra/viewers/trees
 import ../progress
+import ../rules/exclusions
 import ../rules/lookalikes
 import ../rules/paths
 import ../rules/preview { Entry, Loss }
@@ -17,11 +18,8 @@ pub view FinalTree() {
   live shared = @entries.filter_map((_, entry) => entry.source())
 
   // A file that had to give up its name counts under the one that it wanted.
-  live collisions = lookalikes.groups(@entries.map((path, entry) => if entry is :kept(kept) {
-    kept.wanted
-  } else {
-    path
-  }))
+  live wanted = @entries.map((path, entry) => if entry is :kept(kept) { kept.wanted } else { path })
+  live collisions = lookalikes.groups_touching(@wanted, exclusions.paths_in(sources.left_out))
 
   <LeftOutFiles/>
   <div class="halves">
@@ -105,7 +103,9 @@ view NewNames() {
   if not @displaced.is_empty() {
     <section class="panel stack new-names">
       <h2>"New names " <span class="badge">{@displaced.size.with_commas()}</span></h2>
-      <p class="muted">"Each of these would have clashed with a file that's kept or undecided."</p>
+      <p class="muted">
+        "Each of these would have clashed with a file that's kept, undecided or left out."
+      </p>
       <ul class="notes">
         for kept in @displaced key kept.path row_height 32 {
           <li><span>{kept.path}</span><small>"was {kept.file.path}"</small></li>
