@@ -212,3 +212,31 @@ test "capitals are flagged between a left-out file and a kept one, which doesn't
   tab.click("Both of my disks tell capitals apart")
   expect steps_shown(tab) == ["Copy a file from Laptop to Shared drive Y.TMP"]
 }
+
+test "clearing the exceptions spares those on what's left out" {
+  set_time_limit(120s)
+  tab = open_with(laptop, drive)
+  for target in ["Shared drive wins everything", "Laptop wins .git/", "Laptop wins .DS_Store"] {
+    tab.click(target)
+  }
+
+  before = steps_shown(tab)
+  tab.click("Laptop wins b.md")
+  leave_out(tab, ".git\n.DS_Store")
+  tab.click("Clear the exceptions for 1 file")
+  leave_out(tab, "")
+  expect steps_shown(tab) == before
+  expect before.has("Copy a file from Laptop to Shared drive .DS_Store")
+}
+
+test "a choice on a pair is suspended while one of its files is left out" {
+  set_time_limit(120s)
+  tab = open_renamed()
+  tab.click("Laptop wins plan.bak")
+  leave_out(tab, "*.bak")
+  tab.click("Laptop wins everything")
+  expect tab.texts(css(".entry .tag")) == ["only here", "changed since you chose"]
+  expect steps_shown(tab) == []
+  leave_out(tab, "")
+  expect steps_shown(tab) == ["Rename a file on Shared drive plan.txt → plan.bak"]
+}

@@ -169,8 +169,18 @@ pub fn choose_newer(folder: Text) {
   )
 }
 
+// What's left out has no rows, and keeps its choices for when it comes back.
 pub fn clear_exceptions(folder: Text) {
-  change(it => @facing.clear_exceptions(edit it.choices, folder, @differences))
+  hidden = @chosen.on_folders.filter((name, _) => is_left_out(name))
+  change(it => {
+    @facing.clear_exceptions(edit it.choices, folder, @differences)
+    for name, choice in hidden { it.choices.set_folder(name, choice) }
+  })
+}
+
+fn is_left_out(folder: Text) -> Bool {
+  Side.all.all(side => @facing.files_in(side, folder) == 0)
+    and Side.all.any(side => sources.left_out.at(side).any((path, _) => path.starts_with(folder)))
 }
 
 // Other pairs may come apart too, if a folder no longer seems to have moved.
