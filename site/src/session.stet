@@ -41,13 +41,15 @@ pub live facing = Facing(@comparison)
 pub live pairs = @comparison.pairs
 pub live twins = @comparison.twins
 pub live differences = @pairs.filter(pair => not pair.is_identical())
-pub live undecided = @differences.filter(pair => decision(pair) is none)
+live outcomes = @differences.map(pair => (pair, decision(pair)))
+pub live undecided = @outcomes.filter(it => it.1 is none).map(it => it.0)
 pub live changed = @undecided.filter(pair => @chosen.ruling(pair) is :changed)
 
 pub live undecided_by_folder =
   Sided.by(side => paths.count_by_folder(@undecided.filter_map(pair => pair.file(side)?.path)))
 
-pub live settled = settlement.settle(@pairs, @twins, @chosen, @saved.value.casing, sources.tags, sources.left_out)
+pub live settled =
+  settlement.settle(@pairs, @twins, @chosen, @saved.value.casing, sources.tags, sources.left_out)
 
 live kept_by_place =
   Map.of(@settled.kept, kept => (Place { side: kept.side, path: kept.file.path }, kept))
@@ -61,15 +63,20 @@ live collisions = lookalikes.groups(
   sources.listings.left.files.keys() + sources.listings.right.files.keys() + @carried.values()
 )
 
-// The folders that her choices put a file in. Both sides will have them.
-pub live filled_folders = paths.count_by_folder(@differences.flat_map(pair => destinations(pair)))
+// The folders that her choices put a file in. One file of each is enough to find those above it.
+pub live filled_folders = paths.count_by_folder(
+  Map
+    .of(
+      @outcomes.flat_map(((pair, decided)) => destinations(pair, decided)),
+      path => (paths.parent(path), path),
+    )
+    .values()
+)
 
-// Where Compare shows a pair's files ending up.
-fn destinations(pair: Pair) -> List<Text> {
-  choice = decision(pair) else return []
-  if merged(pair) is some(kept) { return [kept.path] }
+fn destinations(pair: Pair, decided: Choice?) -> List<Text> {
+  choice = decided else return []
   winner = choice.winner(pair) else return pair.paths()
-  [pair.file(winner)?.path else return []]
+  [choice.path_for(pair, winner, @twins) else return []]
 }
 
 fn route_of(pair: Pair) -> (Text, Text)? {

@@ -1,4 +1,5 @@
-// The two listings, what she leaves out of them, and what she calls the folders that they came from.
+// The two listings, what she leaves out of them, and what she calls the folders that they came
+// from.
 import json { Json }
 import storage
 import ./example
@@ -69,7 +70,12 @@ pub fn set_leave_out(text: Text) { change(:leave_out(text)) }
 pub fn clear() { change(:both_texts(Texts { left: "", right: "" })) }
 pub fn show_example() { change(:both_texts(examples)) }
 
-type Change = text(Side, Text) | root(Side, Text) | name(Side, Text) | leave_out(Text) | both_texts(Texts)
+type Change =
+  | text(Side, Text)
+  | root(Side, Text)
+  | name(Side, Text)
+  | leave_out(Text)
+  | both_texts(Texts)
 
 fn change(wanted: Change) {
   if progress.is_locked() { return }

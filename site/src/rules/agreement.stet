@@ -238,7 +238,9 @@ proof fn fate_is_its_pairs(
 }
 
 proof fn kept_names_are_new(settled: Settlement) {
-  require settlement.have_free_names(settled.kept, settled.untouched, settled.left_out, settled.casing)
+  require settlement.have_free_names(
+    settled.kept, settled.untouched, settled.left_out, settled.casing,
+  )
   claim spares_untouched_names(settled)
 }
 
