@@ -55,7 +55,7 @@ pub live leave_out = @saved_texts.value.leave_out
 live picked_roots = @saved_texts.value.roots
 pub live listings = Sided.by(side => listing.read(@texts.at(side), picked: @picked_roots.at(side)))
 pub live excluded = exclusions.read(@leave_out)
-pub live left_out = Sided.by(side => @excluded.among(@listings.at(side).files.keys()))
+pub live left_out = listing.left_out_of(@listings, @excluded)
 pub live leaves_any_out = not (@left_out.left.is_empty() and @left_out.right.is_empty())
 
 pub live are_ready = @listings.left.is_ready() and @listings.right.is_ready()

@@ -2,8 +2,8 @@
 // this proves that they agree, whatever the listings and the choices are.
 import ./checklist
 import ./choices { Choices }
-import ./exclusions { LeftOut }
-import ./listing { AsListed, Files }
+import ./exclusions { Exclusions, LeftOut }
+import ./listing { AsListed, Files, Listing }
 import ./matching { Guess }
 import ./moved_folders { Twins }
 import ./names { Casing }
@@ -93,6 +93,28 @@ pub proof fn merge_keeps_each_file_once(
         if settlement.decision(pair, chosen) is not none {
           merged_once(files, comparison.pairs, comparison.twins, chosen, settled, disks, pair)
         }
+      }
+    }
+  }
+}
+
+// Every row and every difference is a pair. No left-out file is in one, and each of the others is.
+pub proof fn only_the_rest_are_compared(
+  both: Sided<Listing>,
+  list: Exclusions,
+  as_listed: Sided<AsListed>,
+  rejected: List<Guess>,
+) {
+  claim if listing.left_out_of(both, list) returns left_out
+      and listing.to_compare(both, left_out) returns files
+      and matching.compare(files, as_listed, rejected) returns comparison {
+    every side: Side {
+      every path: Text {
+        (any pair in comparison.pairs { pair.file(side)?.path == path })
+          == (both.left.is_ready()
+            and both.right.is_ready()
+            and both.at(side).files.has(path)
+            and not list.covers(path))
       }
     }
   }
@@ -277,6 +299,25 @@ proof fn merge_spares(
   require settled.follows(all, twins, chosen), checklist.is_outcome(disks, settled)
   require all.has(pair), chosen.ruling(pair).choice() is some(:merge(_))
   claim loses_only_an_older_version(pair, disks)
+
+  choice = settlement.decision(pair, chosen) else {
+    prove settled.untouched.has(pair)
+    prove every side: Side {
+      if pair.place(side) is some(place) { disks.get(place) == place and is_on(disks, place) }
+    }
+
+    return
+  }
+
+  winner = choice.winner(pair) else return
+  prove any kept in settled.kept {
+    kept.side == winner
+      and pair.file(winner) == kept.file
+      and kept.twin == pair.file(winner.other())
+  }
+
+  prove pair.place(winner) is some(place) and is_on(disks, place)
+  prove if pair.is_alike() and pair.place(winner.other()) is some(place) { is_on(disks, place) }
 }
 
 proof fn merged_once(

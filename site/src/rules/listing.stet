@@ -1,9 +1,9 @@
 // Reads a pasted listing. A line that can't be read is never skipped in silence, because its file
 // would then seem to be missing, and could be overwritten or have its twin deleted.
-import ./exclusions { LeftOut }
+import ./exclusions { Exclusions, LeftOut }
 import ./lines { Layout, Line }
 import ./paths
-import ./sides { Sided }
+import ./sides { Side, Sided }
 import ./stamps { Date, Precision, Stamp }
 
 pub type Files = Map<Text, Stamp>
@@ -89,6 +89,18 @@ spec fn is_accounted_for(
   row is :passed_over
     or (row is :file(line) and row.path(root) is some(path) and files.get(path) == line.stamp)
     or any problem in problems { problem.line == number }
+}
+
+pub fn left_out_of(both: Sided<Listing>, list: Exclusions) -> Sided<LeftOut> {
+  claim every side: Side {
+    every path: Text {
+      result.at(side).has(path) == (both.at(side).files.has(path) and list.covers(path))
+    }
+  }
+
+  claim if list.patterns.is_empty() { result.left.is_empty() and result.right.is_empty() }
+
+  Sided.by(side => list.among(both.at(side).files.keys()))
 }
 
 // The files to compare. While a line can't be read there are none, so there are no steps either.

@@ -224,7 +224,7 @@ test "nothing is compared while either listing has a bad line" {
 
 fn compared_without(list: Str, texts: Sided<Text>) -> Sided<Files> {
   both = Sided.by(side => read(texts.at(side)))
-  to_compare(both, Sided.by(side => exclusions.read(list).among(both.at(side).files.keys())))
+  to_compare(both, left_out_of(both, exclusions.read(list)))
 }
 
 test "the rest are compared as though the left-out files weren't listed" (seed: u32) {

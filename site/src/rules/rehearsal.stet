@@ -18,6 +18,7 @@ pub data Goal { start: Disks, finish: Disks, casing: Casing, left_out: List<Cont
 
 pub spec fn is_safe(goal: Goal, actions: [Action]) -> Bool {
   (every step in 0..actions.size { spares_kept_files(goal, actions, step) })
+    and (every step in 0..actions.size { not copies_left_out(goal, actions, step) })
     and every place: Place {
       found = held(goal.start, actions, actions.size, place)
       goal.finish.get(place) == if is_left_out(goal, found) { none } else { found }
@@ -28,17 +29,32 @@ spec fn is_left_out(goal: Goal, found: Contents?) -> Bool {
   found is some(contents) and goal.left_out.has(contents)
 }
 
+spec fn copies_left_out(goal: Goal, actions: [Action], step: Int) -> Bool {
+  require 0 <= step < actions.size
+
+  actions[step] is :copy_file(from, _) and is_left_out(goal, held(goal.start, actions, step, from))
+}
+
+spec fn is_spared(goal: Goal, contents: Contents) -> Bool {
+  opaque
+
+  goal.finish.values().has(contents) or goal.left_out.has(contents)
+}
+
+fn spared(goal: Goal) -> Set<Contents> {
+  claim every contents: Contents { result.has(contents) == is_spared(goal, contents) }
+
+  Set.of(goal.finish.values() + goal.left_out)
+}
+
 // Wherever a kept or left-out file is, this step doesn't write there, under any spelling. Afterward
-// the file is still there, or is where the step moved it. A left-out file isn't copied either.
+// the file is still there, or is where the step moved it.
 spec fn spares_kept_files(goal: Goal, actions: [Action], step: Int) -> Bool {
   require 0 <= step < actions.size
 
   action = actions[step]
-  is_copying_left_out =
-    action is :copy_file(source, _) and is_left_out(goal, held(goal.start, actions, step, source))
-  not is_copying_left_out and every place: Place {
-    if held(goal.start, actions, step, place) is some(contents)
-        and (goal.finish.values().has(contents) or goal.left_out.has(contents)) {
+  every place: Place {
+    if held(goal.start, actions, step, place) is some(contents) and is_spared(goal, contents) {
       next_place = if action is :move_file(from, to) and from == place { to } else { place }
       held(goal.start, actions, step + 1, next_place) == contents
         and if action.target() is some(to) { slot(to, goal.casing) != slot(place, goal.casing) }
@@ -79,7 +95,7 @@ fn slot(place: Place, casing: Casing) -> Place { Place { ..place, path: casing.k
 pub fn passes(goal: Goal, actions: [Action]) -> Bool {
   claim if result { is_safe(goal, actions) }
 
-  kept = Set.of(goal.finish.values() + goal.left_out)
+  kept = spared(goal)
   left_out = Set.of(goal.left_out)
   spellings = places_by_slot(goal, actions)
   var disks = goal.start
@@ -87,6 +103,7 @@ pub fn passes(goal: Goal, actions: [Action]) -> Bool {
     invariant every place: Place { disks.get(place) == held(goal.start, actions, step, place) }
     invariant every place, _ in disks { is_listed(spellings, place, goal.casing) }
     invariant every earlier in 0..step { spares_kept_files(goal, actions, earlier) }
+    invariant every earlier in 0..step { not copies_left_out(goal, actions, earlier) }
 
     from = action.source()
     contents = copy disks.get(from) else return false
