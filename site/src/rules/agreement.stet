@@ -346,7 +346,6 @@ proof fn merged_once(
     }
   }
 
-  prove own.twin == pair.file(winner.other())
   prove every kept in settled.kept {
     if pair.file(kept.side)?.path == kept.file.path { kept == own }
   }

@@ -366,6 +366,8 @@ fn give_free_names(
   for done, i in order {
     invariant names.is_sound() and names.casing == casing and is_named.size == kept.size
     invariant are_named(kept, is_named, at_first, names)
+
+    // So by the end, every file has a name.
     invariant every j in order[..done] { is_named[j] }
     invariant every j, before in old kept {
       kept[j] == Kept { ..before, path: kept[j].path }
