@@ -63,15 +63,14 @@ live collisions = lookalikes.groups(
   sources.listings.left.files.keys() + sources.listings.right.files.keys() + @carried.values()
 )
 
-// The folders that her choices put a file in. One file of each is enough to find those above it.
-pub live filled_folders = paths.count_by_folder(
-  Map
-    .of(
-      @outcomes.flat_map(((pair, decided)) => destinations(pair, decided)),
-      path => (paths.parent(path), path),
-    )
-    .values()
-)
+// The folders that her choices put a file in.
+pub live filled_folders = folders_of(@outcomes.flat_map(it => destinations(it.0, it.1)))
+
+// One file of each folder is enough to find those above it.
+fn folders_of(files: [Text]) -> Set<Text> {
+  examples = Map.of(files, path => (paths.parent(path), path)).values()
+  Set.of(examples.flat_map(path => paths.folders_above(path)))
+}
 
 fn destinations(pair: Pair, decided: Choice?) -> List<Text> {
   choice = decided else return []
