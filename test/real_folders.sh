@@ -130,6 +130,49 @@ for layout in left/chapters right/drafts; do
   diff -r "$work/expected" "$right"
 done
 
+# Both sides begin with just k.
+begin() {
+  rm -rf "$left" "$right"
+  put_sized "$left/k" 1; put_sized "$right/k" 1
+}
+
+# FILE SIZE [MONTH]
+put_film() {
+  head -c "$2" /dev/urandom > "$1"
+  touch -d "2026-${3:-11}-01 10:00Z" "$1"
+}
+
+# Everything in a folder, with each file's date and contents.
+picture() { (cd "$1" && find . -type f -printf '%T@ ' -exec cksum {} \; -o -print | sort); }
+
+# No file can grow past about a megabyte, as on a drive that fills up.
+run_out_of_room() {
+  if (trap '' XFSZ; ulimit -f 2000; sh "$work/settle.sh" "$left" "$right"); then exit 1; fi
+}
+
+# A copy that's cut short leaves nothing, or the older version, so the next merge copies it again.
+for older in no yes; do
+  begin
+  put_film "$left/film.mov" 3000000 12
+  if [ $older = yes ]; then put_film "$right/film.mov" 2000000; fi
+  laptop=$(picture "$left") drive=$(picture "$right")
+  write_script ":merge(:left)"
+  run_out_of_room
+  [ "$(picture "$right")" = "$drive" ]
+  write_script ":merge(:left)"
+  sh "$work/settle.sh" "$left" "$right"
+  [ "$(picture "$left")" = "$laptop" ]
+  [ "$(picture "$right")" = "$laptop" ]
+done
+
+# The same goes for a file in a folder that's copied in one step.
+begin
+put_sized "$left/v/a.txt" 10; put_film "$left/v/film.mov" 3000000; put_sized "$left/v/z.txt" 20
+write_script ":merge(:left)"
+run_out_of_room
+[ "$(ls -A "$right/v")" = a.txt ]
+cmp "$left/v/a.txt" "$right/v/a.txt"
+
 # A date that's in local time, or has no seconds or no time, doesn't stop it.
 export TZ=JST-9
 for format in '%TF %TT' '%TF %TH:%TM' '%TF'; do
