@@ -173,6 +173,20 @@ run_out_of_room
 [ "$(ls -A "$right/v")" = a.txt ]
 cmp "$left/v/a.txt" "$right/v/a.txt"
 
+# A file that's saved at a copy's path while the copy is under way isn't written over.
+mkdir "$work/slow"
+printf '#!/bin/sh\nprintf saved > "$SAVED"\nexec %s "$@"\n' "$(command -v cp)" > "$work/slow/cp"
+chmod +x "$work/slow/cp"
+for older in no yes; do
+  begin
+  put_sized "$left/a" 10 12
+  if [ $older = yes ]; then put_sized "$right/a" 20; fi
+  write_script
+  (export SAVED="$right/a" PATH="$work/slow:$PATH"; stops_with "$right/a is")
+  [ "$(cat "$right/a")" = saved ]
+  [ "$(ls -A "$right" | xargs)" = "a k" ]
+done
+
 # A date that's in local time, or has no seconds or no time, doesn't stop it.
 export TZ=JST-9
 for format in '%TF %TT' '%TF %TH:%TM' '%TF'; do

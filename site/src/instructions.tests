@@ -5,7 +5,6 @@ import ./rules/checklist
 import ./rules/helpers
 import ./rules/preview { Cause }
 import ./rules/samples
-import ./rules/script
 import ./rules/sides { Side }
 
 test "following the words leaves the final tree" (seed: u32) {
@@ -45,11 +44,10 @@ test "the arrow of a move reads from left to right, in any alphabet" {
 }
 
 // The page gave this sum before it could leave names out. Saved ticks rely on the same words.
-test "with nothing left out, checklists and their scripts are as they were" {
+test "with nothing left out, checklists are as they were" {
   set_time_limit(120s)
-  texts =
-    samples.generate(1, 200).map(it => as_text(it.steps, titles) + script.write(it.steps, titles))
-  expect crc.crc32(0, texts.join("")) == 1078161791
+  texts = samples.generate(1, 200).map(it => as_text(it.steps, titles))
+  expect crc.crc32(0, texts.join("")) == 3457094026
 }
 
 test "a step for a folder says what becomes of the left-out files in it" {

@@ -1,4 +1,4 @@
-// A checklist as a shell script. Beyond POSIX, it needs a `date` that has -r.
+// A checklist as a shell script. Beyond POSIX, it needs mktemp, and a `date` that has -r.
 import shlex { quote }
 import ./names { Casing }
 import ./paths
@@ -70,11 +70,7 @@ fn commands(step: Step) -> List<Text> {
     lines += match step.verb {
       :move | :park | :unpark => ["check {from} {listed}"]
       :add => ["check {from} {listed}", "copy {from} {to}"]
-      :replace(loser) => [
-        "check {from} {listed}",
-        "delete {to} {arguments(loser)}",
-        "copy {from} {to}",
-      ]
+      :replace(loser) => ["check {from} {listed}", "replace {from} {to} {arguments(loser)}"]
       :delete => ["delete {from} {listed}"]
     }
   }

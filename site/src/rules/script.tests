@@ -62,9 +62,8 @@ fn trials(seed: u32, rounds: Int, list: Str = "") -> Text {
 
 test "the trials on real folders have every command" {
   text = trials(1, 20)
-  expect text.contains(
-    "\n{each("check", "move", "copy", "delete", "prune")} \"${each("left", "right")}\"/"
-  )
+  command = each("check", "move", "copy", "replace", "delete", "prune")
+  expect text.contains("\n{command} \"${each("left", "right")}\"/")
 }
 
 test "a link is looked for where it is before its folder moves" {

@@ -2,7 +2,13 @@
 # Carries out a checklist from Two Folder Listings Settled. Read it, and then run it once.
 # It stops if a file's size or date isn't as it was listed, or if a name that should be free isn't.
 # It changes nothing if a step's path leads through a link.
+# A copy only gets its name once it's whole. If this is killed outright, delete any file that it
+# leaves with a name like half-copied.a1B2c3.
 set -eu
+
+half_copied=
+trap '[ -z "$half_copied" ] || rm -f -- "$half_copied"' EXIT
+trap 'exit 1' HUP INT QUIT PIPE TERM
 
 stop() { printf 'Stopped: %s\n' "$1" >&2; exit 1; }
 
@@ -35,7 +41,25 @@ make_room() {
 
 # FROM TO
 move() { make_room "$2"; mv -- "$1" "$2"; }
-copy() { make_room "$2"; cp -p -- "$1" "$2"; }
+
+# FROM TO. The copy is made in TO's own folder, so that giving it its name is only a rename.
+copy_beside() {
+  mkdir -p -- "${2%/*}"
+  half_copied=$(mktemp -- "${2%/*}/half-copied.XXXXXX") && cp -p -- "$1" "$half_copied" ||
+    stop "$1 couldn't be copied, so $2 is as it was."
+}
+
+# FROM TO
+copy() { copy_beside "$1" "$2"; move "$half_copied" "$2"; half_copied=; }
+
+# FROM TO SIZE DATE. TO is checked twice, as it may be saved again during a long copy.
+replace() {
+  check "$2" "$3" "$4"
+  copy_beside "$1" "$2"
+  check "$2" "$3" "$4"
+  mv -f -- "$half_copied" "$2"
+  half_copied=
+}
 
 # FILE SIZE DATE
 delete() { check "$@"; rm -f -- "$1"; }
