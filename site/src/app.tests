@@ -1,4 +1,5 @@
 import test_tabs { BrowserTab, css, open_tab }
+import ./visits
 
 with test_tabs
 
@@ -61,6 +62,17 @@ test "the example's checklist" {
   expect (tab.copied() else "").contains(
     "[ ] 3. Move a file on Shared drive\n    contract.pdf → admin/contract.pdf\n"
   )
+}
+
+test "a checklist with a copy says to delete a half-copied file, on the page and in its text" {
+  set_time_limit(120s)
+  (left, right, has_copy) =
+    each(("k 1, a 2", "k 1", true), ("a 2", "a 3", true), ("new 2", "old 2, gone 3", false))
+  tab = visits.open_with(visits.listing(left), visits.listing(right))
+  for target in ["Laptop wins everything", "Checklist", "Copy"] { tab.click(target) }
+  caution = "If a copy fails or is interrupted, delete any half-copied file."
+  expect tab.has_text(css("aside"), caution) == has_copy
+  expect (tab.copied() else "").contains(caution) == has_copy
 }
 
 test "steps are ticked in order, and a reload comes back to them" {

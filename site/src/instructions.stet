@@ -77,8 +77,16 @@ fn about_left_out(step: Step) -> Text {
   if step.verb.is_move() { "It takes along {files}." } else { "Skip {files}." }
 }
 
-pub fn as_text(all: [Step], names: Sided<Text>) -> Text {
+// What she needs to know before she copies anything by hand.
+pub fn caution(all: [Step]) -> Text? {
+  if not all.any(step => step.verb.is_copy()) { return none }
+  "If a copy fails or is interrupted, delete any half-copied file. "
+    + "A new listing could take it for the newer version."
+}
+
+pub fn as_text(all: [Step], names: Sided<Text>, has_caution: Bool = true) -> Text {
   var text = "Do these in order, and make any folder that's missing as you go.\n"
+  if has_caution and caution(all) is some(sentences) { text.add("{sentences}\n") }
   for index, step in all {
     text.add("\n[ ] {index + 1}. {command(step, names)}\n    {route(step)}\n")
     if note(step) != "" { text.add("    {note(step)}\n") }

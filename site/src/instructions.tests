@@ -46,7 +46,7 @@ test "the arrow of a move reads from left to right, in any alphabet" {
 // The page gave this sum before it could leave names out. Saved ticks rely on the same words.
 test "with nothing left out, checklists are as they were" {
   set_time_limit(120s)
-  texts = samples.generate(1, 200).map(it => as_text(it.steps, titles))
+  texts = samples.generate(1, 200).map(it => as_text(it.steps, titles, has_caution: false))
   expect crc.crc32(0, texts.join("")) == 3457094026
 }
 

@@ -18,10 +18,12 @@ live saved = storage.slot("ticks", Ticks {})
 pub live steps = checklist.write(sources.files, session.settled)
 pub live text = instructions.as_text(@steps else [], sources.names)
 
-live fingerprint =
-  crc.crc32(0, instructions.as_text((@steps else []).map(ignoring_zones), sources.names))
+// Ticks that are already saved are for a text that had no caution, and called any later date newer.
+live fingerprint = crc.crc32(
+  0,
+  instructions.as_text((@steps else []).map(ignoring_zones), sources.names, has_caution: false),
+)
 
-// Ticks that are already saved are for a text that called any later date newer.
 fn ignoring_zones(step: Step) -> Step {
   :replace(loser) = step.verb else return step
   Step { ..step, replaces_newer: loser.modified > step.load.files[0].stamp.modified }

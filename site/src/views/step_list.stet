@@ -103,6 +103,7 @@ view Summary(all: List<Step>) {
       <p class="alert success">"That's all. To check your work, start over with fresh listings."</p>
     } else {
       <p class="muted">"Do the steps in order, and make any folder that's missing as you go."</p>
+      if instructions.caution(all) is some(caution) { <p class="muted">{caution}</p> }
     }
     <ul class="totals">
       <li>"{words.files(@moved.size)} moved or renamed"</li>
