@@ -31,10 +31,11 @@ list() { (cd "$1" && TZ=UTC find . -type f -printf '%p\t%s\t%T+Z\n'); }
 # The texts go to Stet and back in hex, which needs no quoting.
 as_stet() { echo "(codec.from_hex(\"$(list "$1" | basenc --base16 -w0)\") else []).utf8_lossy()"; }
 
-# [CHOICE FOR EVERYTHING]
+# [CHOICE FOR EVERYTHING] [NAME TO LEAVE OUT]
 write_script() {
+  options="everything: ${1:-:wins(:left)}, list: \"${2:-}\""
   stet eval site/src/rules/script.stet -v \
-    "codec.hex(script_for($(as_stet "$left"), $(as_stet "$right"), everything: ${1:-:wins(:left)}).bytes)" |
+    "codec.hex(script_for($(as_stet "$left"), $(as_stet "$right"), $options).bytes)" |
     sed -n 's/.*=> "\([0-9a-f]*\)"$/\1/p' | tr a-f A-F | basenc --base16 -d > "$work/settle.sh"
 }
 
@@ -186,6 +187,38 @@ for older in no yes; do
   [ "$(cat "$right/a")" = saved ]
   [ "$(ls -A "$right" | xargs)" = "a k" ]
 done
+
+# LINK
+stops_at_link() {
+  before=$(picture "$work" | grep -v complaint)
+  stops_with "$1 is a link"
+  [ "$(picture "$work" | grep -v complaint)" = "$before" ]
+}
+
+# A link stops it from inside a folder that's copied in one step.
+begin
+put_sized "$left/media/photos/a.jpg" 10; put_sized "$left/media/photos/b.jpg" 20
+mkdir "$right/media"
+ln -s "$work/elsewhere" "$right/media/photos"
+write_script
+stops_at_link "$right/media/photos"
+
+# So does one in a folder that's deleted in one step, but only if the listing went through it.
+begin
+put_sized "$left/photos/a.jpg" 10; put_sized "$right/photos/a.jpg" 10
+put_sized "$right/photos/.DS_Store" 6; put_sized "$right/old/n.txt" 5
+ln -s ../photos "$right/old/photos"
+(
+  list() { (cd "$1" && TZ=UTC find -L . -type f -printf '%p\t%s\t%T+Z\n'); }
+  write_script ":wins(:left)" .DS_Store
+)
+stops_at_link "$right/old/photos"
+
+photos=$(picture "$right/photos")
+write_script ":wins(:left)" .DS_Store
+sh "$work/settle.sh" "$left" "$right"
+[ "$(ls -A "$right/old")" = photos ]
+[ "$(picture "$right/old/photos/")" = "$photos" ]
 
 # A date that's in local time, or has no seconds or no time, doesn't stop it.
 export TZ=JST-9

@@ -8,10 +8,17 @@ import ./listing { Files }
 import ./samples
 
 // test/real_folders.sh calls this too, with listings of real folders.
-fn script_for(left: Str, right: Str, everything: Choice = helpers.left_wins) -> Text {
-  files = Sided { left: listing.read(left).files, right: listing.read(right).files }
-  made = [("", everything), ("theirs/", helpers.right_wins)]
-  all = checklist.write(files, helpers.settled(files, made)) else panic("the rehearsal failed")
+fn script_for(
+  left: Str,
+  right: Str,
+  everything: Choice = helpers.left_wins,
+  list: Str = "",
+) -> Text {
+  listed = Sided { left: listing.read(left).files, right: listing.read(right).files }
+  (files, left_out) = helpers.leaving_out(list, listed)
+  settled =
+    helpers.settled(files, [("", everything), ("theirs/", helpers.right_wins)], left_out: left_out)
+  all = checklist.write(files, settled) else panic("the rehearsal failed")
   write(all, helpers.tags)
 }
 
