@@ -1,3 +1,4 @@
+import shlex
 import time
 import ../by_hand
 import ../instructions
@@ -5,6 +6,7 @@ import ./checklist
 import ./choices { Choice }
 import ./helpers
 import ./listing { Files }
+import ./model_disk { Disk }
 import ./samples
 
 // test/real_folders.sh calls this too, with listings of real folders.
@@ -81,4 +83,49 @@ test "a link is looked for where it is before its folder moves" {
 
   expect text.contains(`move "$right"/y "$right"/x`)
   expect text.cut_text("echo Step 1").0.contains("no_link \"$right\"/y/lib\n")
+}
+
+// The words of each command that follows the preamble. A path is like $left/a/b.
+fn commands_in(script: Str) -> List<List<Text>> {
+  script.trim_prefix(preamble).lines().map(line => shlex.split(line) else panic("a quote is open"))
+}
+
+// Whether a command acts on a link, or through it. The link goes along with any folder that moves.
+fn reaches(all: [List<Text>], link: Str, disk: Disk) -> Bool {
+  var inside = disk.fold("{link}/")
+  for command in all {
+    acted_on = match command {
+      ["copy" | "replace" | "move", from, to, ..] => [from, to].map(it => disk.fold("{it}/"))
+      ["delete" | "prune", path, ..] => [path].map(it => disk.fold("{it}/"))
+      else => continue
+    }
+
+    if acted_on.any(path => path.starts_with(inside)) { return true }
+    if command[0] == "move" and inside.starts_with(acted_on[0]) {
+      inside = acted_on[1] + inside.trim_prefix(acted_on[0])
+    }
+  }
+
+  false
+}
+
+test "a link stops the script just if a command would reach it, wherever it is" (seed: u32) {
+  set_time_limit(120s)
+  parts: List<Text> = ["a", "b", "c", each("A", "d")]
+  for sample in samples.generate(seed, 2, parts: parts, list: each("", "c")) {
+    all = commands_in(write(sample.steps, by_hand.titles))
+    for side in Side.all {
+      disk = sample.disks.at(side)
+      looked_at = all.filter(it => it.first() == "no_link").map(it => disk.fold(it[1]))
+      folders = disk.entries.filter(it => it.stamp is none).map(it => "{it.path}/") + [""]
+      for link in folders.flat_map(folder => parts.map(name => "${side.name}/{folder}{name}")) {
+        if reaches(all, link, disk) {
+          expect looked_at.has(disk.fold(link))
+        } else {
+          // It can't know whether the disk takes a name with other capitals for the link's.
+          expect parts.has("A") or not looked_at.has(link)
+        }
+      }
+    }
+  }
 }
