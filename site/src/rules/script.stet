@@ -2,7 +2,7 @@
 import shlex { quote }
 import ./names { Casing }
 import ./paths
-import ./sides { Place, Side, Sided }
+import ./sides { Place, Sided }
 import ./stamps { Stamp }
 import ./steps { Step }
 
@@ -17,7 +17,7 @@ pub fn write(all: [Step], names: Sided<Text>, done: Size = 0) -> Text {
     `left=$1 right=$2`,
   ]
 
-  lines += [""] + places_passed(all[done..]).map(it => "no_link {full_path(it.side, it.path)}")
+  lines += [""] + places_passed(all[done..]).map(it => "no_link {full_path(it)}")
   for index, step in all[done..] {
     lines += ["", "echo Step {done + index + 1}"] + commands(step)
   }
@@ -25,33 +25,47 @@ pub fn write(all: [Step], names: Sided<Text>, done: Size = 0) -> Text {
   lines.join("\n") + "\n\necho Done.\n"
 }
 
-// The files and folders that the steps' paths lead through, outermost first. A folder that moves
-// takes its links along, so what's under its new name is looked for under its old ones too.
+// The files and folders that the steps' paths lead through, outermost first. Each is named as it is
+// before the first step, which is when the script looks for links.
 fn places_passed(all: [Step]) -> List<Place> {
-  var passed = Set<Place>(), old_names = Map<Place, List<Text>>()
+  var passed = Set<Place>(), moves = FolderMoves {}
   for step in all {
-    from = Place { side: step.source_side(), path: step.load.from }
-    to = Place { side: step.side, path: step.load.to }
-    for place in [from, to] + step.emptied.map(path => Place { side: step.side, path }) {
-      for path in names_so_far(place, old_names).flat_map(it => paths.folders_above(it) + [it]) {
+    for place in places_acted_on(step) {
+      for path in moves.first_names(place).flat_map(it => paths.folders_above(it) + [it]) {
         passed.add(Place { ..place, path: path.trim_suffix("/") })
       }
     }
 
-    if step.verb.is_move() and step.load.is_folder() {
-      earlier = names_so_far(from, old_names)
-      old_names.get_or_insert(folded(to), []).append(earlier)
-    }
+    if step.verb.is_move() and step.load.is_folder() { moves.add(step) }
   }
 
   passed.keys()
 }
 
-fn names_so_far(place: Place, old_names: Map<Place, List<Text>>) -> List<Text> {
-  var found: List<Text> = [place.path]
-  for folder in paths.folders_above(place.path) + [place.path] {
-    for old_name in old_names.get(folded(Place { ..place, path: folder })) else [] {
-      found.push(old_name + place.path.trim_prefix(folder))
+// A folder is moved in one piece, but is copied or deleted file by file.
+fn places_acted_on(step: Step) -> List<Place> {
+  rests: List<Text> = if step.verb.is_move() { [""] } else { step.paths() }
+  rests.flat_map(rest => [step.source(rest), step.target(rest)])
+    + step.emptied.map(path => Place { side: step.side, path })
+}
+
+// A folder that moves takes its links along, from a name that's then `vacated`.
+type FolderMoves { old_names: Map<Place, List<Text>> = Map(), vacated: Set<Place> = Set() }
+
+fn FolderMoves.add(edit self, step: Step) {
+  earlier = @first_names(step.source(""))
+  @old_names.get_or_insert(folded(step.target("")), []).append(earlier)
+  @vacated.add(step.source(""))
+}
+
+// Where what's now at a place may have been before the moves.
+fn FolderMoves.first_names(self, place: Place) -> List<Text> {
+  folders = (paths.folders_above(place.path) + [place.path]).map(path => Place { ..place, path })
+  var found = List<Text>()
+  if not folders.any(folder => @vacated.has(folder)) { found.push(place.path) }
+  for folder in folders {
+    for old_name in @old_names.get(folded(folder)) else [] {
+      found.push(old_name + place.path.trim_prefix(folder.path))
     }
   }
 
@@ -64,8 +78,7 @@ fn folded(place: Place) -> Place { Place { ..place, path: Casing.ignored.key(pla
 fn commands(step: Step) -> List<Text> {
   var lines = List<Text>()
   for file in step.load.files {
-    from = full_path(step.source_side(), step.load.from + file.path)
-    to = full_path(step.side, step.load.to + file.path)
+    (from, to) = (full_path(step.source(file.path)), full_path(step.target(file.path)))
     listed = arguments(file.stamp)
     lines += match step.verb {
       :move | :park | :unpark => ["check {from} {listed}"]
@@ -76,12 +89,10 @@ fn commands(step: Step) -> List<Text> {
   }
 
   if step.verb.is_move() {
-    lines.push(
-      "move {full_path(step.side, step.load.source())} {full_path(step.side, step.load.target())}"
-    )
+    lines.push("move {full_path(step.source(""))} {full_path(step.target(""))}")
   }
 
-  lines + step.emptied.map(folder => "prune {full_path(step.side, folder)}")
+  lines + step.emptied.map(path => "prune {full_path(Place { side: step.side, path })}")
 }
 
 // Dates are only as exact as the rougher listing's, so zeros at the end may stand for anything.
@@ -90,4 +101,6 @@ fn arguments(stamp: Stamp) -> Text {
   "{stamp.size} {to_the_second.trim_suffix("T00:00:00").trim_suffix(":00")}"
 }
 
-fn full_path(side: Side, path: Str) -> Text { "\"${side.name}\"/{quote(path)}" }
+fn full_path(place: Place) -> Text {
+  "\"${place.side.name}\"/{quote(place.path.trim_suffix("/"))}"
+}

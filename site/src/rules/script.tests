@@ -8,6 +8,7 @@ import ./helpers
 import ./listing { Files }
 import ./model_disk { Disk }
 import ./samples
+import ./sides { Side }
 
 // test/real_folders.sh calls this too, with listings of real folders.
 fn script_for(
@@ -83,6 +84,7 @@ test "a link is looked for where it is before its folder moves" {
 
   expect text.contains(`move "$right"/y "$right"/x`)
   expect text.cut_text("echo Step 1").0.contains("no_link \"$right\"/y/lib\n")
+  expect not text.contains("no_link \"$right\"/x/lib\n")
 }
 
 // The words of each command that follows the preamble. A path is like $left/a/b.

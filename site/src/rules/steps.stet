@@ -49,11 +49,14 @@ pub fn Step.paths(self) -> List<Text> {
   @load.files.map(file => file.path) + if @verb.is_move() { @load.left_out.keys() } else { [] }
 }
 
+// Where it takes what has this path within its load, and where it puts it.
+pub fn Step.source(self, rest: Str) -> Place { Place { side: @source_side(), path: @load.from + rest } }
+pub fn Step.target(self, rest: Str) -> Place { Place { side: @side, path: @load.to + rest } }
+
 pub fn Step.actions(self) -> List<Action> { @paths().map(rest => @action_on(rest)) }
 
 fn Step.action_on(self, rest: Str) -> Action {
-  from = Place { side: @source_side(), path: @load.from + rest }
-  to = Place { side: @side, path: @load.to + rest }
+  (from, to) = (@source(rest), @target(rest))
   match @verb {
     :move | :park | :unpark => :move_file(from, to)
     :add | :replace(_) => :copy_file(from, to)
