@@ -240,3 +240,19 @@ test "a choice on a pair is suspended while one of its files is left out" {
   leave_out(tab, "")
   expect steps_shown(tab) == ["Rename a file on Shared drive plan.txt → plan.bak"]
 }
+
+test "a name is left out on both sides or on neither, however its accents are stored" {
+  set_time_limit(120s)
+  (apart, joined) = ("Re\u{301}sume\u{301}s", "R\u{e9}sum\u{e9}s")
+  tab = open_with(listing("k 1, {apart}/cv.pdf 11 later"), listing("k 1, {joined}/cv.pdf 10"))
+  tab.click("Shared drive wins everything")
+  for line in [joined, apart, "*\u{e9}s"] {
+    leave_out(tab, line)
+    expect left_out(tab)[1..] == ["{apart}/cv.pdf", "{joined}/cv.pdf"] and steps_shown(tab) == []
+  }
+
+  for line in ["Resumes", "r\u{e9}sum\u{e9}s", "Re*"] {
+    leave_out(tab, line)
+    expect left_out(tab)[1..] == ["", ""]
+  }
+}
