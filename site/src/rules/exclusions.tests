@@ -54,3 +54,32 @@ test "matching agrees with a slow model" (seed: u32) {
 test "many stars don't make matching slow" {
   expect not matches("*a".repeat(100) + "*b", "a".repeat(255))
 }
+
+// The model has one character for each letter, and these are its spellings on a disk. Unicode has
+// no single character for the ones that the model calls "1" and "2".
+table spellings(letter: Char) -> List<Text> {
+  'é'  => ["\u{e9}", "e\u{301}"]
+  'ẹ'  => ["\u{1eb9}", "e\u{323}"]
+  '1'  => ["\u{1eb9}\u{301}", "\u{e9}\u{323}", "e\u{323}\u{301}", "e\u{301}\u{323}"]
+  '2'  => ["q\u{301}", "q\u{341}"]
+  '가' => ["\u{ac00}", "\u{1100}\u{1161}"]
+  '각' => ["\u{ac01}", "\u{ac00}\u{11a8}", "\u{1100}\u{1161}\u{11a8}"]
+  else => ["{letter}"]
+}
+
+fn spelled(edit rng: random.Rng, letters: [Char]) -> Text {
+  letters.map(it => spellings(it)[rng.below(spellings(it).size)]).join("")
+}
+
+test "a line matches letter for letter, however either one's accents are stored" (seed: u32) {
+  var rng = random.new(seed)
+  alphabet = each("**eéẹ1", "**q2", "**가각").char_list()
+  for _ in 0..30 {
+    words = List.filled_by(
+      2,
+      _ => List.filled_by(1 + rng.below(4), _ => alphabet[rng.below(alphabet.size)]),
+    )
+    (line, name) = (spelled(edit rng, words[0]), spelled(edit rng, words[1]))
+    expect (left_out(line, name) == name) == matches_slowly(words[0], words[1])
+  }
+}

@@ -1,5 +1,6 @@
 // Reads a pasted listing. A line that can't be read is never skipped in silence, because its file
 // would then seem to be missing, and could be overwritten or have its twin deleted.
+import unicode
 import ./exclusions { Exclusions, LeftOut }
 import ./lines { Layout, Line }
 import ./paths
@@ -95,6 +96,15 @@ pub fn left_out_of(both: Sided<Listing>, list: Exclusions) -> Sided<LeftOut> {
   claim every side: Side {
     every path: Text {
       result.at(side).has(path) == (both.at(side).files.has(path) and list.covers(path))
+    }
+  }
+
+  // A name is left out on both sides or on neither, however its accents are stored.
+  claim every left, _ in both.left.files {
+    every right, _ in both.right.files {
+      if unicode.nfc(left) == unicode.nfc(right) {
+        result.left.has(left) == result.right.has(right)
+      }
     }
   }
 

@@ -50,7 +50,10 @@ pub fn Step.paths(self) -> List<Text> {
 }
 
 // Where it takes what has this path within its load, and where it puts it.
-pub fn Step.source(self, rest: Str) -> Place { Place { side: @source_side(), path: @load.from + rest } }
+pub fn Step.source(self, rest: Str) -> Place {
+  Place { side: @source_side(), path: @load.from + rest }
+}
+
 pub fn Step.target(self, rest: Str) -> Place { Place { side: @side, path: @load.to + rest } }
 
 pub fn Step.actions(self) -> List<Action> { @paths().map(rest => @action_on(rest)) }
