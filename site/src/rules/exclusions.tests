@@ -14,6 +14,10 @@ test "a star stands for any characters of one name, or none" {
   expect left_out("a*a", "a aa a/a aba") == "aa aba"
 }
 
+test "the invisible mark after an emoji isn't an accent" {
+  expect left_out("❤*", "❤\u{fe0f}notes") == "❤\u{fe0f}notes"
+}
+
 test "nothing else is special" {
   name = each("b.m?", "[b].md", "!b.md", "#b", `b\.md`, "\{a,b}.md")
   expect left_out(name, "b.md a.md bxmd {name}") == name
