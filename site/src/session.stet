@@ -10,6 +10,7 @@ import ./rules/matching { Comparison, Guess }
 import ./rules/names { Casing }
 import ./rules/pairs { Pair }
 import ./rules/paths
+import ./rules/rejections
 import ./rules/relisting
 import ./rules/settlement { Kept }
 import ./rules/sides { Place, Side, Sided }
@@ -189,22 +190,19 @@ fn is_left_out(folder: Text) -> Bool {
     and Side.all.any(side => sources.left_out.at(side).any((path, _) => path.starts_with(folder)))
 }
 
-// Other pairs may come apart too, if a folder no longer seems to have moved.
 pub fn reject(guess: Pair) {
   [left, right] = guess.paths() else return
-  lasting = Set.of(compare(@rejected + [(left, right)]).pairs)
+  after = compare(@rejected + [(left, right)])
   change(it => {
     it.rejected.push((left, right))
-    for pair in @differences {
-      if not lasting.has(pair) { it.choices.separate(pair) }
-    }
+    rejections.part(edit it.choices, @comparison, after)
   })
 }
 
 pub fn restore_guesses() {
   change(it => {
     it.rejected.clear()
-    it.choices.rejoin_all()
+    rejections.rejoin(edit it.choices, @comparison, compare([]))
   })
 }
 
