@@ -1,6 +1,6 @@
 // Rejecting a guess after choosing for the folder that it made seem to have moved.
 import test_tabs { BrowserTab, css }
-import ./visits { listing, open_with, steps_shown }
+import ./visits { listing, open_with, relist, steps_shown }
 
 with test_tabs
 
@@ -60,4 +60,95 @@ test "the other name follows the folders above it" {
   if each(false, true) { tab.click("Laptop wins 2026/") }
   reject(tab)
   expect steps_shown(tab) == [copy_2026, delete_2025]
+}
+
+// The drive also has a file in 2025/ that Laptop lacks.
+fn open_with_extra(shared: Str) -> BrowserTab {
+  both = shared.split_text(", ")
+  open_with(
+    listing("k 1, " + both.map(it => "2026/{it}").join(", ")),
+    listing("k 1, 2025/extra 9, " + both.map(it => "2025/{it}").join(", ")),
+  )
+}
+
+test "restoring the guess, or Undo, brings back the steps for the other name's own files" {
+  set_time_limit(120s)
+  tab = open_with_extra("a 2, b 3")
+  tab.click("Laptop wins 2026/")
+  before = steps_shown(tab)
+  expect before[0].starts_with("Delete a file on Shared drive 2025/extra")
+  reject(tab, "2026/a")
+  expect steps_shown(tab) == [
+    "Move a file on Shared drive 2025/b → 2026/b",
+    "Copy a file from Laptop to Shared drive 2026/a",
+  ]
+  if each(false, true) {
+    tab.click("Undo")
+  } else {
+    tab.reload()
+    restore(tab)
+  }
+
+  expect steps_shown(tab) == before
+}
+
+test "a folder that still seems to have moved keeps its winner under both names" {
+  tab = open_with_extra("a 2, b 3, c 4")
+  tab.click("Laptop wins 2026/")
+  reject(tab, "2026/a")
+  expect steps_shown(tab)[3..] == [
+    "Delete the listed files in a folder on Shared drive 2025/ 2 files, 11 B. Then remove 2025/, which has no files left.",
+  ]
+}
+
+test "a merge, or Keep both, stays with both names" {
+  set_time_limit(120s)
+  tab = open_invoices()
+  tab.click(css("[data-path='2026/'] .left .entry"))
+  tab.click(css(".option", showing: each("Keep both", "Merge, laid out as on Laptop")))
+  reject(tab)
+  expect steps_shown(tab) == ["Copy a file from Shared drive to Laptop 2025/invoice.pdf", copy_2026]
+}
+
+test "restoring doesn't overrule a later choice on the other name" {
+  set_time_limit(120s)
+  tab = open_invoices()
+  tab.click("Laptop wins 2026/")
+  reject(tab)
+  tab.click("Shared drive wins 2025/")
+  restore(tab)
+  expect steps_shown(tab) == []
+}
+
+test "restoring deletes nothing if a new listing has left no guess to restore" {
+  set_time_limit(120s)
+  tab = open_invoices()
+  tab.click("Laptop wins 2026/")
+  reject(tab)
+  relist(tab, "right", listing("k 1, 2025/invoice.pdf 1000, 2026/invoice.pdf 1000 later"))
+  restore(tab)
+  expect steps_shown(tab) == []
+}
+
+test "the other name keeps its winner only if a file that it keeps would be given up" {
+  set_time_limit(120s)
+  tab = open_with(
+    listing("k 1, 2025/notes 5, 2026/invoice.pdf 1000 later"),
+    listing("k 1, 2025/invoice.pdf 1000"),
+  )
+
+  is_opposed = each(false, true)
+  if is_opposed { tab.click("Shared drive wins everything") }
+  for name in ["2025/", "2026/"] { tab.click("Laptop wins {name}") }
+  reject(tab)
+  expect steps_shown(tab)
+    == if is_opposed {
+      [
+        "Copy a file from Laptop to Shared drive 2025/notes",
+        copy_2026,
+        "Delete a file on Shared drive 2025/invoice.pdf",
+      ]
+    } else {
+      [copy_2026]
+    }
 }

@@ -94,9 +94,15 @@ pub data Choices {
   on_files: Map<Place, Choice> = Map(),
   made_on: Map<Place, Basis> = Map(),
   on_folders: Map<Text, Choice> = Map(),
+  set_aside: List<SetAside> = [],
 }
 
 pub Choices is Json
+
+// A winner that was taken off a folder's name when it no longer seemed to have moved to `twin`. It
+// decides nothing, and waits for the guess to be restored. `on_twin` is the choice that twin had.
+pub data SetAside { name: Text, winner: Side, twin: Text, on_twin: Choice? }
+pub SetAside is Json
 
 pub type Ruling =
   | own(choice: Choice)

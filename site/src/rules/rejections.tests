@@ -4,10 +4,8 @@ import ./choices { Choice }
 import ./facing { Facing }
 import ./helpers
 import ./matching { Guess }
-import ./pairs { Pair }
 import ./samples { Sample }
 import ./settlement
-import ./sides { Side }
 
 // As a tick on the page does.
 fn choose(edit chosen: Choices, found: Comparison, folder: Text, choice: Choice?) {
@@ -20,7 +18,7 @@ fn guesses(found: Comparison) -> List<Guess> {
   })
 }
 
-fn gives_up(chosen: Choices, pair: Pair, side: Side) -> Bool {
+fn loses(chosen: Choices, pair: Pair, side: Side) -> Bool {
   pair.file(side) is not none
     and not pair.is_alike()
     and settlement.decision(pair, chosen)?.winner(pair) == side.other()
@@ -36,8 +34,11 @@ test "a tick on a folder that turns out not to have moved covers only the winner
     for guess in guesses(before) {
       after = helpers.compared(sample.files, [guess])
       for name, twin in before.twins.at(winner) {
-        // Either name may still be the winner's for a folder that seems to have moved.
-        if after.twins.at(winner).get(name) == twin or after.twins.at(winner).has(twin) { continue }
+        // If two folders swapped names, each name is the winner's.
+        if after.twins.at(winner).get(name) == twin or before.twins.at(winner).has(twin) {
+          continue
+        }
+
         var chosen = Choices {}
         choose(edit chosen, before, name, :wins(winner))
         part(edit chosen, before, after)
@@ -77,6 +78,7 @@ test "rejecting spares the folders' other choices, and restoring brings back eve
     at_first = helpers.compared(sample.files)
     made = with_folders_chosen(edit rng, sample)
     var chosen = copy made, now = copy at_first, rejected = List<Guess>()
+    var came_apart = List<Pair>()
     for _ in 0..=rng.below(4) {
       offered = guesses(now)
       if offered.is_empty() { break }
@@ -92,15 +94,21 @@ test "rejecting spares the folders' other choices, and restoring brings back eve
 
         // The winning side may have files of its own under that name.
         for pair in after.pairs.filter(it => it.file(winner)?.path.starts_with(name) == true) {
-          was_given_up = gives_up(Choices { ..chosen, on_folders: earlier }, pair, winner)
-          expect was_given_up or not gives_up(chosen, pair, winner)
+          was_given_up = loses(Choices { ..chosen, on_folders: earlier }, pair, winner)
+          expect was_given_up or not loses(chosen, pair, winner)
         }
       }
 
+      came_apart += now.pairs.filter(pair => not after.pairs.has(pair))
       now = after
     }
 
     rejoin(edit chosen, now, at_first)
     expect chosen.on_folders == made.on_folders
+    for pair in at_first.pairs {
+      // A lone file that she chose to delete loses that choice if a rejection gives it a twin.
+      is_lone_loser = pair.kind() is :only(side) and made.ruling(pair) == :own(:wins(side.other()))
+      expect chosen.ruling(pair) == made.ruling(pair) or (is_lone_loser and came_apart.has(pair))
+    }
   }
 }
