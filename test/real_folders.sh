@@ -220,6 +220,34 @@ sh "$work/settle.sh" "$left" "$right"
 [ "$(ls -A "$right/old")" = photos ]
 [ "$(picture "$right/old/photos/")" = "$photos" ]
 
+# A file that's saved again, with its size and on its day, is checked as exactly as its own line says.
+# LAPTOP'S DATE, THE DRIVE'S DATE, THE FILE'S TIME NOW
+save_again() {
+  begin
+  put "$right/n.txt" 0123456789 "2026-11-01 $3"
+  (
+    laptop="k 1 $1" drive="k 1 2026-11-01 10:00:00Z\nn.txt 10 $2"
+    list() { if [ "$1" = "$left" ]; then echo "$laptop"; else printf "$drive"; fi; }
+    write_script
+  )
+}
+
+spares() {
+  save_again "$@"
+  stops_with "$right/n.txt isn't as it was listed"
+  [ -f "$right/n.txt" ]
+}
+
+spares 2026-11-01 "2026-11-01 10:00:00Z" 17:00:00Z
+spares "2026-11-01 10:00:00Z" "2026-11-01 00:00:00Z" 17:00:00Z
+spares "2026-11-01 10:00:00Z" "2026-11-01 00:00:00Z" 00:00:30Z
+save_again "2026-11-01 10:00:00Z" "2026-11-01 10:00Z" 10:00:30Z
+sh "$work/settle.sh" "$left" "$right"
+[ ! -e "$right/n.txt" ]
+
+# A time that has a zone isn't taken for this computer's own.
+(export TZ=MST7; spares "2026-11-01 10:00:00Z" "2026-11-01 10:00:00Z" 17:00:00Z)
+
 # A date that's in local time, or has no seconds or no time, doesn't stop it.
 export TZ=JST-9
 for format in '%TF %TT' '%TF %TH:%TM' '%TF'; do

@@ -4,6 +4,7 @@ import ../by_hand
 import ../instructions
 import ./checklist
 import ./choices { Choice }
+import ./exclusions
 import ./helpers
 import ./listing { Files }
 import ./model_disk { Disk }
@@ -17,22 +18,25 @@ fn script_for(
   everything: Choice = helpers.left_wins,
   list: Str = "",
 ) -> Text {
-  listed = Sided { left: listing.read(left).files, right: listing.read(right).files }
-  (files, left_out) = helpers.leaving_out(list, listed)
+  listings = Sided { left: listing.read(left), right: listing.read(right) }
+  left_out = listing.left_out_of(listings, exclusions.read(list))
+  files = listing.to_compare(listings, left_out)
   settled =
     helpers.settled(files, [("", everything), ("theirs/", helpers.right_wins)], left_out: left_out)
   all = checklist.write(files, settled) else panic("the rehearsal failed")
   write(all, helpers.tags)
 }
 
+const k = "k 1 2026-01-01"
+
 test "a file's name can't run as a command" {
-  text = script_for("$(reboot) 1 2026-01-01", "")
+  text = script_for("$(reboot) 1 2026-01-01\n{k}", k)
   expect text.contains(`copy "$left"/'$(reboot)' "$right"/'$(reboot)'`)
 }
 
 test "a file's date is checked as exactly as it's known" {
   date = each("2026-03-04", "2026-03-04T09:00", "2026-03-04T00:05", "2026-03-04T00:00:07")
-  expect script_for("a 1 {date}", "").contains("check \"$left\"/a 1 {date}\n")
+  expect script_for("a 1 {date}\nk 1 {date}", "k 1 {date}").contains("check \"$left\"/a 1 {date}\n")
 }
 
 // A shell would take each of these for something else, if it weren't quoted.
