@@ -39,11 +39,16 @@ survives() {
   ! stamps "$2" "$3" | comm -23 "$1" - | sed "s/^/Lost from $1: /" | grep .
 }
 
-# Every file on one side has been saved again since the listing, and has kept its size.
+# Every file on one side has been saved again since the listing, and has kept its size. That was
+# either just now, or only a second later.
 spares_later_edits() {
   mkdir "edited-$1"
   cp -a left right "edited-$1"
-  find "edited-$1/$1" -type f -exec touch {} +
+  if [ $((trial / 6 % 2)) -eq 0 ]; then
+    find "edited-$1/$1" -type f -exec touch {} +
+  else
+    find "edited-$1/$1" -type f -exec touch -r {} -d '1 second' {} \;
+  fi
   stamps "edited-$1/$1" > later-edits
   survives later-edits "edited-$1/left" "edited-$1/right"
 }

@@ -1,3 +1,4 @@
+import random
 import shlex
 import time
 import ../by_hand
@@ -131,6 +132,40 @@ test "a link stops the script just if a command would reach it, wherever it is" 
           // It can't know whether the disk takes a name with other capitals for the link's.
           expect parts.has("A") or not looked_at.has(link)
         }
+      }
+    }
+  }
+}
+
+const times: List<Text> = [
+  "", "T00:00", "T00:00Z", "T00:00:00", "T00:00:00Z", "T09:05", "T09:05:00Z", "T09:05:07",
+]
+
+test "each file is checked for the date on its own line, wherever it has moved" (seed: u32) {
+  set_time_limit(120s)
+  var rng = random.new(seed)
+  for sample in samples.generate(seed, 2) {
+    // The size and date that each file's line gives, by where the file is.
+    var lines = Map<Text, List<Text>>(), listings = Sided<Text> { left: "", right: "" }
+    for side in Side.all {
+      choices = 1 + rng.below(times.size)
+      for path, stamp in sample.files.at(side) {
+        date = "{time.date(stamp.modified)}{times[rng.below(choices)]}"
+        lines["${side.name}/{path}"] = ["{stamp.size}", date]
+        listings.at(side).add("{path}\t{stamp.size}\t{date}\n")
+      }
+    }
+
+    everything = [helpers.left_wins, helpers.right_wins, helpers.as_on_left][rng.below(3)]
+    for command in commands_in(script_for(listings.left, listings.right, everything: everything)) {
+      match command {
+        ["check" | "delete", path, size, date] | ["replace", _, path, size, date] =>
+          expect lines.get(path) == [size, date]
+        ["move", from, to] => for path in lines.keys()
+            .filter(it => "{it}/".starts_with("{from}/")) {
+          lines[to + path.trim_prefix(from)] = lines.swap_remove(path) else panic("it's there")
+        }
+        else => {}
       }
     }
   }
