@@ -144,6 +144,15 @@ test "the script that's downloaded has the steps that are left" {
   expect text.contains(`copy "$right"/notes/interview.txt "$left"/notes/interview.txt`)
 }
 
+test "the script has each file's own date, however rough the other listing is" {
+  tab = visits.open_with("k 1 2026-11-01", "k 1 2026-11-01 10:00:00Z\nn.txt 10 2026-11-01 12:00:00+02:00")
+  for target in ["Laptop wins everything", "Checklist", "Shell script", "Download settle.sh"] {
+    tab.click(target)
+  }
+
+  expect tab.downloads()[0].text().contains("delete \"$right\"/n.txt 10 2026-11-01T10:00:00Z\n")
+}
+
 test "every screen fits a phone, and leads to the next" {
   tab = open_tab("/")
   tab.resize(390, 800)

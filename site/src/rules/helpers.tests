@@ -1,6 +1,6 @@
 import ./choices { Choice, Choices }
 import ./exclusions { LeftOut }
-import ./listing { Files, Listed }
+import ./listing { AsListed, Files, Listed }
 import ./matching { Comparison, Guess }
 import ./names { Casing }
 import ./pairs { Pair }
@@ -31,8 +31,11 @@ pub fn stamp(size: Size, day: Int = 0) -> Stamp {
 
 // Compares files whose listings said no more than their stamps do.
 pub fn compared(both: Sided<Files>, rejected: [Guess] = []) -> Comparison {
-  as_listed = Sided.by(side => Map.of_pairs(both.at(side).map((path, it) => (path, listed(it)))))
-  matching.compare(both, as_listed, rejected)
+  matching.compare(both, as_listed(both), rejected)
+}
+
+pub fn as_listed(both: Sided<Files>) -> Sided<AsListed> {
+  Sided.by(side => Map.of_pairs(both.at(side).map((path, it) => (path, listed(it)))))
 }
 
 fn listed(exact: Stamp) -> Listed {

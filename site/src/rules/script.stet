@@ -1,15 +1,16 @@
 // A checklist as a shell script. Beyond POSIX, it needs mktemp, and a `date` that has -r.
 import shlex { quote }
+import ./listing { AsListed }
 import ./names { Casing }
 import ./paths
 import ./sides { Place, Sided }
-import ./stamps { Stamp }
-import ./steps { Step }
+import ./stamps { Date, Precision }
+import ./steps { Load, Step }
 
 const preamble: Str = embed "script_preamble.sh"
 
 // It leaves out the first `done` steps, which she has done by hand.
-pub fn write(all: [Step], names: Sided<Text>, done: Size = 0) -> Text {
+pub fn write(all: [Step], as_listed: Sided<AsListed>, names: Sided<Text>, done: Size = 0) -> Text {
   usage = "give the two folders, first the one on {names.left} and then the one on {names.right}."
   var lines: List<Text> = [
     preamble,
@@ -18,8 +19,13 @@ pub fn write(all: [Step], names: Sided<Text>, done: Size = 0) -> Text {
   ]
 
   lines += [""] + places_passed(all[done..]).map(it => "no_link {full_path(it)}")
-  for index, step in all[done..] {
-    lines += ["", "echo Step {done + index + 1}"] + commands(step)
+  var own_lines = copy as_listed
+  for index, step in all {
+    if index >= done {
+      lines += ["", "echo Step {index + 1}"] + commands(step, own_lines)
+    }
+
+    if step.verb.is_move() { follow_move(edit own_lines.at(step.side), step.load) }
   }
 
   lines.join("\n") + "\n\necho Done.\n"
@@ -75,15 +81,28 @@ fn FolderMoves.first_names(self, place: Place) -> List<Text> {
 // The disk may ignore capitals, whatever she has said of it.
 fn folded(place: Place) -> Place { Place { ..place, path: Casing.ignored.key(place.path) } }
 
-fn commands(step: Step) -> List<Text> {
+// A file's line goes with it, so that a later step finds it under the file's new path.
+fn follow_move(edit own_lines: AsListed, load: Load) {
+  for file in load.files {
+    line = own_lines.swap_remove(load.from + file.path) else panic("only listed files move")
+    own_lines[load.to + file.path] = line
+  }
+}
+
+// A stamp's date may be rounded to suit the other listing, so a file's is taken from its own line.
+fn commands(step: Step, own_lines: Sided<AsListed>) -> List<Text> {
   var lines = List<Text>()
   for file in step.load.files {
-    (from, to) = (full_path(step.source(file.path)), full_path(step.target(file.path)))
-    listed = arguments(file.stamp)
+    (source, target) = (step.source(file.path), step.target(file.path))
+    (from, to) = (full_path(source), full_path(target))
+    listed = arguments(file.stamp.size, own_lines.at(source.side)[source.path].date)
     lines += match step.verb {
       :move | :park | :unpark => ["check {from} {listed}"]
       :add => ["check {from} {listed}", "copy {from} {to}"]
-      :replace(loser) => ["check {from} {listed}", "replace {from} {to} {arguments(loser)}"]
+      :replace(loser) => [
+        "check {from} {listed}",
+        "replace {from} {to} {arguments(loser.size, own_lines.at(target.side)[target.path].date)}",
+      ]
       :delete => ["delete {from} {listed}"]
     }
   }
@@ -95,10 +114,15 @@ fn commands(step: Step) -> List<Text> {
   lines + step.emptied.map(path => "prune {full_path(Place { side: step.side, path })}")
 }
 
-// Dates are only as exact as the rougher listing's, so zeros at the end may stand for anything.
-fn arguments(stamp: Stamp) -> Text {
-  to_the_second = "{stamp.modified}".first_bytes(19)
-  "{stamp.size} {to_the_second.trim_suffix("T00:00:00").trim_suffix(":00")}"
+fn arguments(size: Size, date: Date) -> Text {
+  given = "{date.moment}".first_bytes(written_size(date.precision))
+  "{size} {given}{if date.has_zone { "Z" } else { "" }}"
+}
+
+table written_size(precision: Precision) -> Size {
+  :day    => "2026-12-31".size
+  :minute => "2026-12-31T09:30".size
+  :second => "2026-12-31T09:30:00".size
 }
 
 fn full_path(place: Place) -> Text {

@@ -9,7 +9,7 @@ import ./exclusions
 import ./helpers
 import ./listing { Files }
 import ./model_disk { Disk }
-import ./samples
+import ./samples { Sample }
 import ./sides { Side }
 
 // test/real_folders.sh calls this too, with listings of real folders.
@@ -25,7 +25,7 @@ fn script_for(
   settled =
     helpers.settled(files, [("", everything), ("theirs/", helpers.right_wins)], left_out: left_out)
   all = checklist.write(files, settled) else panic("the rehearsal failed")
-  write(all, helpers.tags)
+  write(all, Sided.by(side => copy listings.at(side).as_listed), helpers.tags)
 }
 
 const k = "k 1 2026-01-01"
@@ -53,6 +53,10 @@ fn commands_to_make(folder: Str, files: Files) -> List<Text> {
   })
 }
 
+fn script_of(sample: Sample, done: Size = 0) -> Text {
+  write(sample.steps, helpers.as_listed(sample.files), by_hand.titles, done: done)
+}
+
 // For test/generated_folders.sh. Each trial makes two folders, and the two that the final tree
 // promises, and has the script that should turn the former into the latter.
 fn trials(seed: u32, rounds: Int, list: Str = "") -> Text {
@@ -69,7 +73,7 @@ fn trials(seed: u32, rounds: Int, list: Str = "") -> Text {
       lines += commands_to_make("promised-{side.name}", sample.outcome(side))
     }
 
-    lines.push("settle {in_quotes(write(sample.steps, by_hand.titles, done: done))}")
+    lines.push("settle {in_quotes(script_of(sample, done: done))}")
   }
 
   lines.join("\n")
@@ -120,7 +124,7 @@ test "a link stops the script just if a command would reach it, wherever it is" 
   set_time_limit(120s)
   parts: List<Text> = ["a", "b", "c", each("A", "d")]
   for sample in samples.generate(seed, 2, parts: parts, list: each("", "c")) {
-    all = commands_in(write(sample.steps, by_hand.titles))
+    all = commands_in(script_of(sample))
     for side in Side.all {
       disk = sample.disks.at(side)
       looked_at = all.filter(it => it.first() == "no_link").map(it => disk.fold(it[1]))

@@ -14,9 +14,10 @@ stop() { printf 'Stopped: %s\n' "$1" >&2; exit 1; }
 
 no_link() { [ ! -L "$1" ] || stop "$1 is a link, so nothing was changed."; }
 
-# FILE DATE. A listing's dates may be in UTC or in this computer's time zone.
+# FILE DATE. A date that ends in Z is in UTC. Any other may also be in this computer's time zone.
 has_date() {
-  case $(date -u -r "$1" +%FT%T) in "$2"*) return 0; esac
+  case $(date -u -r "$1" +%FT%T) in "${2%Z}"*) return 0; esac
+  case $2 in *Z) return 1; esac
   case $(date -r "$1" +%FT%T) in "$2"*) return 0; esac
   return 1
 }

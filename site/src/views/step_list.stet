@@ -129,7 +129,7 @@ view Summary(all: List<Step>) {
 }
 
 view Script(all: List<Step>, on.close) {
-  live text = script.write(all, sources.names, done: progress.done)
+  live text = script.write(all, sources.as_listed, sources.names, done: progress.done)
 
   <dialog.Dialog class="script" aria-label="Shell script" on.close={on.close()}>
     <div class="stack">
