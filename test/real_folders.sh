@@ -220,7 +220,7 @@ sh "$work/settle.sh" "$left" "$right"
 [ "$(ls -A "$right/old")" = photos ]
 [ "$(picture "$right/old/photos/")" = "$photos" ]
 
-# A file that's saved again, with its size and on its day, is checked as exactly as its own line says.
+# A file that's saved again on its day, with its size, is checked as exactly as its line says.
 # LAPTOP'S DATE, THE DRIVE'S DATE, THE FILE'S TIME NOW
 save_again() {
   begin

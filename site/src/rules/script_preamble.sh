@@ -34,10 +34,12 @@ remove_if_empty() {
   [ -n "$(find "$1" ! -type d)" ] || find "$1" -depth -type d -exec rmdir {} +
 }
 
+make_folder_for() { [ -d "${1%/*}" ] || mkdir -p -- "${1%/*}"; }
+
 make_room() {
   if [ -d "$1" ]; then remove_if_empty "$1"; fi
   if [ -e "$1" ] || [ -L "$1" ]; then stop "$1 is in the way."; fi
-  mkdir -p -- "${1%/*}"
+  make_folder_for "$1"
 }
 
 # FROM TO
@@ -45,7 +47,7 @@ move() { make_room "$2"; mv -- "$1" "$2"; }
 
 # FROM TO. The copy is made in TO's own folder, so that giving it its name is only a rename.
 copy_beside() {
-  mkdir -p -- "${2%/*}"
+  make_folder_for "$2"
   half_copied=$(mktemp -- "${2%/*}/half-copied.XXXXXX") && cp -p -- "$1" "$half_copied" ||
     stop "$1 couldn't be copied, so $2 is as it was."
 }
