@@ -145,7 +145,10 @@ test "the script that's downloaded has the steps that are left" {
 }
 
 test "the script has each file's own date, however rough the other listing is" {
-  tab = visits.open_with("k 1 2026-11-01", "k 1 2026-11-01 10:00:00Z\nn.txt 10 2026-11-01 12:00:00+02:00")
+  tab = visits.open_with(
+    "k 1 2026-11-01",
+    "k 1 2026-11-01 10:00:00Z\nn.txt 10 2026-11-01 12:00:00+02:00",
+  )
   for target in ["Laptop wins everything", "Checklist", "Shell script", "Download settle.sh"] {
     tab.click(target)
   }

@@ -117,9 +117,9 @@ test "what's drawn is what she gets by following the checklist that the page giv
   tab.click("Checklist")
   tab.click("Copy")
   copied = tab.copied() else ""
-  rows = copied.lines()
+  rows = (copied.cut_text("\n\n").1 else "").lines()
   expect tab.texts(css(".wording > *"))
-    == rows[1..].filter(row => row != "").map(row => without_number(row))
+    == rows.filter(row => row != "").map(row => without_number(row))
 
   var disks = copy sample.disks
   gone = by_hand.follow(edit disks, copied)
