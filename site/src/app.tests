@@ -1,23 +1,16 @@
 import test_tabs { BrowserTab, css, open_tab }
-import ./visits
+import ./visits {
+  choose, click_each, download_script, drop_listing, listing, listing_field, open_empty, open_with,
+  paste_over, start_over, tick_next, untick_last,
+}
 
 with test_tabs
-
-const next_box = ".next input"
 
 fn open_checklist() -> BrowserTab {
   tab = open_tab("/")
   tab.resize(1400, 1200)
-  tab.click("Laptop wins everything")
-  tab.click("Shared drive wins notes/")
-  tab.click("Checklist")
+  click_each(tab, ["Laptop wins everything", "Shared drive wins notes/", "Checklist"])
   tab
-}
-
-fn paste_over(tab: BrowserTab, side: Str, listing: Str) {
-  field = "Listing of the {side} folder"
-  tab.type(field, "")
-  tab.paste(field, listing)
 }
 
 test "the example's checklist" {
@@ -68,8 +61,8 @@ test "a checklist with a copy says to delete a half-copied file, on the page and
   set_time_limit(120s)
   (left, right, has_copy) =
     each(("k 1, a 2", "k 1", true), ("a 2", "a 3", true), ("new 2", "old 2, gone 3", false))
-  tab = visits.open_with(visits.listing(left), visits.listing(right))
-  for target in ["Laptop wins everything", "Checklist", "Copy"] { tab.click(target) }
+  tab = open_with(listing(left), listing(right))
+  click_each(tab, ["Laptop wins everything", "Checklist", "Copy"])
   caution = "If a copy fails or is interrupted, delete any half-copied file."
   expect tab.has_text(css("aside"), caution) == has_copy
   expect (tab.copied() else "").contains(caution) == has_copy
@@ -79,21 +72,20 @@ test "steps are ticked in order, and a reload comes back to them" {
   set_time_limit(120s)
   tab = open_checklist()
   expect tab.count(css(".step input:enabled")) == 1
-  for _ in 0..3 { tab.click(css(next_box)) }
-  tab.click(css(".done input:enabled"))
+  for _ in 0..3 { tick_next(tab) }
+  untick_last(tab)
   tab.reload()
   expect tab.is_visible("2 of 14 steps done") and tab.texts(css(".next .place")) == ["3"]
-  for _ in 2..14 { tab.click(css(next_box)) }
+  for _ in 2..14 { tick_next(tab) }
   expect tab.is_visible("That's all. To check your work, start over with fresh listings.")
 }
 
 test "nothing can change the checklist once it's begun, until she says that the disks haven't" {
   tab = open_checklist()
-  tab.click(css(next_box))
+  tick_next(tab)
   tab.click("Listings")
-  tab.add_file("list.txt", "text/plain", "a 1 2026-01-01".bytes)
-  tab.drop_files(css(".left .drop-zone"), ["list.txt"])
-  expect tab.is_disabled("Listing of the left folder") and tab.is_visible("13 files, 16.9 MB")
+  drop_listing(tab, "left", "a 1 2026-01-01")
+  expect tab.is_disabled(listing_field("left")) and tab.is_visible("13 files, 16.9 MB")
   tab.click("Compare")
   expect tab.is_disabled("Shared drive wins everything") and tab.is_disabled("Undo")
   tab.click("Untick every step")
@@ -104,8 +96,8 @@ test "nothing can change the checklist once it's begun, until she says that the 
 test "choices that were tried on the example don't carry over to her own listings" {
   tab = open_checklist()
   tab.click(each("Paste your own listings", "Listings"))
-  paste_over(tab, "left", "a 1 2026-01-01")
-  paste_over(tab, "right", "b 2 2026-01-01")
+  paste_over(tab, listing_field("left"), "a 1 2026-01-01")
+  paste_over(tab, listing_field("right"), "b 2 2026-01-01")
   tab.click("Next: Compare")
   expect tab.is_visible("0 of 2 differences settled") and tab.is_disabled("Undo")
 }
@@ -113,53 +105,44 @@ test "choices that were tried on the example don't carry over to her own listing
 test "there's no checklist while a line can't be read" {
   tab = open_checklist()
   tab.click("Listings")
-  paste_over(tab, "left", "a 1 2026-01-01\nprecious.txt")
+  paste_over(tab, listing_field("left"), "a 1 2026-01-01\nprecious.txt")
   tab.click("Checklist")
   expect tab.is_visible("This needs two listings that can be read in full.")
 }
 
 test "starting over asks first, and the example can be brought back" {
   tab = open_checklist()
-  tab.click(css(next_box))
+  tick_next(tab)
   tab.click("Start over")
   tab.click("Cancel")
   expect tab.is_visible("1 of 14 steps done")
-  tab.click("Start over")
-  tab.click("Clear it all")
-  expect tab.value("Listing of the left folder") == ""
+  start_over(tab)
+  expect tab.value(listing_field("left")) == ""
   tab.click("Show the example")
-  expect tab.value("Listing of the left folder").starts_with("README.md")
+  expect tab.value(listing_field("left")).starts_with("README.md")
   tab.click("Next: Compare")
   expect tab.is_visible("0 of 15 differences settled")
 }
 
 test "the script that's downloaded has the steps that are left" {
   tab = open_checklist()
-  tab.click(css(next_box))
-  tab.click("Shell script")
-  tab.click("Download settle.sh")
-  text = tab.downloads()[0].text()
+  tick_next(tab)
+  text = download_script(tab)
   expect not text.contains("Readme.md") and text.contains("echo Step 2\ncheck")
   expect text.contains(`move "$right"/photos "$right"/media/photos`)
   expect text.contains(`copy "$right"/notes/interview.txt "$left"/notes/interview.txt`)
 }
 
 test "the script has each file's own date, however rough the other listing is" {
-  tab = visits.open_with(
-    "k 1 2026-11-01",
-    "k 1 2026-11-01 10:00:00Z\nn.txt 10 2026-11-01 12:00:00+02:00",
-  )
-  for target in ["Laptop wins everything", "Checklist", "Shell script", "Download settle.sh"] {
-    tab.click(target)
-  }
-
-  expect tab.downloads()[0].text().contains("delete \"$right\"/n.txt 10 2026-11-01T10:00:00Z\n")
+  tab = open_with("k 1 2026-11-01", "k 1 2026-11-01 10:00:00Z\nn.txt 10 2026-11-01 12:00:00+02:00")
+  click_each(tab, ["Laptop wins everything", "Checklist"])
+  expect download_script(tab).contains("delete \"$right\"/n.txt 10 2026-11-01T10:00:00Z\n")
 }
 
 test "every screen fits a phone, and leads to the next" {
   tab = open_tab("/")
   tab.resize(390, 800)
-  tab.click(css(".option.both"))
+  choose(tab, "Keep both")
   for button in ["Listings", "Next: Compare", "Next: Final tree", "Next: Checklist"] {
     tab.click(button)
     expect not tab.overflows_horizontally(css("html"))
@@ -196,37 +179,35 @@ test "a step that's ticked in one tab locks the others" {
   before = saved_work(first)
   expect not second.is_disabled("Shared drive wins everything")
 
-  first.click(css(next_box))
-  third.add_file("list.txt", "text/plain", "a 1 2026-01-01".bytes)
-  third.drop_files(css(".left .drop-zone"), ["list.txt"])
+  tick_next(first)
+  drop_listing(third, "left", "a 1 2026-01-01")
   expect second.is_disabled("Shared drive wins everything")
   expect third.is_disabled("Name of the left folder")
   expect saved_work(first) == before and first.is_visible("1 of 14 steps done")
 
-  first.click(css(".done input"))
+  untick_last(first)
   second.click("Shared drive wins everything")
   expect saved_work(first) != before
 }
 
 test "her ticks stay unless she says that the disks are as they were" {
   tab = open_checklist()
-  tab.click(css(next_box))
+  tick_next(tab)
   tab.click("Untick every step")
   tab.click("Cancel")
   expect tab.is_visible("1 of 14 steps done")
 }
 
 test "a listing that couldn't be saved doesn't give her another checklist halfway through" {
-  tab = open_tab("/")
-  tab.click("Paste your own listings")
-  paste_over(tab, "left", "a 1 2026-01-01")
-  paste_over(tab, "right", "a 1 2026-01-01\nb 2 2026-01-01")
+  tab = open_empty()
+  paste_over(tab, listing_field("left"), "a 1 2026-01-01")
+  paste_over(tab, listing_field("right"), "a 1 2026-01-01\nb 2 2026-01-01")
   tab.set_storage_full(true)
-  paste_over(tab, "left", "a 1 2026-01-01\nb 2 2026-01-01\nc 3 2026-01-01")
+  paste_over(tab, listing_field("left"), "a 1 2026-01-01\nb 2 2026-01-01\nc 3 2026-01-01")
   tab.set_storage_full(false)
-  for target in ["Compare", "Laptop wins everything", "Checklist"] { tab.click(target) }
+  click_each(tab, ["Compare", "Laptop wins everything", "Checklist"])
   expect tab.texts(css(".wording")) == ["Copy a file from Laptop to Shared drive c"]
-  tab.click(css(next_box))
+  tick_next(tab)
   tab.reload()
   tab.click("Checklist")
   expect tab.texts(css(".wording")) == []
@@ -235,7 +216,7 @@ test "a listing that couldn't be saved doesn't give her another checklist halfwa
 test "however her saved work changes under a ticked step, the lock holds and no steps show" {
   set_time_limit(120s)
   tab = open_checklist()
-  tab.click(css(next_box))
+  tick_next(tab)
   (key, text) = each(
     ("listings", `{"left":"a 1 2026-01-01","right":"b 2 2026-01-01"}`),
     ("names", `{"left":"Shared drive","right":"Laptop"}`),

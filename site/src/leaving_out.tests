@@ -1,6 +1,8 @@
 // Leaving names out, from the field on Listings to the checklist.
 import test_tabs { BrowserTab, css, open_tab }
-import ./visits { listing, open_with, steps_shown }
+import ./visits {
+  begin_checklist, click_each, leave_out, listing, merge, open_with, start_over, steps_shown,
+}
 
 with test_tabs
 
@@ -10,18 +12,6 @@ const laptop = listing(
 
 const drive =
   listing("a.md 10, b.md 20, .git/index 30, .git/refs/main 41 later, img/p.png 50, img/Thumbs.db 8")
-
-// Replaces the list, and comes back to Compare.
-fn leave_out(tab: BrowserTab, list: Str) {
-  tab.click("Listings")
-  tab.type("Leave out", "")
-  if list != "" { tab.paste("Leave out", list) }
-  tab.click("Compare")
-}
-
-fn merge(tab: BrowserTab) {
-  tab.click(css(".option", showing: "Merge, laid out as on Laptop"))
-}
 
 fn names(tab: BrowserTab, side: Str) -> List<Text> { tab.texts(css(".cell.{side} .name")) }
 
@@ -43,7 +33,7 @@ test "what's left out has no rows and no steps, even after a reload" {
   tab = open_with(laptop, drive)
   expect tab.is_visible("0 of 6 differences settled") and tab.count(css(".left-out")) == 0
   leave_out(tab, ".git\n.DS_Store\nThumbs.db")
-  merge(tab)
+  merge(tab, "Laptop")
   if each(false, true) { tab.reload() }
   expect tab.is_visible("2 of 2 differences settled")
   expect left_out(tab) == [
@@ -97,7 +87,7 @@ test "a left-out file isn't paired" {
   expect tab.texts(css(".entry .tag")) == ["renamed", "renamed"]
   leave_out(tab, "*.bak")
   expect tab.texts(css(".entry .tag")) == ["only here"] and names(tab, "right") == ["plan.txt"]
-  merge(tab)
+  merge(tab, "Laptop")
   expect steps_shown(tab) == ["Copy a file from Shared drive to Laptop plan.txt"]
 }
 
@@ -138,13 +128,11 @@ test "a file comes back with its choice, a tick locks the list, and Start over c
   leave_out(tab, "Thumbs.db")
   expect steps_shown(tab) == ["Delete a file on Laptop .DS_Store"]
 
-  tab.click("Checklist")
-  tab.click(css(".next input"))
+  begin_checklist(tab)
   expect left_out(tab)[1..] == ["", "img/Thumbs.db"]
   tab.click("Listings")
   expect tab.is_disabled("Leave out") and tab.value("Leave out") == "Thumbs.db"
-  tab.click("Start over")
-  tab.click("Clear it all")
+  start_over(tab)
   expect tab.value("Leave out") == "" and not tab.is_disabled("Leave out")
 }
 
@@ -161,13 +149,12 @@ test "the list starts empty, and outlasts the example" {
 test "a list that's changed in one tab counts in another, whose tick locks it" {
   set_time_limit(120s)
   first = open_with(laptop, drive)
-  merge(first)
+  merge(first, "Laptop")
   second = open_tab("/")
   leave_out(second, ".*\nThumbs.db")
   second.click("Listings")
   expect steps_shown(first) == ["Copy a file from Laptop over the one on Shared drive b.md"]
-  first.click("Checklist")
-  first.click(css(".next input"))
+  begin_checklist(first)
   expect second.is_disabled("Leave out")
 }
 
@@ -182,7 +169,7 @@ test "every screen still works once all of one side's files, or both sides', are
   set_time_limit(120s)
   tab = open_with(listing("x 1"), listing("x 2, a 3"))
   leave_out(tab, "x")
-  merge(tab)
+  merge(tab, "Laptop")
   expect steps_shown(tab) == ["Copy a file from Shared drive to Laptop a"]
   leave_out(tab, "*")
   expect tab.has_text(css(".empty"), "sizes and dates, apart from what's left out.")
@@ -216,10 +203,7 @@ test "capitals are flagged between a left-out file and a kept one, which doesn't
 test "clearing the exceptions spares those on what's left out" {
   set_time_limit(120s)
   tab = open_with(laptop, drive)
-  for target in ["Shared drive wins everything", "Laptop wins .git/", "Laptop wins .DS_Store"] {
-    tab.click(target)
-  }
-
+  click_each(tab, ["Shared drive wins everything", "Laptop wins .git/", "Laptop wins .DS_Store"])
   before = steps_shown(tab)
   tab.click("Laptop wins b.md")
   leave_out(tab, ".git\n.DS_Store")

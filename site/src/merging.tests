@@ -1,6 +1,9 @@
 // Merging, from the buttons on Compare to the final tree and the checklist.
 import test_tabs { BrowserTab, css }
-import ./visits { listing, open_with, relist, steps_shown }
+import ./visits {
+  begin_checklist, changed_names, choose, listing, merge, open_with, reject_guess, relist,
+  restore_guess, select, steps_shown,
+}
 
 with test_tabs
 
@@ -13,13 +16,6 @@ const drive = listing(
   "drafts/a.md 10, drafts/b.md 20, drafts/c.md 30, drafts/d.md 40, drafts/e.md 51 later, "
     + "drafts/f.md 60 later"
 )
-
-fn press(tab: BrowserTab, option: Str) { tab.click(css(".option", showing: option)) }
-fn merge(tab: BrowserTab, layout: Str) { press(tab, "Merge, laid out as on {layout}") }
-
-fn select(tab: BrowserTab, side: Str, path: Str) {
-  tab.click(css("[data-path='{path}'] .cell.{side} .name"))
-}
 
 // What a row says of its files, from left to right.
 fn row(tab: BrowserTab, path: Str) -> List<Text> {
@@ -119,9 +115,7 @@ test "a merge can be an exception for a moved folder, and is undone, saved and l
   tab.click("Undo")
   tab.reload()
   expect preview(tab).tree == merged_book("chapters", "Laptop").tree[..7]
-  tab.click("Checklist")
-  tab.click(css(".next input"))
-  tab.click("Compare")
+  begin_checklist(tab)
   expect tab.count(css(".option.merge:disabled")) == 2
 }
 
@@ -154,8 +148,7 @@ test "a merge keeps both files of a rejected guess, and the older gives way" {
   expect paired.given_up
     == [gives_up_e, gives_up_d, "drafts/f.md Shared drive's version is replaced by Laptop's"]
 
-  select(tab, "left", "chapters/f.md")
-  tab.click("They're different files")
+  reject_guess(tab, "chapters/f.md")
   expect row(tab, "drafts/f.md") == ["→ chapters/f (Shared drive).md", "only here", "kept"]
   apart = preview(tab)
   expect apart.total == "8 files, 287 B" and apart.given_up == [gives_up_e, gives_up_d]
@@ -225,7 +218,7 @@ test "a merged folder doesn't look like one that keeps both" {
   expect tab.texts(css(".heading .tag")) == ["merged as on Laptop"]
   expect row(tab, "drafts/") == ["merged", "folder moved"]
   expect tab.count(css("[data-path='drafts/'] .left .pick.merge")) == 1
-  press(tab, "Keep both")
+  choose(tab, "Keep both")
   expect row(tab, "drafts/") == ["drafts", "folder moved"] and tab.count(css(".trees .merge")) == 0
 }
 
@@ -253,7 +246,7 @@ test "one file brings each folder above it, and a deleted one brings none" {
   tab.click("Shared drive wins old/img/raw/r")
   expect arriving(tab, "left") == ["old", "img", "raw"] and arriving(tab, "right") == []
   select(tab, "right", "old/img/raw/r")
-  press(tab, "Keep it under art/")
+  choose(tab, "Keep it under art/")
   expect arriving(tab, "left") == [] and arriving(tab, "right") == ["art"]
 }
 
@@ -279,7 +272,7 @@ test "a file's own choice beats a merge, and a plain winner gives both name and 
   tab = open_merged()
   tab.click("Shared drive wins todo.txt")
   select(tab, "left", "chapters/d.md")
-  press(tab, drives_at_laptops)
+  choose(tab, drives_at_laptops)
   var book = merged_book("chapters", "Laptop").tree[..7].list()
   book[4] = "d.md from Shared drive"
   crossed = preview(tab)
@@ -299,11 +292,11 @@ test "a new listing suspends a file's choice, while the merge goes by the new da
   set_time_limit(120s)
   tab = open_merged()
   select(tab, "left", "chapters/d.md")
-  press(tab, drives_at_laptops)
+  choose(tab, drives_at_laptops)
   relist(tab, "right", drive.replace("d.md 40", "d.md 42"))
   relist(tab, "left", laptop.replace("e.md 50 2026-11-01", "e.md 52 2026-12-02"))
   if each(false, true) { tab.reload() }
-  expect tab.texts(css(".entry:has(.changed) .name")) == ["d.md", "d.md"]
+  expect changed_names(tab) == ["d.md", "d.md"]
   shown = preview(tab)
   expect shown.total == "6 files, 177 B"
   expect shown.tree[4..9]
@@ -315,12 +308,12 @@ test "a version that she sent to the other path stays where it is once the guess
   set_time_limit(120s)
   tab = open_merged()
   select(tab, "right", "drafts/d.md")
-  press(tab, drives_at_laptops)
+  choose(tab, drives_at_laptops)
   tab.click("They're different files")
   expect tab.texts(css(".outcome")) == ["Shared drive's version is kept, at drafts/d.md"]
   expect tab.texts(css(".option[aria-pressed=true] strong")) == ["Keep it where it is"]
   expect preview(tab).given_up == [gives_up_e]
-  tab.click("Restore 1 rejected guess")
+  restore_guess(tab)
   expect row(tab, "drafts/d.md") == ["→ chapters/d.md", "moved, older", "kept"]
 }
 
@@ -329,21 +322,20 @@ test "a lone file is kept where it is once its folder stops seeming moved, thoug
   tab = open_with(new_layout, old_layout)
   tab.click("Laptop wins everything")
   select(tab, "right", "old/img/raw/r")
-  press(tab, "Keep it under art/")
+  choose(tab, "Keep it under art/")
   expect tab.texts(css(".outcome")) == ["Shared drive's version is kept, at art/raw/r"]
 
-  select(tab, "left", "art/p")
-  tab.click("They're different files")
+  reject_guess(tab, "art/p")
   expect offers(tab, "right", "old/img/raw/r") == ["Keep it under book/", "Keep it where it is"]
   expect tab.texts(css(".outcome")) == ["Shared drive's version is kept, at old/img/raw/r"]
-  press(tab, "Keep it where it is")
+  choose(tab, "Keep it where it is")
   expect row(tab, "old/img/raw/r") == ["only here", "to delete"]
 }
 
 test "a lone file's choice lapses when its row changes" {
   tab = open_merged()
   select(tab, "right", "drafts/f.md")
-  press(tab, "Keep it under chapters/")
+  choose(tab, "Keep it under chapters/")
   relist(tab, "right", drive.replace("f.md 60", "f.md 61"))
   expect row(tab, "drafts/f.md") == ["only here", "changed since you chose"]
 }
@@ -360,13 +352,13 @@ test "the newer side is picked at the path of the folder that won" {
   expect picked.given_up == ["drafts/f.md deleted from Shared drive", gives_up_e, gives_up_d]
 
   select(tab, "right", "drafts/f.md")
-  press(tab, "Keep it under chapters/")
+  choose(tab, "Keep it under chapters/")
   expect preview(tab) == merged_book("chapters", "Laptop")
 }
 
 test "with no winning folder, the newer side still gives its own path" {
   tab = open_with(laptop, drive)
-  if each(false, true) { press(tab, "Keep both") }
+  if each(false, true) { choose(tab, "Keep both") }
   tab.click("Pick the newer side for 2 files")
   select(tab, "right", "drafts/e.md")
   expect tab.texts(css(".option[aria-pressed=true] strong")) == ["Shared drive wins"]

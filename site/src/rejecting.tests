@@ -1,9 +1,12 @@
 // Rejecting a guess after choosing for the folder that it made seem to have moved.
 import test_tabs { BrowserTab, css }
-import ./visits { listing, open_with, relist, steps_shown }
+import ./visits {
+  choose, given_up, listing, open_with, reject_guess, relist, restore_guess, select, steps_shown,
+}
 
 with test_tabs
 
+const invoice = "2026/invoice.pdf"
 const copy_2026 = "Copy a file from Laptop to Shared drive 2026/invoice.pdf"
 
 const delete_2025 =
@@ -13,35 +16,26 @@ fn open_invoices() -> BrowserTab {
   open_with(listing("k 1, 2026/invoice.pdf 1000 later"), listing("k 1, 2025/invoice.pdf 1000"))
 }
 
-fn reject(tab: BrowserTab, left_path: Str = "2026/invoice.pdf") {
-  tab.click(css("[data-path='{left_path}'] .left .entry"))
-  tab.click("They're different files")
-}
-
-fn restore(tab: BrowserTab) { tab.click("Restore 1 rejected guess") }
-
 test "a folder's winner stays only with the winning side's name, until the guess is restored" {
   set_time_limit(120s)
   tab = open_invoices()
   tab.click("Laptop wins 2026/")
-  reject(tab)
+  reject_guess(tab, invoice)
   if each(false, true) { tab.reload() }
   expect steps_shown(tab) == [copy_2026]
-  tab.click(css("[data-path='2025/'] .right .entry"))
+  select(tab, "right", "2025/")
   expect tab.texts(css(".ruling")) == ["What has no choice is left as it is."]
-  tab.click("Final tree")
-  expect tab.texts(css(".losses li")) == []
-  tab.click("Compare")
+  expect given_up(tab) == []
 
-  restore(tab)
+  restore_guess(tab)
   expect steps_shown(tab) == [
     "Rename a folder on Shared drive 2025/ → 2026/ 1 file, 1.0 kB.",
     "Copy a file from Laptop over the one on Shared drive 2026/invoice.pdf",
   ]
-  reject(tab)
+  reject_guess(tab, invoice)
   tab.click("Laptop wins 2026/")
   expect steps_shown(tab) == []
-  restore(tab)
+  restore_guess(tab)
   expect steps_shown(tab) == []
 }
 
@@ -49,7 +43,7 @@ test "it's the same for the other side, under whichever name she ticked it" {
   set_time_limit(120s)
   tab = open_invoices()
   tab.click("Shared drive wins {each("2025/", "2026/")}")
-  reject(tab)
+  reject_guess(tab, invoice)
   expect steps_shown(tab) == ["Copy a file from Shared drive to Laptop 2025/invoice.pdf"]
 }
 
@@ -58,7 +52,7 @@ test "the other name follows the folders above it" {
   tab = open_invoices()
   tab.click("Laptop wins everything")
   if each(false, true) { tab.click("Laptop wins 2026/") }
-  reject(tab)
+  reject_guess(tab, invoice)
   expect steps_shown(tab) == [copy_2026, delete_2025]
 }
 
@@ -77,7 +71,7 @@ test "restoring the guess, or Undo, brings back the steps for the other name's o
   tab.click("Laptop wins 2026/")
   before = steps_shown(tab)
   expect before[0].starts_with("Delete a file on Shared drive 2025/extra")
-  reject(tab, "2026/a")
+  reject_guess(tab, "2026/a")
   expect steps_shown(tab) == [
     "Move a file on Shared drive 2025/b → 2026/b",
     "Copy a file from Laptop to Shared drive 2026/a",
@@ -86,7 +80,7 @@ test "restoring the guess, or Undo, brings back the steps for the other name's o
     tab.click("Undo")
   } else {
     tab.reload()
-    restore(tab)
+    restore_guess(tab)
   }
 
   expect steps_shown(tab) == before
@@ -95,7 +89,7 @@ test "restoring the guess, or Undo, brings back the steps for the other name's o
 test "a folder that still seems to have moved keeps its winner under both names" {
   tab = open_with_extra("a 2, b 3, c 4")
   tab.click("Laptop wins 2026/")
-  reject(tab, "2026/a")
+  reject_guess(tab, "2026/a")
   expect steps_shown(tab)[3..] == [
     "Delete the listed files in a folder on Shared drive 2025/ 2 files, 11 B. Then remove 2025/, which has no files left.",
   ]
@@ -104,9 +98,9 @@ test "a folder that still seems to have moved keeps its winner under both names"
 test "a merge, or Keep both, stays with both names" {
   set_time_limit(120s)
   tab = open_invoices()
-  tab.click(css("[data-path='2026/'] .left .entry"))
-  tab.click(css(".option", showing: each("Keep both", "Merge, laid out as on Laptop")))
-  reject(tab)
+  select(tab, "left", "2026/")
+  choose(tab, each("Keep both", "Merge, laid out as on Laptop"))
+  reject_guess(tab, invoice)
   expect steps_shown(tab) == ["Copy a file from Shared drive to Laptop 2025/invoice.pdf", copy_2026]
 }
 
@@ -114,9 +108,9 @@ test "restoring doesn't overrule a later choice on the other name" {
   set_time_limit(120s)
   tab = open_invoices()
   tab.click("Laptop wins 2026/")
-  reject(tab)
+  reject_guess(tab, invoice)
   tab.click("Shared drive wins 2025/")
-  restore(tab)
+  restore_guess(tab)
   expect steps_shown(tab) == []
 }
 
@@ -124,9 +118,9 @@ test "restoring deletes nothing if a new listing has left no guess to restore" {
   set_time_limit(120s)
   tab = open_invoices()
   tab.click("Laptop wins 2026/")
-  reject(tab)
+  reject_guess(tab, invoice)
   relist(tab, "right", listing("k 1, 2025/invoice.pdf 1000, 2026/invoice.pdf 1000 later"))
-  restore(tab)
+  restore_guess(tab)
   expect steps_shown(tab) == []
 }
 
@@ -140,7 +134,7 @@ test "the other name keeps its winner only if a file that it keeps would be give
   is_opposed = each(false, true)
   if is_opposed { tab.click("Shared drive wins everything") }
   for name in ["2025/", "2026/"] { tab.click("Laptop wins {name}") }
-  reject(tab)
+  reject_guess(tab, invoice)
   expect steps_shown(tab)
     == if is_opposed {
       [

@@ -1,5 +1,7 @@
-import test_tabs { BrowserTab, css, open_blank_tab, open_tab }
-import ./visits { open_with, relist, steps_shown }
+import test_tabs { BrowserTab, css, open_tab }
+import ./visits {
+  changed_names, open_with, reject_guess, relist, restore_guess, select, steps_shown, untick_last,
+}
 
 with test_tabs
 
@@ -7,8 +9,6 @@ const notes = "notes.txt 5 2026-12-01 09:00Z"
 const laptop = "plan.txt 12 2026-12-02 10:00Z\n{notes}"
 const drive = "plan.txt 10 2026-12-01 10:00Z\n{notes}"
 const copy_plan = "Copy a file from Laptop over the one on Shared drive plan.txt"
-
-fn changed_names(tab: BrowserTab) -> List<Text> { tab.texts(css(".entry:has(.changed) .name")) }
 
 test "a choice to keep a file doesn't become its deletion" {
   tab = open_with(laptop, drive)
@@ -25,17 +25,14 @@ test "a choice to keep a file doesn't become its deletion" {
 // The page saved this before choices knew their files. The drive wins everything but plan.txt, and
 // the first of two steps is ticked.
 fn open_earlier_work() -> BrowserTab {
-  listings = `{"left":"plan.txt 12 2026-12-01 09:30\nnew.txt 1 2026-12-01 09:30",`
-    + `"right":"plan.txt 10 2026-12-01 13:00Z"}`
   decisions = `{"choices":{"on_files":[[{"side":"left","path":"plan.txt"},{"wins":"left"}],`
     + `[{"side":"right","path":"plan.txt"},{"wins":"left"}]],`
     + `"on_folders":{"":{"wins":"right"}}},"rejected":[],"casing":"ignored"}`
-  tab = open_blank_tab()
-  tab.store(:local, "listings", listings)
-  tab.store(:local, "decisions", decisions)
-  tab.store(:local, "ticks", `{"count":1,"fingerprint":515274996}`)
-  tab.visit("/")
-  tab
+  open_with(
+    "plan.txt 12 2026-12-01 09:30\nnew.txt 1 2026-12-01 09:30",
+    "plan.txt 10 2026-12-01 13:00Z",
+    saved: [("decisions", decisions), ("ticks", `{"count":1,"fingerprint":515274996}`)],
+  )
 }
 
 test "work that was saved earlier opens with its choices and its ticks" {
@@ -49,7 +46,7 @@ test "a choice that was saved earlier doesn't outlast its files, even if it can'
   set_time_limit(120s)
   tab = open_earlier_work()
   earlier = tab.stored(:local, "decisions") else ""
-  tab.click(css(".done input"))
+  untick_last(tab)
   relist(tab, "left", "new.txt 1 2026-12-01 09:30")
   if each(false, true) { tab.store(:local, "decisions", earlier) }
   tab.reload()
@@ -58,7 +55,7 @@ test "a choice that was saved earlier doesn't outlast its files, even if it can'
 
 test "a choice that was saved earlier outlasts a change to other files" {
   tab = open_earlier_work()
-  tab.click(css(".done input"))
+  untick_last(tab)
   relist(tab, "left", "plan.txt 12 2026-12-01 09:30")
   tab.reload()
   expect steps_shown(tab) is [step] and step.starts_with(copy_plan)
@@ -142,10 +139,9 @@ test "a choice goes by its files' own dates, however the other listing rounds th
 test "a choice on a guess still counts once she has rejected and restored it" {
   tab = open_with("new 1 2026-12-01\n{notes}", "old 1 2026-12-01\n{notes}")
   tab.click("Laptop wins new")
-  tab.click(css("[data-path='new'] .left .entry"))
-  tab.click("They're different files")
+  reject_guess(tab, "new")
   expect steps_shown(tab) == ["Copy a file from Laptop to Shared drive new"]
-  tab.click("Restore 1 rejected guess")
+  restore_guess(tab)
   expect steps_shown(tab) == ["Rename a file on Shared drive old → new"]
   relist(tab, "right", notes)
   expect steps_shown(tab) == []
@@ -173,7 +169,7 @@ test "Compare counts the differences that have changed, until their choices are 
   expect tab.texts(css(".subject > button")) == ["Clear the exceptions for 2 files"]
 
   tab.click("Laptop wins everything")
-  tab.click(css("[data-path='a'] .left .entry"))
+  select(tab, "left", "a")
   tab.click("Clear the choice")
   expect tab.is_visible("This follows your choice for everything.")
   expect changed_names(tab) == ["b", "b"]
@@ -195,7 +191,7 @@ test "a choice that she cleared doesn't come back with a file that was missing t
   tab = open_with(laptop, drive)
   tab.click("Laptop wins plan.txt")
   relist(tab, "left", notes)
-  if each(false, true) { tab.click(css("[data-path='plan.txt'] .right .entry")) }
+  if each(false, true) { select(tab, "right", "plan.txt") }
   tab.click(css("button", showing: "Clear the"))
   relist(tab, "left", laptop)
   expect steps_shown(tab) == [] and changed_names(tab) == []

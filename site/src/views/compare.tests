@@ -1,4 +1,5 @@
 import test_tabs { css, open_tab }
+import ../visits { listing_field, open_empty }
 
 with test_tabs
 
@@ -37,11 +38,10 @@ test "a search that finds nothing says so" {
 }
 
 test "a large tree starts closed, counts what's undecided, and opens for a search" {
-  tab = open_tab("/")
-  tab.click("Paste your own listings")
+  tab = open_empty()
   many = List.filled_by(400, i => "src/file{i}.c 1 2026-01-01").join("\n")
-  tab.paste("Listing of the left folder", many)
-  tab.paste("Listing of the right folder", "src/file0.c 1 2026-01-01\nsrc/x 2 2026-01-01")
+  tab.paste(listing_field("left"), many)
+  tab.paste(listing_field("right"), "src/file0.c 1 2026-01-01\nsrc/x 2 2026-01-01")
   tab.click("Next: Compare")
   expect tab.texts(css(".entry .tag")) == ["399 undecided", "1 undecided"]
   tab.type("Find a file", "file399")

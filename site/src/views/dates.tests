@@ -1,6 +1,6 @@
 // What the screens make of dates that have no time zone, or no time.
 import test_tabs { BrowserTab, css }
-import ../visits { open_with, steps_shown }
+import ../visits { merge, open_with, select, steps_shown }
 
 with test_tabs
 
@@ -41,7 +41,7 @@ test "with a time zone on every line or on none, any later date is newer" {
 test "no screen calls a version newer or older if a time zone could reverse that" {
   tab = open_with(laptop, drive.replace(" 10 ", " 12 "))
   tab.click("Laptop wins everything")
-  tab.click(css("[data-path='plan.txt'] .left .entry"))
+  select(tab, "left", "plan.txt")
   expect tab.texts(css(".version .tag")) == ["date differs", "date differs"]
   tab.click("Final tree")
   expect tab.texts(css(".losses li")) == [
@@ -72,11 +72,11 @@ test "a date with no time is neither newer nor older than a time on that day" {
 
   expect tab.texts(css(".right .tag")) == ["newer", "size differs"]
   expect tab.is_visible("Pick the newer side for 1 file")
-  tab.click(css(".option", showing: "Merge, laid out as on {each("Laptop", "Shared drive")}"))
+  merge(tab, each("Laptop", "Shared drive"))
   expect tab.is_visible("1 of 2 differences settled")
   expect tab.texts(css("[data-path='plan.txt'] .tag"))
     == ["merge can't tell: no time", "merge can't tell: no time"]
-  tab.click(css("[data-path='plan.txt'] .left .entry"))
+  select(tab, "left", "plan.txt")
   expect tab.has_text(css(".outcome"), "from the same day, and one of their dates has no time.")
   expect steps_shown(tab) == ["Copy a file from Shared drive over the one on Laptop old.txt"]
 }

@@ -1,29 +1,31 @@
 import test_tabs { BrowserTab, css, open_tab }
+import ../visits { choose, given_up, restore_guess, select }
 
 with test_tabs
 
-fn select(tab: BrowserTab, path: Str) {
+// A row is only drawn while it's in view, so this narrows the example's trees down first.
+fn find_and_select(tab: BrowserTab, path: Str) {
   tab.type("Find a file", path)
-  tab.click(css("[data-path='{path}'] .cell.left .entry"))
+  select(tab, "left", path)
 }
 
 test "a file's details give both versions, and say what each choice would do" {
   tab = open_tab("/")
-  select(tab, "budget.xlsx")
+  find_and_select(tab, "budget.xlsx")
   expect tab.texts(css(".version small"))
     == ["18,220 bytes · 2026-11-03 16:45", "19,476 bytes · 2026-12-15 10:32"]
-  select(tab, "notes/interview.txt")
+  find_and_select(tab, "notes/interview.txt")
   expect tab.texts(css(".option small"))[..2]
     == ["It's deleted from Shared drive.", "It's copied to Laptop."]
 }
 
 test "a wrong guess can be rejected, and restored" {
   tab = open_tab("/")
-  select(tab, "admin/contract.pdf")
+  find_and_select(tab, "admin/contract.pdf")
   tab.click("They're different files")
   expect tab.texts(css(".entry .tag")) == ["only here"]
   expect tab.is_visible("0 of 16 differences settled")
-  tab.click("Restore 1 rejected guess")
+  restore_guess(tab)
   expect tab.texts(css(".entry .tag")) == ["moved", "moved"]
 }
 
@@ -32,9 +34,9 @@ test "a folder's exceptions are counted, and cleared without touching others" {
   tab.click("Laptop wins admin/contract.pdf")
   tab.click("Laptop wins chapters/")
   tab.click("Shared drive wins chapters/02-harbor.md")
-  select(tab, "chapters/")
+  find_and_select(tab, "chapters/")
   tab.click("Clear the exceptions for 1 file")
-  select(tab, "chapters/02-harbor.md")
+  find_and_select(tab, "chapters/02-harbor.md")
   expect tab.is_visible("This follows your choice for chapters/")
   expect tab.is_visible("4 of 15 differences settled")
 }
@@ -75,11 +77,11 @@ test "the newer side can be picked for every edited file that has no choice of i
 
 test "clearing an exception for a moved folder has its files follow the outer choice" {
   tab = open_tab("/")
-  select(tab, "media/")
+  find_and_select(tab, "media/")
   tab.click("Laptop wins media/")
   tab.click("Shared drive wins media/photos/")
   tab.click("Clear the exceptions for 3 files")
-  select(tab, "media/photos/pier.jpg")
+  find_and_select(tab, "media/photos/pier.jpg")
   expect tab.texts(css(".ruling")) == ["This follows your choice for media/"]
 }
 
@@ -87,8 +89,7 @@ test "picking the newer side leaves an exception further down as it is" {
   tab = open_tab("/")
   tab.click("Shared drive wins chapters/")
   tab.click(css("button", showing: "Pick the newer side"))
-  tab.click("Final tree")
-  expect tab.texts(css(".losses li")) == [
+  expect given_up(tab) == [
     "chapters/02-harbor.md Laptop's version is replaced by Shared drive's older one",
     "chapters/04-ferries.md deleted from Laptop",
     "budget.xlsx Laptop's version is replaced by Shared drive's",
@@ -98,7 +99,7 @@ test "picking the newer side leaves an exception further down as it is" {
 
 test "rejecting a guess doesn't turn her choice of a name into a deletion" {
   tab = open_tab("/")
-  select(tab, "admin/contract.pdf")
+  find_and_select(tab, "admin/contract.pdf")
   tab.click("Laptop wins admin/contract.pdf")
   tab.click("They're different files")
   tab.click("Final tree")
@@ -108,7 +109,7 @@ test "rejecting a guess doesn't turn her choice of a name into a deletion" {
 test "under Keep both, a rejected guess keeps both files, whatever she had chosen for it" {
   set_time_limit(120s)
   tab = open_tab("/")
-  tab.click(css(".option.both"))
+  choose(tab, "Keep both")
   (path, differences) = each(
     ("chapters/03-lighthouse.md", 16),
     ("media/photos/boats.jpg", 17),
@@ -117,14 +118,13 @@ test "under Keep both, a rejected guess keeps both files, whatever she had chose
 
   // Without boats.jpg the folder hasn't moved, so this pair comes apart too.
   if path.ends_with("boats.jpg") {
-    select(tab, "media/photos/pier.jpg")
+    find_and_select(tab, "media/photos/pier.jpg")
     tab.click(css(".option.left"))
   }
 
-  select(tab, path)
+  find_and_select(tab, path)
   tab.click(css(each(".option.left", ".option.right", ".option.both")))
   tab.click("They're different files")
   expect tab.is_visible("{differences} of {differences} differences settled")
-  tab.click("Final tree")
-  expect tab.texts(css(".losses li")) == []
+  expect given_up(tab) == []
 }

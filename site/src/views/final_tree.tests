@@ -1,8 +1,9 @@
 import json
-import test_tabs { BrowserTab, css, open_blank_tab, open_tab }
+import test_tabs { BrowserTab, css, open_tab }
 import ../by_hand { Gone, titles }
 import ../rules/samples { Sample }
 import ../rules/sides { Side, Sided }
+import ../visits { choose, open_with }
 
 with test_tabs
 
@@ -48,7 +49,7 @@ test "with no choices, only the identical files are shared" {
 
 test "keeping both loses nothing, and a collision stays flagged whatever the disks do" {
   tab = open_tab("/")
-  tab.click(css(".option.both"))
+  choose(tab, "Keep both")
   tab.click("Final tree")
   expect tab.is_visible("Nothing is deleted or replaced.")
   expect tab.texts(css(".new-names li span")).has("Readme (Shared drive).md")
@@ -57,19 +58,13 @@ test "keeping both loses nothing, and a collision stays flagged whatever the dis
   expect tab.is_visible("README.md and Readme.md")
 }
 
-fn open_with(sample: Sample) -> BrowserTab {
-  texts = Map.of(Side.all, side => {
-    rows = sample.files.at(side).map((path, stamp) => "{path}\t{stamp.size}\t{stamp.modified}")
-    ("{side.name}", rows.join("\n"))
+fn open_sample(sample: Sample) -> BrowserTab {
+  texts = Sided.by(side => {
+    sample.files.at(side).map((path, stamp) => "{path}\t{stamp.size}\t{stamp.modified}").join("\n")
   })
 
-  (choices, casing) = (json.encode(sample.choices), json.encode(sample.settled.casing))
-  tab = open_blank_tab()
-  tab.resize(1400, 3000)
-  tab.store(:local, "listings", json.encode(texts))
-  tab.store(:local, "decisions", `{"choices":` + choices + `,"casing":` + casing + `}`)
-  tab.visit("/")
-  tab
+  decisions = json.fill(`{"choices":?,"casing":?}`, sample.choices, sample.settled.casing)
+  open_with(texts.left, texts.right, saved: [("decisions", decisions)], height: 3000)
 }
 
 // The tag of each file in the tree that's drawn, by its path.
@@ -113,7 +108,7 @@ test "what's drawn is what she gets by following the checklist that the page giv
   set_time_limit(120s)
   all = samples.generate(u32(each(1..=8)), 20)
   sample = all.first_where(it => is_worth_drawing(it)) else panic("no sample will do")
-  tab = open_with(sample)
+  tab = open_sample(sample)
   tab.click("Checklist")
   tab.click("Copy")
   copied = tab.copied() else ""

@@ -1,8 +1,9 @@
 import test_tabs { css, open_tab }
+import ../visits { drop_listing, listing_field, open_empty }
 
 with test_tabs
 
-const left_field = "Listing of the left folder"
+const left_field = listing_field("left")
 
 test "a listing is counted as it's pasted, and is still there after a reload" {
   tab = open_tab("/")
@@ -23,24 +24,21 @@ test "a bad line is named" {
 test "a listing can be dropped as a file, if it's text" {
   tab = open_tab("/")
   tab.click("Listings")
-  tab.add_file("list.txt", "text/plain", "a 1 2026-01-01".bytes)
+  drop_listing(tab, "left", "a 1 2026-01-01")
   tab.add_file("photo.jpg", "image/jpeg", [0xff, 0xd8])
-  tab.drop_files(css(".left .drop-zone"), ["list.txt"])
   tab.drop_files(css(".left .drop-zone"), ["photo.jpg"])
   expect tab.value(left_field) == "a 1 2026-01-01"
   expect tab.is_visible("That file isn't UTF-8 text.")
 }
 
 test "absurd sizes don't break the total" {
-  tab = open_tab("/")
-  tab.click("Paste your own listings")
+  tab = open_empty()
   tab.paste(left_field, List.filled_by(200, i => "a{i} 72057594037927930 2026-01-01").join("\n"))
   expect tab.is_visible("200 files, over 9 EB")
 }
 
 test "the files of a chosen folder become a listing" {
-  tab = open_tab("/")
-  tab.click("Paste your own listings")
+  tab = open_empty()
   tab.add_file("plan.txt", "text/plain", "twelve bytes".bytes)
   tab.type("List a folder for the left side", "plan.txt")
   expect tab.value(left_field).starts_with("./plan.txt\t12\t") and tab.is_visible("1 file, 12 B")
@@ -48,11 +46,10 @@ test "the files of a chosen folder become a listing" {
 
 test "a chosen folder's file keeps a name that has quotes or a backslash" {
   name = each(`"draft"`, `either\or`)
-  tab = open_tab("/")
-  tab.click("Paste your own listings")
+  tab = open_empty()
   tab.add_file(name, "text/plain", "twelve bytes".bytes)
   tab.type("List a folder for the left side", name)
-  tab.paste("Listing of the right folder", "b 1 2026-01-01")
+  tab.paste(listing_field("right"), "b 1 2026-01-01")
   tab.click("Compare")
   expect tab.texts(css(".left .name")) == [name]
 }

@@ -1,4 +1,5 @@
 import test_tabs { css, open_tab }
+import ../visits { listing_field, open_empty, select }
 
 with test_tabs
 
@@ -45,14 +46,13 @@ test "Undo can't erase what was chosen in another tab" {
 // The drive's p/ has moved on the laptop, which has since put something new in p/.
 test "an exception for a moved folder leaves alone what else is under its old name" {
   moved = each("p/2026/", "archive/")
-  tab = open_tab("/")
-  tab.click("Paste your own listings")
-  tab.paste("Listing of the left folder", "{moved}a 1 2026-01-01\np/new 3 2026-01-01")
-  tab.paste("Listing of the right folder", "p/a 1 2026-01-01")
+  tab = open_empty()
+  tab.paste(listing_field("left"), "{moved}a 1 2026-01-01\np/new 3 2026-01-01")
+  tab.paste(listing_field("right"), "p/a 1 2026-01-01")
   tab.click("Compare")
   tab.click("Laptop wins p/")
   tab.click("Shared drive wins {moved}")
-  tab.click(css("[data-path='{moved}'] .cell.left .entry"))
+  select(tab, "left", moved)
   expect tab.is_visible("One of the two names has other files too, so choose for each.")
   tab.click("Final tree")
   expect tab.texts(css(".losses li")) == [] and tab.is_visible("from Laptop")

@@ -1,12 +1,12 @@
 import test_tabs { css }
-import ../visits { open_with, relist, steps_shown }
+import ../visits {
+  begin_checklist, changed_names, choose, listing, open_with, relist, start_over, steps_shown,
+}
 
 with test_tabs
 
-fn dated(files: [Str]) -> Text { files.map(file => "{file} 2026-12-01 09:30").join("\n") }
-
-const laptop = dated(["/home/p/src/a.c 10", "/home/p/src/b.c 20"])
-const drive = dated(["/mnt/p/src/a.c 10", "/mnt/p/src/b.c 20", "/mnt/p/README 5"])
+const laptop = listing("/home/p/src/a.c 10, /home/p/src/b.c 20")
+const drive = listing("/mnt/p/src/a.c 10, /mnt/p/src/b.c 20, /mnt/p/README 5")
 const left_root = "Top folder on Laptop"
 const right_root = "Top folder on Shared drive"
 const copy_readme = "Copy a file from Shared drive to Laptop README"
@@ -20,17 +20,15 @@ test "she can pick a folder above the one that full paths share, until she ticks
   expect steps_shown(tab) == [copy_readme]
   tab.reload()
   expect steps_shown(tab) == [copy_readme] and not tab.is_disabled(left_root)
-  tab.click("Checklist")
-  tab.click(css(".next input"))
-  tab.click("Compare")
+  begin_checklist(tab)
   expect tab.is_disabled(left_root) and tab.value(left_root) == "/home/p/"
 }
 
 test "with the project's folder picked, full paths give the steps that relative ones would" {
   set_time_limit(120s)
   (project, slash) = each(("/", "/"), ("/home/p/", "/"), ("C:/", `\`), ("//nas/my work/", `\`))
-  left = dated(["{project}x/y/a 1", "{project}x/y/b 2"])
-  right = dated(["{project}x/y/a 1", "{project}x/c 3"])
+  left = listing("{project}x/y/a 1, {project}x/y/b 2")
+  right = listing("{project}x/y/a 1, {project}x/c 3")
   tab = open_with(left.replace("/", slash), right.replace("/", slash))
   for field in [left_root, right_root] { tab.type(field, project) }
   tab.click("Laptop wins everything")
@@ -43,17 +41,16 @@ test "her pick holds while it has every path, and goes when she starts over" {
   tab = open_with(laptop, drive)
   expect tab.texts(css(".heading .left option")) == ["/", "/home/", "/home/p/", "/home/p/src/"]
   tab.type(left_root, "/home/p/")
-  relist(tab, "left", dated(["/home/p/doc/a 1"]))
+  relist(tab, "left", listing("/home/p/doc/a 1"))
   expect tab.value(left_root) == "/home/p/"
-  relist(tab, "left", dated(["/home/p2/doc/a 1"]))
+  relist(tab, "left", listing("/home/p2/doc/a 1"))
   expect tab.value(left_root) == "/home/p2/doc/"
   relist(tab, "left", laptop)
   expect tab.value(left_root) == "/home/p/"
 
-  tab.click("Start over")
-  tab.click("Clear it all")
+  start_over(tab)
   relist(tab, "left", laptop)
-  relist(tab, "right", dated(["README 5"]))
+  relist(tab, "right", listing("README 5"))
   expect tab.value(left_root) == "/home/p/src/" and not tab.is_visible(right_root)
 }
 
@@ -66,15 +63,15 @@ test "a folder can be picked even if the guess makes the two seem the same" {
 
 test "a ticked file is undecided while its path starts from another folder" {
   set_time_limit(120s)
-  tab = open_with(laptop, dated(["a.c 10"]))
+  tab = open_with(laptop, listing("a.c 10"))
   tab.click("Shared drive wins everything")
   tab.click("Laptop wins b.c")
   tab.type(left_root, "/home/p/")
-  expect tab.texts(css(".entry:has(.changed) .name")) == ["b.c"]
+  expect changed_names(tab) == ["b.c"]
   expect steps_shown(tab) == ["Move a file on Laptop src/a.c → a.c"]
 
   // This saves the choices while b.c is at its other path.
-  tab.click(css(".option.both"))
+  choose(tab, "Keep both")
   tab.click("Shared drive wins everything")
   tab.type(left_root, "/home/p/src/")
   expect steps_shown(tab) == ["Copy a file from Laptop to Shared drive b.c"]
@@ -84,8 +81,8 @@ test "a ticked file is undecided while its path starts from another folder" {
 
 test "when a new listing moves the guess, a choice stays with its file and not with its namesake" {
   set_time_limit(120s)
-  wider = "{laptop}\n{dated(["/home/p/b.c 30"])}"
-  tab = open_with(laptop, dated(["a.c 10"]))
+  wider = "{laptop}\n{listing("/home/p/b.c 30")}"
+  tab = open_with(laptop, listing("a.c 10"))
   tab.click("Laptop wins b.c")
   relist(tab, "left", wider)
   tab.click("Shared drive wins b.c")
