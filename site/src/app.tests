@@ -1,7 +1,7 @@
 import test_tabs { BrowserTab, css, open_tab }
 import ./visits {
   choose, click_each, download_script, drop_listing, listing, listing_field, open_empty, open_with,
-  paste_over, start_over, tick_next, untick_last,
+  paste_over, start_over, steps_shown, tick_next, untick_last,
 }
 
 with test_tabs
@@ -66,6 +66,26 @@ test "a checklist with a copy says to delete a half-copied file, on the page and
   caution = "If a copy fails or is interrupted, delete any half-copied file."
   expect tab.has_text(css("aside"), caution) == has_copy
   expect (tab.copied() else "").contains(caution) == has_copy
+}
+
+test "Download and Copy give the same text, which has no ticks" {
+  tab = open_with(listing("k 1, a 10, b 20"), listing("k 1, c 10"))
+  click_each(tab, ["Laptop wins everything", "Checklist"])
+  tick_next(tab)
+  click_each(tab, ["Download", "Copy"])
+  [file] = tab.downloads() else panic("there should be one download")
+  expect file.name == "checklist.txt" and tab.copied() == file.text()
+  expect file.text().lines() == [
+    "Do these in order, and make any folder that's missing as you go.",
+    "If a copy fails or is interrupted, delete any half-copied file. "
+      + "A new listing could take it for the newer version.",
+    "",
+    "[ ] 1. Rename a file on Shared drive",
+    "    c → a",
+    "",
+    "[ ] 2. Copy a file from Laptop to Shared drive",
+    "    b",
+  ]
 }
 
 test "steps are ticked in order, and a reload comes back to them" {
@@ -165,6 +185,20 @@ test "steps can tell the folders apart even if they're given one name" {
   tab.type("Name of the right folder", "Laptop")
   tab.click("Checklist")
   expect tab.is_visible("Copy a file from Laptop (right) to Laptop (left)")
+}
+
+test "a blank name is the usual one, and a name is tidied for the steps and for a file's tag" {
+  tab = open_with(listing("k 1, a.txt 10 later"), listing("k 1, a.txt 9"))
+  tab.click("Listings")
+  tab.type("Name of the left folder", "")
+  tab.type("Name of the right folder", " NAS/2 ")
+  tab.click("Compare")
+  choose(tab, "Keep both")
+  expect steps_shown(tab) == [
+    "Rename a file on NAS/2 a.txt → a (NAS 2).txt",
+    "Copy a file from NAS/2 to Laptop a (NAS 2).txt",
+    "Copy a file from Laptop to NAS/2 a.txt",
+  ]
 }
 
 fn saved_work(tab: BrowserTab) -> List<Text?> {

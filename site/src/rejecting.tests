@@ -1,7 +1,8 @@
-// Rejecting a guess after choosing for the folder that it made seem to have moved.
+// Rejecting and restoring guesses, mostly after choosing for a folder that seemed to have moved.
 import test_tabs { BrowserTab, css }
 import ./visits {
-  choose, given_up, listing, open_with, reject_guess, relist, restore_guess, select, steps_shown,
+  choose, click_each, given_up, listing, open_with, reject_guess, relist, restore_guess, select,
+  steps_shown,
 }
 
 with test_tabs
@@ -54,6 +55,14 @@ test "the other name follows the folders above it" {
   if each(false, true) { tab.click("Laptop wins 2026/") }
   reject_guess(tab, invoice)
   expect steps_shown(tab) == [copy_2026, delete_2025]
+}
+
+test "the other name follows the folders above it even if they have the other winner" {
+  tab = open_invoices()
+  click_each(tab, ["Shared drive wins everything", "Laptop wins 2026/"])
+  reject_guess(tab, invoice)
+  expect steps_shown(tab) == ["Copy a file from Shared drive to Laptop 2025/invoice.pdf", copy_2026]
+  expect given_up(tab) == []
 }
 
 // The drive also has a file in 2025/ that Laptop lacks.
@@ -145,4 +154,20 @@ test "the other name keeps its winner only if a file that it keeps would be give
     } else {
       [copy_2026]
     }
+}
+
+test "several rejected guesses are restored at once" {
+  set_time_limit(120s)
+  tab = open_with(listing("k 1, a 10, b 20"), listing("k 1, c 10, d 20"))
+  tab.click("Laptop wins everything")
+  for path in ["a", "b"] { reject_guess(tab, path) }
+  expect steps_shown(tab) == [
+    "Copy a file from Laptop to Shared drive a",
+    "Copy a file from Laptop to Shared drive b",
+    "Delete a file on Shared drive c",
+    "Delete a file on Shared drive d",
+  ]
+  tab.click("Restore 2 rejected guesses")
+  expect steps_shown(tab)
+    == ["Rename a file on Shared drive c → a", "Rename a file on Shared drive d → b"]
 }

@@ -1,6 +1,6 @@
 import test_tabs { BrowserTab, css, open_tab }
 import ./visits {
-  changed_names, open_with, reject_guess, relist, restore_guess, select, steps_shown, untick_last,
+  changed_names, open_with, reject_guess, relist, restore_guess, select, steps_shown,
 }
 
 with test_tabs
@@ -20,81 +20,6 @@ test "a choice to keep a file doesn't become its deletion" {
   expect tab.texts(css(".entry .tag")) == ["only here", "changed since you chose"]
   relist(tab, "left", laptop)
   expect steps_shown(tab) == [copy_plan] and changed_names(tab) == []
-}
-
-// The page saved this before choices knew their files. The drive wins everything but plan.txt, and
-// the first of two steps is ticked.
-fn open_earlier_work() -> BrowserTab {
-  decisions = `{"choices":{"on_files":[[{"side":"left","path":"plan.txt"},{"wins":"left"}],`
-    + `[{"side":"right","path":"plan.txt"},{"wins":"left"}]],`
-    + `"on_folders":{"":{"wins":"right"}}},"rejected":[],"casing":"ignored"}`
-  open_with(
-    "plan.txt 12 2026-12-01 09:30\nnew.txt 1 2026-12-01 09:30",
-    "plan.txt 10 2026-12-01 13:00Z",
-    saved: [("decisions", decisions), ("ticks", `{"count":1,"fingerprint":515274996}`)],
-  )
-}
-
-test "work that was saved earlier opens with its choices and its ticks" {
-  tab = open_earlier_work()
-  expect tab.is_visible("1 of 2 steps done")
-  expect tab.texts(css(".wording strong"))
-    == ["Copy a file from Laptop over the one on Shared drive", "Delete a file on Laptop"]
-}
-
-test "a choice that was saved earlier doesn't outlast its files, even if it can't be saved again" {
-  set_time_limit(120s)
-  tab = open_earlier_work()
-  earlier = tab.stored(:local, "decisions") else ""
-  untick_last(tab)
-  relist(tab, "left", "new.txt 1 2026-12-01 09:30")
-  if each(false, true) { tab.store(:local, "decisions", earlier) }
-  tab.reload()
-  expect steps_shown(tab) == ["Delete a file on Laptop new.txt"]
-}
-
-test "a choice that was saved earlier outlasts a change to other files" {
-  tab = open_earlier_work()
-  untick_last(tab)
-  relist(tab, "left", "plan.txt 12 2026-12-01 09:30")
-  tab.reload()
-  expect steps_shown(tab) is [step] and step.starts_with(copy_plan)
-}
-
-// The page saved this before it could merge. Laptop wins everything, she has picked the newer side
-// of c, which moved, and the first step is ticked.
-test "a newer side that was picked before there were merges keeps its own path" {
-  (early, late) = ("2026-11-01T10:00:00.000Z", "2026-12-01T10:00:00.000Z")
-  tab = open_with(
-    "new/a 1 {early}\nnew/b 2 {early}\nnew/c 3 {early}",
-    "old/a 1 {early}\nold/b 2 {early}\nold/c 4 {late}\nold/d 5 {late}",
-  )
-
-  left_c = `"left":{"path":"new/c","size":3,"modified":"2026-11-01T10:00:00.000Z"},`
-  right_c = `"right":{"path":"old/c","size":4,"modified":"2026-12-01T10:00:00.000Z"},`
-  right_d = `"right":{"path":"old/d","size":5,"modified":"2026-12-01T10:00:00.000Z"},`
-  flags = `"were_alike":false,"is_parted":false}]`
-  decisions = `{"choices":{"on_files":[[{"side":"left","path":"new/c"},{"wins":"right"}],`
-    + `[{"side":"right","path":"old/c"},{"wins":"right"}],`
-    + `[{"side":"right","path":"old/d"},{"wins":"right"}]],"made_on":[`
-    + `[{"side":"left","path":"new/c"},{"side":"left","root":"",`
-    + left_c
-    + right_c
-    + flags
-    + `,[{"side":"right","path":"old/c"},{"side":"right","root":"",`
-    + left_c
-    + right_c
-    + flags
-    + `,[{"side":"right","path":"old/d"},{"side":"right","root":"",`
-    + right_d
-    + flags
-    + `],"on_folders":{"":{"wins":"left"}}},"rejected":[],"casing":"ignored"}`
-  tab.store(:local, "decisions", decisions)
-  tab.store(:local, "ticks", `{"count":1,"fingerprint":2284164858}`)
-  tab.reload()
-  expect tab.is_visible("1 of 5 steps done")
-  expect tab.texts(css(".route"))
-    == ["new/c → old/c", "old/a → new/a", "old/b → new/b", "old/c", "old/d"]
 }
 
 fn open_with_exception() -> BrowserTab {

@@ -3,7 +3,7 @@ import test_tabs { BrowserTab, css, open_tab }
 import ../by_hand { Gone, titles }
 import ../rules/samples { Sample }
 import ../rules/sides { Side, Sided }
-import ../visits { choose, open_with }
+import ../visits { choose, click_each, listing, open_with, steps_shown }
 
 with test_tabs
 
@@ -56,6 +56,22 @@ test "keeping both loses nothing, and a collision stays flagged whatever the dis
   tab.click("Both of my disks tell capitals apart")
   expect not tab.texts(css(".new-names li span")).has("Readme (Shared drive).md")
   expect tab.is_visible("README.md and Readme.md")
+}
+
+test "Undo on Compare takes back what she said of her disks, and no more" {
+  set_time_limit(120s)
+  tab = open_with(listing("k 1, README 10 later"), listing("k 1, Readme 20"))
+  choose(tab, "Keep both")
+  click_each(tab, ["Final tree", "Both of my disks tell capitals apart"])
+  copy_readme = "Copy a file from Laptop to Shared drive README"
+  expect steps_shown(tab) == ["Copy a file from Shared drive to Laptop Readme", copy_readme]
+  tab.click("Undo")
+  expect tab.texts(css(".option[aria-pressed=true] strong")) == ["Keep both"]
+  expect steps_shown(tab) == [
+    "Rename a file on Shared drive Readme → Readme (Shared drive)",
+    "Copy a file from Shared drive to Laptop Readme (Shared drive)",
+    copy_readme,
+  ]
 }
 
 fn open_sample(sample: Sample) -> BrowserTab {

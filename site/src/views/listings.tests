@@ -1,5 +1,5 @@
 import test_tabs { css, open_tab }
-import ../visits { drop_listing, listing_field, open_empty }
+import ../visits { drop_listing, listing, listing_field, open_empty, open_with }
 
 with test_tabs
 
@@ -19,6 +19,14 @@ test "a bad line is named" {
   tab.click("Listings")
   tab.type(left_field, "a 1 2026-01-01\n\na 2 2026-01-01")
   expect tab.texts(css(".problems li")) == ["Line 3 lists a file for the second time."]
+}
+
+test "every bad line is counted, and the first five are named" {
+  tab = open_with(listing("k 1") + "\na\nb\nc\nd\ne\nf\ng", listing("k 1"))
+  expect tab.texts(css(".problems strong")) == ["Mend 7 lines to go on"]
+  expect tab.texts(css(".problems li")) == [2, 3, 4, 5, 6].map(line => {
+    "Line {line} needs a path, a size in bytes and a date such as 2026-12-31."
+  })
 }
 
 test "a listing can be dropped as a file, if it's text" {
