@@ -1,259 +1,299 @@
 #!/bin/sh
 # Lists two real folders with the command that the page suggests, and settles them with its script.
+# The helpers come first. Each case is then a function, followed by the lines that run it.
 set -eu
+. test/helpers.sh
 
-work=$(mktemp -d)
-trap 'rm -rf "$work"' EXIT
-left="$work/my laptop" right="$work/drive"
+disks="$work/disks"
+left="$disks/my laptop" right="$disks/drive" elsewhere="$disks/elsewhere"
+expected="$disks/expected" script="$work/settle.sh"
+november='2026-11-01 10:00Z' december='2026-12-01 10:00Z' march='2026-03-04 09:05:07'
 
-# FILE TEXT [DATE]
-put() {
-  mkdir -p "${1%/*}"
-  printf %s "$2" > "$1"
-  touch -d "${3:-2026-03-04 09:05:07}" "$1"
+# CASE [ARGUMENT...]. Each case has a shell of its own, and both sides begin with just k. The first
+# command that fails ends the run, so the last name that's printed is the case that failed.
+run() {
+  echo "== $*"
+  rm -rf "$disks" "$script"
+  mkdir -p "$elsewhere"
+  put_sized "$left/k" 1
+  put_sized "$right/k" 1
+  ("$@")
+}
+
+# FILE SIZE [DATE]
+put_sized() { put "$1" "$(printf "%0$2d" "$2")" "${3:-$november}"; }
+
+# FILE SIZE [DATE]
+put_film() {
+  head -c "$2" /dev/urandom > "$1"
+  touch -d "${3:-$november}" "$1"
 }
 
 # Each text has its own length, so that sizes tell the files apart.
-make_folders() {
-  rm -rf "$left" "$right"
-  put "$left/a" 1;                        put "$right/b" 1
-  put "$left/b" 22;                       put "$right/a" 22
-  put "$left/new/deep/one" 333;           put "$right/old/one" 333
-  put "$left/new/deep/two" 4444;          put "$right/old/two" 4444
-  put "$left/edited" 55555;               put "$right/edited" 666666
-  put "$left/was a folder" 7777777;       put "$right/was a folder/x" 88888888
-  put "$left/-rf it's \$HOME *" 999999999
-  put "$right/theirs/é" 0000000000
+put_every_kind_of_difference() {
+  put "$left/a" 1 "$march";                   put "$right/b" 1 "$march"
+  put "$left/b" 22 "$march";                  put "$right/a" 22 "$march"
+  put "$left/new/deep/one" 333 "$march";      put "$right/old/one" 333 "$march"
+  put "$left/new/deep/two" 4444 "$march";     put "$right/old/two" 4444 "$march"
+  put "$left/edited" 55555 "$march";          put "$right/edited" 666666 "$march"
+  put "$left/was a folder" 7777777 "$march";  put "$right/was a folder/x" 88888888 "$march"
+  put "$left/-rf it's \$HOME *" 999999999 "$march"
+  put "$right/theirs/é" 0000000000 "$march"
 }
 
-list() { (cd "$1" && TZ=UTC find . -type f -printf '%p\t%s\t%T+Z\n'); }
+# FOLDER [OPTION FOR FIND]
+list() { (cd "$1" && TZ=UTC find ${2:-} . -type f -printf '%p\t%s\t%T+Z\n'); }
 
-# The texts go to Stet and back in hex, which needs no quoting.
-as_stet() { echo "(codec.from_hex(\"$(list "$1" | basenc --base16 -w0)\") else []).utf8_lossy()"; }
+# FOLDER FORMAT
+list_in_local_time() { (cd "$1" && find . -type f -printf "%p\t%s\t$2\n"); }
 
-# [CHOICE FOR EVERYTHING] [NAME TO LEAVE OUT]
-write_script() {
-  options="everything: ${1:-:wins(:left)}, list: \"${2:-}\""
-  stet eval site/src/rules/script.stet -v \
-    "codec.hex(script_for($(as_stet "$left"), $(as_stet "$right"), $options).bytes)" |
-    sed -n 's/.*=> "\([0-9a-f]*\)"$/\1/p' | tr a-f A-F | basenc --base16 -d > "$work/settle.sh"
+# LAPTOP'S LISTING, THE DRIVE'S LISTING, [CHOICE FOR EVERYTHING], [NAME TO LEAVE OUT]
+# Laptop wins unless a choice is given, and the drive always wins theirs/.
+write_script_for() {
+  options="everything: ${3:-:wins(:left)}, list: \"${4:-}\""
+  from_stet "script_for($(to_stet "$1"), $(to_stet "$2"), $options)" > "$script"
+  [ -s "$script" ]
 }
 
-stops_with() {
-  if sh "$work/settle.sh" "$left" "$right" 2> "$work/complaint"; then
-    echo "It finished, and didn't say that $1."
+# [CHOICE FOR EVERYTHING], [NAME TO LEAVE OUT]
+write_script() { write_script_for "$(list "$left")" "$(list "$right")" "$@"; }
+
+settle() { sh "$script" "$left" "$right"; }
+
+# COMMAND [ARGUMENT...]. What it complains of is kept in $work/complaint.
+fails() {
+  if "$@" 2> "$work/complaint"; then
+    echo "This should have failed: $*"
     exit 1
   fi
+}
+
+# THE START OF THE COMPLAINT
+stops_with() {
+  fails settle
   grep -F "Stopped: $1" "$work/complaint"
 }
 
-make_folders
-write_script
-cp -a "$left" "$work/expected"
-cp -a "$right/theirs" "$work/expected"
-sh "$work/settle.sh" "$left" "$right"
-diff -r "$work/expected" "$left"
-diff -r "$work/expected" "$right"
-
-# A file that has been saved since the listings were made stops the script, and survives.
-for surprise in edited "was a folder/x" "-rf it's \$HOME *"; do
-  make_folders
-  put "$right/$surprise" "written just now"
-  if sh "$work/settle.sh" "$left" "$right"; then exit 1; fi
-  [ "$(cat "$right/$surprise")" = "written just now" ]
-done
-
-# Folders that are given in the wrong order stop it too, even if their versions have one size.
-rm -rf "$left" "$right"
-put "$left/ledger" new 2026-05-05; put "$right/ledger" old
-write_script
-if sh "$work/settle.sh" "$right" "$left"; then exit 1; fi
-[ "$(cat "$left/ledger")" = new ]
-
-# A link on a step's path stops it before it changes anything, but a given folder may be one.
-rm -rf "$left" "$right"
-put "$left/x" 1; put "$right/x" 1; put "$left/a" 22; put "$left/lib/a" 333
-mkdir "$work/elsewhere"
-ln -s "$work/elsewhere" "$right/lib"
-write_script
-stops_with "$right/lib is a link"
-[ ! -e "$right/a" ]
-[ -z "$(ls -A "$work/elsewhere")" ]
-rm "$right/lib"
-ln -s "$right" "$work/shortcut"
-sh "$work/settle.sh" "$left" "$work/shortcut"
-diff -r "$left" "$right"
-
-# So does a link that would only be on a step's path once its folder has moved.
-rm -rf "$left" "$right"
-put "$left/new/x" 1; put "$right/old/x" 1; put "$left/new/lib/a" 333
-ln -s "$work/elsewhere" "$right/old/lib"
-write_script
-stops_with "$right/old/lib is a link"
-[ ! -e "$right/new" ]
-[ -z "$(ls -A "$work/elsewhere")" ]
-
-# A folder in a step's way is removed, unless it holds anything but empty folders.
-make_empty_folder() {
-  rm -rf "$left" "$right"
-  put "$left/x" 1; put "$right/x" 1; put "$left/a" 22; put "$left/out" 333
-  mkdir -p "$right/out/tmp"
-}
-
-make_empty_folder
-write_script
-sh "$work/settle.sh" "$left" "$right"
-diff -r "$left" "$right"
-
-make_empty_folder
-put "$right/out/tmp/.unlisted" precious
-stops_with "$right/out is in the way"
-[ "$(cat "$right/out/tmp/.unlisted")" = precious ]
-
-# A merge leaves the latest of every chapter in one folder, in either side's layout.
-# FILE SIZE [MONTH]
-put_sized() { put "$1" "$(printf "%0$2d" "$2")" "2026-${3:-11}-01 10:00Z"; }
-
-for layout in left/chapters right/drafts; do
-  rm -rf "$left" "$right" "$work/expected"
-  book="$work/expected/${layout#*/}"
-  for folder in "$left/chapters" "$right/drafts" "$book"; do
-    put_sized "$folder/a.md" 10; put_sized "$folder/b.md" 20; put_sized "$folder/c.md" 30
-  done
-  put_sized "$left/chapters/d.md" 41 12; put_sized "$right/drafts/d.md" 40
-  put_sized "$left/chapters/e.md" 50;    put_sized "$right/drafts/e.md" 51 12
-  put_sized "$left/todo.txt" 5;          put_sized "$right/drafts/f.md" 60 12
-  put_sized "$book/d.md" 41; put_sized "$book/e.md" 51; put_sized "$book/f.md" 60
-  put_sized "$work/expected/todo.txt" 5
-  write_script ":merge(:${layout%/*})"
-  sh "$work/settle.sh" "$left" "$right"
-  diff -r "$work/expected" "$left"
-  diff -r "$work/expected" "$right"
-done
-
-# Both sides begin with just k.
-begin() {
-  rm -rf "$left" "$right"
-  put_sized "$left/k" 1; put_sized "$right/k" 1
-}
-
-# FILE SIZE [MONTH]
-put_film() {
-  head -c "$2" /dev/urandom > "$1"
-  touch -d "2026-${3:-11}-01 10:00Z" "$1"
-}
-
-# Everything in a folder, with each file's date and contents.
-picture() { (cd "$1" && find . -type f -printf '%T@ ' -exec cksum {} \; -o -print | sort); }
-
-# No file can grow past about a megabyte, as on a drive that fills up.
-run_out_of_room() {
-  if (trap '' XFSZ; ulimit -f 2000; sh "$work/settle.sh" "$left" "$right"); then exit 1; fi
-}
-
-# A copy that's cut short leaves nothing, or the older version, so the next merge copies it again.
-for older in no yes; do
-  begin
-  put_film "$left/film.mov" 3000000 12
-  if [ $older = yes ]; then put_film "$right/film.mov" 2000000; fi
-  laptop=$(picture "$left") drive=$(picture "$right")
-  write_script ":merge(:left)"
-  run_out_of_room
-  [ "$(picture "$right")" = "$drive" ]
-  write_script ":merge(:left)"
-  sh "$work/settle.sh" "$left" "$right"
-  [ "$(picture "$left")" = "$laptop" ]
-  [ "$(picture "$right")" = "$laptop" ]
-done
-
-# The same goes for a file in a folder that's copied in one step.
-begin
-put_sized "$left/v/a.txt" 10; put_film "$left/v/film.mov" 3000000; put_sized "$left/v/z.txt" 20
-write_script ":merge(:left)"
-run_out_of_room
-[ "$(ls -A "$right/v")" = a.txt ]
-cmp "$left/v/a.txt" "$right/v/a.txt"
-
-# A file that's saved at a copy's path while the copy is under way isn't written over.
-mkdir "$work/slow"
-printf '#!/bin/sh\nprintf saved > "$SAVED"\nexec %s "$@"\n' "$(command -v cp)" > "$work/slow/cp"
-chmod +x "$work/slow/cp"
-for older in no yes; do
-  begin
-  put_sized "$left/a" 10 12
-  if [ $older = yes ]; then put_sized "$right/a" 20; fi
-  write_script
-  (export SAVED="$right/a" PATH="$work/slow:$PATH"; stops_with "$right/a is")
-  [ "$(cat "$right/a")" = saved ]
-  [ "$(ls -A "$right" | xargs)" = "a k" ]
-done
+# FOLDER. Prints everything in it, with each file's date and checksum.
+contents() { (cd "$1" && find . -type f -printf '%T@ ' -exec cksum {} \; -o -print | sort); }
 
 # LINK
 stops_at_link() {
-  before=$(picture "$work" | grep -v complaint)
+  before=$(contents "$disks")
   stops_with "$1 is a link"
-  [ "$(picture "$work" | grep -v complaint)" = "$before" ]
+  [ "$(contents "$disks")" = "$before" ]
 }
 
-# A link stops it from inside a folder that's copied in one step.
-begin
-put_sized "$left/media/photos/a.jpg" 10; put_sized "$left/media/photos/b.jpg" 20
-mkdir "$right/media"
-ln -s "$work/elsewhere" "$right/media/photos"
-write_script
-stops_at_link "$right/media/photos"
-
-# So does one in a folder that's deleted in one step, but only if the listing went through it.
-begin
-put_sized "$left/photos/a.jpg" 10; put_sized "$right/photos/a.jpg" 10
-put_sized "$right/photos/.DS_Store" 6; put_sized "$right/old/n.txt" 5
-ln -s ../photos "$right/old/photos"
-(
-  list() { (cd "$1" && TZ=UTC find -L . -type f -printf '%p\t%s\t%T+Z\n'); }
-  write_script ":wins(:left)" .DS_Store
+# No file can grow past about a megabyte, as on a drive that fills up.
+settle_without_room() (
+  trap '' XFSZ
+  ulimit -f 2000
+  settle
 )
-stops_at_link "$right/old/photos"
 
-photos=$(picture "$right/photos")
-write_script ":wins(:left)" .DS_Store
-sh "$work/settle.sh" "$left" "$right"
-[ "$(ls -A "$right/old")" = photos ]
-[ "$(picture "$right/old/photos/")" = "$photos" ]
+# Settling
 
-# A file that's saved again on its day, with its size, is checked as exactly as its line says.
-# LAPTOP'S DATE, THE DRIVE'S DATE, THE FILE'S TIME NOW
-save_again() {
-  begin
-  put "$right/n.txt" 0123456789 "2026-11-01 $3"
-  (
-    laptop="k 1 $1" drive="k 1 2026-11-01 10:00:00Z\nn.txt 10 $2"
-    list() { if [ "$1" = "$left" ]; then echo "$laptop"; else printf "$drive"; fi; }
-    write_script
-  )
+both_folders_end_up_as_chosen() {
+  put_every_kind_of_difference
+  write_script
+  cp -a "$left" "$expected"
+  cp -a "$right/theirs" "$expected"
+  settle
+  diff -r "$expected" "$left"
+  diff -r "$expected" "$right"
 }
+run both_folders_end_up_as_chosen
 
-spares() {
-  save_again "$@"
+# THE LAYOUT SIDE, AND ITS NAME FOR THE FOLDER
+a_merge_leaves_the_latest_of_every_chapter_in_one_folder() {
+  book="$expected/$2"
+  for folder in "$left/chapters" "$right/drafts" "$book"; do
+    put_sized "$folder/a.md" 10; put_sized "$folder/b.md" 20; put_sized "$folder/c.md" 30
+  done
+  put_sized "$left/chapters/d.md" 41 "$december"; put_sized "$right/drafts/d.md" 40
+  put_sized "$left/chapters/e.md" 50;             put_sized "$right/drafts/e.md" 51 "$december"
+  put_sized "$left/todo.txt" 5;                   put_sized "$right/drafts/f.md" 60 "$december"
+  put_sized "$book/d.md" 41; put_sized "$book/e.md" 51; put_sized "$book/f.md" 60
+  put_sized "$expected/todo.txt" 5; put_sized "$expected/k" 1
+  write_script ":merge(:$1)"
+  settle
+  diff -r "$expected" "$left"
+  diff -r "$expected" "$right"
+}
+run a_merge_leaves_the_latest_of_every_chapter_in_one_folder left chapters
+run a_merge_leaves_the_latest_of_every_chapter_in_one_folder right drafts
+
+# The folders that it's given
+
+folders_in_the_wrong_order_stop_it_even_if_the_sizes_match() {
+  put "$left/ledger" new 2026-05-05; put "$right/ledger" old "$march"
+  write_script
+  fails sh "$script" "$right" "$left"
+  [ "$(cat "$left/ledger")" = new ]
+}
+run folders_in_the_wrong_order_stop_it_even_if_the_sizes_match
+
+# Sizes and dates
+
+# PATH ON THE DRIVE
+a_file_saved_since_the_listing_stops_it_and_survives() {
+  put_every_kind_of_difference
+  write_script
+  put "$right/$1" "written just now" "$march"
+  fails settle
+  [ "$(cat "$right/$1")" = "written just now" ]
+}
+run a_file_saved_since_the_listing_stops_it_and_survives edited
+run a_file_saved_since_the_listing_stops_it_and_survives "was a folder/x"
+run a_file_saved_since_the_listing_stops_it_and_survives "-rf it's \$HOME *"
+
+# LAPTOP'S DATE FOR k, THE DRIVE'S DATE FOR n.txt, ITS REAL TIME THAT DAY, [THIS COMPUTER'S ZONE]
+a_date_that_its_own_line_rules_out_stops_it() {
+  if [ $# -eq 4 ]; then export TZ="$4"; fi
+  put "$right/n.txt" 0123456789 "2026-11-01 $3"
+  write_script_for "k 1 $1" "$(printf 'k 1 2026-11-01 10:00:00Z\nn.txt 10 %s' "$2")"
   stops_with "$right/n.txt isn't as it was listed"
   [ -f "$right/n.txt" ]
 }
-
-spares 2026-11-01 "2026-11-01 10:00:00Z" 17:00:00Z
-spares "2026-11-01 10:00:00Z" "2026-11-01 00:00:00Z" 17:00:00Z
-spares "2026-11-01 10:00:00Z" "2026-11-01 00:00:00Z" 00:00:30Z
-save_again "2026-11-01 10:00:00Z" "2026-11-01 10:00Z" 10:00:30Z
-sh "$work/settle.sh" "$left" "$right"
-[ ! -e "$right/n.txt" ]
-
-# A time that has a zone isn't taken for this computer's own.
-(export TZ=MST7; spares "2026-11-01 10:00:00Z" "2026-11-01 10:00:00Z" 17:00:00Z)
-
-# A date that's in local time, or has no seconds or no time, doesn't stop it.
-export TZ=JST-9
-for format in '%TF %TT' '%TF %TH:%TM' '%TF'; do
-  list() { (cd "$1" && find . -type f -printf "%p\t%s\t$format\n"); }
-  put "$left/ledger" new '2026-05-05 03:04:05'; put "$right/ledger" old
-  write_script
-  sh "$work/settle.sh" "$left" "$right"
-  [ "$(cat "$right/ledger")" = new ]
+run a_date_that_its_own_line_rules_out_stops_it 2026-11-01 "2026-11-01 10:00:00Z" 17:00:00Z
+for time in 17:00:00Z 00:00:30Z; do
+  run a_date_that_its_own_line_rules_out_stops_it \
+    "2026-11-01 10:00:00Z" "2026-11-01 00:00:00Z" $time
 done
+
+# It's 10:00 by this computer's clock, but a time that has a zone isn't taken for a local one.
+run a_date_that_its_own_line_rules_out_stops_it \
+  "2026-11-01 10:00:00Z" "2026-11-01 10:00:00Z" 17:00:00Z MST7
+
+a_date_within_the_listed_minute_passes() {
+  put "$right/n.txt" 0123456789 "2026-11-01 10:00:30Z"
+  write_script_for "k 1 2026-11-01 10:00:00Z" \
+    "$(printf 'k 1 2026-11-01 10:00:00Z\nn.txt 10 2026-11-01 10:00Z')"
+  settle
+  [ ! -e "$right/n.txt" ]
+}
+run a_date_within_the_listed_minute_passes
+
+# FORMAT OF THE DATES
+a_date_in_local_time_passes() {
+  export TZ=JST-9
+  put "$left/ledger" new '2026-05-05 03:04:05'; put "$right/ledger" old "$march"
+  put "$right/n.txt" 0123456789 '2026-11-01 17:00:00Z'
+  write_script_for "$(list_in_local_time "$left" "$1")" "$(list_in_local_time "$right" "$1")"
+  settle
+  [ "$(cat "$right/ledger")" = new ]
+  [ ! -e "$right/n.txt" ]
+}
+run a_date_in_local_time_passes '%TF %TT'
+run a_date_in_local_time_passes '%TF %TH:%TM'
+run a_date_in_local_time_passes '%TF'
+
+# Links
+
+a_link_on_a_path_stops_it_but_a_given_folder_may_be_one() {
+  put_sized "$left/a" 2; put_sized "$left/lib/a" 3
+  ln -s "$elsewhere" "$right/lib"
+  write_script
+  stops_at_link "$right/lib"
+  rm "$right/lib"
+  ln -s "$right" "$disks/shortcut"
+  sh "$script" "$left" "$disks/shortcut"
+  diff -r "$left" "$right"
+}
+run a_link_on_a_path_stops_it_but_a_given_folder_may_be_one
+
+a_link_that_would_move_onto_a_path_stops_it() {
+  put_sized "$left/new/x" 2; put_sized "$right/old/x" 2; put_sized "$left/new/lib/a" 3
+  ln -s "$elsewhere" "$right/old/lib"
+  write_script
+  stops_at_link "$right/old/lib"
+}
+run a_link_that_would_move_onto_a_path_stops_it
+
+a_link_in_a_copied_folder_stops_it() {
+  put_sized "$left/media/photos/a.jpg" 10; put_sized "$left/media/photos/b.jpg" 20
+  mkdir "$right/media"
+  ln -s "$elsewhere" "$right/media/photos"
+  write_script
+  stops_at_link "$right/media/photos"
+}
+run a_link_in_a_copied_folder_stops_it
+
+a_link_in_a_deleted_folder_stops_it_only_if_the_listing_went_through_it() {
+  put_sized "$left/photos/a.jpg" 10; put_sized "$right/photos/a.jpg" 10
+  put_sized "$right/photos/.DS_Store" 6; put_sized "$right/old/n.txt" 5
+  ln -s ../photos "$right/old/photos"
+  write_script_for "$(list "$left" -L)" "$(list "$right" -L)" ":wins(:left)" .DS_Store
+  stops_at_link "$right/old/photos"
+
+  photos=$(contents "$right/photos")
+  write_script ":wins(:left)" .DS_Store
+  settle
+  [ "$(ls -A "$right/old")" = photos ]
+  [ "$(contents "$right/old/photos/")" = "$photos" ]
+}
+run a_link_in_a_deleted_folder_stops_it_only_if_the_listing_went_through_it
+
+# Folders in a step's way
+
+a_folder_of_empty_folders_is_removed() {
+  put_sized "$left/a" 2; put_sized "$left/out" 3
+  mkdir -p "$right/out/tmp"
+  write_script
+  settle
+  diff -r "$left" "$right"
+}
+run a_folder_of_empty_folders_is_removed
+
+a_folder_with_an_unlisted_file_stops_it() {
+  put_sized "$left/a" 2; put_sized "$left/out" 3
+  write_script
+  put "$right/out/tmp/.unlisted" precious "$march"
+  stops_with "$right/out is in the way"
+  [ "$(cat "$right/out/tmp/.unlisted")" = precious ]
+}
+run a_folder_with_an_unlisted_file_stops_it
+
+# Copies
+
+# [SIZE OF THE DRIVE'S OLDER VERSION]
+a_cut_copy_leaves_what_was_there_so_the_next_merge_copies_it_again() {
+  put_film "$left/film.mov" 3000000 "$december"
+  if [ $# -eq 1 ]; then put_film "$right/film.mov" "$1"; fi
+  laptop=$(contents "$left") drive=$(contents "$right")
+  write_script ":merge(:left)"
+  fails settle_without_room
+  [ "$(contents "$right")" = "$drive" ]
+  write_script ":merge(:left)"
+  settle
+  [ "$(contents "$left")" = "$laptop" ]
+  [ "$(contents "$right")" = "$laptop" ]
+}
+run a_cut_copy_leaves_what_was_there_so_the_next_merge_copies_it_again
+run a_cut_copy_leaves_what_was_there_so_the_next_merge_copies_it_again 2000000
+
+a_cut_copy_of_a_folder_leaves_only_whole_files() {
+  put_sized "$left/v/a.txt" 10; put_film "$left/v/film.mov" 3000000; put_sized "$left/v/z.txt" 20
+  write_script ":merge(:left)"
+  fails settle_without_room
+  [ "$(ls -A "$right/v")" = a.txt ]
+  cmp "$left/v/a.txt" "$right/v/a.txt"
+}
+run a_cut_copy_of_a_folder_leaves_only_whole_files
+
+# [SIZE OF THE DRIVE'S OLDER VERSION]
+a_file_saved_during_a_copy_is_not_written_over() {
+  put_sized "$left/a" 10 "$december"
+  if [ $# -eq 1 ]; then put_sized "$right/a" "$1"; fi
+  write_script
+
+  # This cp saves a file at the copy's path, and then copies as usual.
+  printf '#!/bin/sh\nprintf saved > "$SAVED"\nexec %s "$@"\n' "$(command -v cp)" > "$elsewhere/cp"
+  chmod +x "$elsewhere/cp"
+  export SAVED="$right/a" PATH="$elsewhere:$PATH"
+  stops_with "$right/a is"
+  [ "$(cat "$right/a")" = saved ]
+  [ "$(ls -A "$right" | xargs)" = "a k" ]
+}
+run a_file_saved_during_a_copy_is_not_written_over
+run a_file_saved_during_a_copy_is_not_written_over 20
