@@ -123,7 +123,36 @@ a_merge_leaves_the_latest_of_every_chapter_in_one_folder() {
 run a_merge_leaves_the_latest_of_every_chapter_in_one_folder left chapters
 run a_merge_leaves_the_latest_of_every_chapter_in_one_folder right drafts
 
+a_copy_has_the_contents_date_and_mode_of_its_original() {
+  put_sized "$left/run.sh" 10 "$december"; put_sized "$right/run.sh" 9; put_sized "$left/ro" 4
+  chmod 755 "$left/run.sh"
+  chmod 444 "$left/ro" "$right/run.sh"
+  laptop=$(contents "$left")
+  write_script ":merge(:left)"
+  settle > "$work/output"
+  [ "$(tail -n 1 "$work/output")" = Done. ]
+  [ "$(contents "$right")" = "$laptop" ]
+  [ "$(stat -c %a "$right/run.sh" "$right/ro" | xargs)" = "755 444" ]
+}
+run a_copy_has_the_contents_date_and_mode_of_its_original
+
 # The folders that it's given
+
+# [SECOND ARGUMENT]
+anything_but_two_folders_stops_it() {
+  put_sized "$left/run.sh" 10 "$december"; put_sized "$right/run.sh" 9; put_sized "$left/ro" 4
+  ln -s "$left" "$disks/shortcut"
+  write_script ":merge(:left)"
+  before=$(contents "$disks")
+  fails sh "$script" "$left" "$@"
+  [ "$(cat "$work/complaint")" = \
+    "Stopped: give the two folders, first the one on Laptop and then the one on Shared drive." ]
+  [ "$(contents "$disks")" = "$before" ]
+}
+run anything_but_two_folders_stops_it
+run anything_but_two_folders_stops_it "$left"
+run anything_but_two_folders_stops_it "$disks/shortcut"
+run anything_but_two_folders_stops_it "$disks/missing"
 
 folders_in_the_wrong_order_stop_it_even_if_the_sizes_match() {
   put "$left/ledger" new 2026-05-05; put "$right/ledger" old "$march"

@@ -25,7 +25,7 @@ fn script_for(
   settled =
     helpers.settled(files, [("", everything), ("theirs/", helpers.right_wins)], left_out: left_out)
   all = checklist.write(files, settled) else panic("the rehearsal failed")
-  write(all, Sided.by(side => copy listings.at(side).as_listed), helpers.tags)
+  write(all, Sided.by(side => copy listings.at(side).as_listed), by_hand.titles)
 }
 
 const k = "k 1 2026-01-01"
