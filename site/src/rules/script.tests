@@ -57,8 +57,8 @@ fn script_of(sample: Sample, done: Size = 0) -> Text {
   write(sample.steps, helpers.as_listed(sample.files), by_hand.titles, done: done)
 }
 
-// For test/generated_folders.sh. Each trial makes two folders, and the two that the final tree
-// promises, and has the script that should turn the former into the latter.
+// For test/trials.sh. Each trial makes two folders, and the two that the final tree promises, and
+// has the script that should turn the former into the latter.
 fn trials(seed: u32, rounds: Int, list: Str = "") -> Text {
   var lines = List<Text>()
   for number, sample in samples.generate(seed, rounds, parts: awkward_parts, list: list) {
@@ -67,13 +67,13 @@ fn trials(seed: u32, rounds: Int, list: Str = "") -> Text {
     var disks = copy sample.disks
     _ = by_hand.follow(edit disks, instructions.as_text(sample.steps[..done], by_hand.titles))
 
-    lines.push("begin {number} {sample.settled.casing.name}")
+    lines.push("begin_trial {number} {sample.settled.casing.name}")
     for side in Side.all {
       lines += commands_to_make(side.name, disks.at(side).files())
       lines += commands_to_make("promised-{side.name}", sample.outcome(side))
     }
 
-    lines.push("settle {in_quotes(script_of(sample, done: done))}")
+    lines.push("check_script {in_quotes(script_of(sample, done: done))}")
   }
 
   lines.join("\n")
