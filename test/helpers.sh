@@ -3,13 +3,6 @@
 work=$(mktemp -d)
 trap 'rm -rf "$work"' EXIT
 
-# FILE TEXT DATE
-put() {
-  [ -d "${1%/*}" ] || mkdir -p "${1%/*}"
-  printf %s "$2" > "$1"
-  touch -d "$3" "$1"
-}
-
 # Texts go to Stet and back in hex, which needs no quoting.
 
 # TEXT. Prints a Stet expression for it.

@@ -20,6 +20,13 @@ run() {
   ("$@")
 }
 
+# FILE TEXT DATE
+put() {
+  [ -d "${1%/*}" ] || mkdir -p "${1%/*}"
+  printf %s "$2" > "$1"
+  touch -d "$3" "$1"
+}
+
 # FILE SIZE [DATE]
 put_sized() { put "$1" "$(printf "%0$2d" "$2")" "${3:-$november}"; }
 

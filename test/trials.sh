@@ -12,7 +12,7 @@ run_trials() {
   [ "$passed" -eq $((3 * rounds)) ]
 }
 
-# `trials` in script.tests writes the calls of begin_trial, put and check_script.
+# `trials` in script.tests makes the folders, between its calls of these two.
 
 # NUMBER, AND WHETHER CAPITALS ARE "ignored" OR "respected"
 begin_trial() {

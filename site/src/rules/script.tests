@@ -46,11 +46,19 @@ const awkward_parts: List<Text> = ["-rf", `it's "$HOME" `, "-RF", `*;é\n$(x)&`]
 fn in_quotes(text: Str) -> Text { "'{text.replace("'", `'\''`)}'" }
 
 // Commands that make a folder with these files. Their contents differ wherever their stamps do.
+// Starting programs is most of a trial's time, so there's one mkdir, and one touch for each date.
 fn commands_to_make(folder: Str, files: Files) -> List<Text> {
-  ["mkdir {folder}"] + files.map((path, stamp) => {
+  inner = paths.count_by_folder(files.keys()).keys().map(path => "{folder}/{in_quotes(path)}")
+  var lines: List<Text> = ["mkdir -p {folder} {inner.join(" ")}"]
+  var by_date = Map<Text, List<Text>>()
+  for path, stamp in files {
+    file = "{folder}/{in_quotes(path)}"
     contents = "{time.date(stamp.modified).day}".repeat(stamp.size)
-    "put {folder}/{in_quotes(path)} '{contents}' {stamp.modified}"
-  })
+    lines.push("printf %s '{contents}' > {file}")
+    by_date.get_or_insert("{stamp.modified}", []).push(file)
+  }
+
+  lines + by_date.map((date, dated) => "touch -d {date} {dated.join(" ")}")
 }
 
 fn script_of(sample: Sample, done: Size = 0) -> Text {
