@@ -4,6 +4,7 @@ import json { Json }
 import storage
 import ./example
 import ./progress
+import ./rules/both_listings
 import ./rules/exclusions
 import ./rules/listing
 import ./rules/names { as_tag }
@@ -55,11 +56,11 @@ pub live leave_out = @saved_texts.value.leave_out
 live picked_roots = @saved_texts.value.roots
 pub live listings = Sided.by(side => listing.read(@texts.at(side), picked: @picked_roots.at(side)))
 pub live excluded = exclusions.read(@leave_out)
-pub live left_out = listing.left_out_of(@listings, @excluded)
+pub live left_out = both_listings.left_out_of(@listings, @excluded)
 pub live leaves_any_out = not (@left_out.left.is_empty() and @left_out.right.is_empty())
 
 pub live are_ready = @listings.left.is_ready() and @listings.right.is_ready()
-pub live files = listing.to_compare(@listings, @left_out)
+pub live files = both_listings.to_compare(@listings, @left_out)
 pub live roots = Sided.by(side => copy @listings.at(side).root)
 pub live as_listed = Sided.by(side => copy @listings.at(side).as_listed)
 

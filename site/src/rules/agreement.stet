@@ -1,5 +1,6 @@
 // She decides by the preview, and then follows the checklist. The two are worked out separately, so
 // this proves that they agree, whatever the listings and the choices are.
+import ./both_listings
 import ./checklist
 import ./choices { Choices }
 import ./exclusions { Exclusions, LeftOut }
@@ -105,8 +106,8 @@ pub proof fn only_the_rest_are_compared(
   as_listed: Sided<AsListed>,
   rejected: List<Guess>,
 ) {
-  claim if listing.left_out_of(both, list) returns left_out
-      and listing.to_compare(both, left_out) returns files
+  claim if both_listings.left_out_of(both, list) returns left_out
+      and both_listings.to_compare(both, left_out) returns files
       and matching.compare(files, as_listed, rejected) returns comparison {
     every side: Side {
       every path: Text {

@@ -27,7 +27,7 @@ pub fn Facing.new(comparison: Comparison) -> Facing {
   Facing { pairs, file_counts, twins: comparison.twins, moves: moves_in(comparison) }
 }
 
-// What only went along with its folder is left out.
+// What only went along with its folder has no move of its own.
 fn moves_in(comparison: Comparison) -> List<Move> {
   folders = comparison.twins.left
   var moves = folders.map((left, right) => Move { left, right })

@@ -1,11 +1,8 @@
 // Reads a pasted listing. A line that can't be read is never skipped in silence, because its file
 // would then seem to be missing, and could be overwritten or have its twin deleted.
-import unicode
-import ./exclusions { Exclusions, LeftOut }
 import ./lines { Layout, Line }
 import ./paths
-import ./sides { Side, Sided }
-import ./stamps { Date, Precision, Stamp }
+import ./stamps { Date, Stamp }
 
 pub type Files = Map<Text, Stamp>
 
@@ -90,82 +87,6 @@ spec fn is_accounted_for(
   row is :passed_over
     or (row is :file(line) and row.path(root) is some(path) and files.get(path) == line.stamp)
     or any problem in problems { problem.line == number }
-}
-
-pub fn left_out_of(both: Sided<Listing>, list: Exclusions) -> Sided<LeftOut> {
-  claim every side: Side {
-    every path: Text {
-      result.at(side).has(path) == (both.at(side).files.has(path) and list.covers(path))
-    }
-  }
-
-  // A name is left out on both sides or on neither, however its accents are stored.
-  claim every left, _ in both.left.files {
-    every right, _ in both.right.files {
-      if unicode.nfc(left) == unicode.nfc(right) {
-        result.left.has(left) == result.right.has(right)
-      }
-    }
-  }
-
-  claim if list.patterns.is_empty() { result.left.is_empty() and result.right.is_empty() }
-
-  Sided.by(side => list.among(both.at(side).files.keys()))
-}
-
-// The files to compare. While a line can't be read there are none, so there are no steps either.
-pub fn to_compare(
-  both: Sided<Listing>,
-  left_out: Sided<LeftOut> = exclusions.nothing,
-) -> Sided<Files> {
-  claim if both.left.problems.size + both.right.problems.size > 0 {
-    result.left.is_empty() and result.right.is_empty()
-  }
-
-  claim if both.left.is_ready() and both.right.is_ready() {
-    is_the_rest(result.left, both.left.files, left_out.left)
-      and is_the_rest(result.right, both.right.files, left_out.right)
-  }
-
-  if not (both.left.is_ready() and both.right.is_ready()) { return Sided.by(_ => Files()) }
-  rest = Sided.by(side => both.at(side).without(left_out.at(side)))
-  Sided.by(side => rest.at(side).comparable_with(rest.at(side.other())))
-}
-
-spec fn is_the_rest(rest: Files, all: Files, left_out: LeftOut) -> Bool {
-  every path: Text {
-    rest.get(path)?.size == if left_out.has(path) { none } else { all.get(path)?.size }
-  }
-}
-
-// It's as though those files weren't listed, except that the root stays.
-fn Listing.without(self, left_out: LeftOut) -> Listing {
-  claim if left_out.is_empty() { result == self }
-
-  Listing {
-    ..self,
-    files: @files.filter((path, _) => not left_out.has(path)),
-    as_listed: @as_listed.filter((path, _) => not left_out.has(path)),
-  }
-}
-
-// That of its most exact date.
-fn Listing.precision(self) -> Precision {
-  @as_listed.map((_, line) => line.date.precision).min_by(it => it.ms) else :second
-}
-
-spec fn has_same_sizes(one: Files, other: Files) -> Bool {
-  every path: Text { one.get(path)?.size == other.get(path)?.size }
-}
-
-// Its files, with dates that are no more exact than the other listing's, so that they can be equal.
-fn Listing.comparable_with(self, other: Listing) -> Files {
-  claim has_same_sizes(result, @files)
-
-  precision = other.precision()
-  var files = @files
-  for _, edit stamp in files { stamp = stamp.rounded_down(precision) }
-  files
 }
 
 // What one line of the text comes to.
@@ -292,7 +213,7 @@ fn shared_root(all: [Text]) -> Text {
   if is_absolute(shared) { "{shared.cut_last('/').0}/" } else { "" }
 }
 
-// Outermost first. A folder is left out if the paths couldn't be read from it, as with "/" for
+// Outermost first. A folder isn't offered if the paths couldn't be read from it, as with "/" for
 // "//nas/work/".
 fn possible_roots(shared: Text) -> List<Text> {
   if shared == "" { return [] }

@@ -60,14 +60,6 @@ test "every other line is a file or a problem" {
   expect not read(text).is_ready()
 }
 
-test "dates are compared as exactly as the rougher listing gives them" {
-  exact = read("a 1 2026-01-01 09:05:59")
-  rough = read("a 1 2026-01-01 09:05")
-  other = read("a 1 2026-01-01 09:05:58")
-  expect exact.comparable_with(rough) == rough.comparable_with(exact)
-  expect exact.comparable_with(other) != other.comparable_with(exact)
-}
-
 test "no path that's read leads outside the folder" (first: Text, second: Text) {
   for path, _ in read("{first}\t1\t2026-01-01\n{second} 1 2026-01-01").files {
     expect path.split('/').all(part => part is not ("" | "." | ".."))
@@ -212,37 +204,6 @@ test "a line that has lost its size or its date is reported, wherever it is" (se
   at = rng.below(rows.size + 1)
   rows.insert(at, name + rest)
   expect read(rows.join("\n")).problems.has(Problem { line: at + 1, fault: :unreadable })
-}
-
-test "nothing is compared while either listing has a bad line" {
-  (exact, rough) = (read("a 1 2026-01-01 09:05"), read("a 1 2026-01-01"))
-  var both = Sided { left: exact, right: rough }
-  expect to_compare(both) == Sided { left: rough.files, right: rough.files }
-  both.at(each(sides.Side.left, sides.Side.right)) = read("a 1 2026-01-01\nb")
-  expect to_compare(both) == Sided.by(_ => Files())
-}
-
-fn compared_without(list: Str, texts: Sided<Text>) -> Sided<Files> {
-  both = Sided.by(side => read(texts.at(side)))
-  to_compare(both, left_out_of(both, exclusions.read(list)))
-}
-
-test "the rest are compared as though the left-out files weren't listed" (seed: u32) {
-  var rng = random.new(seed)
-  times = ["", " 09:05", " 09:05:07"]
-  rest = Sided.by(_ => ["a", "b/c"].map(it => "{it} 1 2026-01-01{times[rng.below(3)]}").join("\n"))
-  all = Sided.by(side => "b/.git/x 2 2026-01-01{times[rng.below(3)]}\n{rest.at(side)}")
-  expect compared_without(".git", all) == to_compare(Sided.by(side => read(rest.at(side))))
-}
-
-test "one side is still compared if all of the other's files are left out" {
-  files = compared_without("x", Sided { left: "x 1 2026-01-01", right: "a 1 2026-01-01 09:05" })
-  expect files == Sided { left: Files(), right: read("a 1 2026-01-01 09:05").files }
-}
-
-test "a bad line stops the comparison, even if its name is left out" {
-  texts = Sided<Text> { left: "a 1 2026-01-01\nx", right: "a 1 2026-01-01" }
-  expect compared_without("x", texts) == Sided.by(_ => Files())
 }
 
 test "a fourth column isn't taken for part of the path" {

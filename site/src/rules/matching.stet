@@ -73,7 +73,7 @@ fn Matcher.link_unique<K: Key + Copy + Owned>(
   }
 }
 
-// Empty files are left out, since they all look alike.
+// Empty files are in no group, since they all look alike.
 fn grouped<K: Key + Copy + Owned>(files: Files, key_of: fn(Str, Stamp) -> K) -> Map<K, List<Text>> {
   var groups = Map<K, List<Text>>()
   for path, stamp in files {

@@ -1,5 +1,6 @@
 import random
 import ../instructions
+import ./both_listings
 import ./checklist
 import ./helpers
 import ./matching
@@ -27,7 +28,7 @@ test "a version that's called newer was saved later, whichever zone is missing" 
     }
 
     both = Sided.by(side => listing.read(texts.at(side)))
-    files = listing.to_compare(both)
+    files = both_listings.to_compare(both)
     compared = matching.compare(files, Sided.by(side => copy both.at(side).as_listed))
     found = compared.pairs
     for side in Side.all.filter(it => saved.at(it) <= saved.at(it.other())) {
@@ -60,6 +61,6 @@ test "a date with no time is only older than later days, and newer than earlier 
   exact = each("", "\nexact 9 2026-01-01T00:00:00")
   both = Sided { left: listing.read("a 1 2026-12-01{exact}"), right: listing.read("a 2 {time}") }
   as_listed = Sided.by(side => copy both.at(side).as_listed)
-  pair = matching.compare(listing.to_compare(both), as_listed).pairs[0]
+  pair = matching.compare(both_listings.to_compare(both), as_listed).pairs[0]
   expect pair.newer_side() == newer and pair.lacks_a_time() == lacks_a_time
 }

@@ -9,7 +9,7 @@ import ./steps { Load, Step }
 
 const preamble: Str = embed "script_preamble.sh"
 
-// It leaves out the first `done` steps, which she has done by hand.
+// It skips the first `done` steps, which she has done by hand.
 pub fn write(all: [Step], as_listed: Sided<AsListed>, names: Sided<Text>, done: Size = 0) -> Text {
   usage = "give the two folders, first the one on {names.left} and then the one on {names.right}."
   var lines: List<Text> = [

@@ -3,6 +3,7 @@ import shlex
 import time
 import ../by_hand
 import ../instructions
+import ./both_listings
 import ./checklist
 import ./choices { Choice }
 import ./exclusions
@@ -20,8 +21,8 @@ fn script_for(
   list: Str = "",
 ) -> Text {
   listings = Sided { left: listing.read(left), right: listing.read(right) }
-  left_out = listing.left_out_of(listings, exclusions.read(list))
-  files = listing.to_compare(listings, left_out)
+  left_out = both_listings.left_out_of(listings, exclusions.read(list))
+  files = both_listings.to_compare(listings, left_out)
   settled =
     helpers.settled(files, [("", everything), ("theirs/", helpers.right_wins)], left_out: left_out)
   all = checklist.write(files, settled) else panic("the rehearsal failed")

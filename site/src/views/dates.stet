@@ -1,4 +1,4 @@
-// Warns of what the listings' dates leave out.
+// Warns of dates that have no time zone, or no time.
 import ../rules/sides { Side }
 import ../rules/stamps { Date }
 import ../sources
