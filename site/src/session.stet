@@ -1,19 +1,18 @@
-// The comparison of the two listings, and what she has decided about it.
+// The comparison of the two listings, and what she has decided about it. This saves her choices and
+// undoes them. What Compare makes of them is in outlook.stet.
 import json { Json }
 import storage
 import extra/undo
 import ./progress
-import ./rules/choices { Choice, Choices, Ruling, plain_choices }
+import ./rules/choices { Choice, Choices, Ruling }
 import ./rules/facing { Facing }
-import ./rules/lookalikes
 import ./rules/matching { Comparison, Guess }
 import ./rules/names { Casing }
 import ./rules/pairs { Pair }
-import ./rules/paths
 import ./rules/rejections
 import ./rules/relisting
-import ./rules/settlement { Kept }
-import ./rules/sides { Place, Side, Sided }
+import ./rules/settlement
+import ./rules/sides { Side }
 import ./sources
 
 data Decisions {
@@ -42,49 +41,12 @@ pub live facing = Facing(@comparison)
 pub live pairs = @comparison.pairs
 pub live twins = @comparison.twins
 pub live differences = @pairs.filter(pair => not pair.is_identical())
-live outcomes = @differences.map(pair => (pair, decision(pair)))
+pub live outcomes = @differences.map(pair => (pair, decision(pair)))
 pub live undecided = @outcomes.filter(it => it.1 is none).map(it => it.0)
 pub live changed = @undecided.filter(pair => @chosen.ruling(pair) is :changed)
 
-pub live undecided_by_folder =
-  Sided.by(side => paths.count_by_folder(@undecided.filter_map(pair => pair.file(side)?.path)))
-
 pub live settled =
   settlement.settle(@pairs, @twins, @chosen, @saved.value.casing, sources.tags, sources.left_out)
-
-live kept_by_place =
-  Map.of(@settled.kept, kept => (Place { side: kept.side, path: kept.file.path }, kept))
-
-// The lone files that go along with a moved folder, with the path that each is to have. Any other
-// file is to have a path that's listed.
-live carried = Map.of_pairs(@differences.filter_map(pair => route_of(pair)))
-
-// A left-out file has no row, but the disk would still confuse its name with one that has.
-live collisions = lookalikes.groups(
-  sources.listings.left.files.keys() + sources.listings.right.files.keys() + @carried.values()
-)
-
-// The folders that her choices put a file in.
-pub live filled_folders = folders_of(@outcomes.flat_map(it => destinations(it.0, it.1)))
-
-// One file of each folder is enough to find those above it.
-fn folders_of(files: [Text]) -> Set<Text> {
-  examples = Map.of(files, path => (paths.parent(path), path)).values()
-  Set.of(examples.flat_map(path => paths.folders_above(path)))
-}
-
-fn destinations(pair: Pair, decided: Choice?) -> List<Text> {
-  choice = decided else return []
-  winner = choice.winner(pair) else return pair.paths()
-  [choice.path_for(pair, winner, @twins) else return []]
-}
-
-fn route_of(pair: Pair) -> (Text, Text)? {
-  :only(side) = pair.kind() else return none
-  from = try pair.file(side)?.path
-  to = try decision(pair)?.path_for(pair, side, @twins)
-  if to == from { none } else { (from, to) }
-}
 
 fn compare(without: [Guess]) -> Comparison {
   matching.compare(sources.files, sources.as_listed, rejected: without)
@@ -111,51 +73,10 @@ pub fn ruling(subject: Subject) -> Ruling {
 
 pub fn decision(pair: Pair) -> Choice? { settlement.decision(pair, @chosen) }
 
-// The version of a file that's kept, and where it ends up. It's none for a plain choice, which its
-// ticks and ribbons show, so that Compare needn't settle every file after each of those.
-pub fn merged(pair: Pair) -> Kept? {
-  choice = try decision(pair)
-  if plain_choices.has(choice) { return none }
-  @kept_by_place.get(try pair.place(try choice.winner(pair)))
-}
-
-pub fn choices_for(subject: Subject) -> List<Choice> {
-  :file(pair) = subject else return plain_choices + Side.all.map(side => Choice.merge(side))
-  offered = choices.offered_for(pair, @twins)
-
-  // A choice can outlast the guess that it was offered for, and she has to be able to take it back.
-  if @chosen.ruling(pair) is :own(made) and not offered.has(made) {
-    offered + [made]
-  } else {
-    offered
-  }
-}
-
-// How many files in a folder go another way, or are held up, because of choices further down.
-pub fn exceptions_in(folder: Text) -> Int {
-  var cleared = copy @chosen
-  @facing.clear_exceptions(edit cleared, folder, @differences)
-  @differences.count(pair => {
-    (now, then) = (@chosen.ruling(pair), cleared.ruling(pair))
-    now.choice() != then.choice() or (now is :changed and then is not :changed)
-  })
-}
-
 // The files that "Pick the newer side" would settle.
 pub fn edited_in(folder: Text) -> List<Pair> {
   edited = @differences.filter(pair => @chosen.newer_pick(pair) is not none)
   @chosen.governed_by(@facing.names_of(folder), edited)
-}
-
-// The other paths that differ only in capitals from this one, or from the one that it's going to.
-pub fn lookalikes_of(path: Str) -> List<Text> {
-  here = spelled_like(path)
-  to = @carried.get(path) else return here
-  here + spelled_like(to).filter(other => other != path and not here.has(other))
-}
-
-fn spelled_like(path: Str) -> List<Text> {
-  (@collisions.get(lookalikes.key(path)) else []).filter(other => other != path)
 }
 
 pub fn choose(subject: Subject, choice: Choice?) {

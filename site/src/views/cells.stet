@@ -1,6 +1,7 @@
 // One side's half of a row in the facing trees.
 import icons { Icon }
 import extra/tree_view { Row }
+import ../outlook
 import ../rules/paths
 import ../rules/sides { Side }
 import ../session
@@ -41,13 +42,13 @@ view FolderCell(side: Side, row: Row, on.toggle) {
         }
         if session.facing.twin(side, row.id) is not none { <span class="tag">"folder moved"</span> }
         if row.is_open == false
-            and session.undecided_by_folder.at(side).get(row.id) is some(waiting) {
+            and outlook.undecided_by_folder.at(side).get(row.id) is some(waiting) {
           <span class="tag">"{waiting.with_commas()} undecided"</span>
         }
       </span>
       <span class="facts">{words.files(count)}</span>
     </div>
-  } else if session.filled_folders.has(row.id) {
+  } else if outlook.filled_folders.has(row.id) {
     <Arriving from={side.other()} row={row}/>
   } else {
     <div class="entry absent"></div>
@@ -58,7 +59,7 @@ view FolderCell(side: Side, row: Row, on.toggle) {
 view FileCell(side: Side, row: Row) {
   pair = session.facing.pair_in_row(side, row.id) else return
   choice = session.decision(pair)
-  kept = session.merged(pair)
+  kept = outlook.kept_version(pair)
 
   if pair.file(side) is some(file) and file.path == row.id {
     is_losing = choice?.winner(pair) == side.other()
@@ -124,7 +125,7 @@ view Arriving(from: Side, row: Row) {
 
 view Name(row: Row) {
   <span class="name">{row.label}</span>
-  if not session.lookalikes_of(row.id).is_empty() {
+  if not outlook.lookalikes_of(row.id).is_empty() {
     <span
       class="flag"
       role="img"

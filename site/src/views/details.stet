@@ -1,4 +1,5 @@
 // The panel beside the trees, which explains the selected row and offers every choice for it.
+import ../outlook
 import ../rules/choices { Choice, Ruling, plain_choices }
 import ../rules/pairs { Evidence, Pair }
 import ../rules/paths
@@ -11,7 +12,7 @@ pub view Details(path: Text) {
   <h2>
     if path == paths.top { "Everything" } else { {paths.name(path)} }
   </h2>
-  for other in session.lookalikes_of(path) {
+  for other in outlook.lookalikes_of(path) {
     <p>
       <span class="flag">"Aa"</span>
       " This may collide with {other}, which differs only in capitals."
@@ -25,7 +26,7 @@ pub view Details(path: Text) {
 }
 
 view FolderDetails(folder: Text) {
-  live exceptions = session.exceptions_in(folder)
+  live exceptions = outlook.exceptions_in(folder)
   live edited = session.edited_in(folder).size
 
   <div class="stack subject">
@@ -89,7 +90,7 @@ view FileDetails(pair: Pair) {
 }
 
 view Outcome(pair: Pair) {
-  if session.merged(pair) is some(kept) {
+  if outlook.kept_version(pair) is some(kept) {
     <p class="outcome">"{sources.names.at(kept.side)}'s version is kept, at {kept.path}"</p>
   } else if session.chosen.ruling(pair).choice()?.cannot_tell(pair) == true {
     <p class="outcome">
@@ -110,7 +111,7 @@ view Options(subject: Subject) {
   live ruling = session.ruling(subject)
 
   <div class="options" role="group" aria-label="Winner">
-    for i, choice in session.choices_for(subject) key i {
+    for i, choice in outlook.choices_for(subject) key i {
       <button
         class="plain option"
         class.left={choice == :wins(:left)}

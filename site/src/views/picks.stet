@@ -1,5 +1,6 @@
 // The round button by which a side is made the winner.
 import icons { Icon }
+import ../outlook
 import ../rules/choices { Choice }
 import ../rules/sides { Side }
 import ../session { Subject }
@@ -9,14 +10,14 @@ import ../sources
 pub view Pick(side: Side, subject: Subject, name: Text, ...button) {
   live ruling = session.ruling(subject)
   live keeps_both = @ruling.choice() == Choice.both
-  live is_merged = is_merged_from(side, subject, @ruling.choice())
+  live has_merge_mark = is_marked(side, subject, @ruling.choice())
   live label = "{sources.names.at(side)} wins {name}"
 
   <button
     class="plain pick"
     class.own={@ruling is :own(_)}
     class.both={@keeps_both}
-    class.merge={@is_merged}
+    class.merge={@has_merge_mark}
     aria-label={@label}
     aria-pressed={@keeps_both or @ruling.choice() == Choice.wins(side)}
     data-tip={@label}
@@ -26,14 +27,15 @@ pub view Pick(side: Side, subject: Subject, name: Text, ...button) {
     }
     ...
   >
-    <Icon name={if @is_merged { icons.merge } else { icons.check }}/>
+    <Icon name={if @has_merge_mark { icons.merge } else { icons.check }}/>
   </button>
 }
 
-// A merge marks its layout side on a folder, and the version that it keeps on a file.
-fn is_merged_from(side: Side, subject: Subject, choice: Choice?) -> Bool {
+// On a folder, the mark is for a merge's layout side. On a file, it's for the version that's kept
+// by anything but a plain choice.
+fn is_marked(side: Side, subject: Subject, choice: Choice?) -> Bool {
   match subject {
     :folder(_) => choice == :merge(side)
-    :file(pair) => session.merged(pair)?.side == side
+    :file(pair) => outlook.kept_version(pair)?.side == side
   }
 }
