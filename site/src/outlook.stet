@@ -79,6 +79,7 @@ pub fn choices_for(subject: Subject) -> List<Choice> {
 }
 
 // How many files in a folder go another way, or are held up, because of choices further down.
+// Left-out folders have no differences to count, so there's no need to spare their choices here.
 pub fn exceptions_in(folder: Text) -> Int {
   var cleared = copy session.chosen
   session.facing.clear_exceptions(edit cleared, folder, session.differences)

@@ -12,7 +12,6 @@ import ./rules/pairs { Pair }
 import ./rules/rejections
 import ./rules/relisting
 import ./rules/settlement
-import ./rules/sides { Side }
 import ./sources
 
 data Decisions {
@@ -97,18 +96,8 @@ pub fn choose_newer(folder: Text) {
   )
 }
 
-// What's left out has no rows, and keeps its choices for when it comes back.
 pub fn clear_exceptions(folder: Text) {
-  hidden = @chosen.on_folders.filter((name, _) => is_left_out(name))
-  change(it => {
-    @facing.clear_exceptions(edit it.choices, folder, @differences)
-    for name, choice in hidden { it.choices.set_folder(name, choice) }
-  })
-}
-
-fn is_left_out(folder: Text) -> Bool {
-  Side.all.all(side => @facing.files_in(side, folder) == 0)
-    and Side.all.any(side => sources.left_out.at(side).any((path, _) => path.starts_with(folder)))
+  change(it => @facing.clear_exceptions(edit it.choices, folder, @differences, sources.left_out))
 }
 
 pub fn reject(guess: Pair) {

@@ -185,11 +185,13 @@ pub fn Choices.set_folder(edit self, folder: Text, choice: Choice?) {
   set(edit @on_folders, folder, choice)
 }
 
-// Takes back the choices further down. `names` has the paths of one folder, which may have moved.
-pub fn Choices.clear_inside(edit self, names: [Text], pairs: [Pair]) {
+// Takes back the choices further down, except those on the `spared` folders. `names` has the paths
+// of one folder, which may have moved.
+pub fn Choices.clear_inside(edit self, names: [Text], pairs: [Pair], spared: Set<Text>) {
   claim every folder: Text {
     is_inside = not names.has(folder) and any name in names { folder.starts_with(name) }
-    @on_folders.get(folder) == if is_inside { none } else { (old @on_folders).get(folder) }
+    is_cleared = is_inside and not spared.has(folder)
+    @on_folders.get(folder) == if is_cleared { none } else { (old @on_folders).get(folder) }
   }
 
   claim every place: Place {
@@ -200,9 +202,10 @@ pub fn Choices.clear_inside(edit self, names: [Text], pairs: [Pair]) {
     @on_files.get(place) == if is_inside { none } else { (old @on_files).get(place) }
   }
 
-  @on_folders.retain(
-    (folder, _) => names.has(folder) or not names.any(name => folder.starts_with(name))
-  )
+  @on_folders.retain((folder, _) => {
+    names.has(folder) or spared.has(folder) or not names.any(name => folder.starts_with(name))
+  })
+
   for pair in pairs {
     if pair.is_in_any(names) { @set_file(pair, none) }
   }

@@ -1,5 +1,6 @@
 // The comparison as the facing trees need it. They have a row for each path that's on either side.
 import ./choices { Choices }
+import ./exclusions { LeftOut }
 import ./matching { Comparison }
 import ./moved_folders { Twins }
 import ./pairs { Pair }
@@ -74,14 +75,29 @@ fn Facing.holds_only(self, path: Text, folder: Text) -> Bool {
 }
 
 // A moved folder's exception goes under both of its names, though one may be outside this folder.
-pub fn Facing.clear_exceptions(self, edit chosen: Choices, folder: Text, differences: [Pair]) {
+pub fn Facing.clear_exceptions(
+  self,
+  edit chosen: Choices,
+  folder: Text,
+  differences: [Pair],
+  left_out: Sided<LeftOut> = exclusions.nothing,
+) {
   names = @names_of(folder)
   had_choices = chosen.on_folders.keys()
-  chosen.clear_inside(names, differences)
+
+  // What's left out has no rows, and keeps its choices for when it comes back.
+  spared = Set.of(had_choices.filter(inner => @is_left_out(inner, left_out)))
+  chosen.clear_inside(names, differences, spared)
   cleared = had_choices.filter(inner => not chosen.on_folders.has(inner))
   for name in cleared.flat_map(inner => @names_of(inner)) {
     if not names.has(name) { chosen.set_folder(name, none) }
   }
+}
+
+// Whether the folder has left-out files, and no others.
+fn Facing.is_left_out(self, folder: Text, left_out: Sided<LeftOut>) -> Bool {
+  Side.all.all(side => @files_in(side, folder) == 0)
+    and Side.all.any(side => left_out.at(side).any((path, _) => path.starts_with(folder)))
 }
 
 // A line between the trees. `rows` says how far below the row that draws it each end is.

@@ -1,3 +1,4 @@
+import ./choices { Choice }
 import ./helpers { folders }
 import ./samples { Sample }
 
@@ -25,6 +26,14 @@ fn names_of(left: Str, right: Str, folder: Text) -> Set<Text> {
 test "folders that swapped names share a choice, as does one that only moved into itself" {
   expect names_of("x/a=1 y/a=2", "x/a=2 y/a=1", "x/").keys() == ["x/", "y/"]
   expect names_of("x/y/a=1", "x/a=1", "x/y/").keys() == ["x/y/", "x/"]
+}
+
+test "clearing the exceptions spares only the folders whose files are all left out" {
+  (files, left_out) = helpers.leaving_out("x", folders("all/x=1 some/x=2 some/a=3", "k=4"))
+  found = helpers.compared(files)
+  var chosen = helpers.choose(found.pairs, ["all/", "some/", "gone/"].map(it => (it, Choice.both)))
+  Facing(found).clear_exceptions(edit chosen, paths.top, found.pairs, left_out)
+  expect chosen.on_folders.keys() == ["all/"]
 }
 
 fn folders_in(sample: Sample) -> List<Text> {
