@@ -7,6 +7,7 @@ import ./rules/settlement { Kept }
 import ./rules/sides { Place, Side, Sided }
 import ./session { Subject }
 import ./sources
+import ./words { Doubt }
 
 pub live undecided_by_folder = Sided.by(
   side => paths.count_by_folder(session.undecided.filter_map(pair => pair.file(side)?.path))
@@ -22,6 +23,12 @@ pub fn kept_version(pair: Pair) -> Kept? {
   choice = try session.decision(pair)
   if plain_choices.has(choice) { return none }
   @kept_by_place.get(try pair.place(try choice.winner(pair)))
+}
+
+// Why a merge can't tell which version is newer, if that's what leaves the file undecided.
+pub fn merge_doubt(pair: Pair) -> Doubt? {
+  choice = try session.chosen.ruling(pair).choice()
+  if choice.cannot_tell(pair) { words.doubt(pair) } else { none }
 }
 
 // The folders that her choices put a file in.

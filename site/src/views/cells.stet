@@ -2,7 +2,9 @@
 import icons { Icon }
 import extra/tree_view { Row }
 import ../outlook
+import ../rules/pairs { File, Pair }
 import ../rules/paths
+import ../rules/settlement { Kept }
 import ../rules/sides { Side }
 import ../session
 import ../words
@@ -58,59 +60,77 @@ view FolderCell(side: Side, row: Row, on.toggle) {
 
 view FileCell(side: Side, row: Row) {
   pair = session.facing.pair_in_row(side, row.id) else return
-  choice = session.decision(pair)
-  kept = outlook.kept_version(pair)
 
   if pair.file(side) is some(file) and file.path == row.id {
-    is_losing = choice?.winner(pair) == side.other()
-    is_only_moved = pair.kind() is :renamed | :moved
-    ruling = session.chosen.ruling(pair)
-    is_unclear = ruling.choice()?.cannot_tell(pair) == true
-    <div
-      class="entry"
-      class.identical={pair.is_identical()}
-      class.lost={is_losing and not is_only_moved}
-    >
-      <Icon name={icons.file}/>
-      <Name row={row}/>
-      <span class="tags">
-        if is_unclear {
-          <span class="tag unclear">"merge can't tell: {words.doubt(pair).brief}"</span>
-        } else if not (is_losing and is_only_moved) {
-          <span class="tag">{words.difference(pair, side)}</span>
-        }
-        if ruling is :changed and not pair.is_identical() {
-          <span class="tag changed">"changed since you chose"</span>
-        }
-        if is_losing { <span class="tag fate">{words.loss(pair.kind())}</span> }
-        if kept is some(it) {
-          if it.side == side { <span class="tag sided merge">"kept"</span> }
-
-          // The other half of the row has no room to say this.
-          if it.path != row.id and session.facing.pair(side.other(), row.id) is not none {
-            <span class="tag sided merge destination">"→ " <bdi>{it.path}</bdi></span>
-          }
-        }
-      </span>
-      <span class="facts">
-        "{words.size(file.stamp.size)} "
-        <span class="date">{words.date(file.stamp.modified)}</span>
-      </span>
-    </div>
-  } else if kept is some(it) {
-    if it.path == row.id {
-      <Arriving from={it.side} row={row}/>
-    } else {
-      <div class="entry merge"><span class="destination">"→ " <bdi>{it.path}</bdi></span></div>
-    }
-  } else if choice is some(chosen) and chosen != :wins(side) {
-    <Arriving from={side.other()} row={row}/>
+    <ListedFile side={side} row={row} pair={pair} file={file}/>
   } else {
-    <div class="entry absent"></div>
+    <NoFile side={side} row={row} pair={pair}/>
   }
 
   if not pair.is_identical() {
     <Pick side={side} subject={:file(pair)} name={row.id} tabindex="-1"/>
+  }
+}
+
+view ListedFile(side: Side, row: Row, pair: Pair, file: File) {
+  <div class="entry" class.identical={pair.is_identical()} class.lost={fate(pair, side) is :lost}>
+    <Icon name={icons.file}/>
+    <Name row={row}/>
+    <span class="tags">
+      <DifferenceTags side={side} pair={pair}/>
+      if outlook.kept_version(pair) is some(kept) { <KeptTags side={side} row={row} kept={kept}/> }
+    </span>
+    <span class="facts">
+      "{words.size(file.stamp.size)} "
+      <span class="date">{words.date(file.stamp.modified)}</span>
+    </span>
+  </div>
+}
+
+// What becomes of one side's file. A loser with the winner's contents only has to move.
+type Fate = spared | moved | lost
+
+fn fate(pair: Pair, side: Side) -> Fate {
+  if session.decision(pair)?.winner(pair) != side.other() { return :spared }
+  if pair.kind() is :renamed | :moved { :moved } else { :lost }
+}
+
+// How the file differs, and what's to be done if it has lost.
+view DifferenceTags(side: Side, pair: Pair) {
+  own_fate = fate(pair, side)
+
+  if outlook.merge_doubt(pair) is some(doubt) {
+    <span class="tag unclear">"merge can't tell: {doubt.brief}"</span>
+  } else if own_fate is not :moved {
+    <span class="tag">{words.difference(pair, side)}</span>
+  }
+  if session.chosen.ruling(pair) is :changed and not pair.is_identical() {
+    <span class="tag changed">"changed since you chose"</span>
+  }
+  if own_fate is not :spared { <span class="tag fate">{words.loss(pair.kind())}</span> }
+}
+
+// The arrow goes in the other half of the row, unless that has a file of its own.
+view KeptTags(side: Side, row: Row, kept: Kept) {
+  if kept.side == side { <span class="tag sided merge">"kept"</span> }
+  if kept.path != row.id and session.facing.pair(side.other(), row.id) is not none {
+    <span class="tag sided merge destination">"→ " <bdi>{kept.path}</bdi></span>
+  }
+}
+
+// This side has no file at the row's path, so it shows whether the other's arrives or goes
+// elsewhere.
+view NoFile(side: Side, row: Row, pair: Pair) {
+  match outlook.kept_version(pair) {
+    some(kept) if kept.path == row.id => <Arriving from={kept.side} row={row}/>
+    some(kept) => <div class="entry merge">
+      <span class="destination">"→ " <bdi>{kept.path}</bdi></span>
+    </div>
+    none if session.decision(pair) is some(choice) and choice != :wins(side) => <Arriving
+      from={side.other()}
+      row={row}
+    />
+    none => <div class="entry absent"></div>
   }
 }
 

@@ -92,9 +92,9 @@ view FileDetails(pair: Pair) {
 view Outcome(pair: Pair) {
   if outlook.kept_version(pair) is some(kept) {
     <p class="outcome">"{sources.names.at(kept.side)}'s version is kept, at {kept.path}"</p>
-  } else if session.chosen.ruling(pair).choice()?.cannot_tell(pair) == true {
+  } else if outlook.merge_doubt(pair) is some(doubt) {
     <p class="outcome">
-      "The merge can't tell which version is newer, since {words.doubt(pair).reason}. "
+      "The merge can't tell which version is newer, since {doubt.reason}. "
       "Both stay where they are."
     </p>
   }
