@@ -1,6 +1,5 @@
 // The comparison of the two listings, and what she has decided about it. This saves her choices and
 // undoes them. What Compare makes of them is in outlook.stet.
-import json { Json }
 import storage
 import extra/undo
 import ./progress
@@ -12,25 +11,25 @@ import ./rules/pairs { Pair }
 import ./rules/rejections
 import ./rules/relisting
 import ./rules/settlement
+import ./saved_work { SavedDecisions }
 import ./sources
 
-data Decisions {
+pub data Decisions {
   choices: Choices = Choices {},
   rejected: List<Guess> = [],
   casing: Casing = :ignored,
 }
 
-Decisions is Json
-
 // What a choice can be made on.
 pub type Subject = file(Pair) | folder(Text)
 
 var history = undo.History<Decisions>.new(max_steps: 100)
-live saved = storage.slot("decisions", Decisions {}, on.outside_change: @history.clear())
+live saved = storage.slot("decisions", SavedDecisions {}, on.outside_change: @history.clear())
 
-live current = Decisions { ..@saved.value, choices: @chosen }
+live as_saved = saved_work.unpack(@saved.value)
+live current = Decisions { ..@as_saved, choices: @chosen }
 
-pub live chosen = up_to_date(@saved.value.choices)
+pub live chosen = up_to_date(@as_saved.choices)
 pub live rejected = @saved.value.rejected
 pub live can_undo = @history.can_undo()
 pub live can_redo = @history.can_redo()
@@ -142,7 +141,7 @@ fn change(make_change: fn(edit Decisions)) {
   make_change(edit decisions)
   relisting.drop_leftovers(edit decisions.choices, @chosen, @facing)
   if decisions != @current { @history.record(@current) }
-  if decisions != @saved.value { save(decisions) }
+  if decisions != @as_saved { save(decisions) }
 }
 
-fn save(decisions: Decisions) { @saved.set(decisions) }
+fn save(decisions: Decisions) { @saved.set(saved_work.pack(decisions)) }

@@ -89,15 +89,37 @@ pub fn Choice.path_for(self, pair: Pair, side: Side, twins: Twins) -> Text? {
   }
 }
 
+// A choice on a file, and the files that it was made on. Only one that an older page saved can lack
+// a basis.
+pub data FileChoice { choice: Choice, basis: Basis? }
+
+// Whether it counts for this side's file, now that the file is in this pair.
+fn FileChoice.counts_for(self, pair: Pair, side: Side) -> Bool {
+  // With no basis, there's no knowing what she agreed to give up.
+  basis = @basis else return false
+
+  // The file has to be the very version that she saw.
+  if basis.at(side) != version(pair, side) { return false }
+
+  // If it's alone because she rejected a guess, keeping it gives nothing up.
+  other = side.other()
+  is_kept = @choice.winner(pair) != other
+  if basis.is_parted and pair.file(other) is none and is_kept { return true }
+
+  // Otherwise its twin, or its lack of one, has to be as she saw it too.
+  if basis.at(other) != version(pair, other) { return false }
+
+  // Between two files that seemed alike she only chose a name, and more exact dates mustn't turn
+  // that into a replacement.
+  pair.is_alike() or not basis.were_alike
+}
+
 // A file's choice is kept under each of its two paths, so it's found however they're paired later.
 pub data Choices {
-  on_files: Map<Place, Choice> = Map(),
-  made_on: Map<Place, Basis> = Map(),
+  on_files: Map<Place, FileChoice> = Map(),
   on_folders: Map<Text, Choice> = Map(),
   set_aside: List<SetAside> = [],
 }
-
-pub Choices is Json
 
 // A winner that was taken off a folder's name when it no longer seemed to have moved to `twin`. It
 // decides nothing, and waits for the guess to be restored. `on_twin` is the choice that twin had.
@@ -125,15 +147,13 @@ pub fn Choices.set_file(edit self, pair: Pair, choice: Choice?) {
   claim every side: Side { not @has_lapsed(pair, side) }
   claim every side: Side {
     if choice is not none and pair.place(side) is some(place) {
-      @made_on.get(place) == Basis(pair, side)
+      @on_files.get(place)?.basis == Basis(pair, side)
     }
   }
 
   // Every other choice stays as it was.
   claim every place: Place {
-    pair.file(place.side)?.path == place.path
-      or (@on_files.get(place) == (old @on_files).get(place)
-        and @made_on.get(place) == (old @made_on).get(place))
+    pair.file(place.side)?.path == place.path or @on_files.get(place) == (old @on_files).get(place)
   }
 
   claim identical(@on_folders, old @on_folders)
@@ -144,8 +164,7 @@ pub fn Choices.set_file(edit self, pair: Pair, choice: Choice?) {
 
 fn Choices.set_side(edit self, pair: Pair, side: Side, choice: Choice?) {
   place = pair.place(side) else return
-  set(edit @on_files, place, choice)
-  set(edit @made_on, place, choice.map(_ => Basis(pair, side)))
+  set(edit @on_files, place, choice.map(it => FileChoice { choice: it, basis: Basis(pair, side) }))
 }
 
 // An earlier version of the page saved no bases. This takes its choices to be made on these pairs.
@@ -153,7 +172,9 @@ pub fn Choices.assume_made_on(edit self, pairs: [Pair]) {
   for pair in pairs {
     for side in Side.all {
       place = pair.place(side) else continue
-      if @on_files.has(place) and not @made_on.has(place) { @made_on[place] = Basis(pair, side) }
+      if edit @on_files.get(place) is some(made) and made.basis is none {
+        made.basis = Basis(pair, side)
+      }
     }
   }
 }
@@ -164,12 +185,17 @@ pub fn Choices.separate(edit self, pair: Pair) {
   :own(choice) = @ruling(pair) else return
   if choice.winner(pair) is some(winner) { @set_side(pair, winner.other(), none) }
   for side in Side.all {
-    if edit @made_on.get(pair.place(side) else continue) is some(basis) { basis.is_parted = true }
+    if edit @on_files.get(pair.place(side) else continue) is some(made)
+        and edit made.basis is some(basis) {
+      basis.is_parted = true
+    }
   }
 }
 
 pub fn Choices.rejoin_all(edit self) {
-  for _, edit basis in @made_on { basis.is_parted = false }
+  for _, edit made in @on_files {
+    if edit made.basis is some(basis) { basis.is_parted = false }
+  }
 }
 
 pub fn Choices.set_folder(edit self, folder: Text, choice: Choice?) {
@@ -309,19 +335,13 @@ spec fn is_in(pair: Pair, folder: Text) -> Bool {
 }
 
 fn Choices.own_choice(self, pair: Pair, side: Side) -> Choice? {
-  @on_files.get(try pair.place(side))
+  @on_files.get(try pair.place(side))?.choice
 }
 
 // Whether this side's file has a choice that was made on other files than the pair's.
 fn Choices.has_lapsed(self, pair: Pair, side: Side) -> Bool {
   place = pair.place(side) else return false
-  choice = @on_files.get(place) else return false
-  basis = @made_on.get(place) else return true
-  other = side.other()
-  is_kept_alone = basis.is_parted and pair.file(other) is none and choice.winner(pair) != other
-  has_same_twin =
-    basis.at(other) == version(pair, other) and (pair.is_alike() or not basis.were_alike)
-  basis.at(side) != version(pair, side) or not (has_same_twin or is_kept_alone)
+  @on_files.get(place) is some(made) and not made.counts_for(pair, side)
 }
 
 fn Choices.inherited_by(self, pair: Pair, side: Side) -> Ruling {

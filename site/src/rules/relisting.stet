@@ -9,25 +9,13 @@ pub fn carry_over(saved: Choices, facing: Facing, roots: Sided<Text>) -> Choices
   claim result.on_folders == saved.on_folders
 
   // No choice is made up, or is taken to have been made on other files.
-  claim every place, choice in result.on_files {
-    any before, same in saved.on_files {
-      same == choice and result.made_on.get(place) == saved.made_on.get(before)
-    }
+  claim every _, made in result.on_files {
+    any _, same in saved.on_files { same == made }
   }
 
-  var carried = Choices { ..saved, on_files: Map(), made_on: Map() }
-  places = new_places(saved, facing, roots)
-  for place, before in places {
-    invariant every done, _ in carried.made_on { carried.on_files.has(done) }
-    invariant every done, choice in carried.on_files {
-      not _rest.has(done)
-        and places.get(done) is some(origin)
-        and saved.on_files.get(origin) == choice
-        and carried.made_on.get(done) == saved.made_on.get(origin)
-    }
-
+  var carried = Choices { ..saved, on_files: Map() }
+  for place, before in new_places(saved, facing, roots) {
     carried.on_files[place] = saved.on_files[before]
-    if saved.made_on.get(before) is some(basis) { carried.made_on[place] = basis }
   }
 
   carried
@@ -35,19 +23,17 @@ pub fn carry_over(saved: Choices, facing: Facing, roots: Sided<Text>) -> Choices
 
 // Where each choice was saved, by where it belongs now. A file's own choice comes before any other.
 fn new_places(saved: Choices, facing: Facing, roots: Sided<Text>) -> Map<Place, Place> {
-  var places = Map<Place, Place>(), strays = List<Place>()
-  for before, _ in saved.on_files {
-    place = if saved.made_on.get(before) is some(basis) {
-      own_file(basis, facing, roots)
-    } else {
-      before
+  var places = Map<Place, Place>(), strays = List<(Place, Basis)>()
+  for before, made in saved.on_files {
+    match made.basis {
+      none => places[before] = before
+      some(basis) if own_file(basis, facing, roots) is some(found) => places[found] = before
+      some(basis) => strays.push((before, basis))
     }
-
-    if place is some(found) { places[found] = before } else { strays.push(before) }
   }
 
-  for before in strays {
-    wanted = stand_ins(saved.made_on[before], facing)
+  for (before, basis) in strays {
+    wanted = stand_ins(basis, facing)
     places[wanted.first_where(place => not places.has(place)) else continue] = before
   }
 
@@ -76,15 +62,14 @@ fn stand_ins(basis: Basis, facing: Facing) -> List<Place> {
 // When she clears or replaces a choice, it goes for a twin that has no row to clear it on, too.
 pub fn drop_leftovers(edit after: Choices, before: Choices, facing: Facing) {
   var ended = Set<(Version?, Version?)>()
-  for place, basis in before.made_on {
-    if after.made_on.get(place)?.row() != basis.row() { ended.add(basis.row()) }
+  for place, made in before.on_files {
+    basis = made.basis else continue
+    if after.on_files.get(place)?.basis?.row() != basis.row() { ended.add(basis.row()) }
   }
 
-  for place, basis in before.made_on {
+  for place, made in before.on_files {
+    basis = made.basis else continue
     has_row = facing.pair(place.side, place.path)?.is_identical() == false
-    if not has_row and ended.has(basis.row()) {
-      after.on_files.swap_remove(place)
-      after.made_on.swap_remove(place)
-    }
+    if not has_row and ended.has(basis.row()) { after.on_files.swap_remove(place) }
   }
 }

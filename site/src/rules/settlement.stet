@@ -172,7 +172,7 @@ spec fn winners_in(pair: Pair, decision: Choice?) -> Int {
 }
 
 spec fn is_ticked(side: Side, file: File, choices: Choices) -> Bool {
-  choices.on_files.get(Place { side, path: file.path }) is some(choice)
+  choices.on_files.get(Place { side, path: file.path })?.choice is some(choice)
     and (choice == :wins(side) or choice == :crossed(side) or choice is :both | :carried(_))
 }
 
@@ -180,9 +180,9 @@ spec fn is_ticked(side: Side, file: File, choices: Choices) -> Bool {
 spec fn was_given_up(loser: Side, file: File, pairs: [Pair], choices: Choices) -> Bool {
   any pair in pairs {
     pair.file(loser) == file and every side: Side {
-      if pair.place(side) is some(place) and choices.on_files.get(place) is some(choice) {
-        choice.winner(pair) == loser.other()
-          and choices.made_on.get(place) is some(basis)
+      if pair.place(side) is some(place) and choices.on_files.get(place) is some(made) {
+        made.choice.winner(pair) == loser.other()
+          and made.basis is some(basis)
           and basis.left == version(pair, :left)
           and basis.right == version(pair, :right)
           and if basis.were_alike { pair.file(loser.other())?.stamp == file.stamp }
@@ -249,7 +249,7 @@ pub fn decision(pair: Pair, choices: Choices) -> Choice? {
   claim every side: Side {
     if pair.file(side) is some(file)
         and choices.on_files.get(Place { side, path: file.path }) is some(own) {
-      result is none or result == own
+      result is none or result == own.choice
     }
   }
 

@@ -3,6 +3,8 @@ import test_tabs { BrowserTab, css, open_tab }
 import ../by_hand { Gone, titles }
 import ../rules/samples { Sample }
 import ../rules/sides { Side, Sided }
+import ../saved_work
+import ../session { Decisions }
 import ../visits { choose, click_each, listing, open_with, steps_shown }
 
 with test_tabs
@@ -79,7 +81,8 @@ fn open_sample(sample: Sample) -> BrowserTab {
     sample.files.at(side).map((path, stamp) => "{path}\t{stamp.size}\t{stamp.modified}").join("\n")
   })
 
-  decisions = json.fill(`{"choices":?,"casing":?}`, sample.choices, sample.settled.casing)
+  decided = Decisions { choices: sample.choices, casing: sample.settled.casing }
+  decisions = json.encode(saved_work.pack(decided))
   open_with(texts.left, texts.right, saved: [("decisions", decisions)], height: 3000)
 }
 
