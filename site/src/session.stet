@@ -104,14 +104,14 @@ pub fn reject(guess: Pair) {
   after = compare(@rejected + [(left, right)])
   change(it => {
     it.rejected.push((left, right))
-    rejections.part(edit it.choices, @comparison, after)
+    rejections.reject(edit it.choices, @comparison, after)
   })
 }
 
 pub fn restore_guesses() {
   change(it => {
     it.rejected.clear()
-    rejections.rejoin(edit it.choices, @comparison, compare([]))
+    rejections.restore(edit it.choices, @comparison, compare([]))
   })
 }
 

@@ -123,6 +123,7 @@ pub data Choices {
 
 // A winner that was taken off a folder's name when it no longer seemed to have moved to `twin`. It
 // decides nothing, and waits for the guess to be restored. `on_twin` is the choice that twin had.
+// Only rejections.stet makes or reads these.
 pub data SetAside { name: Text, winner: Side, twin: Text, on_twin: Choice? }
 pub SetAside is Json
 
@@ -176,25 +177,6 @@ pub fn Choices.assume_made_on(edit self, pairs: [Pair]) {
         made.basis = Basis(pair, side)
       }
     }
-  }
-}
-
-// When a pair turns out to be two files, the loser goes back to following its folder. Otherwise
-// what only renamed or replaced it would now delete it.
-pub fn Choices.separate(edit self, pair: Pair) {
-  :own(choice) = @ruling(pair) else return
-  if choice.winner(pair) is some(winner) { @set_side(pair, winner.other(), none) }
-  for side in Side.all {
-    if edit @on_files.get(pair.place(side) else continue) is some(made)
-        and edit made.basis is some(basis) {
-      basis.is_parted = true
-    }
-  }
-}
-
-pub fn Choices.rejoin_all(edit self) {
-  for _, edit made in @on_files {
-    if edit made.basis is some(basis) { basis.is_parted = false }
   }
 }
 

@@ -41,7 +41,7 @@ test "a tick on a folder that turns out not to have moved covers only the winner
 
         var chosen = Choices {}
         choose(edit chosen, before, name, :wins(winner))
-        part(edit chosen, before, after)
+        reject(edit chosen, before, after)
         for pair in after.pairs {
           expected: Choice? = if pair.is_in_any([name]) { :wins(winner) } else { none }
           expect chosen.ruling(pair).choice() == expected
@@ -85,7 +85,7 @@ test "rejecting spares the folders' other choices, and restoring brings back eve
       rejected.push(offered[rng.below(offered.size)])
       after = helpers.compared(sample.files, rejected)
       earlier = copy chosen.on_folders
-      part(edit chosen, now, after)
+      reject(edit chosen, now, after)
       for name, choice in earlier {
         if chosen.on_folders.get(name) == choice { continue }
         :wins(winner) = choice else panic("a merge or Keep both was changed")
@@ -103,7 +103,7 @@ test "rejecting spares the folders' other choices, and restoring brings back eve
       now = after
     }
 
-    rejoin(edit chosen, now, at_first)
+    restore(edit chosen, now, at_first)
     expect chosen.on_folders == made.on_folders
     for pair in at_first.pairs {
       // A lone file that she chose to delete loses that choice if a rejection gives it a twin.
