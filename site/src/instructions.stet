@@ -1,4 +1,8 @@
 // A checklist's steps in words, for the screen and for copying.
+//
+// Changing a word of a step strands saved ticks. They're known by a fingerprint of `numbered`,
+// which has every command, route and note. So anyone who's partway through a checklist with that
+// word would find it locked, with no steps. The headings and the caution aren't in the fingerprint.
 import ./rules/paths
 import ./rules/sides { Sided }
 import ./rules/steps { Phase, Step }
@@ -84,9 +88,14 @@ pub fn caution(all: [Step]) -> Text? {
     + "A new listing could take it for the newer version."
 }
 
-pub fn as_text(all: [Step], names: Sided<Text>, has_caution: Bool = true) -> Text {
+pub fn as_text(all: [Step], names: Sided<Text>) -> Text {
   var text = "Do these in order, and make any folder that's missing as you go.\n"
-  if has_caution and caution(all) is some(sentences) { text.add("{sentences}\n") }
+  if caution(all) is some(sentences) { text.add("{sentences}\n") }
+  text + numbered(all, names)
+}
+
+pub fn numbered(all: [Step], names: Sided<Text>) -> Text {
+  var text = ""
   for index, step in all {
     text.add("\n[ ] {index + 1}. {command(step, names)}\n    {route(step)}\n")
     if note(step) != "" { text.add("    {note(step)}\n") }

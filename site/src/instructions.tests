@@ -6,6 +6,7 @@ import ./rules/helpers
 import ./rules/preview { Cause }
 import ./rules/samples
 import ./rules/sides { Side }
+import ./saved_work
 
 test "following the words leaves the final tree" (seed: u32) {
   set_time_limit(120s)
@@ -46,7 +47,13 @@ test "the arrow of a move reads from left to right, in any alphabet" {
 // The page gave this sum before it could leave names out. Saved ticks rely on the same words.
 test "with nothing left out, checklists are as they were" {
   set_time_limit(120s)
-  texts = samples.generate(1, 200).map(it => as_text(it.steps, titles, has_caution: false))
+  texts = samples.generate(1, 200).map(sample => {
+    whole = as_text(sample.steps, titles)
+    text = if caution(sample.steps) is some(line) { whole.replace("{line}\n", "") } else { whole }
+    expect saved_work.fingerprint(sample.steps, titles) == crc.crc32(0, text)
+    text
+  })
+
   expect crc.crc32(0, texts.join("")) == 3457094026
 }
 

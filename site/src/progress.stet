@@ -1,10 +1,9 @@
 // The checklist, and how far she has got with it.
-import crc
 import json { Json }
 import storage
 import ./instructions
 import ./rules/checklist
-import ./rules/steps { Step }
+import ./saved_work
 import ./session
 import ./sources
 
@@ -17,17 +16,7 @@ live saved = storage.slot("ticks", Ticks {})
 
 pub live steps = checklist.write(sources.files, session.settled)
 pub live text = instructions.as_text(@steps else [], sources.names)
-
-// Ticks that are already saved are for a text that had no caution, and called any later date newer.
-live fingerprint = crc.crc32(
-  0,
-  instructions.as_text((@steps else []).map(ignoring_zones), sources.names, has_caution: false),
-)
-
-fn ignoring_zones(step: Step) -> Step {
-  :replace(loser) = step.verb else return step
-  Step { ..step, replaces_newer: loser.modified > step.load.files[0].stamp.modified }
-}
+live fingerprint = saved_work.fingerprint(@steps else [], sources.names)
 
 pub live done = if @saved.value.count > 0 and @saved.value.fingerprint == @fingerprint {
   @saved.value.count

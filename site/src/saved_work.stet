@@ -1,11 +1,14 @@
-// The form in which the browser keeps her decisions. It has to stay as it is, so that her work
-// opens.
+// What it takes for her saved work to open, whichever version of the page saved it. None of this
+// can change without losing someone's choices or ticks.
+import crc
 import json { Json }
+import ./instructions
 import ./rules/bases { Basis }
 import ./rules/choices { Choice, Choices, FileChoice, SetAside }
 import ./rules/matching { Guess }
 import ./rules/names { Casing }
-import ./rules/sides { Place }
+import ./rules/sides { Place, Sided }
+import ./rules/steps { Step }
 import ./session { Decisions }
 
 pub data SavedDecisions {
@@ -49,4 +52,16 @@ pub fn unpack(decisions: SavedDecisions) -> Decisions {
 
 pub proof fn packing_loses_nothing(decisions: Decisions) {
   claim unpack(pack(decisions)) == decisions
+}
+
+// Saved ticks are known by this sum of their checklist, as the first version of the page worded it.
+// That began with this line, had no caution, and called any later date newer.
+pub fn fingerprint(all: [Step], names: Sided<Text>) -> u32 {
+  first_line = "Do these in order, and make any folder that's missing as you go.\n"
+  crc.crc32(0, first_line + instructions.numbered(all.map(with_later_as_newer), names))
+}
+
+fn with_later_as_newer(step: Step) -> Step {
+  :replace(loser) = step.verb else return step
+  Step { ..step, replaces_newer: loser.modified > step.load.files[0].stamp.modified }
 }
