@@ -32,6 +32,7 @@ claim never uses session.save except [
   session.undo_last,
   session.redo_last,
   session.forget,
+  session.save_bases,
 ]
 
 // Her ticks only go by a step's own box, or once she has confirmed it.

@@ -7,7 +7,8 @@ import ./rules/bases { Basis }
 import ./rules/choices { Choice, Choices, FileChoice, SetAside }
 import ./rules/matching { Guess }
 import ./rules/names { Casing }
-import ./rules/sides { Place, Sided }
+import ./rules/pairs { Pair }
+import ./rules/sides { Place, Side, Sided }
 import ./rules/steps { Step }
 import ./session { Decisions }
 
@@ -52,6 +53,20 @@ pub fn unpack(decisions: SavedDecisions) -> Decisions {
 
 pub proof fn packing_loses_nothing(decisions: Decisions) {
   claim unpack(pack(decisions)) == decisions
+}
+
+// An earlier version of the page saved no bases. Its choices are taken to be made on the listings
+// that were saved with them, which give these pairs. That only holds until a listing changes, so
+// `sources.change` first has the bases saved, and then marks the listings as no longer those.
+pub fn assume_bases(edit chosen: Choices, pairs: [Pair]) {
+  for pair in pairs {
+    for side in Side.all {
+      place = pair.place(side) else continue
+      if edit chosen.on_files.get(place) is some(made) and made.basis is none {
+        made.basis = Basis(pair, side)
+      }
+    }
+  }
 }
 
 // Saved ticks are known by this sum of their checklist, as the first version of the page worded it.

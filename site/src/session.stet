@@ -51,15 +51,8 @@ fn compare(without: [Guess]) -> Comparison {
 }
 
 fn up_to_date(take made: Choices) -> Choices {
-  if sources.predate_bases { made.assume_made_on(@pairs) }
+  if sources.predate_bases { saved_work.assume_bases(edit made, @pairs) }
   relisting.carry_over(made, @facing, sources.roots)
-}
-
-// This has to come before a listing changes, while it still shows what she chose between.
-pub fn save_bases() {
-  if sources.predate_bases {
-    change(_ => {})
-  }
 }
 
 pub fn ruling(subject: Subject) -> Ruling {
@@ -133,6 +126,12 @@ pub fn forget() {
   if progress.is_locked() { return }
   @history.clear()
   save(Decisions {})
+}
+
+// Saves the choices as they stand, with any bases that were only assumed. It's no step for Undo.
+pub fn save_bases() {
+  if progress.is_locked() { return }
+  if @current != @as_saved { save(@current) }
 }
 
 fn change(make_change: fn(edit Decisions)) {

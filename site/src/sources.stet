@@ -1,5 +1,6 @@
 // The two listings, what she leaves out of them, and what she calls the folders that they came
 // from.
+import format { Flat }
 import json { Json }
 import storage
 import ./example
@@ -11,41 +12,26 @@ import ./rules/names { as_tag }
 import ./rules/sides { Side, Sided }
 import ./session
 
-data Texts { left: Text, right: Text }
-Texts is Json
-
-fn Texts.at(self, side: Side) -> edit Text {
-  if side is :left { @left } else { @right }
-}
-
 // `roots` has the folders that she picked for full paths to start from.
 // `predate_bases` holds until they're saved by a page that records what each choice was made on.
 data Pasted {
-  left: Text,
-  right: Text,
-  roots: Texts = Texts { left: "", right: "" },
+  texts: Flat<Sided<Text>>,
+  roots: Sided<Text> = Sided { left: "", right: "" },
   leave_out: Text = "",
   predate_bases: Bool = true,
 }
 
 Pasted is Json
 
-fn Pasted.new(both: Texts, leave_out: Text) -> Pasted {
-  Pasted { left: both.left, right: both.right, leave_out, predate_bases: false }
-}
+const blank = Sided<Text> { left: "", right: "" }
+const examples = Sided<Text> { left: example.laptop, right: example.shared_drive }
+const usual_names = Sided<Text> { left: "Laptop", right: "Shared drive" }
 
-fn Pasted.at(self, side: Side) -> edit Text {
-  if side is :left { @left } else { @right }
-}
-
-const examples = Texts { left: example.laptop, right: example.shared_drive }
-const usual_names = Texts { left: "Laptop", right: "Shared drive" }
-
-live saved_texts = storage.slot("listings", Pasted { left: examples.left, right: examples.right })
+live saved_texts = storage.slot("listings", Pasted { texts: Flat(examples) })
 live saved_names = storage.slot("names", usual_names)
 
-pub live texts = Sided.by(side => copy @saved_texts.value.at(side))
-pub live typed_names = Sided.by(side => copy @saved_names.value.at(side))
+pub live texts = @saved_texts.value.texts.value
+pub live typed_names = @saved_names.value
 pub live names = distinct_names(@typed_names)
 pub live tags = Sided.by(side => as_tag(@names.at(side)))
 pub live are_blank = @texts.left.is_blank() and @texts.right.is_blank()
@@ -64,43 +50,40 @@ pub live files = both_listings.to_compare(@listings, @left_out)
 pub live roots = Sided.by(side => copy @listings.at(side).root)
 pub live as_listed = Sided.by(side => copy @listings.at(side).as_listed)
 
-pub fn set_text(side: Side, text: Text) { change(:text(side, text)) }
-pub fn set_root(side: Side, root: Text) { change(:root(side, root)) }
+pub fn set_text(side: Side, text: Text) { change(:listings(:text(side, text))) }
+pub fn set_root(side: Side, root: Text) { change(:listings(:root(side, root))) }
 pub fn set_name(side: Side, name: Text) { change(:name(side, name)) }
-pub fn set_leave_out(text: Text) { change(:leave_out(text)) }
-pub fn clear() { change(:both_texts(Texts { left: "", right: "" })) }
-pub fn show_example() { change(:both_texts(examples)) }
+pub fn set_leave_out(text: Text) { change(:listings(:leave_out(text))) }
+pub fn clear() { change(:listings(:both_texts(blank))) }
+pub fn show_example() { change(:listings(:both_texts(examples))) }
 
-type Change =
-  | text(Side, Text)
-  | root(Side, Text)
-  | name(Side, Text)
-  | leave_out(Text)
-  | both_texts(Texts)
+type Change = name(Side, Text) | listings(Revision)
+type Revision = text(Side, Text) | root(Side, Text) | leave_out(Text) | both_texts(Sided<Text>)
 
 fn change(wanted: Change) {
   if progress.is_locked() { return }
-  session.save_bases()
+
+  // This has to come first, while the listings still show what she chose between.
+  if @predate_bases { session.save_bases() }
   save(wanted)
 }
 
 fn save(wanted: Change) {
   match wanted {
-    :text(side, text) => @saved_texts.change(it => {
-      it.at(side) = copy text
-      it.predate_bases = false
-    })
-    :root(side, root) => @saved_texts.change(it => {
-      it.roots.at(side) = copy root
-      it.predate_bases = false
-    })
     :name(side, name) => @saved_names.change(it => it.at(side) = copy name)
-    :leave_out(text) => @saved_texts.change(it => {
-      it.leave_out = copy text
-      it.predate_bases = false
-    })
-    :both_texts(both) => @saved_texts.set(Pasted(both, @leave_out))
+    :listings(revision) => @saved_texts.change(it => it.revise(revision))
   }
+}
+
+fn Pasted.revise(edit self, revision: Revision) {
+  match revision {
+    :text(side, text) => @texts.value.at(side) = copy text
+    :root(side, root) => @roots.at(side) = copy root
+    :leave_out(text) => @leave_out = copy text
+    :both_texts(both) => (@texts, @roots) = (Flat(both), blank)
+  }
+
+  @predate_bases = false
 }
 
 // A step such as "Delete it from Backup" must never leave a doubt about which folder is meant.

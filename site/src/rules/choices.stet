@@ -168,18 +168,6 @@ fn Choices.set_side(edit self, pair: Pair, side: Side, choice: Choice?) {
   set(edit @on_files, place, choice.map(it => FileChoice { choice: it, basis: Basis(pair, side) }))
 }
 
-// An earlier version of the page saved no bases. This takes its choices to be made on these pairs.
-pub fn Choices.assume_made_on(edit self, pairs: [Pair]) {
-  for pair in pairs {
-    for side in Side.all {
-      place = pair.place(side) else continue
-      if edit @on_files.get(place) is some(made) and made.basis is none {
-        made.basis = Basis(pair, side)
-      }
-    }
-  }
-}
-
 pub fn Choices.set_folder(edit self, folder: Text, choice: Choice?) {
   claim @on_folders.get(folder) == choice
 

@@ -14,6 +14,7 @@ pub Place is Json
 
 // A value for each of the two folders.
 pub data Sided<T> { left: T, right: T }
+pub Sided<T: Json> is Json
 
 pub fn Sided.by<T>(make: fn(Side) -> T) -> Sided<T> {
   Sided { left: make(:left), right: make(:right) }
