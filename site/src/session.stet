@@ -26,10 +26,9 @@ pub type Subject = file(Pair) | folder(Text)
 var history = undo.History<Decisions>.new(max_steps: 100)
 live saved = storage.slot("decisions", SavedDecisions {}, on.outside_change: @history.clear())
 
-live as_saved = saved_work.unpack(@saved.value)
-live current = Decisions { ..@as_saved, choices: @chosen }
+live current = Decisions { choices: @chosen, rejected: @rejected, casing: @saved.value.casing }
 
-pub live chosen = up_to_date(@as_saved.choices)
+pub live chosen = up_to_date(saved_work.unpack(@saved.value).choices)
 pub live rejected = @saved.value.rejected
 pub live can_undo = @history.can_undo()
 pub live can_redo = @history.can_redo()
@@ -113,25 +112,25 @@ pub fn set_casing(casing: Casing) { change(it => it.casing = casing) }
 pub fn undo_last() {
   if progress.is_locked() { return }
   var decisions = copy @current
-  if @history.undo(edit decisions) { save(decisions) }
+  if @history.undo(edit decisions) { save(saved_work.pack(decisions)) }
 }
 
 pub fn redo_last() {
   if progress.is_locked() { return }
   var decisions = copy @current
-  if @history.redo(edit decisions) { save(decisions) }
+  if @history.redo(edit decisions) { save(saved_work.pack(decisions)) }
 }
 
 pub fn forget() {
   if progress.is_locked() { return }
   @history.clear()
-  save(Decisions {})
+  save(SavedDecisions {})
 }
 
 // Saves the choices as they stand, with any bases that were only assumed. It's no step for Undo.
 pub fn save_bases() {
   if progress.is_locked() { return }
-  if @current != @as_saved { save(@current) }
+  save_if_changed(@current)
 }
 
 fn change(make_change: fn(edit Decisions)) {
@@ -140,7 +139,12 @@ fn change(make_change: fn(edit Decisions)) {
   make_change(edit decisions)
   relisting.drop_leftovers(edit decisions.choices, @chosen, @facing)
   if decisions != @current { @history.record(@current) }
-  if decisions != @as_saved { save(decisions) }
+  save_if_changed(decisions)
 }
 
-fn save(decisions: Decisions) { @saved.set(saved_work.pack(decisions)) }
+fn save_if_changed(decisions: Decisions) {
+  packed = saved_work.pack(decisions)
+  if packed != @saved.value { save(packed) }
+}
+
+fn save(packed: SavedDecisions) { @saved.set(packed) }
