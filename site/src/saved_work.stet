@@ -31,9 +31,16 @@ pub data SavedChoices {
 pub SavedChoices is Json
 
 pub fn pack(decisions: Decisions) -> SavedDecisions {
+  claim says_the_same(result, decisions)
+
   chosen = decisions.choices
   var saved = SavedChoices { on_folders: chosen.on_folders, set_aside: chosen.set_aside }
   for place, made in chosen.on_files {
+    invariant every it: Place {
+      done = if _rest.has(it) { none } else { chosen.on_files.get(it) }
+      saved.on_files.get(it) == done?.choice and saved.made_on.get(it) == done?.basis
+    }
+
     saved.on_files[place] = made.choice
     if made.basis is some(basis) { saved.made_on[place] = basis }
   }
@@ -42,6 +49,8 @@ pub fn pack(decisions: Decisions) -> SavedDecisions {
 }
 
 pub fn unpack(decisions: SavedDecisions) -> Decisions {
+  claim says_the_same(decisions, result)
+
   saved = decisions.choices
   var chosen = Choices { on_folders: saved.on_folders, set_aside: saved.set_aside }
   for place, choice in saved.on_files {
@@ -51,8 +60,17 @@ pub fn unpack(decisions: SavedDecisions) -> Decisions {
   Decisions { choices: chosen, rejected: decisions.rejected, casing: decisions.casing }
 }
 
-pub proof fn packing_loses_nothing(decisions: Decisions) {
-  claim unpack(pack(decisions)) == decisions
+// A basis with no choice decides nothing, so it doesn't count.
+spec fn says_the_same(saved: SavedDecisions, opened: Decisions) -> Bool {
+  saved.rejected == opened.rejected
+    and saved.casing == opened.casing
+    and saved.choices.on_folders == opened.choices.on_folders
+    and saved.choices.set_aside == opened.choices.set_aside
+    and every place: Place {
+      made = opened.choices.on_files.get(place)
+      saved.choices.on_files.get(place) == made?.choice
+        and if made is some(it) { saved.choices.made_on.get(place) == it.basis }
+    }
 }
 
 // An earlier version of the page saved no bases. Its choices are taken to be made on the listings
