@@ -1,7 +1,7 @@
 import test_tabs { BrowserTab, css, open_tab }
 import ./visits {
-  choose, click_each, download_script, drop_listing, listing, listing_field, open_empty, open_with,
-  paste_over, start_over, steps_shown, tick_next, untick_last,
+  choose, click_each, download_script, drop_listing, given_up, listing, listing_field, merge,
+  open_empty, open_with, paste_over, start_over, steps_shown, tick_next, untick_last,
 }
 
 with test_tabs
@@ -55,6 +55,36 @@ test "the example's checklist" {
   expect (tab.copied() else "").contains(
     "[ ] 3. Move a file on Shared drive\n    contract.pdf → admin/contract.pdf\n"
   )
+}
+
+test "the example in README.md runs as shown" {
+  laptop = """
+    notes.txt       120  2026-11-01 10:00
+    plan.txt        340  2026-12-01 09:30
+    report-v2.pdf  5000  2026-11-01 10:00
+    """
+  drive = """
+    budget.csv       80  2026-11-20 14:00
+    notes.txt       120  2026-11-01 10:00
+    plan.txt        300  2026-11-01 10:00
+    report.pdf     5000  2026-11-01 10:00
+    """
+
+  // They may be copied with the indent that they have there, or without.
+  indent = each("", "    ")
+  tab = open_empty()
+  for (side, text) in [("left", laptop), ("right", drive)] {
+    tab.paste(listing_field(side), text.lines().map(line => "{indent}{line}\n").join(""))
+  }
+
+  tab.click("Compare")
+  merge(tab, "Laptop")
+  expect steps_shown(tab) == [
+    "Rename a file on Shared drive report.pdf → report-v2.pdf",
+    "Copy a file from Shared drive to Laptop budget.csv",
+    "Copy a file from Laptop over the one on Shared drive plan.txt",
+  ]
+  expect given_up(tab) == ["plan.txt Shared drive's version is replaced by Laptop's"]
 }
 
 test "a checklist with a copy says to delete a half-copied file, on the page and in its text" {
